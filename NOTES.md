@@ -1,0 +1,43 @@
+# Notes
+
+## Open questions
+The brief is silent on these. Each says what the app does for now.
+
+- **How long is "idle", and how recent is "recent"?** Each module has one review window for both, which is 90 days unless a lead changes it.
+- **What becomes of a blocked retirement?** It's saved, shows as a vacancy, and goes through by itself once the module can spare the maintainer.
+- **May an active maintainer ask for emeritus status?** No. Only idle maintainers are retired, and only by a lead.
+- **May a lead bring back an emeritus maintainer?** No. They come back by themselves, with a new review.
+- **Does anyone confirm a review?** No. The log goes by trust, everyone can read it, and a lead can delete a false entry.
+
+## Rules that always hold
+### Who may see and do what
+- A **visitor** sees nothing of the project, and can only join or sign in.
+- A **contributor** is anyone with an account. They see all the modules, maintainers, rankings, reviews and history. They log and delete their own reviews.
+- A **maintainer** is a contributor with a place in a module. An **emeritus** maintainer has been retired from one, and may trade the title back.
+- A **lead** is a contributor who also lists the modules, appoints, removes and retires maintainers, deletes anyone's review, and manages accounts. Only leads see email addresses.
+
+### The roster
+1. Retirement never takes a module below its minimum, even when two are saved at once. Nor does removing a maintainer.
+2. A blocked retirement shows as a vacancy, and waits only while the module can't spare anyone.
+3. Only an idle maintainer is retired, and only from the module where they're idle.
+4. Reviews in one module never keep someone active in another, or improve their ranking there.
+5. An emeritus title ends in just one way: its holder trades it for their old place, after logging a new review in that module.
+6. Only a lead changes a module, appoints or removes a maintainer, or starts a retirement.
+7. Nobody logs a review in someone else's name, or for a day that hasn't come.
+8. The history is never rewritten.
+
+## Other rules that you'd notice
+- Days are counted in UTC.
+- A maintainer is idle once a whole window has passed since their last review in the module. With 90 days, a review 89 days ago keeps them active, and one 90 days ago doesn't. They're warned in the window's last quarter.
+- An appointment or a return starts a fresh window. A lead may give a past date for someone who was already a maintainer, and the window then runs from that date.
+- Successors are ranked by how many reviews they did in the module within its window. A tie goes to the later review, and then to the name. The module's own maintainers and emeriti aren't ranked.
+- A lead may appoint anyone with an account, ranked or not, even before they've accepted their invitation.
+- A module has a vacancy for each maintainer that it needs and doesn't have, leaving out those who wait to retire. So a new module, or one whose minimum was raised, has vacancies too.
+- A module is at risk if it has no vacancy, but fewer active maintainers than its minimum.
+- Blocked retirements go through oldest first, after an appointment, a return or a lower minimum. One is called off if a lead says so, or if the maintainer stops being idle.
+- A review is new if it was logged after the retirement, and isn't dated before it. Returning restores the original "since" date, even if successors have filled the module. Only a lead can then delete that review.
+- Removing a maintainer is for mistakes, and gives no emeritus title.
+- The same person can't log the same review twice in one module for one day.
+- Someone whose account is disabled, or whose invitation is withdrawn, counts as idle, and is neither ranked nor appointed.
+- Two modules can't share a name, and nobody can take a name that someone else goes by.
+- An archived module keeps its record, but has no vacancies, and takes no reviews or roster changes until it's restored.
