@@ -1,0 +1,33 @@
+// The library's modules, which leads list.
+import calls
+import unicode
+import server/backend { Staff, Tx, User }
+import ./state { Module, ModuleName, Settings, State }
+
+pub data ListedModule { key id: Text, settings: Settings }
+
+export query list(_user: User, db: State) -> List<ListedModule> {
+  db.modules
+    .all_by(it => it.name)
+    .map(row => ListedModule { id: row.key(), settings: row.value().settings })
+}
+
+// Returns the new module's id.
+export mutation add(_lead: Staff, edit db: State, edit tx: Tx, settings: Settings) -> Text {
+  id = tx.new_id()
+  db.modules.insert(id, Module { settings: with_free_name(db, id, settings) })
+  id
+}
+
+// Trims the name, and refuses it if another module has it.
+fn with_free_name(db: State, id: Str, settings: Settings) -> Settings {
+  name = ModuleName.of(unicode.trim(settings.name))
+    else fail calls.invalid("Enter a name.", field: "name")
+
+  if db.modules.find(it => it.name, unicode.name_key(name)) is some((other_id, _))
+      and other_id != id {
+    fail calls.invalid("There's already a module with that name.", field: "name")
+  }
+
+  Settings { ..settings, name }
+}
