@@ -2,6 +2,7 @@
 
 @palette { color: #5b3fa8; gray: warm }
 
+.module-name { font-family: ui-monospace, "SF Mono", Menlo, Consolas, monospace; overflow-wrap: anywhere }
 .hint { display: block; margin-top: 0.25rem; color: var(--muted-foreground) }
 .form-dialog { width: 30rem }
 

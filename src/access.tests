@@ -13,6 +13,7 @@ test "each route keeps users apart" with scenarios {
     :shared("/_calls/account/join"),
     :shared("/_calls/reset/*"),
     :shared("/_calls/modules/list"),
+    :shared("/_calls/roster/*"),
   ])
 }
 
@@ -39,7 +40,7 @@ fn set_up_users(name: Str) -> Customer {
   Customer {
     people: [user],
     staff: [copy lead],
-    staff_only: ["/_calls/people/*", "/_calls/modules/add"],
+    staff_only: ["/_calls/people/*", "/_calls/modules/* except /_calls/modules/list"],
     refused: [(signed_out, "/_calls/account/me")],
     leavers: [(leaver, lead.new_call(Server.people.set_disabled(leaver_id, true)))],
   }

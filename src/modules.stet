@@ -1,7 +1,8 @@
 // The library's modules, which leads list.
-import calls
+import calls { Edit }
 import unicode
 import server/backend { Staff, Tx, User }
+import ./access
 import ./state { Module, ModuleName, Settings, State }
 
 pub data ListedModule { key id: Text, settings: Settings }
@@ -17,6 +18,13 @@ export mutation add(_lead: Staff, edit db: State, edit tx: Tx, settings: Setting
   id = tx.new_id()
   db.modules.insert(id, Module { settings: with_free_name(db, id, settings) })
   id
+}
+
+export mutation update(_lead: Staff, edit db: State, id: Text, change: Edit<Settings>) -> Settings {
+  module = access.module(db, id)
+  settings = with_free_name(db, id, change.over(module.settings))
+  db.modules.put(id, Module { settings })
+  settings
 }
 
 // Trims the name, and refuses it if another module has it.

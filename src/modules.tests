@@ -2,6 +2,8 @@ import test_tabs { css }
 import server/scenarios
 import ./account { joined, signed_in }
 import ./main { play }
+import ./people { invited }
+import ./roster
 
 with scenarios
 
@@ -32,5 +34,27 @@ test "a contributor isn't offered a new module, and is refused one" with test_ta
     expect ann.send(Server.modules.add(Settings { name: "parser" })) fails e
       and e.kind is :forbidden
       and e.message == "You don't have permission to do that."
+  })
+}
+
+test "one lead's settings don't overwrite another's" with test_tabs {
+  play(() => {
+    (lead, (ann, _)) = (signed_in("lead"), invited("ann", :lead))
+    id = lead.send(Server.modules.add(Settings { name: "parser" }))
+    (first, second) = (lead.open_tab("/modules/{id}"), ann.open_tab("/modules/{id}"))
+    first.click("Settings")
+    second.click("Settings")
+    first.type("Minimum maintainers", "3")
+    second.type("Minimum maintainers", "1")
+    first.click("Save")
+    second.click("Save")
+    expect second.has_text(css("dialog"), "while you were editing")
+    expect lead.send(Server.roster.one(id)).settings.minimum == 3
+  })
+}
+
+test "a link to a module that doesn't exist says so" with test_tabs {
+  play(() => {
+    expect joined("ann").open_tab("/modules/nothing").is_visible("There's no such module.")
   })
 }

@@ -4,6 +4,7 @@ import site
 import ./layout { Layout }
 import ./account_screen
 import ./accounts_screen
+import ./module_screen
 import ./overview_screen
 import ./reset_screens
 import ./sign_in { SignInForm }

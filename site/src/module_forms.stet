@@ -1,6 +1,8 @@
 // The dialogs in which a lead adds a module and changes its settings.
 import editing { Draft }
+import router
 import ../../src/modules
+import ../../src/roster { Roster }
 import ../../src/state { Settings }
 import ./form_parts { Field, FormButtons, FormDialog }
 
@@ -12,12 +14,30 @@ pub view NewModuleDialog(on.close) {
       edits={edit @draft}
       key={1}
       on.submit={
-        _ = await Server.modules.add(form)
-        on.close()
+        id = await Server.modules.add(form)
+        router.push("/modules/{id}")
       }
     >
       <SettingsFields settings={edit @draft}/>
       <FormButtons submit="Add module" on.cancel={on.close()}/>
+    </form>
+  </FormDialog>
+}
+
+pub view SettingsDialog(module: Roster, on.close) {
+  var draft = Draft.of(module.settings)
+
+  <FormDialog title="Module settings" on.close={on.close()}>
+    <form
+      edits={edit @draft}
+      key={module.id}
+      on.submit={
+        await Server.modules.update(module.id, form)
+        on.close()
+      }
+    >
+      <SettingsFields settings={edit @draft}/>
+      <FormButtons submit="Save" on.cancel={on.close()}/>
     </form>
   </FormDialog>
 }

@@ -19,7 +19,9 @@ view OverviewScreen() at "/" in Shell {
       }
     </header>
     for module in @listed {
-      <article class="card module-card"><h3>{module.settings.name}</h3></article>
+      <article class="card module-card">
+        <h3><a href="/modules/{module.id}">{module.settings.name}</a></h3>
+      </article>
     }
   </main>
   if @is_adding { <NewModuleDialog on.close={@is_adding = false}/> }

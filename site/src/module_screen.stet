@@ -1,0 +1,35 @@
+// One module, with its maintainers and those who could succeed them.
+import icons { Icon }
+import ../../src/account { Me }
+import ../../src/roster { Roster }
+import ./layout { Shell }
+import ./module_forms { SettingsDialog }
+
+view ModuleScreen(id: Text) at "/modules/{id}" in Shell {
+  live me = await Server.account.me()
+  live module = await Server.roster.one(id)
+
+  <title>"{@module.settings.name} · Emeritus"</title>
+  <main class="flow">
+    <ModuleHeader module={@module} me={@me}/>
+  </main>
+}
+
+view ModuleHeader(module: Roster, me: Me) {
+  var is_editing = false
+
+  <header>
+    <hgroup>
+      <h1 class="module-name">{module.settings.name}</h1>
+      <p>{module.settings.summary}</p>
+    </hgroup>
+    if me.is_lead {
+      <button class="ghost" on.click={@is_editing = true}>
+        <Icon name={icons.settings}/>"Settings"
+      </button>
+    }
+  </header>
+  if @is_editing {
+    <SettingsDialog module={module} on.close={@is_editing = false}/>
+  }
+}
