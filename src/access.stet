@@ -3,10 +3,19 @@
 import calls
 import server/backend { User }
 import ./roles
-import ./state { Module, State }
+import ./state { Module, Place, State }
 
 pub fn is_lead(user: User) -> Bool { roles.with_rank(user.role) is :lead }
 
 pub fn module(db: State, id: Str) -> Module {
   db.modules.get(id) else fail calls.not_found("There's no such module.")
+}
+
+pub fn person_name(db: State, id: Str) -> Text {
+  db.names.get(id) else fail calls.not_found("There's no such person.")
+}
+
+pub fn place(db: State, module_id: Str, person_id: Str) -> Place {
+  db.places.get((module_id, person_id))
+    else fail calls.not_found("They no longer have a place in that module.")
 }

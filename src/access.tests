@@ -40,7 +40,11 @@ fn set_up_users(name: Str) -> Customer {
   Customer {
     people: [user],
     staff: [copy lead],
-    staff_only: ["/_calls/people/*", "/_calls/modules/* except /_calls/modules/list"],
+    staff_only: [
+      "/_calls/people/*",
+      "/_calls/places/*",
+      "/_calls/modules/* except /_calls/modules/list",
+    ],
     refused: [(signed_out, "/_calls/account/me")],
     leavers: [(leaver, lead.new_call(Server.people.set_disabled(leaver_id, true)))],
   }

@@ -1,4 +1,5 @@
 // What the server saves, and the rules that every change has to follow.
+import time { Date }
 import unicode
 import server/members
 import server/saved_state
@@ -33,14 +34,31 @@ pub ModuleIndexes is store.Indexes<Text, Module> {
   }
 }
 
+// One person's place in one module.
+pub data Place { since: Date }
+
+// The module's id, and then the person's.
+pub type PlaceKey = (Text, Text)
+
+pub data PlaceIndexes { maintained_module: store.Index<Text> }
+
+pub PlaceIndexes is store.Indexes<PlaceKey, Place> {
+  fn add_keys(edit self, ids: PlaceKey, _place: Place) { @maintained_module.add(ids.0) }
+}
+
 // Everyone who is signed in may see all of these rows. Email addresses, which only leads may see,
 // are kept apart from them by server/members.
 pub type State {
   pub names: store.Table<Text, UserName> = store.Table(),  // by person id
   pub modules: store.Table<Text, Module, store.InMemory, ModuleIndexes> = store.Table(),  // by id
+  pub places: store.Table<PlaceKey, Place, store.InMemory, PlaceIndexes> = store.Table(),
 }
 
 pub State is store.Tables
+
+pub fn State.maintainer_count(self, module_id: Str) -> Int {
+  @places.count_by(it => it.maintained_module, module_id)
+}
 
 pub const database = saved_state.Database<State>.new()
 
@@ -61,7 +79,7 @@ pub State is saved_state.Stored {
   // This runs after every change, and if a rule is broken, nothing is saved. A rule that has a
   // `proved require` is also proved for every mutation.
   fn rules(before: State, after: State, edit tx: saved_state.Tx) {
-    State { names, modules } = after
+    State { names, modules, places } = after
     is_lead = tx.role >= Role.lead.rank()
 
     only_own_name = names.all_changes(before.names, (person_id, _, _) => person_id == tx.user_id)
@@ -70,5 +88,21 @@ pub State is saved_state.Stored {
     same_modules = modules.all_changes(before.modules, (_, _, _) => false)
     kept_modules = tx.keeps_rule("only a lead changes a module", is_lead or same_modules)
     proved require kept_modules
+
+    same_people =
+      places.all_changes(before.places, (_, was, now) => was is not none and now is not none)
+    kept_people =
+      tx.keeps_rule("only a lead appoints or removes a maintainer", is_lead or same_people)
+    proved require kept_people
+
+    has_enough = places.all_changes(before.places, (ids, was, now) => {
+      has_left = was is not none and now is none
+      not has_left
+        or (modules.get(ids.0) is some(module)
+          and after.maintainer_count(ids.0) >= module.settings.minimum)
+    })
+
+    kept_minimum = tx.keeps_rule("nobody leaves a module below its minimum", has_enough)
+    proved require kept_minimum
   }
 }

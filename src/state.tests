@@ -1,11 +1,27 @@
 // These tests break each rule in `State.rules` on purpose. The mutations never do, so nothing else
 // would notice if a rule were weakened or removed.
 
+const now = time.parse("2027-03-01T09:00:00Z") else panic("that's a time")
+
+fn days_ago(count: Int) -> Date { time.date(now - 24h * count) }
+
+fn veteran() -> Place { Place { since: days_ago(400) } }
+
+// The parser needs two maintainers, and has Ann, Bo and Cy. Di maintains the lexer.
+fn sample_state() -> State {
+  var db = State {}
+  db.modules.put("parser", Module { settings: Settings { name: "parser", minimum: 2 } })
+  db.modules.put("lexer", Module { settings: Settings { name: "lexer", minimum: 1 } })
+  for id in ["ann", "bo", "cy"] { db.places.put(("parser", id), veteran()) }
+  db.places.put(("lexer", "di"), veteran())
+  db
+}
+
 // Returns the name of the rule that this edit breaks, or "" if it breaks none.
 fn broken_rule(user_id: Str, make_edit: fn(edit State)) -> Text {
-  before = State {}
+  before = sample_state()
   role = if user_id == "lead" { Role.lead } else { Role.contributor }
-  var after = copy before, tx = saved_state.fake_tx(user_id, Moment.epoch(), role.rank())
+  var after = copy before, tx = saved_state.fake_tx(user_id, now, role.rank())
   make_edit(edit after)
   saved_state.run_rules(before, after, edit tx)
   if tx.broken_rule is some(rule) { "{rule.text()}" } else { "" }
@@ -18,8 +34,24 @@ test "only a lead sets someone else's name" {
 }
 
 test "only a lead changes a module" {
-  module = Module { settings: Settings { name: "lexer" } }
+  module = Module { settings: Settings { name: "reader" } }
   expect broken_rule("lead", db => db.modules.put("parser", module)) == ""
   expect broken_rule("ann", db => db.modules.put("parser", module))
     == "only a lead changes a module"
+}
+
+test "only a lead appoints or removes a maintainer" {
+  rule = "only a lead appoints or removes a maintainer"
+  expect broken_rule("lead", db => db.places.put(("parser", "di"), veteran())) == ""
+  expect broken_rule("di", db => db.places.put(("parser", "di"), veteran())) == rule
+  expect broken_rule("ann", db => db.places.remove(("parser", "bo"))) == rule
+}
+
+test "a removal can't leave a module below its minimum" {
+  expect broken_rule("lead", db => db.places.remove(("parser", "ann"))) == ""
+  broken = broken_rule("lead", db => {
+    for id in ["ann", "bo"] { db.places.remove(("parser", id)) }
+  })
+
+  expect broken == "nobody leaves a module below its minimum"
 }

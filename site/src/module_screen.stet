@@ -3,6 +3,7 @@ import icons { Icon }
 import ../../src/account { Me }
 import ../../src/roster { Roster }
 import ./layout { Shell }
+import ./maintainer_list { MaintainerList }
 import ./module_forms { SettingsDialog }
 
 view ModuleScreen(id: Text) at "/modules/{id}" in Shell {
@@ -12,6 +13,7 @@ view ModuleScreen(id: Text) at "/modules/{id}" in Shell {
   <title>"{@module.settings.name} · Emeritus"</title>
   <main class="flow">
     <ModuleHeader module={@module} me={@me}/>
+    <MaintainerList module={@module} me={@me}/>
   </main>
 }
 

@@ -1,0 +1,89 @@
+// A module's maintainers, and the form that adds one.
+import icons { Icon }
+import locale
+import text_search
+import widgets/combobox { Option }
+import ../../src/account { Me }
+import ../../src/people
+import ../../src/places
+import ../../src/roster { Holder, Roster }
+import ./form_parts { Field, FormButtons, FormDialog }
+import ./lead_buttons { PlaceButtons }
+import ./person_link { PersonHeading }
+
+pub view MaintainerList(module: Roster, me: Me) {
+  var is_adding = false
+
+  <section class="maintainers">
+    <header>
+      <h2>"Maintainers"</h2>
+      if me.is_lead {
+        <button class="ghost small" on.click={@is_adding = true}>
+          <Icon name={icons.user_plus}/>
+          "Add a maintainer"
+        </button>
+      }
+    </header>
+    if module.maintainers.is_empty() { <p class="empty">"Nobody maintains this module yet."</p> }
+    <ul class="list">
+      for holder in module.maintainers key holder.seat.person_id {
+        <MaintainerRow holder={holder} module={module} me={me}/>
+      }
+    </ul>
+  </section>
+  if @is_adding {
+    <AppointDialog module={module} on.close={@is_adding = false}/>
+  }
+}
+
+view MaintainerRow(holder: Holder, module: Roster, me: Me) {
+  <li tabindex="-1">
+    <PersonHeading name={holder.name}>"Since {locale.date(holder.since)}"</PersonHeading>
+    if me.is_lead { <PlaceButtons holder={holder} module={module}/> }
+  </li>
+}
+
+view AppointDialog(module: Roster, on.close) {
+  var typed = ""
+  live accounts = Server.people.list()
+  live options = @accounts.map(everyone => choices(everyone, module, @typed))
+
+  <FormDialog title="New maintainer for {module.settings.name}" on.close={on.close()}>
+    <form
+      on.submit={
+        await Server.places.appoint(module.id, form)
+        on.close()
+      }
+    >
+      <div>
+        <label>
+          "Person"
+          <combobox.SearchableSelect
+            name="person_id"
+            options={@options}
+            on.search={@typed = value}
+            required
+            autofocus
+          />
+        </label>
+        <small class="hint">
+          "If they have no account, " <a href="/accounts">"invite them"</a> " first."
+        </small>
+      </div>
+      <Field
+        label="Maintainer since (optional)"
+        hint="Give a date if they already had the job. Their review window runs from then."
+        name="since"
+        type="date"
+      />
+      <FormButtons submit="Appoint" on.cancel={on.close()}/>
+    </form>
+  </FormDialog>
+}
+
+fn choices(everyone: [people.Person], module: Roster, typed: Str) -> List<Option> {
+  everyone
+    .filter(person => not module.maintainers.any(it => it.seat.person_id == person.id))
+    .map(person => Option { value: person.id, label: "{person.name} ({person.email})" })
+    .filter(option => text_search.contains(option.label, typed))
+}

@@ -1,0 +1,47 @@
+// What the scenes share, for setting up a project. A scene starts on March 1, 2027.
+import calls { Seen }
+import time { Date }
+import server/scenarios { TestClient }
+import ./account { joined, signed_in }
+import ./modules
+import ./places
+import ./roster { Seat }
+import ./state { ModuleName, Settings }
+
+pub data Actor { client: TestClient, id: Text }
+
+fn actor(client: TestClient) -> Actor { Actor { client, id: client.send(Server.account.me()).id } }
+
+pub fn the_lead() -> Actor { actor(signed_in("lead")) }
+pub fn contributor(name: Str) -> Actor { actor(joined(name)) }
+
+pub fn days_ago(count: Int) -> Date { time.date(Clock.now() - 24h * count) }
+
+// Returns the id of a new module, whose window is 90 days.
+pub fn Actor.add_module(self, name: ModuleName, minimum: Int = 1) -> Text {
+  @client.send(Server.modules.add(Settings { name, minimum }))
+}
+
+// Lists people as having been maintainers for 400 days.
+pub fn Actor.list_veterans(self, module_id: Str, veterans: [Actor]) {
+  for veteran in veterans {
+    @client.send(Server.places.appoint(module_id, veteran.id, days_ago(400)))
+  }
+}
+
+pub fn Actor.appoint(self, module_id: Str, person: Actor) {
+  @client.send(Server.places.appoint(module_id, person.id, none))
+}
+
+pub fn Actor.maintainer_names(self, module_id: Str) -> List<Text> {
+  @client.send(Server.roster.one(module_id)).maintainers.map(it => copy it.name)
+}
+
+// Returns someone's place as it's shown now.
+pub fn Actor.seat_in(self, module_id: Str) -> Seen<Seat> {
+  module = @client.send(Server.roster.one(module_id))
+  holders = module.maintainers
+  Seen.of(
+    (holders.first_where(it => it.seat.person_id == @id) else panic("they have no place")).seat
+  )
+}
