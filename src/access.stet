@@ -3,7 +3,7 @@
 import calls
 import server/backend { User }
 import ./roles
-import ./state { Module, Place, State }
+import ./state { Module, Place, Review, State }
 
 pub fn is_lead(user: User) -> Bool { roles.with_rank(user.role) is :lead }
 
@@ -18,4 +18,18 @@ pub fn person_name(db: State, id: Str) -> Text {
 pub fn place(db: State, module_id: Str, person_id: Str) -> Place {
   db.places.get((module_id, person_id))
     else fail calls.not_found("They no longer have a place in that module.")
+}
+
+// Returns why the user may not delete this review, or none if they may. The log asks this too, so
+// the page offers only what the server would allow.
+pub fn deletion_refusal(user: User, review: Review) -> Str? {
+  if is_lead(user) { return none }
+  if review.reviewer_id != user.id { return "That's someone else's review." }
+  none
+}
+
+pub fn check_may_delete(db: State, user: User, review_id: Str) {
+  review =
+    db.reviews.get(review_id) else fail calls.not_found("That review has already been deleted.")
+  if deletion_refusal(user, review) is some(reason) { fail calls.forbidden(reason) }
 }

@@ -13,6 +13,9 @@ test "each route keeps users apart" with scenarios {
     :shared("/_calls/account/join"),
     :shared("/_calls/reset/*"),
     :shared("/_calls/modules/list"),
+    :shared("/_calls/account/everyone"),
+    :shared("/_calls/reviews/list"),
+    :shared_input("/_calls/reviews/log", "module_id"),
     :shared("/_calls/roster/*"),
   ])
 }

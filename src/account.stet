@@ -1,5 +1,6 @@
 // Joining, signing in, and a user's own account.
 import calls
+import unicode
 import server/backend { Password, Session, User }
 import ../share/joining { anyone_may_join }
 import ./access
@@ -14,6 +15,13 @@ pub data Me { id: Text, name: Text, is_lead: Bool }
 
 export query me(user: User, db: State) -> Me {
   Me { id: user.id, name: name_of(db, user.id), is_lead: access.is_lead(user) }
+}
+
+pub data Named { id: Text, name: Text }
+
+export query everyone(_user: User, db: State) -> List<Named> {
+  named = db.names.all().map(row => Named { id: row.key(), name: row.value() })
+  named.sorted_by(it => unicode.name_key(it.name))
 }
 
 // The page calls this twice: the first call mails a code, and the second brings it. Without that, a

@@ -1,12 +1,14 @@
 // What the scenes share, for setting up a project. A scene starts on March 1, 2027.
 import calls { Seen }
 import time { Date }
+import extra/data_table { Query }
 import server/scenarios { TestClient }
 import ./account { joined, signed_in }
 import ./modules
 import ./places
+import ./reviews { NewReview }
 import ./roster { Seat }
-import ./state { ModuleName, Settings }
+import ./state { ModuleName, Settings, Subject }
 
 pub data Actor { client: TestClient, id: Text }
 
@@ -31,6 +33,15 @@ pub fn Actor.list_veterans(self, module_id: Str, veterans: [Actor]) {
 
 pub fn Actor.appoint(self, module_id: Str, person: Actor) {
   @client.send(Server.places.appoint(module_id, person.id, none))
+}
+
+// Logs a review that was done `age` days ago.
+pub fn Actor.review(self, module_id: Str, age: Int, subject: Subject = "A change") {
+  @client.send(Server.reviews.log(NewReview { module_id, subject, done_on: days_ago(age) }))
+}
+
+pub fn Actor.newest_review_id(self) -> Text {
+  copy @client.send(Server.reviews.list(Query { filter: "reviewer:{@id}" })).rows[0].id
 }
 
 pub fn Actor.maintainer_names(self, module_id: Str) -> List<Text> {

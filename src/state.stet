@@ -17,6 +17,14 @@ pub type Summary = Text where it.char_count() <= 200, "Keep this to 200 characte
 pub type Minimum = Int where 1 <= it <= 20, "Choose a number from 1 to 20."
 pub type WindowDays = Int where 7 <= it <= 730, "Choose from 7 to 730 days."
 
+pub type Subject = Text
+  where not it.is_blank() and it.char_count() <= 200,
+    "Say what you reviewed, in up to 200 characters."
+
+pub type Link = Text
+  where it.size <= 2_000 and (it.starts_with("https://") or it.starts_with("http://")),
+    "Enter a web address that starts with https://."
+
 pub data Settings {
   name: ModuleName,
   summary: Summary = "",
@@ -46,15 +54,40 @@ pub PlaceIndexes is store.Indexes<PlaceKey, Place> {
   fn add_keys(edit self, ids: PlaceKey, _place: Place) { @maintained_module.add(ids.0) }
 }
 
+pub data Review {
+  module_id: Text,
+  reviewer_id: Text,
+  subject: Subject,
+  link: Link? = none,
+  done_on: Date,
+  logged_at: Moment,
+}
+
+pub data ReviewIndexes { day: store.Index<Date>, place_day: store.Index<(Text, Text, Date)> }
+
+pub ReviewIndexes is store.Indexes<Text, Review> {
+  fn add_keys(edit self, _id: Text, review: Review) {
+    @day.add(review.done_on)
+    @place_day.add((review.module_id, review.reviewer_id, review.done_on))
+  }
+}
+
+pub type Reviews = store.Table<Text, Review, store.InMemory, ReviewIndexes>
+
 // Everyone who is signed in may see all of these rows. Email addresses, which only leads may see,
 // are kept apart from them by server/members.
 pub type State {
   pub names: store.Table<Text, UserName> = store.Table(),  // by person id
   pub modules: store.Table<Text, Module, store.InMemory, ModuleIndexes> = store.Table(),  // by id
   pub places: store.Table<PlaceKey, Place, store.InMemory, PlaceIndexes> = store.Table(),
+  pub reviews: Reviews = store.Table(),  // by id
 }
 
 pub State is store.Tables
+
+pub fn State.module_name(self, id: Str) -> Text {
+  @modules.get(id)?.settings.name else panic("a module is never deleted")
+}
 
 pub fn State.maintainer_count(self, module_id: Str) -> Int {
   @places.count_by(it => it.maintained_module, module_id)
@@ -79,7 +112,7 @@ pub State is saved_state.Stored {
   // This runs after every change, and if a rule is broken, nothing is saved. A rule that has a
   // `proved require` is also proved for every mutation.
   fn rules(before: State, after: State, edit tx: saved_state.Tx) {
-    State { names, modules, places } = after
+    State { names, modules, places, reviews } = after
     is_lead = tx.role >= Role.lead.rank()
 
     only_own_name = names.all_changes(before.names, (person_id, _, _) => person_id == tx.user_id)
@@ -104,5 +137,18 @@ pub State is saved_state.Stored {
 
     kept_minimum = tx.keeps_rule("nobody leaves a module below its minimum", has_enough)
     proved require kept_minimum
+
+    are_honest = reviews.all_new_values(
+      before.reviews,
+      review => (review.reviewer_id, review.done_on),
+      ((reviewer_id, done_on)) => reviewer_id == tx.user_id and done_on <= time.date(tx.now),
+    )
+    kept_reviews =
+      tx.keeps_rule("nobody logs a review for someone else, or ahead of time", are_honest)
+    proved require kept_reviews
+
+    only_own_reviews =
+      reviews.all_old_rows(before.reviews, review => review.reviewer_id == tx.user_id)
+    tx.guard_rule("only a lead deletes someone else's review", is_lead or only_own_reviews)
   }
 }

@@ -7,6 +7,10 @@ fn days_ago(count: Int) -> Date { time.date(now - 24h * count) }
 
 fn veteran() -> Place { Place { since: days_ago(400) } }
 
+fn review(reviewer_id: Str, module_id: Str, age: Int) -> Review {
+  Review { module_id, reviewer_id, subject: "A change", done_on: days_ago(age), logged_at: now }
+}
+
 // The parser needs two maintainers, and has Ann, Bo and Cy. Di maintains the lexer.
 fn sample_state() -> State {
   var db = State {}
@@ -14,6 +18,7 @@ fn sample_state() -> State {
   db.modules.put("lexer", Module { settings: Settings { name: "lexer", minimum: 1 } })
   for id in ["ann", "bo", "cy"] { db.places.put(("parser", id), veteran()) }
   db.places.put(("lexer", "di"), veteran())
+  db.reviews.put("cy's", review("cy", "parser", 89))
   db
 }
 
@@ -54,4 +59,17 @@ test "a removal can't leave a module below its minimum" {
   })
 
   expect broken == "nobody leaves a module below its minimum"
+}
+
+test "nobody logs a review for someone else, or ahead of time" {
+  rule = "nobody logs a review for someone else, or ahead of time"
+  expect broken_rule("ann", db => db.reviews.put("new", review("ann", "parser", 0))) == ""
+  expect broken_rule("lead", db => db.reviews.put("new", review("ann", "parser", 0))) == rule
+  expect broken_rule("ann", db => db.reviews.put("new", review("ann", "parser", -1))) == rule
+}
+
+test "only a lead deletes someone else's review" {
+  expect broken_rule(each("cy", "lead"), db => db.reviews.remove("cy's")) == ""
+  expect broken_rule("ann", db => db.reviews.remove("cy's"))
+    == "only a lead deletes someone else's review"
 }

@@ -7,6 +7,7 @@ import ./accounts_screen
 import ./module_screen
 import ./overview_screen
 import ./reset_screens
+import ./reviews_screen
 import ./sign_in { SignInForm }
 
 // The page's settings, which an ordinary app leaves as they are.

@@ -49,6 +49,7 @@ view AppointDialog(module: Roster, on.close) {
   live options = @accounts.map(everyone => choices(everyone, module, @typed))
 
   <FormDialog title="New maintainer for {module.settings.name}" on.close={on.close()}>
+    // allow(unchecked-edit): This only adds a maintainer, and shows nothing that it replaces.
     <form
       on.submit={
         await Server.places.appoint(module.id, form)

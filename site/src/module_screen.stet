@@ -5,6 +5,7 @@ import ../../src/roster { Roster }
 import ./layout { Shell }
 import ./maintainer_list { MaintainerList }
 import ./module_forms { SettingsDialog }
+import ./review_form { LogReviewButton }
 
 view ModuleScreen(id: Text) at "/modules/{id}" in Shell {
   live me = await Server.account.me()
@@ -30,6 +31,7 @@ view ModuleHeader(module: Roster, me: Me) {
         <Icon name={icons.settings}/>"Settings"
       </button>
     }
+    <LogReviewButton module_id={module.id} class="primary"/>
   </header>
   if @is_editing {
     <SettingsDialog module={module} on.close={@is_editing = false}/>

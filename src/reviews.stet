@@ -1,0 +1,99 @@
+// The log of reviews, which every contributor adds to.
+import calls
+import fields
+import text_search
+import time { Date }
+import unicode
+import extra/data_table { Query, ServerPage }
+import server/backend { Tx, User }
+import ./access
+import ./account { name_of }
+import ./state { Link, Review, State, Subject }
+
+pub data NewReview { module_id: Text, subject: Subject, link: Link? = none, done_on: Date }
+
+pub data ListedReview {
+  id: Text,
+  module_id: Text,
+  module: Text,
+  reviewer_id: Text,
+  reviewer: Text,
+  subject: Text,
+  link: Text?,
+  done_on: Date,
+  may_delete: Bool,
+}
+
+pub ListedReview is fields.Fields
+
+export mutation log(edit db: State, edit tx: Tx, entry: NewReview) {
+  NewReview { module_id, subject, link, done_on } = entry
+  _ = access.module(db, module_id)
+  if done_on > time.date(tx.now) {
+    fail calls.invalid("That day hasn't come yet, in UTC.", field: "done_on")
+  }
+
+  review = Review { module_id, reviewer_id: tx.user_id, subject, link, done_on, logged_at: tx.now }
+  if is_logged(db, review) {
+    fail calls.invalid("You've already logged that review for that day.", field: "subject")
+  }
+
+  db.reviews.insert(tx.new_id(), review)
+}
+
+fn is_logged(db: State, review: Review) -> Bool {
+  same_day = db.reviews.all_with_key(
+    it => it.place_day,
+    (review.module_id, review.reviewer_id, review.done_on),
+  )
+  same_day.values()
+    .any(other => unicode.name_key(other.subject) == unicode.name_key(review.subject))
+}
+
+// A review is never edited, so its id is enough to say what the person saw.
+export mutation delete(user: User, edit db: State, id: Text) {
+  access.check_may_delete(db, user, id)
+  db.reviews.remove(id)
+}
+
+// Sorts by date, searches the subjects, and filters by the ids of modules and reviewers.
+export query list(user: User, db: State, query: Query) -> ServerPage<ListedReview> {
+  var ids = matching_ids(db, query)
+  if query.order("-done_on").is_descending { ids.reverse() }
+
+  page = query.page_of(ids)
+  rows = db.reviews.get_all(page.rows).map(((id, review)) => listed(db, user, id, review))
+  ServerPage { rows, total: page.total, query: page.query }
+}
+
+// The oldest comes first.
+fn matching_ids(db: State, query: Query) -> List<Text> {
+  words = query.search_words()
+  (module_ids, reviewer_ids) = (query.filter_values("module"), query.filter_values("reviewer"))
+  var ids = List<Text>()
+  for row in db.reviews.all_by(it => it.day) {
+    is_match = row.read(
+      review => (module_ids.is_empty() or module_ids.has(review.module_id))
+        and (reviewer_ids.is_empty() or reviewer_ids.has(review.reviewer_id))
+        and words.all(word => text_search.contains(review.subject, word))
+    )
+
+    if is_match { ids.push(row.key()) }
+  }
+
+  ids
+}
+
+fn listed(db: State, user: User, id: Str, review: Review) -> ListedReview {
+  ListedReview {
+    id,
+    module_id: review.module_id,
+    module: db.module_name(review.module_id),
+    reviewer_id: review.reviewer_id,
+    reviewer: name_of(db, review.reviewer_id),
+    subject: review.subject,
+    link: review.link,
+    done_on: review.done_on,
+    may_delete: access.deletion_refusal(user, review) is none,
+  }
+}

@@ -1,0 +1,84 @@
+import test_tabs { css }
+import server/scenarios { wait }
+import ./helpers { contributor, days_ago, the_lead }
+import ./main { play }
+
+with scenarios
+
+test "a contributor logs a review, and is told about each mistake" with test_tabs {
+  play(() => {
+    (parser, ann) = (the_lead().add_module("parser"), contributor("Ann"))
+    ann.review(parser, 0, subject: "#1 Old news")
+    tab = ann.client.open_tab("/modules/{parser}")
+    tab.click("Log a review")
+    tab.type("What you reviewed", " #1 old NEWS")
+    tab.type("Link (optional)", "javascript:alert(1)")
+    tab.click("Log review")
+    expect tab.is_visible("Enter a web address that starts with https://.")
+    tab.type("Link (optional)", "https://forge.example/2")
+    tab.click("Log review")
+    expect tab.is_visible("You've already logged that review for that day.")
+    tab.type("What you reviewed", "#2 Faster floats")
+    tab.type("Day", "2027-03-02")
+    tab.click("Log review")
+    expect tab.is_visible("That day hasn't come yet, in UTC.")
+    tab.type("Day", "2027-02-27")
+    tab.click("Log review")
+
+    tab.click("Reviews")
+    expect tab.texts(css("tbody td")) == [
+      "#1 Old news", "parser", "Ann", "Mar 1, 2027", "", "#2 Faster floats", "parser", "Ann",
+      "Feb 27, 2027", "",
+    ]
+    expect tab.attribute("#2 Faster floats", "href") == "https://forge.example/2"
+  })
+}
+
+test "a review is logged once, whatever the network does" with test_tabs {
+  play(() => {
+    (parser, ann) = (the_lead().add_module("parser"), contributor("Ann"))
+    tab = ann.client.open_tab("/modules/{parser}")
+    tab.click("Log a review")
+    tab.type("What you reviewed", "#1")
+    tab.set_network(each(:lost_request(1), :lost_reply(1), :repeat(5s)))
+    tab.click("Log review")
+    wait(45s)
+    expect ann.client.send(Server.reviews.list(Query {})).total == 1
+    expect not tab.is_visible("Log review")
+  })
+}
+
+test "the log is filtered, searched, sorted and paged" with test_tabs {
+  play(() => {
+    (lead, ann) = (the_lead(), contributor("Ann"))
+    (parser, lexer) = (lead.add_module("parser"), lead.add_module("lexer"))
+    ann.review(parser, 3, subject: "floats")
+    ann.review(lexer, 1, subject: "tabs")
+    lead.review(parser, 2, subject: "hex floats")
+    tab = ann.client.open_tab("/reviews")
+    expect tab.texts(css(".subject")) == ["tabs", "hex floats", "floats"]
+    tab.visit("/reviews?filter=module:{parser},reviewer:{ann.id}")
+    expect tab.texts(css(".subject")) == ["floats"]
+    tab.visit("/reviews?search=FLOAT&sort=done_on")
+    expect tab.texts(css(".subject")) == ["floats", "hex floats"]
+    second = ann.client.send(Server.reviews.list(Query { page: 2, page_size: 2 }))
+    expect second.total == 3 and second.rows.map(it => it.done_on) == [days_ago(3)]
+  })
+}
+
+test "only its reviewer or a lead can delete a review" with test_tabs {
+  play(() => {
+    (lead, ann, bo) = (the_lead(), contributor("Ann"), contributor("Bo"))
+    ann.review(lead.add_module("parser"), 0, subject: "floats")
+    deleting = Server.reviews.delete(ann.newest_review_id())
+    expect not bo.client.open_tab("/reviews").is_visible("Delete floats")
+    expect bo.client.send(deleting) fails e and e.message == "That's someone else's review."
+
+    tab = (if each(true, false) { ann } else { lead }).client.open_tab("/reviews")
+    tab.click("Delete floats")
+    tab.click("Delete")
+    expect tab.is_visible("Nobody has logged a review yet.")
+    expect ann.client.send(deleting) fails e
+      and e.message == "That review has already been deleted."
+  })
+}
