@@ -2,6 +2,7 @@ import server/access_test { Customer }
 import server/scenarios { anonymous }
 import server/two_worlds
 import ./account { joined, signed_in }
+import ./helpers { contributor, the_lead }
 import ./main { play }
 import ./people { invited }
 
@@ -37,18 +38,20 @@ test "only a lead can tell what someone's email address is" with scenarios {
 
 // This is called for each of two users, on one server.
 fn set_up_users(name: Str) -> Customer {
-  (user, signed_out, lead) = (joined(name), joined("old-{name}"), signed_in("lead"))
+  (user, signed_out, lead) = (contributor(name), joined("old-{name}"), the_lead())
   expect signed_out.post("/_calls/sign_out", "").status() == 204
   (leaver, leaver_id) = invited("left-{name}", :lead)
+  module_id = lead.add_module("module {name.size}")
+  user.review(module_id, 1)
   Customer {
-    people: [user],
-    staff: [copy lead],
+    people: [user.client],
+    staff: [copy lead.client],
     staff_only: [
       "/_calls/people/*",
       "/_calls/places/*",
       "/_calls/modules/* except /_calls/modules/list",
     ],
     refused: [(signed_out, "/_calls/account/me")],
-    leavers: [(leaver, lead.new_call(Server.people.set_disabled(leaver_id, true)))],
+    leavers: [(leaver, lead.client.new_call(Server.people.set_disabled(leaver_id, true)))],
   }
 }

@@ -4,10 +4,11 @@ import time { Date }
 import extra/data_table { Query }
 import server/scenarios { TestClient }
 import ./account { joined, signed_in }
+import ./holders { Seat, Standing }
 import ./modules
 import ./places
 import ./reviews { NewReview }
-import ./roster { Seat }
+import ./roster
 import ./state { ModuleName, Settings, Subject }
 
 pub data Actor { client: TestClient, id: Text }
@@ -19,9 +20,9 @@ pub fn contributor(name: Str) -> Actor { actor(joined(name)) }
 
 pub fn days_ago(count: Int) -> Date { time.date(Clock.now() - 24h * count) }
 
-// Returns the id of a new module, whose window is 90 days.
-pub fn Actor.add_module(self, name: ModuleName, minimum: Int = 1) -> Text {
-  @client.send(Server.modules.add(Settings { name, minimum }))
+// Returns the id of a new module.
+pub fn Actor.add_module(self, name: ModuleName, minimum: Int = 1, window_days: Int = 90) -> Text {
+  @client.send(Server.modules.add(Settings { name, minimum, window_days }))
 }
 
 // Lists people as having been maintainers for 400 days.
@@ -56,3 +57,5 @@ pub fn Actor.seat_in(self, module_id: Str) -> Seen<Seat> {
     (holders.first_where(it => it.seat.person_id == @id) else panic("they have no place")).seat
   )
 }
+
+pub fn Actor.standing_in(self, module_id: Str) -> Standing { @seat_in(module_id).value.standing }

@@ -4,7 +4,7 @@ import time { Date }
 import server/backend { Staff, Tx }
 import ./access
 import ./account { name_of }
-import ./roster { Seat }
+import ./holders { Seat }
 import ./state { Place, State }
 
 // `since` is for someone who was already a maintainer before they were listed here.
@@ -33,7 +33,7 @@ export mutation appoint(
 
 // Takes back an appointment that was a mistake.
 export mutation remove(_lead: Staff, edit db: State, seen: Seen<Seat>) {
-  Seat { module_id, person_id } = seen.value
+  Seat { module_id, person_id, .. } = seen.value
   settings = access.module(db, module_id).settings
   _ = access.place(db, module_id, person_id)
   if db.maintainer_count(module_id) <= settings.minimum {

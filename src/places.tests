@@ -29,7 +29,7 @@ test "a lead lists maintainers, including one who hasn't accepted their invitati
     tab.click("Appoint")
     expect tab.texts(css(".maintainers .name")) == ["Bo", "Ann"]
     expect tab.texts(css(".maintainers .person small"))
-      == ["Since May 4, 2020", "Since Mar 1, 2027"]
+      == ["No reviews logged · since May 2020", "No reviews logged · since Mar 2027"]
   })
 }
 

@@ -42,12 +42,11 @@ export mutation log(edit db: State, edit tx: Tx, entry: NewReview) {
 }
 
 fn is_logged(db: State, review: Review) -> Bool {
-  same_day = db.reviews.all_with_key(
-    it => it.place_day,
-    (review.module_id, review.reviewer_id, review.done_on),
+  subject = unicode.name_key(review.subject)
+  theirs = db.reviews.all_with_key(it => it.place, (review.module_id, review.reviewer_id)).values()
+  theirs.any(
+    other => other.done_on == review.done_on and unicode.name_key(other.subject) == subject
   )
-  same_day.values()
-    .any(other => unicode.name_key(other.subject) == unicode.name_key(review.subject))
 }
 
 // A review is never edited, so its id is enough to say what the person saw.

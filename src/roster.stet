@@ -1,15 +1,9 @@
 // A module as the page shows it.
-import time { Date }
-import server/backend { User }
+import server/backend { Now, User }
 import ./access
-import ./account { name_of }
+import ./activity { Window }
+import ./holders { Holder, holder }
 import ./state { Settings, State }
-
-// A place as someone saw it when they made a decision about it.
-pub data Seat { module_id: Text, person_id: Text }
-
-// Someone who has a place in a module.
-pub data Holder { seat: Seat, name: Text, since: Date }
 
 pub data Roster {
   key id: Text,
@@ -17,13 +11,10 @@ pub data Roster {
   maintainers: List<Holder>,  // The longest serving comes first.
 }
 
-export query one(_user: User, db: State, id: Text) -> Roster {
+export query one(_user: User, now: Now, db: State, id: Text) -> Roster {
   settings = access.module(db, id).settings
-  holders = db.places.all().under(id).to_list().map((((_, person_id), place)) => Holder {
-    seat: Seat { module_id: id, person_id },
-    name: name_of(db, person_id),
-    since: place.since,
-  })
-
-  Roster { id, settings, maintainers: holders.sorted_by(it => (it.since, it.name[..])) }
+  window = Window(settings, now)
+  places = db.places.all().under(id).to_list()
+  everyone = places.map((((_, person_id), place)) => holder(db, id, person_id, place, window))
+  Roster { id, settings, maintainers: everyone.sorted_by(it => (it.since, it.name[..])) }
 }

@@ -63,12 +63,12 @@ pub data Review {
   logged_at: Moment,
 }
 
-pub data ReviewIndexes { day: store.Index<Date>, place_day: store.Index<(Text, Text, Date)> }
+pub data ReviewIndexes { day: store.Index<Date>, place: store.Index<PlaceKey> }
 
 pub ReviewIndexes is store.Indexes<Text, Review> {
   fn add_keys(edit self, _id: Text, review: Review) {
     @day.add(review.done_on)
-    @place_day.add((review.module_id, review.reviewer_id, review.done_on))
+    @place.add((review.module_id, review.reviewer_id))
   }
 }
 

@@ -2,8 +2,9 @@
 import calls
 import icons { Icon }
 import widgets/dialog
+import ../../src/holders { Holder }
 import ../../src/places
-import ../../src/roster { Holder, Roster }
+import ../../src/roster { Roster }
 
 pub view PlaceButtons(holder: Holder, module: Roster) {
   live decision = calls.deciding_on(holder.seat)

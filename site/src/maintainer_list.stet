@@ -1,12 +1,13 @@
 // A module's maintainers, and the form that adds one.
 import icons { Icon }
-import locale
 import text_search
 import widgets/combobox { Option }
 import ../../src/account { Me }
+import ../../src/holders { Holder }
 import ../../src/people
 import ../../src/places
-import ../../src/roster { Holder, Roster }
+import ../../src/roster { Roster }
+import ./activity_parts { LastReview, RecentCount, StandingBadge, WeeklyBars, month_of }
 import ./form_parts { Field, FormButtons, FormDialog }
 import ./lead_buttons { PlaceButtons }
 import ./person_link { PersonHeading }
@@ -38,7 +39,13 @@ pub view MaintainerList(module: Roster, me: Me) {
 
 view MaintainerRow(holder: Holder, module: Roster, me: Me) {
   <li tabindex="-1">
-    <PersonHeading name={holder.name}>"Since {locale.date(holder.since)}"</PersonHeading>
+    <PersonHeading name={holder.name}>
+      <LastReview day={holder.last_review}/>
+      " · since {month_of(holder.since)}"
+    </PersonHeading>
+    <WeeklyBars counts={holder.weekly_reviews}/>
+    <RecentCount count={holder.recent_reviews}/>
+    <StandingBadge standing={holder.seat.standing} days_left={holder.days_left}/>
     if me.is_lead { <PlaceButtons holder={holder} module={module}/> }
   </li>
 }

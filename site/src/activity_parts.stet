@@ -1,0 +1,52 @@
+// Small views that say how active someone is.
+import locale
+import time { Date }
+import ../../src/holders { Holder, Standing }
+
+pub table label_of(standing: Standing) -> Str {
+  :idle   => "Idle"
+  :fading => "Going idle"
+  :active => "Active"
+}
+
+table tone_of(standing: Standing) -> Literal {
+  :idle   => "warning"
+  :fading => "fading"
+  :active => "success"
+}
+
+pub view StandingBadge(standing: Standing, days_left: Int) {
+  <span class="badge standing {tone_of(standing)}">
+    if standing is :fading {
+      "Idle in {days_left.with_noun("day", "days")}"
+    } else {
+      {label_of(standing)}
+    }
+  </span>
+}
+
+pub fn month_of(day: Date) -> Text { "{locale.date(day, :short_month)} {day.year}" }
+
+pub view LastReview(day: Date?) {
+  if day is some(reviewed_on) {
+    "Last review {locale.date(reviewed_on)}"
+  } else {
+    "No reviews logged"
+  }
+}
+
+// Every row has the same scale, so that people can be compared at a glance.
+const tallest_week = 4
+
+// A bar for each week, with the latest on the right.
+pub view WeeklyBars(counts: [Int]) {
+  live label = "{counts.sum().with_noun("review", "reviews")} in the last {counts.size} weeks"
+
+  <span class="weeks wide-only" role="img" aria-label={@label} data-tip={@label}>
+    for week, count in counts key week { <span class="week-{min(count, tallest_week)}"></span> }
+  </span>
+}
+
+pub view RecentCount(count: Int) {
+  <span class="recent"><b>"{count}"</b>" recent"</span>
+}
