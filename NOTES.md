@@ -30,7 +30,7 @@ The brief is silent on these. Each says what the app does for now.
 - Days are counted in UTC.
 - A maintainer is idle once a whole window has passed since their last review in the module. With 90 days, a review 89 days ago keeps them active, and one 90 days ago doesn't. They're warned in the window's last quarter.
 - An appointment or a return starts a fresh window. A lead may give a past date for someone who was already a maintainer, and the window then runs from that date.
-- Successors are ranked by how many reviews they did in the module within its window. A tie goes to the later review, and then to the name. The module's own maintainers and emeriti aren't ranked.
+- Successors are ranked by how many reviews they did in the module within its window. A tie goes to the later review, and then to whoever logged first. The module's own maintainers and emeriti aren't ranked.
 - A lead may appoint anyone with an account, ranked or not, even before they've accepted their invitation.
 - A module has a vacancy for each maintainer that it needs and doesn't have, leaving out those who wait to retire. So a new module, or one whose minimum was raised, has vacancies too.
 - A module is at risk if it has no vacancy, but fewer active maintainers than its minimum.

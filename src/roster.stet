@@ -1,14 +1,26 @@
 // A module as the page shows it.
+import time { Date }
 import server/backend { Now, User }
 import ./access
+import ./account { name_of }
 import ./activity { Window }
 import ./holders { Holder, holder }
+import ./ranking
 import ./state { Settings, State }
+
+pub data Successor {
+  key person_id: Text,
+  name: Text,
+  recent_reviews: Int,
+  last_review: Date?,
+  weekly_reviews: List<Int>,
+}
 
 pub data Roster {
   key id: Text,
   settings: Settings,
-  maintainers: List<Holder>,  // The longest serving comes first.
+  maintainers: List<Holder>,    // The longest serving comes first.
+  successors: List<Successor>,  // The best comes first.
 }
 
 export query one(_user: User, now: Now, db: State, id: Text) -> Roster {
@@ -16,5 +28,23 @@ export query one(_user: User, now: Now, db: State, id: Text) -> Roster {
   window = Window(settings, now)
   places = db.places.all().under(id).to_list()
   everyone = places.map((((_, person_id), place)) => holder(db, id, person_id, place, window))
-  Roster { id, settings, maintainers: everyone.sorted_by(it => (it.since, it.name[..])) }
+  Roster {
+    id,
+    settings,
+    maintainers: everyone.sorted_by(it => (it.since, it.name[..])),
+    successors: successors_in(db, id, window),
+  }
+}
+
+fn successors_in(db: State, module_id: Str, window: Window) -> List<Successor> {
+  ranking.successors(db, module_id, window).map(score => Successor {
+    person_id: score.person_id,
+    name: name_of(db, score.person_id),
+    recent_reviews: score.reviews,
+    last_review: score.last_review,
+    weekly_reviews: activity.weekly_counts(
+      activity.reviews_by(db.reviews, module_id, score.person_id),
+      window,
+    ),
+  })
 }

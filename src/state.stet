@@ -63,11 +63,16 @@ pub data Review {
   logged_at: Moment,
 }
 
-pub data ReviewIndexes { day: store.Index<Date>, place: store.Index<PlaceKey> }
+pub data ReviewIndexes {
+  day: store.Index<Date>,
+  module: store.Index<Text>,
+  place: store.Index<PlaceKey>,
+}
 
 pub ReviewIndexes is store.Indexes<Text, Review> {
   fn add_keys(edit self, _id: Text, review: Review) {
     @day.add(review.done_on)
+    @module.add(review.module_id)
     @place.add((review.module_id, review.reviewer_id))
   }
 }

@@ -4,7 +4,21 @@ import icons { Icon }
 import widgets/dialog
 import ../../src/holders { Holder }
 import ../../src/places
-import ../../src/roster { Roster }
+import ../../src/roster { Roster, Successor }
+
+pub view AppointButton(successor: Successor, module: Roster) {
+  live label = "Appoint {successor.name} to {module.settings.name}"
+
+  action appoint() {
+    skip if running
+
+    if await dialog.confirm("{@label}?", accept: "Appoint") {
+      await Server.places.appoint(module.id, successor.person_id, none)
+    }
+  }
+
+  <button class="small" aria-label={@label} on.click={appoint()}>"Appoint"</button>
+}
 
 pub view PlaceButtons(holder: Holder, module: Roster) {
   live decision = calls.deciding_on(holder.seat)

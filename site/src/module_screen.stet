@@ -6,6 +6,7 @@ import ./layout { Shell }
 import ./maintainer_list { MaintainerList }
 import ./module_forms { SettingsDialog }
 import ./review_form { LogReviewButton }
+import ./successor_list { SuccessorList }
 
 view ModuleScreen(id: Text) at "/modules/{id}" in Shell {
   live me = await Server.account.me()
@@ -15,6 +16,7 @@ view ModuleScreen(id: Text) at "/modules/{id}" in Shell {
   <main class="flow">
     <ModuleHeader module={@module} me={@me}/>
     <MaintainerList module={@module} me={@me}/>
+    <SuccessorList module={@module} me={@me}/>
   </main>
 }
 

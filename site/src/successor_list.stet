@@ -1,0 +1,33 @@
+// A module's possible successors, best first.
+import ../../src/account { Me }
+import ../../src/roster { Roster }
+import ./activity_parts { LastReview, RecentCount, WeeklyBars }
+import ./lead_buttons { AppointButton }
+import ./person_link { PersonHeading }
+
+pub view SuccessorList(module: Roster, me: Me) {
+  live period = "in the last {module.settings.window_days} days"
+
+  <section class="successors">
+    <hgroup>
+      <h2>"Possible successors"</h2>
+      <p>"Ranked by their reviews in this module {@period}."</p>
+    </hgroup>
+    if module.successors.is_empty() {
+      <p class="empty">"Nobody else has logged a review here {@period}."</p>
+    }
+    <ol class="list">
+      for i, successor in module.successors {
+        <li>
+          <span class="rank">"{i + 1}"</span>
+          <PersonHeading name={successor.name}>
+            <LastReview day={successor.last_review}/>
+          </PersonHeading>
+          <WeeklyBars counts={successor.weekly_reviews}/>
+          <RecentCount count={successor.recent_reviews}/>
+          if me.is_lead { <AppointButton successor={successor} module={module}/> }
+        </li>
+      }
+    </ol>
+  </section>
+}

@@ -1,0 +1,46 @@
+import test_tabs { css }
+import server/scenarios
+import ./helpers { contributor, the_lead }
+import ./main { play }
+
+with scenarios
+
+test "successors are ranked by their recent reviews in this module alone" with test_tabs {
+  play(() => {
+    lead = the_lead()
+    (ann, bo, cy, di) =
+      (contributor("Ann"), contributor("Bo"), contributor("Cy"), contributor("Di"))
+    (parser, lexer) = (lead.add_module("parser"), lead.add_module("lexer"))
+    lead.appoint(parser, lead)
+    for age in 0..5 { lead.review(parser, age) }
+
+    // Ann would win if her old reviews counted, or those in the lexer. They'd win her the tie too.
+    for age in [9, 90, 91, 92] { ann.review(parser, age) }
+    for age in 0..4 { ann.review(lexer, age) }
+    bo.review(parser, 8)
+    for age in [30, 89] { cy.review(parser, age) }
+    di.review(lexer, 0)
+
+    tab = ann.client.open_tab("/modules/{parser}")
+    expect tab.texts(css(".successors .rank")) == ["1", "2", "3"]
+    expect tab.texts(css(".successors .name")) == ["Cy", "Bo", "Ann"]
+    expect tab.texts(css(".successors .recent b")) == ["2", "1", "1"]
+    expect tab.texts(css(".successors small"))
+      == ["Last review Jan 30, 2027", "Last review Feb 21, 2027", "Last review Feb 20, 2027"]
+    expect tab.count(css(".successors button")) == 0
+  })
+}
+
+test "a lead appoints a successor from the ranking" with test_tabs {
+  play(() => {
+    (lead, ann) = (the_lead(), contributor("Ann"))
+    parser = lead.add_module("parser", window_days: 30)
+    ann.review(parser, 29)
+    lead.review(parser, 30)
+    tab = lead.client.open_tab("/modules/{parser}")
+    tab.click("Appoint Ann to parser")
+    tab.click(css("dialog button", text: "Appoint"))
+    expect tab.texts(css(".maintainers .name")) == ["Ann"] and ann.standing_in(parser) is :active
+    expect tab.is_visible("Nobody else has logged a review here in the last 30 days.")
+  })
+}
