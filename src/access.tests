@@ -2,9 +2,11 @@ import server/access_test { Customer }
 import server/scenarios { anonymous }
 import server/two_worlds
 import ./account { joined, signed_in }
-import ./helpers { contributor, the_lead }
+import ./helpers { Actor, contributor, the_lead }
 import ./main { play }
 import ./people { invited }
+import ./places
+import ./retirement
 
 // This finds each export by itself, and fails if a contributor can change what's another's, or use
 // what's only for leads.
@@ -41,17 +43,27 @@ fn set_up_users(name: Str) -> Customer {
   (user, signed_out, lead) = (contributor(name), joined("old-{name}"), the_lead())
   expect signed_out.post("/_calls/sign_out", "").status() == 204
   (leaver, leaver_id) = invited("left-{name}", :lead)
-  module_id = lead.add_module("module {name.size}")
-  user.review(module_id, 1)
+  use_each_decision(lead, user, "module {name.size}")
   Customer {
     people: [user.client],
     staff: [copy lead.client],
     staff_only: [
       "/_calls/people/*",
       "/_calls/places/*",
+      "/_calls/retirement/*",
       "/_calls/modules/* except /_calls/modules/list",
     ],
     refused: [(signed_out, "/_calls/account/me")],
     leavers: [(leaver, lead.client.new_call(Server.people.set_disabled(leaver_id, true)))],
   }
+}
+
+// The test can't make up a decision that names a real place, so this shows it one of each kind.
+fn use_each_decision(lead: Actor, user: Actor, module_name: Str) {
+  module_id = lead.add_module(module_name)
+  lead.list_veterans(module_id, [user, lead])
+  lead.client.send(Server.places.remove(lead.seat_in(module_id)))
+  _ = lead.retire(module_id, user)
+  lead.client.send(Server.retirement.call_off(user.seat_in(module_id)))
+  user.review(module_id, 100)
 }

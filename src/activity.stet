@@ -1,6 +1,6 @@
 // Who has gone idle where.
 import time { Date }
-import ./state { Place, Review, Reviews, Settings, State, WindowDays }
+import ./state { Place, PlaceKey, Review, Reviews, Settings, WindowDays }
 
 // The days that count as recent in a module, which end today.
 pub data Window { today: Date, days: WindowDays }
@@ -25,18 +25,28 @@ pub fn latest_day(reviews: [Review]) -> Date? {
   reviews.max_by(review => review.done_on.day_number())?.done_on
 }
 
-pub fn is_idle(db: State, module_id: Str, person_id: Str, place: Place, window: Window) -> Bool {
-  // Only a recent start, or their own recent review in this very module, keeps someone active.
-  spec has_reviewed = any id: Text {
-    db.reviews.row(id) is some(review)
-      and review.module_id == module_id
-      and review.reviewer_id == person_id
+// Only a recent start, or their own recent review in this very module, keeps someone active.
+pub spec fn has_gone_quiet(reviews: Reviews, ids: PlaceKey, since: Date, window: Window) -> Bool {
+  has_reviewed = any id: Text {
+    reviews.row(id) is some(review)
+      and review.module_id == ids.0
+      and review.reviewer_id == ids.1
       and window.covers(review.done_on)
   }
 
-  claim result == not (window.covers(place.since) or has_reviewed)
+  not (window.covers(since) or has_reviewed)
+}
 
-  reviewed_on = latest_day(reviews_by(db.reviews, module_id, person_id))
+pub fn is_idle(
+  reviews: Reviews,
+  module_id: Str,
+  person_id: Str,
+  place: Place,
+  window: Window,
+) -> Bool {
+  claim result == has_gone_quiet(reviews, (module_id, person_id), place.since, window)
+
+  reviewed_on = latest_day(reviews_by(reviews, module_id, person_id))
   days_left(place, reviewed_on, window) <= 0
 }
 

@@ -1,12 +1,14 @@
 // What the scenes share, for setting up a project. A scene starts on March 1, 2027.
-import calls { Seen }
+import calls { Edit, Seen }
 import time { Date }
 import extra/data_table { Query }
 import server/scenarios { TestClient }
 import ./account { joined, signed_in }
 import ./holders { Seat, Standing }
 import ./modules
+import ./people { invited }
 import ./places
+import ./retirement { Outcome }
 import ./reviews { NewReview }
 import ./roster
 import ./state { ModuleName, Settings, Subject }
@@ -16,6 +18,7 @@ pub data Actor { client: TestClient, id: Text }
 fn actor(client: TestClient) -> Actor { Actor { client, id: client.send(Server.account.me()).id } }
 
 pub fn the_lead() -> Actor { actor(signed_in("lead")) }
+pub fn second_lead() -> Actor { actor(invited("deputy", :lead).0) }
 pub fn contributor(name: Str) -> Actor { actor(joined(name)) }
 
 pub fn days_ago(count: Int) -> Date { time.date(Clock.now() - 24h * count) }
@@ -23,6 +26,13 @@ pub fn days_ago(count: Int) -> Date { time.date(Clock.now() - 24h * count) }
 // Returns the id of a new module.
 pub fn Actor.add_module(self, name: ModuleName, minimum: Int = 1, window_days: Int = 90) -> Text {
   @client.send(Server.modules.add(Settings { name, minimum, window_days }))
+}
+
+pub fn Actor.change_settings(self, module_id: Str, change: fn(edit Settings)) {
+  saved = @client.send(Server.roster.one(module_id)).settings
+  var changed = copy saved
+  change(edit changed)
+  _ = @client.send(Server.modules.update(module_id, Edit.of(saved, changed)))
 }
 
 // Lists people as having been maintainers for 400 days.
@@ -34,6 +44,10 @@ pub fn Actor.list_veterans(self, module_id: Str, veterans: [Actor]) {
 
 pub fn Actor.appoint(self, module_id: Str, person: Actor) {
   @client.send(Server.places.appoint(module_id, person.id, none))
+}
+
+pub fn Actor.retire(self, module_id: Str, person: Actor) -> Outcome {
+  @client.send(Server.retirement.retire(person.seat_in(module_id)))
 }
 
 // Logs a review that was done `age` days ago.
@@ -49,10 +63,14 @@ pub fn Actor.maintainer_names(self, module_id: Str) -> List<Text> {
   @client.send(Server.roster.one(module_id)).maintainers.map(it => copy it.name)
 }
 
+pub fn Actor.vacancies_in(self, module_id: Str) -> Int {
+  @client.send(Server.roster.one(module_id)).vacancies
+}
+
 // Returns someone's place as it's shown now.
 pub fn Actor.seat_in(self, module_id: Str) -> Seen<Seat> {
   module = @client.send(Server.roster.one(module_id))
-  holders = module.maintainers
+  holders = module.maintainers + module.emeriti
   Seen.of(
     (holders.first_where(it => it.seat.person_id == @id) else panic("they have no place")).seat
   )

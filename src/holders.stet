@@ -1,11 +1,21 @@
 // Someone's place in a module, as the page shows it.
+import calls { Seen }
 import time { Date }
+import ./access
 import ./account { name_of }
 import ./activity { Window }
 import ./state { Place, State }
 
 // Someone who is `fading` is still active, but is in the last quarter of their window.
-pub type Standing = idle | fading | active
+pub type Standing = retiring | idle | fading | active | emeritus
+
+table in_words(standing: Standing) -> Str {
+  :retiring => "waiting to retire"
+  :idle     => "idle"
+  :fading   => "close to going idle"
+  :active   => "active"
+  :emeritus => "emeritus"
+}
 
 // A place as someone saw it when they made a decision about it.
 pub data Seat { module_id: Text, person_id: Text, standing: Standing }
@@ -24,12 +34,12 @@ pub fn holder(db: State, module_id: Str, person_id: Str, place: Place, window: W
   reviews = activity.reviews_by(db.reviews, module_id, person_id)
   last_review = activity.latest_day(reviews)
   days_left = activity.days_left(place, last_review, window)
-  standing: Standing = if activity.is_idle(db, module_id, person_id, place, window) {
-    :idle
-  } else if days_left * 4 <= window.days {
-    :fading
-  } else {
-    :active
+  standing: Standing = match place.status {
+    :retiring(_) => :retiring
+    :emeritus(_) => :emeritus
+    :serving if activity.is_idle(db.reviews, module_id, person_id, place, window) => :idle
+    :serving if days_left * 4 <= window.days => :fading
+    :serving => :active
   }
 
   Holder {
@@ -41,4 +51,14 @@ pub fn holder(db: State, module_id: Str, person_id: Str, place: Place, window: W
     days_left,
     weekly_reviews: activity.weekly_counts(reviews, window),
   }
+}
+
+// Returns the place that a lead is deciding on, unless their screen was out of date.
+pub fn place_as_seen(db: State, seen: Seen<Seat>, window: Window) -> Place {
+  Seat { module_id, person_id, .. } = seen.value
+  place = access.place(db, module_id, person_id)
+  current = holder(db, module_id, person_id, place, window)
+  news = "{current.name} is now {in_words(current.seat.standing)} in {db.module_name(module_id)}"
+  seen.check_unchanged(current.seat, message: "Nothing was saved, since {news}.")
+  place
 }

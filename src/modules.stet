@@ -3,6 +3,7 @@ import calls { Edit }
 import unicode
 import server/backend { Staff, Tx, User }
 import ./access
+import ./retirement
 import ./state { Module, ModuleName, Settings, State }
 
 pub data ListedModule { key id: Text, settings: Settings }
@@ -20,10 +21,17 @@ export mutation add(_lead: Staff, edit db: State, edit tx: Tx, settings: Setting
   id
 }
 
-export mutation update(_lead: Staff, edit db: State, id: Text, change: Edit<Settings>) -> Settings {
+export mutation update(
+  _lead: Staff,
+  edit db: State,
+  edit tx: Tx,
+  id: Text,
+  change: Edit<Settings>,
+) -> Settings {
   module = access.module(db, id)
   settings = with_free_name(db, id, change.over(module.settings))
   db.modules.put(id, Module { settings })
+  retirement.settle(edit db, edit tx, id)
   settings
 }
 

@@ -1,10 +1,12 @@
-// Changes to who maintains a module.
+// Appointing maintainers, and taking an appointment back.
 import calls { Seen }
 import time { Date }
 import server/backend { Staff, Tx }
 import ./access
 import ./account { name_of }
+import ./activity { Window }
 import ./holders { Seat }
+import ./retirement
 import ./state { Place, State }
 
 // `since` is for someone who was already a maintainer before they were listed here.
@@ -18,8 +20,11 @@ export mutation appoint(
 ) {
   module = access.module(db, module_id)
   name = access.person_name(db, person_id)
-  if db.places.has((module_id, person_id)) {
-    fail calls.invalid("{name} already maintains {module.settings.name}.")
+  match db.places.get((module_id, person_id))?.status {
+    some(:emeritus(_)) =>
+      fail calls.invalid("{name} is emeritus here, and can return by logging a new review.")
+    some(_) => fail calls.invalid("{name} already maintains {module.settings.name}.")
+    none => {}
   }
 
   today = time.date(tx.now)
@@ -29,13 +34,15 @@ export mutation appoint(
   }
 
   db.places.insert((module_id, person_id), Place { since: first_day })
+  retirement.settle(edit db, edit tx, module_id)
 }
 
 // Takes back an appointment that was a mistake.
-export mutation remove(_lead: Staff, edit db: State, seen: Seen<Seat>) {
+export mutation remove(_lead: Staff, edit db: State, edit tx: Tx, seen: Seen<Seat>) {
   Seat { module_id, person_id, .. } = seen.value
   settings = access.module(db, module_id).settings
-  _ = access.place(db, module_id, person_id)
+  place = holders.place_as_seen(db, seen, Window(settings, tx.now))
+  if place.status is :emeritus(_) { fail calls.invalid("An emeritus title can't be taken away.") }
   if db.maintainer_count(module_id) <= settings.minimum {
     fail calls.invalid(
       "That would leave {settings.name} below its minimum of {settings.minimum}. Appoint someone else first."

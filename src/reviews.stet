@@ -8,6 +8,7 @@ import extra/data_table { Query, ServerPage }
 import server/backend { Tx, User }
 import ./access
 import ./account { name_of }
+import ./retirement
 import ./state { Link, Review, State, Subject }
 
 pub data NewReview { module_id: Text, subject: Subject, link: Link? = none, done_on: Date }
@@ -39,6 +40,7 @@ export mutation log(edit db: State, edit tx: Tx, entry: NewReview) {
   }
 
   db.reviews.insert(tx.new_id(), review)
+  retirement.settle(edit db, edit tx, module_id)
 }
 
 fn is_logged(db: State, review: Review) -> Bool {

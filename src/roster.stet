@@ -6,6 +6,7 @@ import ./account { name_of }
 import ./activity { Window }
 import ./holders { Holder, holder }
 import ./ranking
+import ./retirement
 import ./state { Settings, State }
 
 pub data Successor {
@@ -19,7 +20,9 @@ pub data Successor {
 pub data Roster {
   key id: Text,
   settings: Settings,
-  maintainers: List<Holder>,    // The longest serving comes first.
+  vacancies: Int,
+  maintainers: List<Holder>,  // The longest serving comes first.
+  emeriti: List<Holder>,
   successors: List<Successor>,  // The best comes first.
 }
 
@@ -27,11 +30,14 @@ export query one(_user: User, now: Now, db: State, id: Text) -> Roster {
   settings = access.module(db, id).settings
   window = Window(settings, now)
   places = db.places.all().under(id).to_list()
-  everyone = places.map((((_, person_id), place)) => holder(db, id, person_id, place, window))
+  var everyone = places.map((((_, person_id), place)) => holder(db, id, person_id, place, window))
+  everyone.sort_by(it => (it.since, it.name[..]))
   Roster {
     id,
     settings,
-    maintainers: everyone.sorted_by(it => (it.since, it.name[..])),
+    vacancies: retirement.vacancies(db, id, settings.minimum),
+    maintainers: everyone.filter(it => it.seat.standing is not :emeritus),
+    emeriti: everyone.filter(it => it.seat.standing is :emeritus),
     successors: successors_in(db, id, window),
   }
 }

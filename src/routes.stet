@@ -7,6 +7,7 @@ import ./modules
 import ./people
 import ./places
 import ./reset
+import ./retirement
 import ./reviews
 import ./roster
 import ./state { database }
@@ -25,6 +26,7 @@ pub fn add(edit router: backend.Router) {
   people.add_routes(edit router)
   places.add_routes(edit router)
   reset.add_routes(edit router)
+  retirement.add_routes(edit router)
   reviews.add_routes(edit router)
   roster.add_routes(edit router)
   backend.add_sign_out(edit router, database)

@@ -5,6 +5,7 @@ import server/members
 import server/saved_state
 import server/store
 import ./roles { Role }
+import ./rules
 
 // A form shows the message that follows each `where`.
 pub type UserName = Text
@@ -42,16 +43,22 @@ pub ModuleIndexes is store.Indexes<Text, Module> {
   }
 }
 
+// Someone who is `retiring` is still a maintainer, since the module can't spare them yet.
+pub type Status = serving | retiring(asked_at: Moment) | emeritus(retired_at: Moment)
+
 // One person's place in one module.
-pub data Place { since: Date }
+pub data Place { since: Date, status: Status = :serving }
 
 // The module's id, and then the person's.
 pub type PlaceKey = (Text, Text)
 
-pub data PlaceIndexes { maintained_module: store.Index<Text> }
+pub data PlaceIndexes { maintained_module: store.Index<Text>, blocking_module: store.Index<Text> }
 
 pub PlaceIndexes is store.Indexes<PlaceKey, Place> {
-  fn add_keys(edit self, ids: PlaceKey, _place: Place) { @maintained_module.add(ids.0) }
+  fn add_keys(edit self, ids: PlaceKey, place: Place) {
+    if place.status is not :emeritus(_) { @maintained_module.add(ids.0) }
+    if place.status is :retiring(_) { @blocking_module.add(ids.0) }
+  }
 }
 
 pub data Review {
@@ -98,6 +105,11 @@ pub fn State.maintainer_count(self, module_id: Str) -> Int {
   @places.count_by(it => it.maintained_module, module_id)
 }
 
+// Counts the module's maintainers who are waiting to retire.
+pub fn State.waiting_count(self, module_id: Str) -> Int {
+  @places.count_by(it => it.blocking_module, module_id)
+}
+
 pub const database = saved_state.Database<State>.new()
 
 // Users sign in with an email address that they've shown is theirs. Their session is in a cookie.
@@ -117,7 +129,7 @@ pub State is saved_state.Stored {
   // This runs after every change, and if a rule is broken, nothing is saved. A rule that has a
   // `proved require` is also proved for every mutation.
   fn rules(before: State, after: State, edit tx: saved_state.Tx) {
-    State { names, modules, places, reviews } = after
+    State { names, modules, places: _, reviews } = after
     is_lead = tx.role >= Role.lead.rank()
 
     only_own_name = names.all_changes(before.names, (person_id, _, _) => person_id == tx.user_id)
@@ -127,21 +139,20 @@ pub State is saved_state.Stored {
     kept_modules = tx.keeps_rule("only a lead changes a module", is_lead or same_modules)
     proved require kept_modules
 
-    same_people =
-      places.all_changes(before.places, (_, was, now) => was is not none and now is not none)
-    kept_people =
-      tx.keeps_rule("only a lead appoints or removes a maintainer", is_lead or same_people)
+    kept_minimum =
+      tx.keeps_rule("nobody leaves a module below its minimum", rules.keeps_minimums(before, after))
+    proved require kept_minimum
+
+    are_idle = rules.retires_only_the_idle(before, after, tx.now)
+    kept_active = tx.keeps_rule("only an idle maintainer is retired", are_idle)
+    proved require kept_active
+
+    may_decide = is_lead or rules.needs_no_lead(before, after, tx.now)
+    kept_people = tx.keeps_rule("only a lead appoints, removes or retires", may_decide)
     proved require kept_people
 
-    has_enough = places.all_changes(before.places, (ids, was, now) => {
-      has_left = was is not none and now is none
-      not has_left
-        or (modules.get(ids.0) is some(module)
-          and after.maintainer_count(ids.0) >= module.settings.minimum)
-    })
-
-    kept_minimum = tx.keeps_rule("nobody leaves a module below its minimum", has_enough)
-    proved require kept_minimum
+    is_settled = rules.waits_only_if_blocked(before, after)
+    tx.guard_rule("a retirement waits only while it's blocked", is_settled)
 
     are_honest = reviews.all_new_values(
       before.reviews,

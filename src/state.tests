@@ -11,7 +11,12 @@ fn review(reviewer_id: Str, module_id: Str, age: Int) -> Review {
   Review { module_id, reviewer_id, subject: "A change", done_on: days_ago(age), logged_at: now }
 }
 
-// The parser needs two maintainers, and has Ann, Bo and Cy. Di maintains the lexer.
+fn retire(edit db: State, module_id: Str, person_id: Str, status: Status = :emeritus(now)) {
+  db.places.put((module_id, person_id), Place { ..veteran(), status })
+}
+
+// The parser needs two maintainers, and has Ann, Bo and Cy. Di maintains the lexer. Only Cy is
+// active.
 fn sample_state() -> State {
   var db = State {}
   db.modules.put("parser", Module { settings: Settings { name: "parser", minimum: 2 } })
@@ -45,11 +50,12 @@ test "only a lead changes a module" {
     == "only a lead changes a module"
 }
 
-test "only a lead appoints or removes a maintainer" {
-  rule = "only a lead appoints or removes a maintainer"
+test "only a lead appoints, removes or retires" {
+  rule = "only a lead appoints, removes or retires"
   expect broken_rule("lead", db => db.places.put(("parser", "di"), veteran())) == ""
   expect broken_rule("di", db => db.places.put(("parser", "di"), veteran())) == rule
   expect broken_rule("ann", db => db.places.remove(("parser", "bo"))) == rule
+  expect broken_rule(each("ann", "bo"), db => retire(edit db, "parser", "bo")) == rule
 }
 
 test "a removal can't leave a module below its minimum" {
@@ -72,4 +78,25 @@ test "only a lead deletes someone else's review" {
   expect broken_rule(each("cy", "lead"), db => db.reviews.remove("cy's")) == ""
   expect broken_rule("ann", db => db.reviews.remove("cy's"))
     == "only a lead deletes someone else's review"
+}
+
+test "retirements can't leave a module below its minimum" {
+  rule = "nobody leaves a module below its minimum"
+  expect broken_rule("lead", db => retire(edit db, "parser", "ann")) == ""
+  expect broken_rule("lead", db => retire(edit db, "lexer", "di")) == rule
+  expect rule == broken_rule("lead", db => {
+    for id in ["ann", "bo"] { retire(edit db, "parser", id) }
+  })
+}
+
+test "only an idle maintainer is retired" {
+  status = each(Status.emeritus(now), Status.retiring(now))
+  expect broken_rule("lead", db => retire(edit db, "parser", "cy", status))
+    == "only an idle maintainer is retired"
+}
+
+test "a retirement waits only while it's blocked" {
+  expect broken_rule("lead", db => retire(edit db, "lexer", "di", :retiring(now))) == ""
+  expect broken_rule("lead", db => retire(edit db, "parser", "ann", :retiring(now)))
+    == "a retirement waits only while it's blocked"
 }

@@ -4,15 +4,19 @@ import time { Date }
 import ../../src/holders { Holder, Standing }
 
 pub table label_of(standing: Standing) -> Str {
-  :idle   => "Idle"
-  :fading => "Going idle"
-  :active => "Active"
+  :retiring => "Waiting to retire"
+  :idle     => "Idle"
+  :fading   => "Going idle"
+  :active   => "Active"
+  :emeritus => "Emeritus"
 }
 
 table tone_of(standing: Standing) -> Literal {
-  :idle   => "warning"
-  :fading => "fading"
-  :active => "success"
+  :retiring => "danger"
+  :idle     => "warning"
+  :fading   => "fading"
+  :active   => "success"
+  :emeritus => "primary"
 }
 
 pub view StandingBadge(standing: Standing, days_left: Int) {

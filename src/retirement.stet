@@ -1,0 +1,124 @@
+// Moving idle maintainers to emeritus status. A retirement that would leave its module short is
+// saved as waiting, and shows as a vacancy until `settle` can let it through.
+import calls { Seen }
+import server/backend { Staff, Tx }
+import ./access
+import ./account { name_of }
+import ./activity { Window }
+import ./holders { Seat }
+import ./state { Minimum, Place, PlaceKey, Settings, State }
+
+pub type Outcome = retired | blocked
+
+export mutation retire(_lead: Staff, edit db: State, edit tx: Tx, seen: Seen<Seat>) -> Outcome {
+  Seat { module_id, person_id, .. } = seen.value
+  settings = access.module(db, module_id).settings
+  window = Window(settings, tx.now)
+  place = holders.place_as_seen(db, seen, window)
+  name = name_of(db, person_id)
+  if place.status is not :serving {
+    fail calls.invalid("{name}'s retirement has already been saved.")
+  }
+
+  if not activity.is_idle(db.reviews, module_id, person_id, place, window) {
+    fail calls.invalid(
+      "{name} is active in {settings.name}, and only an idle maintainer can be retired."
+    )
+  }
+
+  if can_spare_one(db, module_id, settings) {
+    db.places.put((module_id, person_id), Place { ..place, status: :emeritus(tx.now) })
+    :retired
+  } else {
+    db.places.put((module_id, person_id), Place { ..place, status: :retiring(tx.now) })
+    :blocked
+  }
+}
+
+export mutation call_off(_lead: Staff, edit db: State, edit tx: Tx, seen: Seen<Seat>) {
+  Seat { module_id, person_id, .. } = seen.value
+  settings = access.module(db, module_id).settings
+  place = holders.place_as_seen(db, seen, Window(settings, tx.now))
+  if place.status is not :retiring(_) {
+    fail calls.invalid("{name_of(db, person_id)} isn't waiting to retire.")
+  }
+
+  db.places.put((module_id, person_id), Place { ..place, status: :serving })
+}
+
+// Calls off the waiting retirements of those who are active again, and lets through as many of the
+// rest as the module can spare. Call this after any change that could affect one.
+pub fn settle(edit db: State, edit tx: Tx, module_id: Str) {
+  settings = access.module(db, module_id).settings
+  window = Window(settings, tx.now)
+  spec start = db
+  for person_id in waiting_in_order(db, module_id) {
+    invariant identical(db, State { ..start, places: db.places })
+    invariant every ids: PlaceKey {
+      db.places.row(ids) == start.places.row(ids)
+        or (ids.0 == module_id and was_settled(start, db, ids, settings.minimum, window))
+    }
+
+    settle_one(edit db, (module_id, person_id), settings, window, tx.now)
+  }
+}
+
+fn settle_one(edit db: State, ids: PlaceKey, settings: Settings, window: Window, now: Moment) {
+  claim identical(db, State { ..old db, places: db.places })
+  claim db.places.differs_only_at(old db.places, ids)
+  claim db.places.row(ids) == old db.places.row(ids)
+    or was_settled(old db, db, ids, settings.minimum, window)
+  claim db.maintainer_count(ids.0) >= min(old db.maintainer_count(ids.0), settings.minimum)
+
+  place = db.places.get(ids) else return
+  if place.status is not :retiring(_) { return }
+
+  if not activity.is_idle(db.reviews, ids.0, ids.1, place, window) {
+    db.places.put(ids, Place { ..place, status: :serving })
+  } else if can_spare_one(db, ids.0, settings) {
+    db.places.put(ids, Place { ..place, status: :emeritus(now) })
+  }
+}
+
+// What `settle` does to each place that it changes.
+spec fn was_settled(
+  before: State,
+  after: State,
+  ids: PlaceKey,
+  minimum: Int,
+  window: Window,
+) -> Bool {
+  was = before.places.row(ids) else return false
+  place = after.places.row(ids) else return false
+  was.status is :retiring(_)
+    and place.since == was.since
+    and if activity.has_gone_quiet(before.reviews, ids, was.since, window) {
+      place.status is :emeritus(_)
+        and after.places.rows_with(it => it.maintained_module, ids.0).size() >= minimum
+    } else {
+      place.status is :serving
+    }
+}
+
+fn can_spare_one(db: State, module_id: Str, settings: Settings) -> Bool {
+  db.maintainer_count(module_id) > settings.minimum
+}
+
+// Returns the ids of those who wait to retire, starting with whoever has waited longest.
+fn waiting_in_order(db: State, module_id: Str) -> List<Text> {
+  var waiting = List<(Moment, Text)>()
+  for row in db.places.all().under(module_id) {
+    if row.value().status is :retiring(asked_at) { waiting.push((asked_at, row.key().1)) }
+  }
+
+  waiting.sorted().map(it => copy it.1)
+}
+
+// Returns how many appointments a module needs, to have its minimum once those who wait have gone.
+pub fn vacancies(db: State, module_id: Str, minimum: Minimum) -> Int {
+  // Each blocked retirement is a vacancy.
+  claim if db.maintainer_count(module_id) <= minimum { result >= db.waiting_count(module_id) }
+
+  staying = db.maintainer_count(module_id) - db.waiting_count(module_id)
+  max(0, minimum - staying)
+}

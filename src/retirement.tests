@@ -1,0 +1,128 @@
+import tasks
+import server/scenarios { kill, start, wait }
+import ./helpers { contributor, second_lead, the_lead }
+import ./main { play }
+import ./places
+
+with scenarios
+
+test "a retirement is from one module, and leaves the person's other places alone" {
+  play(() => {
+    (lead, ann) = (the_lead(), contributor("Ann"))
+    (parser, lexer) = (lead.add_module("parser"), lead.add_module("lexer"))
+    for module_id in [parser, lexer] { lead.list_veterans(module_id, [ann, lead]) }
+    expect lead.retire(parser, ann) is :retired
+    expect ann.standing_in(parser) is :emeritus and ann.standing_in(lexer) is :idle
+    expect lead.maintainer_names(parser) == ["Project lead"] and lead.vacancies_in(parser) == 0
+  })
+}
+
+test "only a lead retires someone, and only once, and only if they're idle" {
+  play(() => {
+    (lead, ann, bo) = (the_lead(), contributor("Ann"), contributor("Bo"))
+    parser = lead.add_module("parser", minimum: 2)
+    lead.list_veterans(parser, [ann, bo])
+    bo.review(parser, 89)
+    expect lead.retire(parser, bo) fails e
+      and e.message == "Bo is active in parser, and only an idle maintainer can be retired."
+    expect bo.retire(parser, ann) fails e and e.kind is :forbidden
+    expect lead.retire(parser, ann) is :blocked
+    expect lead.retire(parser, ann) fails e
+      and e.message == "Ann's retirement has already been saved."
+    expect ann.client.send(Server.retirement.call_off(ann.seat_in(parser))) fails e
+      and e.kind is :forbidden
+    expect lead.client.send(Server.retirement.call_off(bo.seat_in(parser))) fails e
+      and e.message == "Bo isn't waiting to retire."
+  })
+}
+
+test "of two retirements that are saved at once, one becomes a vacancy" {
+  play(() => {
+    (leads, idlers) = ([the_lead(), second_lead()], [contributor("Ann"), contributor("Bo")])
+    parser = leads[0].add_module("parser")
+    leads[0].list_veterans(parser, idlers)
+    retiring = idlers.map(idler => Server.retirement.retire(idler.seat_in(parser)))
+    simulate(only: [], () => {
+      outcomes = tasks.map_index(2, i => leads[i].client.send(retiring[i]))
+      expect outcomes.has(:retired) and outcomes.has(:blocked)
+    })
+
+    expect leads[0].maintainer_names(parser).size == 1 and leads[0].vacancies_in(parser) == 1
+  })
+}
+
+test "a retirement is saved once, even if the server crashes or its disk fails" {
+  play(() => {
+    (lead, ann) = (the_lead(), contributor("Ann"))
+    parser = lead.add_module("parser")
+    lead.list_veterans(parser, [ann, lead])
+    (same_call, retiring) = (
+      lead.client.with_header("idempotency-key", "k1"),
+      Server.retirement.retire(ann.seat_in(parser)),
+    )
+    _ = simulate(() => same_call.post_call(retiring))
+    expect same_call.send(retiring) is :retired
+    expect lead.maintainer_names(parser) == ["Project lead"]
+  })
+}
+
+test "blocked retirements outlast a restart, and go through oldest first" {
+  play(() => {
+    (lead, ann, bo) = (the_lead(), contributor("Ann"), contributor("Bo"))
+    (first, second) = if each(true, false) { (ann, bo) } else { (bo, ann) }
+    parser = lead.add_module("parser", minimum: 2)
+    lead.list_veterans(parser, [first, second])
+    expect lead.retire(parser, first) is :blocked
+    wait(1s)
+    expect lead.retire(parser, second) is :blocked
+    kill()
+    start([])
+    expect lead.vacancies_in(parser) == 2
+
+    lead.appoint(parser, lead)
+    expect first.standing_in(parser) is :emeritus and second.standing_in(parser) is :retiring
+    expect lead.vacancies_in(parser) == 1
+
+    lead.change_settings(parser, settings => settings.minimum = 1)
+    expect second.standing_in(parser) is :emeritus and lead.vacancies_in(parser) == 0
+  })
+}
+
+test "a blocked retirement is called off once the maintainer is active in that module" {
+  play(() => {
+    (lead, ann) = (the_lead(), contributor("Ann"))
+    (parser, lexer) = (lead.add_module("parser"), lead.add_module("lexer"))
+    lead.list_veterans(parser, [ann])
+    _ = lead.retire(parser, ann)
+    ann.review(lexer, 0)
+    ann.review(parser, 90)
+    expect ann.standing_in(parser) is :retiring and lead.vacancies_in(parser) == 1
+
+    if each(true, false) {
+      ann.review(parser, 0)
+    } else {
+      lead.change_settings(parser, settings => settings.window_days = 365)
+    }
+
+    expect lead.vacancies_in(parser) == 0
+    lead.appoint(parser, lead)
+    expect ann.standing_in(parser) is :active
+  })
+}
+
+test "a decision from a screen that's out of date is refused" {
+  play(() => {
+    (lead, ann, bo) = (the_lead(), contributor("Ann"), contributor("Bo"))
+    parser = lead.add_module("parser")
+    lead.list_veterans(parser, [ann, bo, lead])
+    (idle_ann, idle_bo) = (ann.seat_in(parser), bo.seat_in(parser))
+    ann.review(parser, 0)
+    _ = lead.retire(parser, bo)
+    expect lead.client.send(Server.retirement.retire(idle_ann)) fails e
+      and e.message == "Nothing was saved, since Ann is now active in parser."
+    expect lead.client.send(Server.places.remove(idle_bo)) fails e
+      and e.message == "Nothing was saved, since Bo is now emeritus in parser."
+    expect lead.client.send(Server.places.remove(bo.seat_in(parser))) fails e
+      and e.message == "An emeritus title can't be taken away."
+  })
+}

@@ -1,0 +1,49 @@
+// The rules about places, which `State.rules` holds every change to. Each compares the saved data
+// before a change with what it would be afterward.
+import ./activity { Window }
+import ./state { Place, PlaceKey, State }
+
+pub fn keeps_minimums(before: State, after: State) -> Bool {
+  after.places.all_changes(before.places, (ids, was, next) => {
+    has_left = is_maintainer(was) and not is_maintainer(next)
+    not has_left
+      or (after.modules.get(ids.0) is some(module)
+        and after.maintainer_count(ids.0) >= module.settings.minimum)
+  })
+}
+
+pub fn retires_only_the_idle(before: State, after: State, now: Moment) -> Bool {
+  after.places.all_changes(before.places, (ids, _, next) => {
+    place = next else return true
+    place.status is :serving or is_idle(after, ids, place, now)
+  })
+}
+
+// A contributor's change can settle a retirement that a lead began, but can't begin one.
+pub fn needs_no_lead(before: State, after: State, now: Moment) -> Bool {
+  after.places.all_changes(before.places, (ids, was, next) => {
+    (some(old_place), some(place)) = (was, next) else return false
+    match old_place.status {
+      :serving => false
+      :retiring(_) => place.status is :emeritus(_) or not is_idle(after, ids, place, now)
+      :emeritus(_) => false
+    }
+  })
+}
+
+pub fn waits_only_if_blocked(before: State, after: State) -> Bool {
+  after.places.all_changes(before.places, (ids, _, _) => is_settled(after, ids.0))
+    and after.modules.all_changes(before.modules, (id, _, _) => is_settled(after, id))
+}
+
+fn is_settled(db: State, module_id: Str) -> Bool {
+  module = db.modules.get(module_id) else return false
+  db.waiting_count(module_id) == 0 or db.maintainer_count(module_id) <= module.settings.minimum
+}
+
+fn is_maintainer(place: Place?) -> Bool { place is some(held) and held.status is not :emeritus(_) }
+
+fn is_idle(db: State, ids: PlaceKey, place: Place, now: Moment) -> Bool {
+  module = db.modules.get(ids.0) else return false
+  activity.is_idle(db.reviews, ids.0, ids.1, place, Window(module.settings, now))
+}
