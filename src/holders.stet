@@ -24,6 +24,7 @@ pub data Holder {
   seat: Seat,
   name: Text,
   since: Date,
+  retired_on: Date?,
   last_review: Date?,
   recent_reviews: Int,
   days_left: Int,
@@ -46,6 +47,7 @@ pub fn holder(db: State, module_id: Str, person_id: Str, place: Place, window: W
     seat: Seat { module_id, person_id, standing },
     name: name_of(db, person_id),
     since: place.since,
+    retired_on: if place.status is :emeritus(retired_at) { time.date(retired_at) } else { none },
     last_review,
     recent_reviews: reviews.count(review => window.covers(review.done_on)),
     days_left,

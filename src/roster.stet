@@ -7,7 +7,7 @@ import ./activity { Window }
 import ./holders { Holder, holder }
 import ./ranking
 import ./retirement
-import ./state { Settings, State }
+import ./state { Module, Settings, State }
 
 pub data Successor {
   key person_id: Text,
@@ -17,29 +17,53 @@ pub data Successor {
   weekly_reviews: List<Int>,
 }
 
+// A module that's `at_risk` has no vacancy, but would if its idle maintainers were retired.
+pub type Cover = vacant | at_risk | covered
+
 pub data Roster {
   key id: Text,
   settings: Settings,
+  cover: Cover,
   vacancies: Int,
+  active_count: Int,
   maintainers: List<Holder>,  // The longest serving comes first.
   emeriti: List<Holder>,
   successors: List<Successor>,  // The best comes first.
 }
 
 export query one(_user: User, now: Now, db: State, id: Text) -> Roster {
-  settings = access.module(db, id).settings
+  roster_of(db, id, access.module(db, id), now)
+}
+
+fn roster_of(db: State, id: Str, module: Module, now: Moment) -> Roster {
+  settings = module.settings
   window = Window(settings, now)
-  places = db.places.all().under(id).to_list()
-  var everyone = places.map((((_, person_id), place)) => holder(db, id, person_id, place, window))
-  everyone.sort_by(it => (it.since, it.name[..]))
+  everyone = holders_in(db, id, window)
+  vacancies = retirement.vacancies(db, id, settings.minimum)
+  active_count = everyone.count(it => it.seat.standing is :active | :fading)
+
   Roster {
     id,
     settings,
-    vacancies: retirement.vacancies(db, id, settings.minimum),
-    maintainers: everyone.filter(it => it.seat.standing is not :emeritus),
-    emeriti: everyone.filter(it => it.seat.standing is :emeritus),
+    cover: if vacancies > 0 {
+      :vacant
+    } else if active_count < settings.minimum {
+      :at_risk
+    } else {
+      :covered
+    },
+    vacancies,
+    active_count,
+    maintainers: everyone.filter(it => it.retired_on is none),
+    emeriti: everyone.filter(it => it.retired_on is not none),
     successors: successors_in(db, id, window),
   }
+}
+
+fn holders_in(db: State, module_id: Str, window: Window) -> List<Holder> {
+  places = db.places.all().under(module_id)
+  everyone = places.map(row => holder(db, module_id, row.key().1, row.value(), window))
+  everyone.sorted_by(it => (it.since, it.name[..]))
 }
 
 fn successors_in(db: State, module_id: Str, window: Window) -> List<Successor> {

@@ -2,8 +2,10 @@
 import calls
 import icons { Icon }
 import widgets/dialog
+import widgets/toasts
 import ../../src/holders { Holder }
 import ../../src/places
+import ../../src/retirement
 import ../../src/roster { Roster, Successor }
 
 pub view AppointButton(successor: Successor, module: Roster) {
@@ -12,7 +14,13 @@ pub view AppointButton(successor: Successor, module: Roster) {
   action appoint() {
     skip if running
 
-    if await dialog.confirm("{@label}?", accept: "Appoint") {
+    detail = if module.maintainers.any(it => it.seat.standing is :retiring) {
+      "A waiting retirement goes through as soon as the module can spare someone."
+    } else {
+      "They become a maintainer from today."
+    }
+
+    if await dialog.confirm("{@label}?", detail: detail, accept: "Appoint") {
       await Server.places.appoint(module.id, successor.person_id, none)
     }
   }
@@ -20,7 +28,50 @@ pub view AppointButton(successor: Successor, module: Roster) {
   <button class="small" aria-label={@label} on.click={appoint()}>"Appoint"</button>
 }
 
-pub view PlaceButtons(holder: Holder, module: Roster) {
+pub view RetireButton(holder: Holder, module: Roster) {
+  live decision = calls.deciding_on(holder.seat)
+  live label = "Retire {holder.name} from {module.settings.name}"
+  live detail = if module.maintainers.size > module.settings.minimum {
+    "They become emeritus here, and can return after logging a new review."
+  } else {
+    "The module can't spare them yet. This opens a vacancy, and they retire once it's filled."
+  }
+
+  <button
+    class="small"
+    aria-label={@label}
+    on.click={
+      if await dialog.confirm("{@label}?", detail: @detail, accept: "Retire") {
+        announce(await Server.retirement.retire(@decision.seen), holder.name, module.settings.name)
+      }
+    }
+  >
+    "Retire"
+  </button>
+}
+
+// Another lead may have got there first, so the outcome can differ from what the question said.
+fn announce(outcome: retirement.Outcome, name: Str, module_name: Str) {
+  match outcome {
+    :retired => toasts.show("{name} is now emeritus in {module_name}.", kind: :success)
+    :blocked =>
+      toasts.show("{module_name} can't spare {name} yet, so it has a vacancy.", kind: :warning)
+  }
+}
+
+pub view CallOffButton(holder: Holder) {
+  live decision = calls.deciding_on(holder.seat)
+
+  <button
+    class="small"
+    aria-label="Call off {holder.name}'s retirement"
+    on.click={await Server.retirement.call_off(@decision.seen)}
+  >
+    "Call off"
+  </button>
+}
+
+pub view RemoveButton(holder: Holder, module: Roster) {
   live decision = calls.deciding_on(holder.seat)
   live whom = "{holder.name} from {module.settings.name}"
 

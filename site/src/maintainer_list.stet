@@ -9,7 +9,7 @@ import ../../src/places
 import ../../src/roster { Roster }
 import ./activity_parts { LastReview, RecentCount, StandingBadge, WeeklyBars, month_of }
 import ./form_parts { Field, FormButtons, FormDialog }
-import ./lead_buttons { PlaceButtons }
+import ./lead_buttons { CallOffButton, RemoveButton, RetireButton }
 import ./person_link { PersonHeading }
 
 pub view MaintainerList(module: Roster, me: Me) {
@@ -46,7 +46,13 @@ view MaintainerRow(holder: Holder, module: Roster, me: Me) {
     <WeeklyBars counts={holder.weekly_reviews}/>
     <RecentCount count={holder.recent_reviews}/>
     <StandingBadge standing={holder.seat.standing} days_left={holder.days_left}/>
-    if me.is_lead { <PlaceButtons holder={holder} module={module}/> }
+    if me.is_lead {
+      <div class="buttons">
+        if holder.seat.standing is :idle { <RetireButton holder={holder} module={module}/> }
+        if holder.seat.standing is :retiring { <CallOffButton holder={holder}/> }
+        <RemoveButton holder={holder} module={module}/>
+      </div>
+    }
   </li>
 }
 

@@ -2,6 +2,8 @@
 import icons { Icon }
 import ../../src/account { Me }
 import ../../src/roster { Roster }
+import ./cover_parts { CoverBadge, CoverReason, Headcount, Seats }
+import ./emeritus_list { EmeritusList }
 import ./layout { Shell }
 import ./maintainer_list { MaintainerList }
 import ./module_forms { SettingsDialog }
@@ -15,8 +17,22 @@ view ModuleScreen(id: Text) at "/modules/{id}" in Shell {
   <title>"{@module.settings.name} · Emeritus"</title>
   <main class="flow">
     <ModuleHeader module={@module} me={@me}/>
-    <MaintainerList module={@module} me={@me}/>
-    <SuccessorList module={@module} me={@me}/>
+    <div class="cover-banner {@module.cover.name}">
+      <Seats module={@module}/>
+      <div>
+        <p class="row"><CoverBadge module={@module}/><Headcount module={@module}/></p>
+        <CoverReason module={@module}/>
+      </div>
+    </div>
+    <div class="with-aside">
+      <div class="stack">
+        <MaintainerList module={@module} me={@me}/>
+        <SuccessorList module={@module} me={@me}/>
+      </div>
+      <aside class="stack">
+        <EmeritusList module={@module}/>
+      </aside>
+    </div>
   </main>
 }
 

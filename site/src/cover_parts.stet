@@ -1,0 +1,69 @@
+// Views that say whether a module has the maintainers that it needs.
+import avatar { Avatar }
+import icons { Icon }
+import locale
+import ../../src/holders { Standing }
+import ../../src/roster { Roster }
+import ./activity_parts { label_of }
+
+pub view CoverBadge(module: Roster) {
+  match module.cover {
+    :vacant => <span class="badge cover danger">
+      {module.vacancies.with_noun("vacancy", "vacancies")}
+    </span>
+    :at_risk => <span class="badge cover warning">"At risk"</span>
+    :covered => <span class="badge cover success">"Covered"</span>
+  }
+}
+
+// A circle for each maintainer, and an empty one for each vacancy.
+pub view Seats(module: Roster) {
+  <div class="seats">
+    for holder in module.maintainers key holder.seat.person_id {
+      label = "{holder.name}: {label_of(holder.seat.standing)}"
+      <span
+        class="seat seat-{holder.seat.standing.name}"
+        role="img"
+        aria-label={label}
+        data-tip={label}
+      >
+        <Avatar name={holder.name}/>
+      </span>
+    }
+    for _ in 0..module.vacancies {
+      <span class="seat seat-vacant" role="img" aria-label="Vacancy" data-tip="Vacancy">
+        <Icon name={icons.armchair}/>
+      </span>
+    }
+  </div>
+}
+
+// Says why a module has the badge that it does.
+pub view CoverReason(module: Roster) {
+  live waiting = names_of(module, :retiring)
+  live idle = names_of(module, :idle)
+  live missing = module.settings.minimum - module.maintainers.size
+
+  <p class="reason">
+    match module.cover {
+      :vacant => {
+        if @missing > 0 {
+          "It's {@missing.with_noun("maintainer", "maintainers")} short of its minimum. "
+        }
+        if not @waiting.is_empty() { "{locale.list(@waiting)} can't retire without a successor." }
+      }
+      :at_risk => "Retiring {locale.list(@idle)} would leave it short."
+      :covered => "It has enough active maintainers."
+    }
+  </p>
+}
+
+fn names_of(module: Roster, standing: Standing) -> List<Text> {
+  module.maintainers.filter(it => it.seat.standing == standing).map(it => copy it.name)
+}
+
+pub view Headcount(module: Roster) {
+  <span class="headcount muted">
+    "{module.active_count} active · needs {module.settings.minimum}"
+  </span>
+}

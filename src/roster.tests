@@ -1,0 +1,76 @@
+// What a module's screen shows as its maintainers come and go.
+import test_tabs { BrowserTab, css, role }
+import server/scenarios { becomes_true }
+import ./helpers { contributor, second_lead, the_lead }
+import ./main { play }
+
+with scenarios
+
+fn confirm(tab: BrowserTab, button: Str) {
+  tab.click(button)
+  tab.click(css(".confirm-buttons .primary"))
+}
+
+fn banner(tab: BrowserTab) -> List<Text> { tab.texts(css(".cover, .headcount, .reason")) }
+
+test "a blocked retirement shows as a vacancy until a successor is appointed" with test_tabs {
+  play(() => {
+    (lead, ann, bo) = (the_lead(), contributor("Ann"), contributor("Bo"))
+    parser = lead.add_module("parser", minimum: 2)
+    lead.list_veterans(parser, [ann, lead])
+    lead.review(parser, 80)
+    bo.review(parser, 3)
+    tab = lead.client.open_tab("/modules/{parser}")
+    expect banner(tab) == ["At risk", "1 active · needs 2", "Retiring Ann would leave it short."]
+    expect not tab.is_visible("Retire Project lead from parser")
+
+    confirm(tab, "Retire Ann from parser")
+    expect banner(tab)
+      == ["1 vacancy", "1 active · needs 2", "Ann can't retire without a successor."]
+    expect tab.is_visible(role(:img, "Ann: Waiting to retire"))
+      and tab.count(css(".seat-vacant")) == 1
+
+    confirm(tab, "Appoint Bo to parser")
+    expect banner(tab) == ["Covered", "2 active · needs 2", "It has enough active maintainers."]
+    expect tab.texts(css(".maintainers .name")) == ["Project lead", "Bo"]
+    expect tab.texts(css(".emeriti .name, .emeriti small"))
+      == ["Ann", "Served Jan 2026 to Mar 2027"]
+    expect tab.count(css(".seat")) == 2
+  })
+}
+
+test "a module that's already short counts both kinds of vacancy, until a lead calls one off"
+    with test_tabs {
+  play(() => {
+    (lead, ann) = (the_lead(), contributor("Ann"))
+    parser = lead.add_module("parser", minimum: 3)
+    lead.list_veterans(parser, [ann])
+    tab = lead.client.open_tab("/modules/{parser}")
+    confirm(tab, "Retire Ann from parser")
+    shortfall = "It's 2 maintainers short of its minimum."
+    expect banner(tab)
+      == ["3 vacancies", "0 active · needs 3", "{shortfall} Ann can't retire without a successor."]
+    tab.click("Call off Ann's retirement")
+    expect banner(tab) == ["2 vacancies", "0 active · needs 3", shortfall]
+  })
+}
+
+test "of two leads who each retire someone, the slower is told that it's a vacancy" with test_tabs {
+  play(() => {
+    (lead, deputy) = (the_lead(), second_lead())
+    parser = lead.add_module("parser")
+    lead.list_veterans(parser, [contributor("Ann"), contributor("Bo")])
+    (fast, slow) =
+      (lead.client.open_tab("/modules/{parser}"), deputy.client.open_tab("/modules/{parser}"))
+    slow.set_network(:late_request(2s))
+    confirm(slow, "Retire Bo from parser")
+    confirm(fast, "Retire Ann from parser")
+    expect fast.is_visible("Ann is now emeritus in parser.")
+    expect becomes_true(
+      10s,
+      () => slow.is_visible("parser can't spare Bo yet, so it has a vacancy."),
+    )
+    expect becomes_true(10s, () => fast.is_visible("1 vacancy"))
+    expect fast.texts(css(".maintainers .name")) == ["Bo"]
+  })
+}
