@@ -65,5 +65,8 @@ fn use_each_decision(lead: Actor, user: Actor, module_name: Str) {
   lead.client.send(Server.places.remove(lead.seat_in(module_id)))
   _ = lead.retire(module_id, user)
   lead.client.send(Server.retirement.call_off(user.seat_in(module_id)))
-  user.review(module_id, 100)
+  _ = lead.retire(module_id, user)
+  lead.appoint(module_id, lead)
+  for age in [0, 100] { user.review(module_id, age) }
+  user.trade_back(module_id)
 }

@@ -26,7 +26,12 @@ pub fn latest_day(reviews: [Review]) -> Date? {
 }
 
 // Only a recent start, or their own recent review in this very module, keeps someone active.
-pub spec fn has_gone_quiet(reviews: Reviews, ids: PlaceKey, since: Date, window: Window) -> Bool {
+pub spec fn has_gone_quiet(
+  reviews: Reviews,
+  ids: PlaceKey,
+  seated_on: Date,
+  window: Window,
+) -> Bool {
   has_reviewed = any id: Text {
     reviews.row(id) is some(review)
       and review.module_id == ids.0
@@ -34,7 +39,7 @@ pub spec fn has_gone_quiet(reviews: Reviews, ids: PlaceKey, since: Date, window:
       and window.covers(review.done_on)
   }
 
-  not (window.covers(since) or has_reviewed)
+  not (window.covers(seated_on) or has_reviewed)
 }
 
 pub fn is_idle(
@@ -44,7 +49,7 @@ pub fn is_idle(
   place: Place,
   window: Window,
 ) -> Bool {
-  claim result == has_gone_quiet(reviews, (module_id, person_id), place.since, window)
+  claim result == has_gone_quiet(reviews, (module_id, person_id), place.seated_on, window)
 
   reviewed_on = latest_day(reviews_by(reviews, module_id, person_id))
   days_left(place, reviewed_on, window) <= 0
@@ -52,7 +57,7 @@ pub fn is_idle(
 
 // Returns in how many days a maintainer goes idle, if they log nothing more.
 pub fn days_left(place: Place, reviewed_on: Date?, window: Window) -> Int {
-  window.days - min(window.age_of(place.since), window.age_of(reviewed_on else place.since))
+  window.days - min(window.age_of(place.seated_on), window.age_of(reviewed_on else place.seated_on))
 }
 
 const weeks_shown = 26

@@ -9,6 +9,7 @@ import ./modules
 import ./people { invited }
 import ./places
 import ./retirement { Outcome }
+import ./returning
 import ./reviews { NewReview }
 import ./roster
 import ./state { ModuleName, Settings, Subject }
@@ -48,6 +49,10 @@ pub fn Actor.appoint(self, module_id: Str, person: Actor) {
 
 pub fn Actor.retire(self, module_id: Str, person: Actor) -> Outcome {
   @client.send(Server.retirement.retire(person.seat_in(module_id)))
+}
+
+pub fn Actor.trade_back(self, module_id: Str) {
+  @client.send(Server.returning.trade_back(module_id))
 }
 
 // Logs a review that was done `age` days ago.

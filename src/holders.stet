@@ -4,17 +4,18 @@ import time { Date }
 import ./access
 import ./account { name_of }
 import ./activity { Window }
+import ./returning { new_review_id }
 import ./state { Place, State }
 
 // Someone who is `fading` is still active, but is in the last quarter of their window.
-pub type Standing = retiring | idle | fading | active | emeritus
+pub type Standing = retiring | idle | fading | active | may_return | emeritus
 
 table in_words(standing: Standing) -> Str {
-  :retiring => "waiting to retire"
-  :idle     => "idle"
-  :fading   => "close to going idle"
-  :active   => "active"
-  :emeritus => "emeritus"
+  :retiring                => "waiting to retire"
+  :idle                    => "idle"
+  :fading                  => "close to going idle"
+  :active                  => "active"
+  :may_return or :emeritus => "emeritus"
 }
 
 // A place as someone saw it when they made a decision about it.
@@ -37,7 +38,8 @@ pub fn holder(db: State, module_id: Str, person_id: Str, place: Place, window: W
   days_left = activity.days_left(place, last_review, window)
   standing: Standing = match place.status {
     :retiring(_) => :retiring
-    :emeritus(_) => :emeritus
+    :emeritus(at) if new_review_id(db.reviews, (module_id, person_id), at) is none => :emeritus
+    :emeritus(_) => :may_return
     :serving if activity.is_idle(db.reviews, module_id, person_id, place, window) => :idle
     :serving if days_left * 4 <= window.days => :fading
     :serving => :active

@@ -33,7 +33,7 @@ export mutation appoint(
     fail calls.invalid("Choose today or an earlier day.", field: "since")
   }
 
-  db.places.insert((module_id, person_id), Place { since: first_day })
+  db.places.insert((module_id, person_id), Place { since: first_day, seated_on: first_day })
   retirement.settle(edit db, edit tx, module_id)
 }
 

@@ -49,31 +49,33 @@ export mutation call_off(_lead: Staff, edit db: State, edit tx: Tx, seen: Seen<S
 // Calls off the waiting retirements of those who are active again, and lets through as many of the
 // rest as the module can spare. Call this after any change that could affect one.
 pub fn settle(edit db: State, edit tx: Tx, module_id: Str) {
-  settings = access.module(db, module_id).settings
-  window = Window(settings, tx.now)
+  claim identical(db, State { ..old db, places: db.places })
+  claim every ids: PlaceKey {
+    db.places.row(ids) == old db.places.row(ids) or was_settled(old db, db, ids, tx.now)
+  }
+
   spec start = db
   for person_id in waiting_in_order(db, module_id) {
     invariant identical(db, State { ..start, places: db.places })
     invariant every ids: PlaceKey {
       db.places.row(ids) == start.places.row(ids)
-        or (ids.0 == module_id and was_settled(start, db, ids, settings.minimum, window))
+        or (ids.0 == module_id and was_settled(start, db, ids, tx.now))
     }
 
-    settle_one(edit db, (module_id, person_id), settings, window, tx.now)
+    settle_one(edit db, (module_id, person_id), tx.now)
   }
 }
 
-fn settle_one(edit db: State, ids: PlaceKey, settings: Settings, window: Window, now: Moment) {
+fn settle_one(edit db: State, ids: PlaceKey, now: Moment) {
   claim identical(db, State { ..old db, places: db.places })
   claim db.places.differs_only_at(old db.places, ids)
-  claim db.places.row(ids) == old db.places.row(ids)
-    or was_settled(old db, db, ids, settings.minimum, window)
-  claim db.maintainer_count(ids.0) >= min(old db.maintainer_count(ids.0), settings.minimum)
+  claim db.places.row(ids) == old db.places.row(ids) or was_settled(old db, db, ids, now)
 
-  place = db.places.get(ids) else return
+  settings = access.module(db, ids.0).settings
+  place = access.place(db, ids.0, ids.1)
   if place.status is not :retiring(_) { return }
 
-  if not activity.is_idle(db.reviews, ids.0, ids.1, place, window) {
+  if not activity.is_idle(db.reviews, ids.0, ids.1, place, Window(settings, now)) {
     db.places.put(ids, Place { ..place, status: :serving })
   } else if can_spare_one(db, ids.0, settings) {
     db.places.put(ids, Place { ..place, status: :emeritus(now) })
@@ -81,20 +83,15 @@ fn settle_one(edit db: State, ids: PlaceKey, settings: Settings, window: Window,
 }
 
 // What `settle` does to each place that it changes.
-spec fn was_settled(
-  before: State,
-  after: State,
-  ids: PlaceKey,
-  minimum: Int,
-  window: Window,
-) -> Bool {
+spec fn was_settled(before: State, after: State, ids: PlaceKey, now: Moment) -> Bool {
+  settings = before.modules.row(ids.0)?.settings else return false
   was = before.places.row(ids) else return false
   place = after.places.row(ids) else return false
+  maintainers = after.places.rows_with(it => it.maintained_module, ids.0)
   was.status is :retiring(_)
-    and place.since == was.since
-    and if activity.has_gone_quiet(before.reviews, ids, was.since, window) {
-      place.status is :emeritus(_)
-        and after.places.rows_with(it => it.maintained_module, ids.0).size() >= minimum
+    and place == Place { ..was, status: place.status }
+    and if activity.has_gone_quiet(before.reviews, ids, was.seated_on, Window(settings, now)) {
+      place.status is :emeritus(_) and maintainers.size() >= settings.minimum
     } else {
       place.status is :serving
     }

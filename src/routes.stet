@@ -8,6 +8,7 @@ import ./people
 import ./places
 import ./reset
 import ./retirement
+import ./returning
 import ./reviews
 import ./roster
 import ./state { database }
@@ -27,6 +28,7 @@ pub fn add(edit router: backend.Router) {
   places.add_routes(edit router)
   reset.add_routes(edit router)
   retirement.add_routes(edit router)
+  returning.add_routes(edit router)
   reviews.add_routes(edit router)
   roster.add_routes(edit router)
   backend.add_sign_out(edit router, database)

@@ -1,6 +1,7 @@
 // The rules about places, which `State.rules` holds every change to. Each compares the saved data
 // before a change with what it would be afterward.
 import ./activity { Window }
+import ./returning
 import ./state { Place, PlaceKey, State }
 
 pub fn keeps_minimums(before: State, after: State) -> Bool {
@@ -26,8 +27,20 @@ pub fn needs_no_lead(before: State, after: State, now: Moment) -> Bool {
     match old_place.status {
       :serving => false
       :retiring(_) => place.status is :emeritus(_) or not is_idle(after, ids, place, now)
-      :emeritus(_) => false
+      :emeritus(_) => true  // `returns_are_earned` covers this.
     }
+  })
+}
+
+pub fn returns_are_earned(before: State, after: State, user_id: Str) -> Bool {
+  after.places.all_changes(before.places, (ids, was, next) => {
+    old_place = was else return true
+    :emeritus(retired_at) = old_place.status else return true
+    place = next else return false
+    ids.1 == user_id
+      and place.status is :serving
+      and place.since == old_place.since
+      and returning.new_review_id(before.reviews, ids, retired_at) is not none
   })
 }
 

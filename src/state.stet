@@ -46,8 +46,9 @@ pub ModuleIndexes is store.Indexes<Text, Module> {
 // Someone who is `retiring` is still a maintainer, since the module can't spare them yet.
 pub type Status = serving | retiring(asked_at: Moment) | emeritus(retired_at: Moment)
 
-// One person's place in one module.
-pub data Place { since: Date, status: Status = :serving }
+// One person's place in one module. `seated_on` is `since`, or else the day that they last
+// returned.
+pub data Place { since: Date, seated_on: Date, status: Status = :serving }
 
 // The module's id, and then the person's.
 pub type PlaceKey = (Text, Text)
@@ -68,6 +69,7 @@ pub data Review {
   link: Link? = none,
   done_on: Date,
   logged_at: Moment,
+  earned_return: Bool = false,
 }
 
 pub data ReviewIndexes {
@@ -151,6 +153,10 @@ pub State is saved_state.Stored {
     kept_people = tx.keeps_rule("only a lead appoints, removes or retires", may_decide)
     proved require kept_people
 
+    are_earned = rules.returns_are_earned(before, after, tx.user_id)
+    kept_titles = tx.keeps_rule("only its holder trades a title back, for a new review", are_earned)
+    proved require kept_titles
+
     is_settled = rules.waits_only_if_blocked(before, after)
     tx.guard_rule("a retirement waits only while it's blocked", is_settled)
 
@@ -163,8 +169,13 @@ pub State is saved_state.Stored {
       tx.keeps_rule("nobody logs a review for someone else, or ahead of time", are_honest)
     proved require kept_reviews
 
-    only_own_reviews =
-      reviews.all_old_rows(before.reviews, review => review.reviewer_id == tx.user_id)
-    tx.guard_rule("only a lead deletes someone else's review", is_lead or only_own_reviews)
+    only_own_reviews = reviews.all_old_rows(
+      before.reviews,
+      review => review.reviewer_id == tx.user_id and not review.earned_return,
+    )
+    tx.guard_rule(
+      "only a lead deletes another's review, or a return's",
+      is_lead or only_own_reviews,
+    )
   }
 }

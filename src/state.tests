@@ -5,7 +5,7 @@ const now = time.parse("2027-03-01T09:00:00Z") else panic("that's a time")
 
 fn days_ago(count: Int) -> Date { time.date(now - 24h * count) }
 
-fn veteran() -> Place { Place { since: days_ago(400) } }
+fn veteran() -> Place { Place { since: days_ago(400), seated_on: days_ago(400) } }
 
 fn review(reviewer_id: Str, module_id: Str, age: Int) -> Review {
   Review { module_id, reviewer_id, subject: "A change", done_on: days_ago(age), logged_at: now }
@@ -16,7 +16,7 @@ fn retire(edit db: State, module_id: Str, person_id: Str, status: Status = :emer
 }
 
 // The parser needs two maintainers, and has Ann, Bo and Cy. Di maintains the lexer. Only Cy is
-// active.
+// active. Ed is emeritus in both, and has a new review in the parser.
 fn sample_state() -> State {
   var db = State {}
   db.modules.put("parser", Module { settings: Settings { name: "parser", minimum: 2 } })
@@ -24,6 +24,8 @@ fn sample_state() -> State {
   for id in ["ann", "bo", "cy"] { db.places.put(("parser", id), veteran()) }
   db.places.put(("lexer", "di"), veteran())
   db.reviews.put("cy's", review("cy", "parser", 89))
+  for module_id in ["parser", "lexer"] { retire(edit db, module_id, "ed", :emeritus(now - 1h)) }
+  db.reviews.put("ed's", Review { ..review("ed", "parser", 0), earned_return: true })
   db
 }
 
@@ -74,10 +76,12 @@ test "nobody logs a review for someone else, or ahead of time" {
   expect broken_rule("ann", db => db.reviews.put("new", review("ann", "parser", -1))) == rule
 }
 
-test "only a lead deletes someone else's review" {
+test "only a lead deletes another's review, or a return's" {
   expect broken_rule(each("cy", "lead"), db => db.reviews.remove("cy's")) == ""
+  expect broken_rule("ed", db => db.reviews.remove("ed's"))
+    == "only a lead deletes another's review, or a return's"
   expect broken_rule("ann", db => db.reviews.remove("cy's"))
-    == "only a lead deletes someone else's review"
+    == "only a lead deletes another's review, or a return's"
 }
 
 test "retirements can't leave a module below its minimum" {
@@ -99,4 +103,15 @@ test "a retirement waits only while it's blocked" {
   expect broken_rule("lead", db => retire(edit db, "lexer", "di", :retiring(now))) == ""
   expect broken_rule("lead", db => retire(edit db, "parser", "ann", :retiring(now)))
     == "a retirement waits only while it's blocked"
+}
+
+test "only its holder trades a title back, for a new review" {
+  rule = "only its holder trades a title back, for a new review"
+  expect broken_rule("ed", db => db.places.put(("parser", "ed"), veteran())) == ""
+  expect broken_rule("ed", db => db.places.put(("lexer", "ed"), veteran())) == rule
+  expect broken_rule(each("ann", "lead"), db => db.places.put(("parser", "ed"), veteran())) == rule
+  expect broken_rule("lead", db => db.places.remove(("parser", "ed"))) == rule
+
+  newcomer = Place { since: days_ago(0), seated_on: days_ago(0) }
+  expect broken_rule("ed", db => db.places.put(("parser", "ed"), newcomer)) == rule
 }

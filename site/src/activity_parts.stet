@@ -4,22 +4,23 @@ import time { Date }
 import ../../src/holders { Holder, Standing }
 
 pub table label_of(standing: Standing) -> Str {
-  :retiring => "Waiting to retire"
-  :idle     => "Idle"
-  :fading   => "Going idle"
-  :active   => "Active"
-  :emeritus => "Emeritus"
+  :retiring   => "Waiting to retire"
+  :idle       => "Idle"
+  :fading     => "Going idle"
+  :active     => "Active"
+  :may_return => "Can return"
+  :emeritus   => "Emeritus"
 }
 
 table tone_of(standing: Standing) -> Literal {
-  :retiring => "danger"
-  :idle     => "warning"
-  :fading   => "fading"
-  :active   => "success"
-  :emeritus => "primary"
+  :retiring                => "danger"
+  :idle                    => "warning"
+  :fading                  => "fading"
+  :active                  => "success"
+  :may_return or :emeritus => "primary"
 }
 
-pub view StandingBadge(standing: Standing, days_left: Int) {
+pub view StandingBadge(standing: Standing, days_left: Int = 0) {
   <span class="badge standing {tone_of(standing)}">
     if standing is :fading {
       "Idle in {days_left.with_noun("day", "days")}"

@@ -30,7 +30,7 @@ view ModuleScreen(id: Text) at "/modules/{id}" in Shell {
         <SuccessorList module={@module} me={@me}/>
       </div>
       <aside class="stack">
-        <EmeritusList module={@module}/>
+        <EmeritusList module={@module} me={@me}/>
       </aside>
     </div>
   </main>
