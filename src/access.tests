@@ -19,6 +19,7 @@ test "each route keeps users apart" with scenarios {
     :shared("/_calls/account/everyone"),
     :shared("/_calls/reviews/list"),
     :shared_input("/_calls/reviews/log", "module_id"),
+    :shared("/_calls/history/page"),
     :shared("/_calls/roster/*"),
   ])
 }

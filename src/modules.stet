@@ -3,6 +3,7 @@ import calls { Edit }
 import unicode
 import server/backend { Staff, Tx, User }
 import ./access
+import ./history
 import ./retirement
 import ./state { Module, ModuleName, Settings, State }
 
@@ -18,6 +19,7 @@ export query list(_user: User, db: State) -> List<ListedModule> {
 export mutation add(_lead: Staff, edit db: State, edit tx: Tx, settings: Settings) -> Text {
   id = tx.new_id()
   db.modules.insert(id, Module { settings: with_free_name(db, id, settings) })
+  history.record(edit db, edit tx, id, :added)
   id
 }
 
@@ -31,6 +33,14 @@ export mutation update(
   module = access.module(db, id)
   settings = with_free_name(db, id, change.over(module.settings))
   db.modules.put(id, Module { settings })
+  if settings.minimum != module.settings.minimum {
+    history.record(edit db, edit tx, id, :minimum_set(settings.minimum))
+  }
+
+  if settings.window_days != module.settings.window_days {
+    history.record(edit db, edit tx, id, :window_set(settings.window_days))
+  }
+
   retirement.settle(edit db, edit tx, id)
   settings
 }

@@ -5,6 +5,7 @@ import server/backend { Staff, Tx }
 import ./access
 import ./account { name_of }
 import ./activity { Window }
+import ./history
 import ./holders { Seat }
 import ./retirement
 import ./state { Place, State }
@@ -34,6 +35,7 @@ export mutation appoint(
   }
 
   db.places.insert((module_id, person_id), Place { since: first_day, seated_on: first_day })
+  history.record(edit db, edit tx, module_id, :moved(person_id, :appointed))
   retirement.settle(edit db, edit tx, module_id)
 }
 
@@ -50,4 +52,5 @@ export mutation remove(_lead: Staff, edit db: State, edit tx: Tx, seen: Seen<Sea
   }
 
   db.places.remove((module_id, person_id))
+  history.record(edit db, edit tx, module_id, :moved(person_id, :removed))
 }

@@ -5,6 +5,7 @@ import server/backend { Staff, Tx }
 import ./access
 import ./account { name_of }
 import ./activity { Window }
+import ./history
 import ./holders { Seat }
 import ./state { Minimum, Place, PlaceKey, Settings, State }
 
@@ -28,9 +29,11 @@ export mutation retire(_lead: Staff, edit db: State, edit tx: Tx, seen: Seen<Sea
 
   if can_spare_one(db, module_id, settings) {
     db.places.put((module_id, person_id), Place { ..place, status: :emeritus(tx.now) })
+    history.record(edit db, edit tx, module_id, :moved(person_id, :retired))
     :retired
   } else {
     db.places.put((module_id, person_id), Place { ..place, status: :retiring(tx.now) })
+    history.record(edit db, edit tx, module_id, :moved(person_id, :blocked))
     :blocked
   }
 }
@@ -44,41 +47,44 @@ export mutation call_off(_lead: Staff, edit db: State, edit tx: Tx, seen: Seen<S
   }
 
   db.places.put((module_id, person_id), Place { ..place, status: :serving })
+  history.record(edit db, edit tx, module_id, :moved(person_id, :called_off))
 }
 
 // Calls off the waiting retirements of those who are active again, and lets through as many of the
 // rest as the module can spare. Call this after any change that could affect one.
 pub fn settle(edit db: State, edit tx: Tx, module_id: Str) {
-  claim identical(db, State { ..old db, places: db.places })
+  claim identical(db, State { ..old db, places: db.places, history: db.history })
   claim every ids: PlaceKey {
     db.places.row(ids) == old db.places.row(ids) or was_settled(old db, db, ids, tx.now)
   }
 
   spec start = db
   for person_id in waiting_in_order(db, module_id) {
-    invariant identical(db, State { ..start, places: db.places })
+    invariant identical(db, State { ..start, places: db.places, history: db.history })
     invariant every ids: PlaceKey {
       db.places.row(ids) == start.places.row(ids)
         or (ids.0 == module_id and was_settled(start, db, ids, tx.now))
     }
 
-    settle_one(edit db, (module_id, person_id), tx.now)
+    settle_one(edit db, edit tx, (module_id, person_id))
   }
 }
 
-fn settle_one(edit db: State, ids: PlaceKey, now: Moment) {
-  claim identical(db, State { ..old db, places: db.places })
+fn settle_one(edit db: State, edit tx: Tx, ids: PlaceKey) {
+  claim identical(db, State { ..old db, places: db.places, history: db.history })
   claim db.places.differs_only_at(old db.places, ids)
-  claim db.places.row(ids) == old db.places.row(ids) or was_settled(old db, db, ids, now)
+  claim db.places.row(ids) == old db.places.row(ids) or was_settled(old db, db, ids, tx.now)
 
   settings = access.module(db, ids.0).settings
   place = access.place(db, ids.0, ids.1)
   if place.status is not :retiring(_) { return }
 
-  if not activity.is_idle(db.reviews, ids.0, ids.1, place, Window(settings, now)) {
+  if not activity.is_idle(db.reviews, ids.0, ids.1, place, Window(settings, tx.now)) {
     db.places.put(ids, Place { ..place, status: :serving })
+    history.record(edit db, edit tx, ids.0, :moved(ids.1, :active_again))
   } else if can_spare_one(db, ids.0, settings) {
-    db.places.put(ids, Place { ..place, status: :emeritus(now) })
+    db.places.put(ids, Place { ..place, status: :emeritus(tx.now) })
+    history.record(edit db, edit tx, ids.0, :moved(ids.1, :relieved))
   }
 }
 

@@ -3,6 +3,7 @@ import calls
 import time
 import server/backend { Tx }
 import ./access
+import ./history
 import ./retirement
 import ./state { Place, PlaceKey, Review, Reviews, State }
 
@@ -17,6 +18,7 @@ export mutation trade_back(edit db: State, edit tx: Tx, module_id: Text) {
   review = db.reviews.get(review_id) else panic("it was just found")
   db.reviews.put(review_id, Review { ..review, earned_return: true })
   db.places.put(ids, Place { since: place.since, seated_on: time.date(tx.now) })
+  history.record(edit db, edit tx, module_id, :moved(ids.1, :returned))
   retirement.settle(edit db, edit tx, module_id)
 }
 

@@ -88,13 +88,35 @@ pub ReviewIndexes is store.Indexes<Text, Review> {
 
 pub type Reviews = store.Table<Text, Review, store.InMemory, ReviewIndexes>
 
+// What happened to someone's place. They're `relieved` when a blocked retirement goes through.
+pub type Move =
+  | appointed
+  | removed
+  | retired
+  | blocked
+  | relieved
+  | called_off
+  | active_again
+  | returned
+
+pub type Happening = added | minimum_set(Int) | window_set(Int) | moved(person_id: Text, move: Move)
+
+pub data Event { module_id: Text, actor_id: Text, at: Moment, what: Happening }
+
+pub data EventIndexes { module: store.Index<Text> }
+
+pub EventIndexes is store.Indexes<Text, Event> {
+  fn add_keys(edit self, _id: Text, event: Event) { @module.add(event.module_id) }
+}
+
 // Everyone who is signed in may see all of these rows. Email addresses, which only leads may see,
 // are kept apart from them by server/members.
 pub type State {
   pub names: store.Table<Text, UserName> = store.Table(),  // by person id
   pub modules: store.Table<Text, Module, store.InMemory, ModuleIndexes> = store.Table(),  // by id
   pub places: store.Table<PlaceKey, Place, store.InMemory, PlaceIndexes> = store.Table(),
-  pub reviews: Reviews = store.Table(),  // by id
+  pub reviews: Reviews = store.Table(),                                                 // by id
+  pub history: store.Table<Text, Event, store.InMemory, EventIndexes> = store.Table(),  // by id
 }
 
 pub State is store.Tables
@@ -131,7 +153,7 @@ pub State is saved_state.Stored {
   // This runs after every change, and if a rule is broken, nothing is saved. A rule that has a
   // `proved require` is also proved for every mutation.
   fn rules(before: State, after: State, edit tx: saved_state.Tx) {
-    State { names, modules, places: _, reviews } = after
+    State { names, modules, places: _, reviews, history } = after
     is_lead = tx.role >= Role.lead.rank()
 
     only_own_name = names.all_changes(before.names, (person_id, _, _) => person_id == tx.user_id)
@@ -159,6 +181,9 @@ pub State is saved_state.Stored {
 
     is_settled = rules.waits_only_if_blocked(before, after)
     tx.guard_rule("a retirement waits only while it's blocked", is_settled)
+
+    is_intact = history.all_old_rows(before.history, _ => false)
+    tx.guard_rule("the history is never rewritten", is_intact)
 
     are_honest = reviews.all_new_values(
       before.reviews,

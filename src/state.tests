@@ -11,6 +11,10 @@ fn review(reviewer_id: Str, module_id: Str, age: Int) -> Review {
   Review { module_id, reviewer_id, subject: "A change", done_on: days_ago(age), logged_at: now }
 }
 
+fn event(actor_id: Str) -> Event {
+  Event { module_id: "parser", actor_id, at: now, what: :added }
+}
+
 fn retire(edit db: State, module_id: Str, person_id: Str, status: Status = :emeritus(now)) {
   db.places.put((module_id, person_id), Place { ..veteran(), status })
 }
@@ -26,6 +30,7 @@ fn sample_state() -> State {
   db.reviews.put("cy's", review("cy", "parser", 89))
   for module_id in ["parser", "lexer"] { retire(edit db, module_id, "ed", :emeritus(now - 1h)) }
   db.reviews.put("ed's", Review { ..review("ed", "parser", 0), earned_return: true })
+  db.history.put("first", event("lead"))
   db
 }
 
@@ -114,4 +119,11 @@ test "only its holder trades a title back, for a new review" {
 
   newcomer = Place { since: days_ago(0), seated_on: days_ago(0) }
   expect broken_rule("ed", db => db.places.put(("parser", "ed"), newcomer)) == rule
+}
+
+test "the history is never rewritten" {
+  rule = "the history is never rewritten"
+  expect broken_rule("lead", db => db.history.put("second", event("lead"))) == ""
+  expect broken_rule("lead", db => db.history.put("first", event("ann"))) == rule
+  expect broken_rule("lead", db => db.history.remove("first")) == rule
 }

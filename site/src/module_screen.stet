@@ -4,6 +4,7 @@ import ../../src/account { Me }
 import ../../src/roster { Roster }
 import ./cover_parts { CoverBadge, CoverReason, Headcount, Seats }
 import ./emeritus_list { EmeritusList }
+import ./history_list { HistoryList }
 import ./layout { Shell }
 import ./maintainer_list { MaintainerList }
 import ./module_forms { SettingsDialog }
@@ -31,6 +32,7 @@ view ModuleScreen(id: Text) at "/modules/{id}" in Shell {
       </div>
       <aside class="stack">
         <EmeritusList module={@module} me={@me}/>
+        <HistoryList module_id={id}/>
       </aside>
     </div>
   </main>
