@@ -1,6 +1,8 @@
 // Scenes run the real main on a simulated network, disk and clock.
+import test_tabs { css }
 import server/scenarios
-import ./account { joined }  // so that stet eval has it
+import ./account { joined }
+import ./sample { sample_project }
 
 // Starts the server and runs a scene.
 pub fn play(scene: fn()) {
@@ -13,4 +15,34 @@ pub fn play(scene: fn()) {
   ]
 
   scenarios.run(main, settings: settings, scene)
+}
+
+test "the overview adds up the project, and puts the neediest module first"
+    with scenarios, test_tabs {
+  play(() => {
+    tab = sample_project().lead.client.open_tab("/")
+    expect tab.texts(css(".stats dd")) == ["3", "1", "5 of 8", "2"]
+    expect tab.texts(css(".module-card h3")) == ["wasm", "parser", "net/http", "crypto", "docs"]
+    expect tab.texts(css(".cover")) == ["2 vacancies", "1 vacancy", "At risk", "Covered", "Covered"]
+    expect tab.texts(css(".suggestion .name, .suggestion .person small"))
+      == ["Priya Raman", "Next in line · 7 reviews", "Tomas Berg", "Next in line · 2 reviews"]
+    expect tab.texts(css(".gone-idle .name, .gone-idle .module-name"))
+      == ["Mei Lin", "crypto", "Sara Haddad", "net/http"]
+    expect tab.texts(css(".history .module-name"))[..2] == ["wasm", "docs"]
+
+    for button in ["Appoint Tomas Berg to net/http", "Retire Sara Haddad from net/http"] {
+      tab.click(button)
+      tab.click(css(".confirm-buttons .primary"))
+    }
+
+    expect tab.texts(css(".stats dd")) == ["3", "0", "6 of 8", "3"]
+  })
+}
+
+test "the overview offers a contributor none of a lead's buttons" with scenarios, test_tabs {
+  play(() => {
+    expect joined("ann").open_tab("/").is_visible("No modules yet")
+    tab = sample_project().priya.client.open_tab("/")
+    expect tab.texts(css("main button")) == ["Log a review", "Older"]
+  })
 }

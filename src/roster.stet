@@ -35,6 +35,14 @@ export query one(_user: User, now: Now, db: State, id: Text) -> Roster {
   roster_of(db, id, access.module(db, id), now)
 }
 
+// Gives every module in order of name, each with only its best successor.
+export query all(_user: User, now: Now, db: State) -> List<Roster> {
+  var rosters =
+    db.modules.all_by(it => it.name).map(row => roster_of(db, row.key(), row.value(), now))
+  for edit roster in rosters { roster.successors.truncate(1) }
+  rosters
+}
+
 fn roster_of(db: State, id: Str, module: Module, now: Moment) -> Roster {
   settings = module.settings
   window = Window(settings, now)

@@ -21,7 +21,7 @@ test "a blocked retirement shows as a vacancy until a successor is appointed" wi
     lead.review(parser, 80)
     bo.review(parser, 3)
     tab = lead.client.open_tab("/modules/{parser}")
-    expect banner(tab) == ["At risk", "1 active · needs 2", "Retiring Ann would leave it short."]
+    expect banner(tab) == ["At risk", "1 active · needs 2", "With Ann idle, too few are active."]
     expect not tab.is_visible("Retire Project lead from parser")
 
     confirm(tab, "Retire Ann from parser")

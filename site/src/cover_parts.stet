@@ -52,7 +52,7 @@ pub view CoverReason(module: Roster) {
         }
         if not @waiting.is_empty() { "{locale.list(@waiting)} can't retire without a successor." }
       }
-      :at_risk => "Retiring {locale.list(@idle)} would leave it short."
+      :at_risk => "With {locale.list(@idle)} idle, too few are active."
       :covered => "It has enough active maintainers."
     }
   </p>

@@ -35,7 +35,7 @@ pub view Shell(children: view()) in Layout {
     <header>
       <a class="brand" href="/"><Icon name={icons.award}/>"Emeritus"</a>
       <nav aria-label="Main">
-        <NavLink href="/" section=""><Icon name={icons.boxes}/>"Modules"</NavLink>
+        <NavLink href="/" section="modules"><Icon name={icons.boxes}/>"Modules"</NavLink>
         <NavLink href="/reviews" section="reviews">
           <Icon name={icons.git_pull_request}/>"Reviews"
         </NavLink>
@@ -69,7 +69,7 @@ pub view Shell(children: view()) in Layout {
 
 // `section` is the first segment of the addresses that this link stands for.
 view NavLink(section: Str, children: view(), ...a) {
-  live is_current = (router.segments().first() else "") == section
+  live is_current = (router.segments().first() else "modules") == section
 
   <a aria-current={if @is_current { "page" }} ...>
     children()

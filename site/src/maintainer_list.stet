@@ -45,7 +45,9 @@ view MaintainerRow(holder: Holder, module: Roster, me: Me) {
     </PersonHeading>
     <WeeklyBars counts={holder.weekly_reviews}/>
     <RecentCount count={holder.recent_reviews}/>
-    <StandingBadge standing={holder.seat.standing} days_left={holder.days_left}/>
+    <span class="standing-column">
+      <StandingBadge standing={holder.seat.standing} days_left={holder.days_left}/>
+    </span>
     if me.is_lead {
       <div class="buttons">
         if holder.seat.standing is :idle { <RetireButton holder={holder} module={module}/> }

@@ -18,7 +18,7 @@ view ModuleScreen(id: Text) at "/modules/{id}" in Shell {
   <title>"{@module.settings.name} · Emeritus"</title>
   <main class="flow">
     <ModuleHeader module={@module} me={@me}/>
-    <div class="cover-banner {@module.cover.name}">
+    <div class="cover-banner">
       <Seats module={@module}/>
       <div>
         <p class="row"><CoverBadge module={@module}/><Headcount module={@module}/></p>

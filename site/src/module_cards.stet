@@ -1,0 +1,48 @@
+// The overview's card for each module.
+import ../../src/account { Me }
+import ../../src/roster { Roster }
+import ./cover_parts { CoverBadge, CoverReason, Headcount, Seats }
+import ./lead_buttons { AppointButton }
+import ./person_link { PersonHeading }
+
+pub view ModuleCards(title: Str, modules: [Roster], me: Me) {
+  if modules.is_empty() { return }
+  <section class="stack">
+    <h2>{title}</h2>
+    <div class="module-cards">
+      for module in modules { <ModuleCard module={module} me={me}/> }
+    </div>
+  </section>
+}
+
+view ModuleCard(module: Roster, me: Me) {
+  <article class="card module-card">
+    <div>
+      <div class="row">
+        <h3><a class="module-name" href="/modules/{module.id}">{module.settings.name}</a></h3>
+        <CoverBadge module={module}/>
+      </div>
+      <small class="muted">{module.settings.summary}</small>
+    </div>
+    <div class="row"><Seats module={module}/><Headcount module={module}/></div>
+    if module.cover is :vacant | :at_risk {
+      <CoverReason module={module}/>
+      <Suggestion module={module} me={me}/>
+    }
+  </article>
+}
+
+view Suggestion(module: Roster, me: Me) {
+  <div class="suggestion">
+    if module.successors.first() is some(best) {
+      <PersonHeading name={best.name}>
+        "Next in line · {best.recent_reviews.with_noun("review", "reviews")}"
+      </PersonHeading>
+      if me.is_lead {
+        <AppointButton key={best.person_id} successor={best} module={module}/>
+      }
+    } else {
+      <small class="muted">"No successor yet, since nobody else has reviewed here lately."</small>
+    }
+  </div>
+}
