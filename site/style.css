@@ -19,10 +19,10 @@ h2, .brand { font-size: 1.25rem }
 /* A screen's frame */
 .with-aside { display: grid; grid-template-columns: minmax(0, 1fr); gap: 2rem; align-items: start; margin-top: 2rem }
 .with-aside > div { gap: 2rem }
-aside .card { display: grid; gap: 0.75rem; grid-template-columns: minmax(0, 1fr) }
-:is(aside .card, .module-card, .maintainers, .successors, .history li) > * { margin-block: 0 }
+.with-aside section { display: grid; gap: 0.75rem; grid-template-columns: minmax(0, 1fr) }
+:is(.with-aside section, .module-card, .history li) > * { margin-block: 0 }
 aside h2 { display: flex; align-items: center; gap: 0.5rem }
-aside :is(ul, .row):empty { display: none }
+.with-aside :is(.list, .row):empty { display: none }
 .form-dialog { width: 30rem }
 
 @media (min-width: 68rem) {
@@ -49,7 +49,6 @@ aside :is(ul, .row):empty { display: none }
 /* Rows about people */
 .person { flex: 1 1 8rem; min-width: 0; overflow-wrap: anywhere }
 .person small { display: block; color: var(--muted-foreground) }
-.maintainers, .successors { display: grid; gap: 0.75rem; grid-template-columns: minmax(0, 1fr) }
 .maintainers > header { display: flex; align-items: center; justify-content: space-between }
 .list > li { flex-wrap: wrap; align-items: center; gap: 0.5rem 0.75rem }
 .rank { width: 1.25rem; color: var(--muted-foreground); font: 600 1.1rem var(--font-serif); text-align: center }
@@ -58,7 +57,8 @@ aside :is(ul, .row):empty { display: none }
 .standing-column { min-width: 7rem }
 .list > li > .buttons { display: flex; flex: 0 0 6.5rem; justify-content: end; gap: 0.25rem; margin-inline-start: auto }
 .badge.fading { background: none; color: var(--warning); box-shadow: inset 0 0 0 1px var(--warning-mark) }
-.emeriti .return-hint { flex-basis: 100% }
+.return-hint { flex-basis: 100%; order: 1 }
+.portrait { width: 3.5rem; height: 3.5rem; font-size: 1.25rem }
 
 .weeks { display: inline-flex; align-items: end; gap: 1px; height: 1.5rem }
 .weeks > span { width: 4px; border-radius: 1px; background: var(--chart-1) }

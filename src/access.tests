@@ -20,6 +20,7 @@ test "each route keeps users apart" with scenarios {
     :shared("/_calls/reviews/list"),
     :shared_input("/_calls/reviews/log", "module_id"),
     :shared("/_calls/history/page"),
+    :shared("/_calls/profiles/*"),
     :shared("/_calls/roster/*"),
   ])
 }

@@ -7,6 +7,7 @@ import ./history
 import ./modules
 import ./people
 import ./places
+import ./profiles
 import ./reset
 import ./retirement
 import ./returning
@@ -28,6 +29,7 @@ pub fn add(edit router: backend.Router) {
   modules.add_routes(edit router)
   people.add_routes(edit router)
   places.add_routes(edit router)
+  profiles.add_routes(edit router)
   reset.add_routes(edit router)
   retirement.add_routes(edit router)
   returning.add_routes(edit router)

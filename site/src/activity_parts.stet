@@ -30,7 +30,24 @@ pub view StandingBadge(standing: Standing, days_left: Int = 0) {
   </span>
 }
 
-pub fn month_of(day: Date) -> Text { "{locale.date(day, :short_month)} {day.year}" }
+fn month_of(day: Date) -> Text { "{locale.date(day, :short_month)} {day.year}" }
+
+pub view Service(holder: Holder) {
+  if holder.retired_on is some(retired_on) {
+    "Served {month_of(holder.since)} to {month_of(retired_on)}"
+  } else {
+    <LastReview day={holder.last_review}/>
+    " · since {month_of(holder.since)}"
+  }
+}
+
+pub view ActivityColumns(holder: Holder) {
+  <WeeklyBars counts={holder.weekly_reviews}/>
+  <RecentCount count={holder.recent_reviews}/>
+  <span class="standing-column">
+    <StandingBadge standing={holder.seat.standing} days_left={holder.days_left}/>
+  </span>
+}
 
 pub view LastReview(day: Date?) {
   if day is some(reviewed_on) {

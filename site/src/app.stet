@@ -6,6 +6,7 @@ import ./account_screen
 import ./accounts_screen
 import ./module_screen
 import ./overview_screen
+import ./person_screen
 import ./reset_screens
 import ./reviews_screen
 import ./sign_in { SignInForm }

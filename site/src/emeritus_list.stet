@@ -5,7 +5,7 @@ import ../../src/account { Me }
 import ../../src/holders { Holder }
 import ../../src/returning
 import ../../src/roster { Roster }
-import ./activity_parts { StandingBadge, month_of }
+import ./activity_parts { Service, StandingBadge }
 import ./person_link { PersonHeading }
 
 pub view EmeritusList(module: Roster, me: Me) {
@@ -15,7 +15,9 @@ pub view EmeritusList(module: Roster, me: Me) {
     <ul class="list">
       for holder in module.emeriti key holder.seat.person_id {
         <li>
-          <PersonHeading name={holder.name}><YearsServed holder={holder}/></PersonHeading>
+          <PersonHeading id={holder.seat.person_id} name={holder.name}>
+            <Service holder={holder}/>
+          </PersonHeading>
           if holder.seat.person_id == me.id {
             <ReturnOffer holder={holder} module_name={module.settings.name}/>
           } else if holder.seat.standing is :may_return {
@@ -25,12 +27,6 @@ pub view EmeritusList(module: Roster, me: Me) {
       }
     </ul>
   </section>
-}
-
-pub view YearsServed(holder: Holder) {
-  retired_on = holder.retired_on else return
-
-  "Served {month_of(holder.since)} to {month_of(retired_on)}"
 }
 
 // What an emeritus maintainer sees beside their own title.

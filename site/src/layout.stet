@@ -39,6 +39,7 @@ pub view Shell(children: view()) in Layout {
         <NavLink href="/reviews" section="reviews">
           <Icon name={icons.git_pull_request}/>"Reviews"
         </NavLink>
+        <NavLink href="/me" section="me"><Icon name={icons.armchair}/>"Your places"</NavLink>
         if @me.is_lead {
           <NavLink href="/accounts" section="accounts">
             <Icon name={icons.key_round}/>"Accounts"

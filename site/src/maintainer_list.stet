@@ -7,7 +7,7 @@ import ../../src/holders { Holder }
 import ../../src/people
 import ../../src/places
 import ../../src/roster { Roster }
-import ./activity_parts { LastReview, RecentCount, StandingBadge, WeeklyBars, month_of }
+import ./activity_parts { ActivityColumns, Service }
 import ./form_parts { Field, FormButtons, FormDialog }
 import ./lead_buttons { CallOffButton, RemoveButton, RetireButton }
 import ./person_link { PersonHeading }
@@ -39,15 +39,10 @@ pub view MaintainerList(module: Roster, me: Me) {
 
 view MaintainerRow(holder: Holder, module: Roster, me: Me) {
   <li tabindex="-1">
-    <PersonHeading name={holder.name}>
-      <LastReview day={holder.last_review}/>
-      " · since {month_of(holder.since)}"
+    <PersonHeading id={holder.seat.person_id} name={holder.name}>
+      <Service holder={holder}/>
     </PersonHeading>
-    <WeeklyBars counts={holder.weekly_reviews}/>
-    <RecentCount count={holder.recent_reviews}/>
-    <span class="standing-column">
-      <StandingBadge standing={holder.seat.standing} days_left={holder.days_left}/>
-    </span>
+    <ActivityColumns holder={holder}/>
     if me.is_lead {
       <div class="buttons">
         if holder.seat.standing is :idle { <RetireButton holder={holder} module={module}/> }

@@ -7,7 +7,7 @@ import ./person_link { PersonHeading }
 
 pub view ModuleCards(title: Str, modules: [Roster], me: Me) {
   if modules.is_empty() { return }
-  <section class="stack">
+  <section>
     <h2>{title}</h2>
     <div class="module-cards">
       for module in modules { <ModuleCard module={module} me={me}/> }
@@ -35,7 +35,7 @@ view ModuleCard(module: Roster, me: Me) {
 view Suggestion(module: Roster, me: Me) {
   <div class="suggestion">
     if module.successors.first() is some(best) {
-      <PersonHeading name={best.name}>
+      <PersonHeading id={best.person_id} name={best.name}>
         "Next in line · {best.recent_reviews.with_noun("review", "reviews")}"
       </PersonHeading>
       if me.is_lead {

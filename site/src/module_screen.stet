@@ -5,6 +5,7 @@ import ../../src/roster { Roster }
 import ./cover_parts { CoverBadge, CoverReason, Headcount, Seats }
 import ./emeritus_list { EmeritusList }
 import ./history_list { HistoryList }
+import ./latest_reviews { LatestReviews }
 import ./layout { Shell }
 import ./maintainer_list { MaintainerList }
 import ./module_forms { SettingsDialog }
@@ -29,6 +30,7 @@ view ModuleScreen(id: Text) at "/modules/{id}" in Shell {
       <div class="stack">
         <MaintainerList module={@module} me={@me}/>
         <SuccessorList module={@module} me={@me}/>
+        <LatestReviews scope={:module} id={id}/>
       </div>
       <aside class="stack">
         <EmeritusList module={@module} me={@me}/>

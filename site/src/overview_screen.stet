@@ -90,7 +90,7 @@ view IdleList(modules: [Roster], me: Me) {
         for holder in module.maintainers key holder.seat.person_id {
           if holder.seat.standing is not :idle { continue }
           <li>
-            <PersonHeading name={holder.name}>
+            <PersonHeading id={holder.seat.person_id} name={holder.name}>
               <a class="module-name" href="/modules/{module.id}">{module.settings.name}</a>
               <br/>
               <LastReview day={holder.last_review}/>

@@ -6,7 +6,9 @@ import widgets/dialog
 import ../../src/account
 import ../../src/modules
 import ../../src/reviews { ListedReview }
+import ./latest_reviews { ReviewSubject }
 import ./layout { Shell }
+import ./person_link { PersonLink }
 import ./review_form { LogReviewButton }
 
 view ReviewsScreen(
@@ -69,21 +71,13 @@ view ReviewsScreen(
         match field {
           "subject" => <ReviewSubject review={review}/>
           "module" => <a class="module-name" href="/modules/{review.module_id}">{review.module}</a>
-          "reviewer" => "{review.reviewer}"
+          "reviewer" => <PersonLink id={review.reviewer_id} name={review.reviewer}/>
           "done_on" => "{locale.date(review.done_on)}"
           else => if review.may_delete { <DeleteButton review={review}/> }
         }
       }
     </DataTable>
   </main>
-}
-
-pub view ReviewSubject(review: ListedReview) {
-  if review.link is some(link) and safe_href(link) is some(href) {
-    <a class="subject" href={href} target="_blank" rel="noreferrer">{review.subject}</a>
-  } else {
-    <span class="subject">{review.subject}</span>
-  }
 }
 
 view DeleteButton(review: ListedReview) {

@@ -20,7 +20,7 @@ pub view SuccessorList(module: Roster, me: Me) {
       for i, successor in module.successors {
         <li>
           <span class="rank">"{i + 1}"</span>
-          <PersonHeading name={successor.name}>
+          <PersonHeading id={successor.person_id} name={successor.name}>
             <LastReview day={successor.last_review}/>
           </PersonHeading>
           <WeeklyBars counts={successor.weekly_reviews}/>

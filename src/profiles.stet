@@ -1,0 +1,44 @@
+// One person's places, and where they rank as a successor.
+import server/backend { Now, User }
+import ./access
+import ./activity { Window }
+import ./holders { Holder, holder }
+import ./ranking
+import ./state { State }
+
+pub data HeldPlace { module: Text, holder: Holder }
+
+pub data Prospect { key module_id: Text, module: Text, rank: Int, out_of: Int, recent_reviews: Int }
+
+pub data Profile { name: Text, places: List<HeldPlace> = [], prospects: List<Prospect> = [] }
+
+export query mine(user: User, now: Now, db: State) -> Profile { profile_of(db, user.id, now) }
+
+export query one(_user: User, now: Now, db: State, id: Text) -> Profile { profile_of(db, id, now) }
+
+fn profile_of(db: State, person_id: Str, now: Moment) -> Profile {
+  var profile = Profile { name: access.person_name(db, person_id) }
+  for (module_id, module) in db.modules.all_by(it => it.name).to_list() {
+    window = Window(module.settings, now)
+    if db.places.get((module_id, person_id)) is some(place) {
+      shown = holder(db, module_id, person_id, place, window)
+      profile.places.push(HeldPlace { module: module.settings.name, holder: shown })
+    } else if prospect_in(db, module_id, person_id, window) is some(prospect) {
+      profile.prospects.push(prospect)
+    }
+  }
+
+  profile
+}
+
+fn prospect_in(db: State, module_id: Str, person_id: Str, window: Window) -> Prospect? {
+  scores = ranking.successors(db, module_id, window)
+  position = try scores.find_where(score => score.person_id == person_id)
+  Prospect {
+    module_id,
+    module: db.module_name(module_id),
+    rank: position + 1,
+    out_of: scores.size,
+    recent_reviews: scores[position].reviews,
+  }
+}
