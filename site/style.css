@@ -47,6 +47,7 @@ aside h2 { display: flex; align-items: center; gap: 0.5rem }
 .seat-vacant { border: 2px dashed var(--destructive); color: var(--destructive) }
 
 /* Rows about people */
+.with-avatar { display: inline-flex; align-items: center; gap: 0.625rem }
 .person { flex: 1 1 8rem; min-width: 0; overflow-wrap: anywhere }
 .person small { display: block; color: var(--muted-foreground) }
 .maintainers > header { display: flex; align-items: center; justify-content: space-between }

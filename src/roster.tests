@@ -1,8 +1,9 @@
-// What a module's screen shows as its maintainers come and go.
+// What the screens show as maintainers come and go.
 import test_tabs { BrowserTab, css, role }
 import server/scenarios { becomes_true }
 import ./helpers { contributor, second_lead, the_lead }
 import ./main { play }
+import ./sample { sample_project }
 
 with scenarios
 
@@ -72,5 +73,26 @@ test "of two leads who each retire someone, the slower is told that it's a vacan
     )
     expect becomes_true(10s, () => fast.is_visible("1 vacancy"))
     expect fast.texts(css(".maintainers .name")) == ["Bo"]
+  })
+}
+
+test "the table of maintainers has each place, with the idle ones first" with test_tabs {
+  play(() => {
+    tab = sample_project().priya.client.open_tab("/maintainers")
+    cells = tab.texts(css("td .name, td:not(:first-child, .wide-only)"))
+    expect cells.chunks(5).map(row => row.join(" | ")) == [
+      "Tomas Berg | parser | Waiting to retire | Oct 31, 2026 | 0",
+      "Mei Lin | crypto | Idle | None | 0",
+      "Sara Haddad | net/http | Idle | Oct 12, 2026 | 0",
+      "Kofi Mensah | net/http | Idle in 9 days | Dec 10, 2026 | 1",
+      "Priya Raman | crypto | Active | Feb 23, 2027 | 2",
+      "Tomas Berg | crypto | Active | Feb 18, 2027 | 3",
+      "Sara Haddad | docs | Active | Mar 1, 2027 | 2",
+      "Mei Lin | parser | Active | Feb 27, 2027 | 8",
+      "Tomas Berg | docs | Can return | Mar 1, 2027 | 1",
+      "Ivan Petrov | parser | Emeritus | None | 0",
+    ]
+    tab.type(css("input[type=search]"), "mei")
+    expect becomes_true(2s, () => tab.texts(css("td .module-name")) == ["crypto", "parser"])
   })
 }

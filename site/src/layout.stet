@@ -36,6 +36,9 @@ pub view Shell(children: view()) in Layout {
       <a class="brand" href="/"><Icon name={icons.award}/>"Emeritus"</a>
       <nav aria-label="Main">
         <NavLink href="/" section="modules"><Icon name={icons.boxes}/>"Modules"</NavLink>
+        <NavLink href="/maintainers" section="maintainers">
+          <Icon name={icons.users}/>"Maintainers"
+        </NavLink>
         <NavLink href="/reviews" section="reviews">
           <Icon name={icons.git_pull_request}/>"Reviews"
         </NavLink>
