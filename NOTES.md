@@ -38,6 +38,6 @@ The brief is silent on these. Each says what the app does for now.
 - A review is new if it was logged after the retirement, and isn't dated before it. Returning restores the original "since" date, even if successors have filled the module. Only a lead can then delete that review.
 - Removing a maintainer is for mistakes, and gives no emeritus title.
 - The same person can't log the same review twice in one module for one day.
-- Someone whose account is disabled, or whose invitation is withdrawn, counts as idle, and is neither ranked nor appointed.
+- Someone whose account is disabled, or whose invitation is withdrawn, is neither ranked nor appointed. Any place of theirs is marked, and goes idle in the usual way.
 - Two modules can't share a name, and nobody can take a name that someone else goes by.
 - An archived module keeps its record, but has no vacancies, and takes no reviews or roster changes until it's restored.

@@ -3,7 +3,7 @@
 import calls
 import server/backend { User }
 import ./roles
-import ./state { Module, Place, Review, State }
+import ./state { Module, Place, Review, State, UserName }
 
 pub fn is_lead(user: User) -> Bool { roles.with_rank(user.role) is :lead }
 
@@ -11,7 +11,7 @@ pub fn module(db: State, id: Str) -> Module {
   db.modules.get(id) else fail calls.not_found("There's no such module.")
 }
 
-pub fn person_name(db: State, id: Str) -> Text {
+pub fn person_name(db: State, id: Str) -> UserName {
   db.names.get(id) else fail calls.not_found("There's no such person.")
 }
 

@@ -1,5 +1,6 @@
 // Joining, signing in, and a user's own account.
-import calls
+import calls { Edit }
+import error
 import unicode
 import server/backend { Password, Session, User }
 import ../share/joining { anyone_may_join }
@@ -11,10 +12,29 @@ pub type UserName = state.UserName
 
 pub fn name_of(db: State, user_id: Str) -> Text { db.names.get(user_id) else "" }
 
-pub data Me { id: Text, name: Text, is_lead: Bool }
+// Leads appoint people by name, so nobody may take one that's someone else's.
+pub fn set_name(edit db: State, user_id: Str, name: UserName) {
+  wanted = unicode.name_key(name)
+  for row in db.names.all() {
+    is_anothers = row.key() != user_id and db.closed_accounts.get(row.key()) != some(:withdrawn)
+    if is_anothers and unicode.name_key(row.value()) == wanted {
+      fail error.bad_request("Someone here already goes by that name. Add an initial or a handle.")
+    }
+  }
+
+  db.names.put(user_id, name)
+}
+
+export mutation rename(user: User, edit db: State, change: Edit<UserName>) -> UserName {
+  name = change.over(access.person_name(db, user.id))
+  set_name(edit db, user.id, name)
+  name
+}
+
+pub data Me { id: Text, name: UserName, is_lead: Bool }
 
 export query me(user: User, db: State) -> Me {
-  Me { id: user.id, name: name_of(db, user.id), is_lead: access.is_lead(user) }
+  Me { id: user.id, name: access.person_name(db, user.id), is_lead: access.is_lead(user) }
 }
 
 pub data Named { id: Text, name: Text }
@@ -40,7 +60,7 @@ export mutation join(
   if not anyone_may_join { fail calls.forbidden("You need an invitation to join.") }
   account_mail.check_can_send()
   backend.sign_up_with_code(edit session, email, password, code, database, (draft, user) => {
-    draft.state.names.insert(user.id, name)
+    set_name(edit draft.state, user.id, name)
   })
 }
 

@@ -1,5 +1,5 @@
 // Scenes get their users from `joined`, `signed_in` and `join_by_form`, and from people.tests.
-import test_tabs { BrowserTab, open_tab }
+import test_tabs { BrowserTab, css, open_tab }
 import server/scenarios {
   Checkpoint, Reply, TestClient, anonymous, as_user, becomes_true, checkpoint, last_as_reply,
 }
@@ -80,5 +80,25 @@ test "nobody joins without the code that was mailed to their address" with scena
     refusal = if anyone_may_join { "That code is wrong" } else { "You need an invitation" }
     expect post_join("bo", code).contains(refusal)
     expect anonymous().send(Server.account.sign_in("bo@example.com", "a-password")) fails _
+  })
+}
+
+test "a person changes their name, but nobody takes another's" with scenarios, test_tabs {
+  play(() => {
+    refusal = "Someone here already goes by that name. Add an initial or a handle."
+    (_, tab) = (joined("Ann"), signed_in("lead").open_tab("/account"))
+    tab.type("Name", "ann ")
+    tab.click("Save name")
+    expect tab.is_visible(refusal)
+    tab.type("Name", "Bo")
+    tab.click("Save name")
+    expect tab.has_text(css("a[href='/account']"), "Bo")
+
+    newcomer = open_tab("/", browser: "phone")
+    join_by_form(newcomer, "Bo")
+    expect newcomer.is_visible(refusal)
+    newcomer.type("Name", "Bo K")
+    newcomer.click("Join")
+    expect newcomer.is_visible("Sign out")
   })
 }

@@ -24,6 +24,7 @@ pub data Seat { module_id: Text, person_id: Text, standing: Standing }
 pub data Holder {
   seat: Seat,
   name: Text,
+  is_account_closed: Bool,
   since: Date,
   retired_on: Date?,
   last_review: Date?,
@@ -48,6 +49,7 @@ pub fn holder(db: State, module_id: Str, person_id: Str, place: Place, window: W
   Holder {
     seat: Seat { module_id, person_id, standing },
     name: name_of(db, person_id),
+    is_account_closed: db.closed_accounts.has(person_id),
     since: place.since,
     retired_on: if place.status is :emeritus(retired_at) { time.date(retired_at) } else { none },
     last_review,

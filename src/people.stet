@@ -61,14 +61,15 @@ Invitation is backend.Change {
   fn save(self, lead: Staff, edit db: State, edit tx: Tx) {
     member = password_reset.invite(edit tx, @email, members.as_staff(lead), database)
     members.set_role(edit tx, member.id, @role.rank(), members.as_staff(lead), database)
-    db.names.put(member.id, @name)
+    account.set_name(edit db, member.id, @name)
   }
 }
 
-// Removes someone who hasn't accepted, which ends their link and frees their address.
+// Removes someone who hasn't accepted, which ends their link and frees their address. Their name
+// stays, since the history may mention them.
 export mutation withdraw(lead: Staff, edit db: State, edit tx: Tx, id: Text) {
   members.withdraw_invitation(edit tx, id, members.as_staff(lead), database)
-  db.names.remove(id)
+  db.closed_accounts.put(id, :withdrawn)
 }
 
 export mutation set_role(lead: Staff, edit _db: State, edit tx: Tx, id: Text, role: Role) {
@@ -78,14 +79,16 @@ export mutation set_role(lead: Staff, edit _db: State, edit tx: Tx, id: Text, ro
 // For someone who has left. They're signed out and can't sign in, and their rows stay.
 export mutation set_disabled(
   lead: Staff,
-  edit _db: State,
+  edit db: State,
   edit tx: Tx,
   id: Text,
   is_disabled: Bool,
 ) {
   if is_disabled {
     members.disable(edit tx, id, members.as_staff(lead), database)
+    db.closed_accounts.put(id, :disabled)
   } else {
     members.enable(edit tx, id, members.as_staff(lead), database)
+    db.closed_accounts.remove(id)
   }
 }

@@ -1,10 +1,13 @@
-import test_tabs { open_tab }
+import test_tabs { css, open_tab }
 import server/scenarios { TestClient, anonymous, checkpoint }
 import ./account { mailed_code, signed_in }
+import ./helpers { contributor, the_lead }
 import ./main { play }
 import ./people
 import ./reset
 import ./roles { Role }
+import ./roster
+import ./places
 
 // Returns someone whom the lead has invited, and their account's id.
 pub fn invited(name: Str, role: Role = :contributor) -> (TestClient, Text) {
@@ -44,5 +47,32 @@ test "a lead can disable another, even the first, but not themselves" with scena
     ann.send(Server.people.set_disabled(id_of(ann, "lead"), true))
     expect first.send(Server.people.list()) fails e and e.kind is :signed_out
     expect ann.send(Server.people.set_disabled(ann_id, true)) fails e and e.kind is :forbidden
+  })
+}
+
+test "someone whose account is disabled is neither ranked nor appointed" with scenarios {
+  play(() => {
+    (lead, ann) = (the_lead(), contributor("Ann"))
+    parser = lead.add_module("parser")
+    ann.review(parser, 0)
+    lead.client.send(Server.people.set_disabled(ann.id, true))
+    expect lead.client.send(Server.roster.one(parser)).successors.is_empty()
+    expect lead.appoint(parser, ann) fails e and e.message == "Ann's account is closed."
+    lead.client.send(Server.people.set_disabled(ann.id, false))
+    expect lead.client.send(Server.roster.one(parser)).successors.size == 1
+  })
+}
+
+test "withdrawing a mistyped invitation marks its place, and frees its name"
+    with scenarios, test_tabs {
+  play(() => {
+    lead = the_lead()
+    lead.client.send(Server.people.invite("Ann", "nan@example.com", :contributor))
+    (parser, id) = (lead.add_module("parser"), id_of(lead.client, "nan"))
+    lead.client.send(Server.places.appoint(parser, id, none))
+    lead.client.send(Server.people.withdraw(id))
+    lead.client.send(Server.people.invite("Ann", "ann@example.com", :contributor))
+    tab = lead.client.open_tab("/modules/{parser}")
+    expect tab.is_visible("account closed") and tab.is_visible("Project lead appointed Ann.")
   })
 }

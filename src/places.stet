@@ -21,6 +21,8 @@ export mutation appoint(
 ) {
   module = access.module(db, module_id)
   name = access.person_name(db, person_id)
+  if db.closed_accounts.has(person_id) { fail calls.invalid("{name}'s account is closed.") }
+
   match db.places.get((module_id, person_id))?.status {
     some(:emeritus(_)) =>
       fail calls.invalid("{name} is emeritus here, and can return by logging a new review.")

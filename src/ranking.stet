@@ -55,7 +55,7 @@ pub fn successors(db: State, module_id: Str, window: Window) -> List<Score> {
 }
 
 fn is_free(db: State, module_id: Str, person_id: Str) -> Bool {
-  not db.places.has((module_id, person_id))
+  not db.places.has((module_id, person_id)) and not db.closed_accounts.has(person_id)
 }
 
 fn score_of(recent: [Review], person_id: Str) -> Score {

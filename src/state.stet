@@ -109,10 +109,14 @@ pub EventIndexes is store.Indexes<Text, Event> {
   fn add_keys(edit self, _id: Text, event: Event) { @module.add(event.module_id) }
 }
 
+// Why someone can no longer sign in.
+pub type Closure = disabled | withdrawn
+
 // Everyone who is signed in may see all of these rows. Email addresses, which only leads may see,
 // are kept apart from them by server/members.
 pub type State {
   pub names: store.Table<Text, UserName> = store.Table(),  // by person id
+  pub closed_accounts: store.Table<Text, Closure> = store.Table(),  // by person id
   pub modules: store.Table<Text, Module, store.InMemory, ModuleIndexes> = store.Table(),  // by id
   pub places: store.Table<PlaceKey, Place, store.InMemory, PlaceIndexes> = store.Table(),
   pub reviews: Reviews = store.Table(),                                                 // by id
@@ -153,11 +157,14 @@ pub State is saved_state.Stored {
   // This runs after every change, and if a rule is broken, nothing is saved. A rule that has a
   // `proved require` is also proved for every mutation.
   fn rules(before: State, after: State, edit tx: saved_state.Tx) {
-    State { names, modules, places: _, reviews, history } = after
+    State { names, closed_accounts, modules, places: _, reviews, history } = after
     is_lead = tx.role >= Role.lead.rank()
 
     only_own_name = names.all_changes(before.names, (person_id, _, _) => person_id == tx.user_id)
     tx.guard_rule("only a lead sets someone else's name", is_lead or only_own_name)
+
+    same_accounts = closed_accounts.all_changes(before.closed_accounts, (_, _, _) => false)
+    tx.guard_rule("only a lead closes or reopens an account", is_lead or same_accounts)
 
     same_modules = modules.all_changes(before.modules, (_, _, _) => false)
     kept_modules = tx.keeps_rule("only a lead changes a module", is_lead or same_modules)

@@ -50,6 +50,12 @@ test "only a lead sets someone else's name" {
     == "only a lead sets someone else's name"
 }
 
+test "only a lead closes or reopens an account" {
+  expect broken_rule("lead", db => db.closed_accounts.put("bo", :disabled)) == ""
+  expect broken_rule("ann", db => db.closed_accounts.put("bo", :disabled))
+    == "only a lead closes or reopens an account"
+}
+
 test "only a lead changes a module" {
   module = Module { settings: Settings { name: "reader" } }
   expect broken_rule("lead", db => db.modules.put("parser", module)) == ""

@@ -1,14 +1,42 @@
 // A user's own account.
-import ../../src/account
+import editing { Draft }
+import widgets/toasts
+import ../../src/account { Me }
 import ./form_parts { Field }
 import ./layout { Shell }
 
 view AccountScreen() at "/account" in Shell {
+  live me = await Server.account.me()
+
   <title>"Your account · Emeritus"</title>
   <main class="flow narrow">
     <h1>"Your account"</h1>
+    <NameForm me={@me}/>
     <PasswordForm/>
   </main>
+}
+
+view NameForm(me: Me) {
+  var draft = Draft.of(me.name)
+
+  <form
+    class="card"
+    edits={edit @draft}
+    key={me.id}
+    on.submit={
+      await Server.account.rename(form)
+      toasts.show("Your name is saved.", kind: :success)
+    }
+  >
+    <Field
+      label="Name"
+      hint="This is how the roster lists you."
+      value={edit @draft}
+      required
+      autocomplete="name"
+    />
+    <button>"Save name"</button>
+  </form>
 }
 
 view PasswordForm() {
@@ -37,7 +65,7 @@ view PasswordForm() {
       required
       autocomplete="new-password"
     />
-    <button class="primary">"Change password"</button>
+    <button>"Change password"</button>
     <p role="status">
       if @is_changed { "Your password has been changed." }
     </p>

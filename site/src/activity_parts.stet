@@ -39,6 +39,7 @@ pub view Service(holder: Holder) {
     <LastReview day={holder.last_review}/>
     " · since {month_of(holder.since)}"
   }
+  if holder.is_account_closed { " · " <span class="danger">"account closed"</span> }
 }
 
 pub view ActivityColumns(holder: Holder) {
