@@ -78,6 +78,12 @@ aside h2 { display: flex; align-items: center; gap: 0.5rem }
 .history li:last-child { padding-block: 0 }
 
 /* Signing in */
+.welcome { display: grid; grid-template-columns: repeat(auto-fit, minmax(min(20rem, 100%), 1fr)); gap: 2.5rem; align-content: center; align-items: center; max-width: 60rem; min-height: 100dvh; margin-inline: auto; padding: 1.5rem }
+.welcome h1 { font-size: clamp(2rem, 5vw, 3rem); line-height: 1.1 }
+.welcome ul { display: grid; gap: 0.5rem; padding: 0; font-size: 1rem }
+.welcome li, .wordmark { display: flex; align-items: center; gap: 0.625rem }
+.welcome li svg, .wordmark { color: var(--primary-text) }
+.wordmark { font: 700 1.5rem var(--font-serif) }
 .sign-in { width: 100%; max-width: 24rem; margin-inline: auto }
 .signed-out { visibility: hidden }
 .sign-in-again { width: 26rem; border: 0; background: none; box-shadow: none }

@@ -26,6 +26,7 @@ test "a lead invites another, demotes them, and disables them" with scenarios, t
   play(() => {
     (office, since) = (signed_in("lead").open_tab("/"), checkpoint())
     office.click("Accounts")
+    office.click("Invite someone")
     office.type("Their name", "ann")
     office.type("Their email", "ann@example.com")
     office.type("Their role", "lead")
@@ -34,9 +35,11 @@ test "a lead invites another, demotes them, and disables them" with scenarios, t
 
     ann = signed_in("ann")
     expect ann.send(Server.people.list()).size == 2
-    office.click("Make ann@example.com contributor")
+    office.click("Manage ann@example.com")
+    office.click("Make a contributor")
     expect ann.send(Server.people.list()) fails e and e.kind is :forbidden
-    office.click("Disable ann@example.com")
+    office.click("Manage ann@example.com")
+    office.click("Disable")
     expect ann.send(Server.people.list()) fails e and e.kind is :signed_out
   })
 }

@@ -1,77 +1,99 @@
 // The leads' list of accounts. For anyone else the query is refused, and they get the error page.
+import avatar { Avatar }
+import icons { Icon }
+import extra/data_table { DataTable, column }
+import widgets/menus { Menu, MenuItem }
+import widgets/toasts
 import ../../src/people { Person }
 import ../../src/roles { Role }
-import ./form_parts { Field }
+import ./form_parts { Field, FormButtons, FormDialog }
 import ./layout { Shell }
+import ./person_link { PersonLink }
 
 view AccountsScreen() at "/accounts" in Shell {
   live everyone = await Server.people.list()
+  live columns = [
+    column("name", "Name"),
+    column("email", "Email"),
+    column("role", "Role", filter: true),
+    data_table.actions_column("Actions"),
+  ]
+  live table = data_table.table(@everyone, person => person.id, @columns, default_sort: "name")
+  var is_inviting = false
 
   <title>"Accounts · Emeritus"</title>
   <main class="flow">
-    <h1>"Accounts"</h1>
-    <ul class="list">
-      for person in @everyone { <PersonRow person={person}/> }
-    </ul>
-    <InviteForm/>
-  </main>
-}
-
-view InviteForm() {
-  <form
-    class="card"
-    on.submit={
-      await Server.people.invite(form)
-      form.reset()
-    }
-  >
-    <Field label="Their name" name="name" required autocomplete="off"/>
-    <Field label="Their email" name="email" type="email" required autocomplete="off"/>
-    <label>
-      "Their role"
-      <select name="role">
-        for role in Role.all key role {
-          <option value={role}>{role.name}</option>
-        }
-      </select>
-    </label>
-    <button class="primary">"Invite"</button>
-  </form>
-}
-
-view PersonRow(person: Person) {
-  <li tabindex="-1">
-    <div>
-      "{person.name} ({person.email})"
-      <small>
-        {person.role.name}
-        if person.is_invited { ", invited" }
-      </small>
-    </div>
-    if person.may_change {
-      for role in Role.all.filter(it => it != person.role) key role {
-        <button
-          aria-label="Make {person.email} {role.name}"
-          on.click={await Server.people.set_role(person.id, role)}
-        >
-          "Make {role.name}"
-        </button>
-      }
-      verb = if person.is_disabled { "Enable" } else { "Disable" }
-      <button
-        aria-label="{verb} {person.email}"
-        on.click={await Server.people.set_disabled(person.id, not person.is_disabled)}
-      >
-        {verb}
+    <header>
+      <hgroup>
+        <h1>"Accounts"</h1>
+        <p>"You can list someone as a maintainer as soon as you've invited them."</p>
+      </hgroup>
+      <button class="primary" on.click={@is_inviting = true}>
+        <Icon name={icons.mail}/>"Invite someone"
       </button>
-      if person.is_invited {
-        <button
-          aria-label="Delete {person.email}"
-          on.click={await Server.people.withdraw(person.id)}
-        >
-          "Delete"
-        </button>
-      }
+    </header>
+    <DataTable table={@table} label="Accounts">
+      view cell(person, field) { <AccountCell person={person} field={field}/> }
+    </DataTable>
+  </main>
+  if @is_inviting { <InviteDialog on.close={@is_inviting = false}/> }
+}
+
+view AccountCell(person: Person, field: Str) {
+  match field {
+    "name" => <span class="with-avatar">
+      <Avatar name={person.name}/>
+      <PersonLink id={person.id} name={person.name}/>
+      if person.is_invited { <span class="badge">"Invited"</span> }
+      if person.is_disabled { <span class="badge danger">"Disabled"</span> }
+    </span>
+    "email" => "{person.email}"
+    "role" => if person.role is :lead { "Lead" } else { "Contributor" }
+    else => if person.may_change { <AccountMenu person={person}/> }
+  }
+}
+
+view AccountMenu(person: Person) {
+  live other_role = if person.role is :lead { Role.contributor } else { Role.lead }
+
+  <Menu class="ghost icon small" aria-label="Manage {person.email}">
+    view label() { <Icon name={icons.ellipsis}/> }
+    <MenuItem on.click={await Server.people.set_role(person.id, @other_role)}>
+      "Make a {@other_role.name}"
+    </MenuItem>
+    <MenuItem on.click={await Server.people.set_disabled(person.id, not person.is_disabled)}>
+      if person.is_disabled { "Enable" } else { "Disable" }
+    </MenuItem>
+    if person.is_invited {
+      <MenuItem on.click={await Server.people.withdraw(person.id)}>
+        "Withdraw the invitation"
+      </MenuItem>
     }
-  </li>
+  </Menu>
+}
+
+view InviteDialog(on.close) {
+  <FormDialog title="New invitation" on.close={on.close()}>
+    <form
+      on.submit={
+        await Server.people.invite(form)
+        toasts.show("The invitation is on its way.", kind: :success)
+        on.close()
+      }
+    >
+      <Field label="Their name" name="name" required autocomplete="off" autofocus/>
+      <Field label="Their email" name="email" type="email" required autocomplete="off"/>
+      <div>
+        <label>
+          "Their role"
+          <select name="role">
+            <option value="contributor">"Contributor"</option>
+            <option value="lead">"Lead"</option>
+          </select>
+        </label>
+        <small class="hint">"A lead can demote or disable any other lead, including you."</small>
+      </div>
+      <FormButtons submit="Invite" on.cancel={on.close()}/>
+    </form>
+  </FormDialog>
 }
