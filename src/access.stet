@@ -11,6 +11,16 @@ pub fn module(db: State, id: Str) -> Module {
   db.modules.get(id) else fail calls.not_found("There's no such module.")
 }
 
+// Returns a module that may still be changed.
+pub fn open_module(db: State, id: Str) -> Module {
+  found = module(db, id)
+  if found.is_archived {
+    fail calls.invalid("{found.settings.name} has been archived.")
+  }
+
+  found
+}
+
 pub fn person_name(db: State, id: Str) -> UserName {
   db.names.get(id) else fail calls.not_found("There's no such person.")
 }

@@ -32,6 +32,8 @@ fn entry(db: State, id: Str, event: Event) -> Entry {
   actor = name_of(db, event.actor_id)
   sentence: Text = match event.what {
     :added => "{actor} added the module."
+    :archived => "{actor} archived the module."
+    :restored => "{actor} restored the module."
     :minimum_set(minimum) => "{actor} set the minimum to {minimum}."
     :window_set(days) => "{actor} set the review window to {days} days."
     :moved(person_id, move) => describe(move, actor, name_of(db, person_id))

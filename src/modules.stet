@@ -7,12 +7,15 @@ import ./history
 import ./retirement
 import ./state { Module, ModuleName, Settings, State }
 
-pub data ListedModule { key id: Text, settings: Settings }
+pub data ListedModule { key id: Text, name: Text, is_archived: Bool }
 
 export query list(_user: User, db: State) -> List<ListedModule> {
-  db.modules
-    .all_by(it => it.name)
-    .map(row => ListedModule { id: row.key(), settings: row.value().settings })
+  by_name = db.modules.all_by(it => it.name).to_list()
+  by_name.map(((id, module)) => ListedModule {
+    id,
+    name: module.settings.name,
+    is_archived: module.is_archived,
+  })
 }
 
 // Returns the new module's id.
@@ -30,7 +33,7 @@ export mutation update(
   id: Text,
   change: Edit<Settings>,
 ) -> Settings {
-  module = access.module(db, id)
+  module = access.open_module(db, id)
   settings = with_free_name(db, id, change.over(module.settings))
   db.modules.put(id, Module { settings })
   if settings.minimum != module.settings.minimum {
@@ -43,6 +46,19 @@ export mutation update(
 
   retirement.settle(edit db, edit tx, id)
   settings
+}
+
+export mutation set_archived(
+  _lead: Staff,
+  edit db: State,
+  edit tx: Tx,
+  id: Text,
+  is_archived: Bool,
+) {
+  module = access.module(db, id)
+  if module.is_archived == is_archived { return }
+  db.modules.put(id, Module { ..module, is_archived })
+  history.record(edit db, edit tx, id, if is_archived { :archived } else { :restored })
 }
 
 // Trims the name, and refuses it if another module has it.

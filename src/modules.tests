@@ -1,6 +1,7 @@
 import test_tabs { css }
 import server/scenarios
 import ./account { joined, signed_in }
+import ./helpers { contributor, the_lead }
 import ./main { play }
 import ./people { invited }
 import ./roster
@@ -56,5 +57,35 @@ test "one lead's settings don't overwrite another's" with test_tabs {
 test "a link to a module that doesn't exist says so" with test_tabs {
   play(() => {
     expect joined("ann").open_tab("/modules/nothing").is_visible("There's no such module.")
+  })
+}
+
+test "an archived module has no vacancies and takes no changes, until it's restored"
+    with test_tabs {
+  play(() => {
+    (lead, ann) = (the_lead(), contributor("Ann"))
+    (parser, _) = (lead.add_module("parser", minimum: 3), lead.add_module("lexer"))
+    lead.list_veterans(parser, [ann])
+    tab = lead.client.open_tab("/modules/{parser}")
+    tab.click("Archive")
+    tab.click("Archive it")
+    expect tab.texts(css("main button")) == ["Restore"] and tab.count(css(".seat-vacant")) == 0
+
+    refusal = "parser has been archived."
+    expect ann.review(parser, 0) fails e and e.message == refusal
+    expect ann.trade_back(parser) fails e and e.message == refusal
+    expect lead.appoint(parser, lead) fails e and e.message == refusal
+    expect lead.retire(parser, ann) fails e and e.message == refusal
+    expect lead.change_settings(parser, settings => settings.minimum = 1) fails e
+      and e.message == refusal
+    expect ann.client.send(Server.modules.set_archived(parser, false)) fails e
+      and e.kind is :forbidden
+
+    tab.visit("/")
+    expect tab.texts(css(".module-card h3")) == ["lexer"]
+    expect tab.texts(css(".stats dd")) == ["1", "0", "0 of 0", "0"]
+    tab.click(css(".archived a"))
+    tab.click("Restore")
+    expect tab.is_visible("2 vacancies") and tab.is_visible("Project lead restored the module.")
   })
 }

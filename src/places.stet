@@ -19,7 +19,7 @@ export mutation appoint(
   person_id: Text,
   since: Date?,
 ) {
-  module = access.module(db, module_id)
+  module = access.open_module(db, module_id)
   name = access.person_name(db, person_id)
   if db.closed_accounts.has(person_id) { fail calls.invalid("{name}'s account is closed.") }
 
@@ -44,7 +44,7 @@ export mutation appoint(
 // Takes back an appointment that was a mistake.
 export mutation remove(_lead: Staff, edit db: State, edit tx: Tx, seen: Seen<Seat>) {
   Seat { module_id, person_id, .. } = seen.value
-  settings = access.module(db, module_id).settings
+  settings = access.open_module(db, module_id).settings
   place = holders.place_as_seen(db, seen, Window(settings, tx.now))
   if place.status is :emeritus(_) { fail calls.invalid("An emeritus title can't be taken away.") }
   if db.maintainer_count(module_id) <= settings.minimum {

@@ -19,6 +19,7 @@ export query one(_user: User, now: Now, db: State, id: Text) -> Profile { profil
 fn profile_of(db: State, person_id: Str, now: Moment) -> Profile {
   var profile = Profile { name: access.person_name(db, person_id) }
   for (module_id, module) in db.modules.all_by(it => it.name).to_list() {
+    if module.is_archived { continue }
     window = Window(module.settings, now)
     if db.places.get((module_id, person_id)) is some(place) {
       shown = holder(db, module_id, person_id, place, window)

@@ -13,7 +13,7 @@ pub type Outcome = retired | blocked
 
 export mutation retire(_lead: Staff, edit db: State, edit tx: Tx, seen: Seen<Seat>) -> Outcome {
   Seat { module_id, person_id, .. } = seen.value
-  settings = access.module(db, module_id).settings
+  settings = access.open_module(db, module_id).settings
   window = Window(settings, tx.now)
   place = holders.place_as_seen(db, seen, window)
   name = name_of(db, person_id)
@@ -40,7 +40,7 @@ export mutation retire(_lead: Staff, edit db: State, edit tx: Tx, seen: Seen<Sea
 
 export mutation call_off(_lead: Staff, edit db: State, edit tx: Tx, seen: Seen<Seat>) {
   Seat { module_id, person_id, .. } = seen.value
-  settings = access.module(db, module_id).settings
+  settings = access.open_module(db, module_id).settings
   place = holders.place_as_seen(db, seen, Window(settings, tx.now))
   if place.status is not :retiring(_) {
     fail calls.invalid("{name_of(db, person_id)} isn't waiting to retire.")
@@ -75,7 +75,7 @@ fn settle_one(edit db: State, edit tx: Tx, ids: PlaceKey) {
   claim db.places.differs_only_at(old db.places, ids)
   claim db.places.row(ids) == old db.places.row(ids) or was_settled(old db, db, ids, tx.now)
 
-  settings = access.module(db, ids.0).settings
+  settings = access.open_module(db, ids.0).settings
   place = access.place(db, ids.0, ids.1)
   if place.status is not :retiring(_) { return }
 

@@ -8,7 +8,7 @@ import ./retirement
 import ./state { Place, PlaceKey, Review, Reviews, State }
 
 export mutation trade_back(edit db: State, edit tx: Tx, module_id: Text) {
-  name = access.module(db, module_id).settings.name
+  name = access.open_module(db, module_id).settings.name
   ids: PlaceKey = (module_id, tx.user_id)
   place = db.places.get(ids) else fail calls.forbidden("You aren't emeritus in {name}.")
   :emeritus(retired_at) = place.status else fail calls.invalid("You already maintain {name}.")

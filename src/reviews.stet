@@ -29,7 +29,7 @@ pub ListedReview is fields.Fields
 
 export mutation log(edit db: State, edit tx: Tx, entry: NewReview) {
   NewReview { module_id, subject, link, done_on } = entry
-  _ = access.module(db, module_id)
+  _ = access.open_module(db, module_id)
   if done_on > time.date(tx.now) {
     fail calls.invalid("That day hasn't come yet, in UTC.", field: "done_on")
   }

@@ -18,11 +18,12 @@ pub data Successor {
 }
 
 // A module that's `at_risk` has no vacancy, but would if its idle maintainers were retired.
-pub type Cover = vacant | at_risk | covered
+pub type Cover = vacant | at_risk | covered | archived
 
 pub data Roster {
   key id: Text,
   settings: Settings,
+  may_manage: Bool,
   cover: Cover,
   vacancies: Int,
   active_count: Int,
@@ -31,41 +32,48 @@ pub data Roster {
   successors: List<Successor>,  // The best comes first.
 }
 
-export query one(_user: User, now: Now, db: State, id: Text) -> Roster {
-  roster_of(db, id, access.module(db, id), now)
+export query one(user: User, now: Now, db: State, id: Text) -> Roster {
+  roster_of(db, user, id, access.module(db, id), now)
 }
 
-// Gives every module in order of name, each with only its best successor.
-export query all(_user: User, now: Now, db: State) -> List<Roster> {
-  var rosters =
-    db.modules.all_by(it => it.name).map(row => roster_of(db, row.key(), row.value(), now))
-  for edit roster in rosters { roster.successors.truncate(1) }
+// Gives the modules that aren't archived, in order of name, each with only its best successor.
+export query all(user: User, now: Now, db: State) -> List<Roster> {
+  var rosters = List<Roster>()
+  for (id, module) in db.modules.all_by(it => it.name).to_list() {
+    if module.is_archived { continue }
+    var roster = roster_of(db, user, id, module, now)
+    roster.successors.truncate(1)
+    rosters.push(roster)
+  }
+
   rosters
 }
 
-fn roster_of(db: State, id: Str, module: Module, now: Moment) -> Roster {
-  settings = module.settings
+fn roster_of(db: State, user: User, id: Str, module: Module, now: Moment) -> Roster {
+  Module { settings, is_archived } = module
   window = Window(settings, now)
   everyone = holders_in(db, id, window)
-  vacancies = retirement.vacancies(db, id, settings.minimum)
+  vacancies = if is_archived { 0 } else { retirement.vacancies(db, id, settings.minimum) }
   active_count = everyone.count(it => it.seat.standing is :active | :fading)
 
   Roster {
     id,
     settings,
-    cover: if vacancies > 0 {
-      :vacant
-    } else if active_count < settings.minimum {
-      :at_risk
-    } else {
-      :covered
-    },
+    may_manage: access.is_lead(user) and not is_archived,
+    cover: cover_of(is_archived, vacancies > 0, active_count >= settings.minimum),
     vacancies,
     active_count,
     maintainers: everyone.filter(it => it.retired_on is none),
     emeriti: everyone.filter(it => it.retired_on is not none),
     successors: successors_in(db, id, window),
   }
+}
+
+table cover_of(is_archived: Bool, has_vacancy: Bool, has_enough_active: Bool) -> Cover {
+  true | _    | _     => :archived
+  _    | true | _     => :vacant
+  _    | _    | false => :at_risk
+  _    | _    | true  => :covered
 }
 
 fn holders_in(db: State, module_id: Str, window: Window) -> List<Holder> {

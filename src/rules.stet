@@ -49,6 +49,13 @@ pub fn waits_only_if_blocked(before: State, after: State) -> Bool {
     and after.modules.all_changes(before.modules, (id, _, _) => is_settled(after, id))
 }
 
+pub fn spares_the_archived(before: State, after: State) -> Bool {
+  after.places.all_changes(before.places, (ids, _, _) => is_open(after, ids.0))
+    and after.reviews.all_new_values(before.reviews, it => it.module_id, id => is_open(after, id))
+}
+
+fn is_open(db: State, module_id: Str) -> Bool { db.modules.get(module_id)?.is_archived == false }
+
 fn is_settled(db: State, module_id: Str) -> Bool {
   module = db.modules.get(module_id) else return false
   db.waiting_count(module_id) == 0 or db.maintainer_count(module_id) <= module.settings.minimum

@@ -33,7 +33,7 @@ pub data Settings {
   window_days: WindowDays = 90,  // How long a review counts as recent.
 }
 
-pub data Module { settings: Settings }
+pub data Module { settings: Settings, is_archived: Bool = false }
 
 pub data ModuleIndexes { name: store.Index<Text> }
 
@@ -99,7 +99,13 @@ pub type Move =
   | active_again
   | returned
 
-pub type Happening = added | minimum_set(Int) | window_set(Int) | moved(person_id: Text, move: Move)
+pub type Happening =
+  | added
+  | archived
+  | restored
+  | minimum_set(Int)
+  | window_set(Int)
+  | moved(person_id: Text, move: Move)
 
 pub data Event { module_id: Text, actor_id: Text, at: Moment, what: Happening }
 
@@ -188,6 +194,11 @@ pub State is saved_state.Stored {
 
     is_settled = rules.waits_only_if_blocked(before, after)
     tx.guard_rule("a retirement waits only while it's blocked", is_settled)
+
+    tx.guard_rule(
+      "an archived module's roster stays as it is",
+      rules.spares_the_archived(before, after),
+    )
 
     is_intact = history.all_old_rows(before.history, _ => false)
     tx.guard_rule("the history is never rewritten", is_intact)

@@ -133,3 +133,16 @@ test "the history is never rewritten" {
   expect broken_rule("lead", db => db.history.put("first", event("ann"))) == rule
   expect broken_rule("lead", db => db.history.remove("first")) == rule
 }
+
+test "an archived module's roster stays as it is" {
+  broken = broken_rule("lead", db => {
+    _ = db.modules.update("parser", module => { module.is_archived = true })
+    if each(true, false) {
+      retire(edit db, "parser", "ann")
+    } else {
+      db.reviews.put("new", review("lead", "parser", 0))
+    }
+  })
+
+  expect broken == "an archived module's roster stays as it is"
+}

@@ -13,6 +13,7 @@ pub view CoverBadge(module: Roster) {
     </span>
     :at_risk => <span class="badge cover warning">"At risk"</span>
     :covered => <span class="badge cover success">"Covered"</span>
+    :archived => <span class="badge cover">"Archived"</span>
   }
 }
 
@@ -54,6 +55,7 @@ pub view CoverReason(module: Roster) {
       }
       :at_risk => "With {locale.list(@idle)} idle, too few are active."
       :covered => "It has enough active maintainers."
+      :archived => "Its roster stays as it is, unless a lead restores it."
     }
   </p>
 }

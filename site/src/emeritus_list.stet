@@ -18,7 +18,7 @@ pub view EmeritusList(module: Roster, me: Me) {
           <PersonHeading id={holder.seat.person_id} name={holder.name}>
             <Service holder={holder}/>
           </PersonHeading>
-          if holder.seat.person_id == me.id {
+          if holder.seat.person_id == me.id and module.cover is not :archived {
             <ReturnOffer holder={holder} module_name={module.settings.name}/>
           } else if holder.seat.standing is :may_return {
             <StandingBadge standing={:may_return}/>

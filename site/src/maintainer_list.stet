@@ -2,7 +2,6 @@
 import icons { Icon }
 import text_search
 import widgets/combobox { Option }
-import ../../src/account { Me }
 import ../../src/holders { Holder }
 import ../../src/people
 import ../../src/places
@@ -12,13 +11,13 @@ import ./form_parts { Field, FormButtons, FormDialog }
 import ./lead_buttons { CallOffButton, RemoveButton, RetireButton }
 import ./person_link { PersonHeading }
 
-pub view MaintainerList(module: Roster, me: Me) {
+pub view MaintainerList(module: Roster) {
   var is_adding = false
 
   <section class="maintainers">
     <header>
       <h2>"Maintainers"</h2>
-      if me.is_lead {
+      if module.may_manage {
         <button class="ghost small" on.click={@is_adding = true}>
           <Icon name={icons.user_plus}/>
           "Add a maintainer"
@@ -28,7 +27,7 @@ pub view MaintainerList(module: Roster, me: Me) {
     if module.maintainers.is_empty() { <p class="empty">"Nobody maintains this module yet."</p> }
     <ul class="list">
       for holder in module.maintainers key holder.seat.person_id {
-        <MaintainerRow holder={holder} module={module} me={me}/>
+        <MaintainerRow holder={holder} module={module}/>
       }
     </ul>
   </section>
@@ -37,13 +36,13 @@ pub view MaintainerList(module: Roster, me: Me) {
   }
 }
 
-view MaintainerRow(holder: Holder, module: Roster, me: Me) {
+view MaintainerRow(holder: Holder, module: Roster) {
   <li tabindex="-1">
     <PersonHeading id={holder.seat.person_id} name={holder.name}>
       <Service holder={holder}/>
     </PersonHeading>
     <ActivityColumns holder={holder}/>
-    if me.is_lead {
+    if module.may_manage {
       <div class="buttons">
         if holder.seat.standing is :idle { <RetireButton holder={holder} module={module}/> }
         if holder.seat.standing is :retiring { <CallOffButton holder={holder}/> }

@@ -1,21 +1,20 @@
 // The overview's card for each module.
-import ../../src/account { Me }
 import ../../src/roster { Roster }
 import ./cover_parts { CoverBadge, CoverReason, Headcount, Seats }
 import ./lead_buttons { AppointButton }
 import ./person_link { PersonHeading }
 
-pub view ModuleCards(title: Str, modules: [Roster], me: Me) {
+pub view ModuleCards(title: Str, modules: [Roster]) {
   if modules.is_empty() { return }
   <section>
     <h2>{title}</h2>
     <div class="module-cards">
-      for module in modules { <ModuleCard module={module} me={me}/> }
+      for module in modules { <ModuleCard module={module}/> }
     </div>
   </section>
 }
 
-view ModuleCard(module: Roster, me: Me) {
+view ModuleCard(module: Roster) {
   <article class="card module-card">
     <div>
       <div class="row">
@@ -27,18 +26,18 @@ view ModuleCard(module: Roster, me: Me) {
     <div class="row"><Seats module={module}/><Headcount module={module}/></div>
     if module.cover is :vacant | :at_risk {
       <CoverReason module={module}/>
-      <Suggestion module={module} me={me}/>
+      <Suggestion module={module}/>
     }
   </article>
 }
 
-view Suggestion(module: Roster, me: Me) {
+view Suggestion(module: Roster) {
   <div class="suggestion">
     if module.successors.first() is some(best) {
       <PersonHeading id={best.person_id} name={best.name}>
         "Next in line · {best.recent_reviews.with_noun("review", "reviews")}"
       </PersonHeading>
-      if me.is_lead {
+      if module.may_manage {
         <AppointButton key={best.person_id} successor={best} module={module}/>
       }
     } else {

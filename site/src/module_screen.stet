@@ -1,6 +1,8 @@
 // One module, with its maintainers and those who could succeed them.
 import icons { Icon }
+import widgets/dialog
 import ../../src/account { Me }
+import ../../src/modules
 import ../../src/roster { Roster }
 import ./cover_parts { CoverBadge, CoverReason, Headcount, Seats }
 import ./emeritus_list { EmeritusList }
@@ -28,8 +30,8 @@ view ModuleScreen(id: Text) at "/modules/{id}" in Shell {
     </div>
     <div class="with-aside">
       <div class="stack">
-        <MaintainerList module={@module} me={@me}/>
-        <SuccessorList module={@module} me={@me}/>
+        <MaintainerList module={@module}/>
+        if @module.cover is not :archived { <SuccessorList module={@module}/> }
         <LatestReviews scope={:module} id={id}/>
       </div>
       <aside class="stack">
@@ -48,14 +50,36 @@ view ModuleHeader(module: Roster, me: Me) {
       <h1 class="module-name">{module.settings.name}</h1>
       <p>{module.settings.summary}</p>
     </hgroup>
-    if me.is_lead {
+    if me.is_lead { <ArchiveButton module={module}/> }
+    if module.may_manage {
       <button class="ghost" on.click={@is_editing = true}>
         <Icon name={icons.settings}/>"Settings"
       </button>
     }
-    <LogReviewButton module_id={module.id} class="primary"/>
+    if module.cover is not :archived { <LogReviewButton module_id={module.id} class="primary"/> }
   </header>
   if @is_editing {
     <SettingsDialog module={module} on.close={@is_editing = false}/>
+  }
+}
+
+view ArchiveButton(module: Roster) {
+  action archive() {
+    skip if running
+
+    detail = "It leaves the overview and takes no more reviews. You can restore it later."
+    if await dialog.confirm(
+      "Archive {module.settings.name}?",
+      detail: detail,
+      accept: "Archive it",
+    ) {
+      await Server.modules.set_archived(module.id, true)
+    }
+  }
+
+  if module.cover is :archived {
+    <button on.click={await Server.modules.set_archived(module.id, false)}>"Restore"</button>
+  } else {
+    <button class="ghost" on.click={archive()}><Icon name={icons.archive}/>"Archive"</button>
   }
 }

@@ -1,6 +1,7 @@
 // The first screen, which puts the modules that need a successor ahead of the rest.
 import icons { Icon }
-import ../../src/account { Me }
+import ../../src/account
+import ../../src/modules
 import ../../src/roster { Roster }
 import ./activity_parts { LastReview }
 import ./history_list { HistoryList }
@@ -13,9 +14,9 @@ import ./review_form { LogReviewButton }
 
 view OverviewScreen() at "/" in Shell {
   live me = await Server.account.me()
-  live modules = await Server.roster.all()
-  live needy = @modules.filter(it => it.cover is not :covered).sorted_by(it => -it.vacancies)
-  live covered = @modules.filter(it => it.cover is :covered)
+  live rosters = await Server.roster.all()
+  live needy = @rosters.filter(it => it.cover is not :covered).sorted_by(it => -it.vacancies)
+  live covered = @rosters.filter(it => it.cover is :covered)
   var is_adding = false
 
   <title>"Modules · Emeritus"</title>
@@ -28,25 +29,39 @@ view OverviewScreen() at "/" in Shell {
       if @me.is_lead {
         <button on.click={@is_adding = true}><Icon name={icons.plus}/>"Add a module"</button>
       }
-      if not @modules.is_empty() { <LogReviewButton class="primary"/> }
+      if not @rosters.is_empty() { <LogReviewButton class="primary"/> }
     </header>
-    if @modules.is_empty() {
+    if @rosters.is_empty() {
       <NoModules is_lead={@me.is_lead}/>
     } else {
-      <Totals modules={@modules}/>
+      <Totals rosters={@rosters}/>
       <div class="with-aside">
         <div class="stack">
-          <ModuleCards title="Need a successor" modules={@needy} me={@me}/>
-          <ModuleCards title="In good hands" modules={@covered} me={@me}/>
+          <ModuleCards title="Need a successor" modules={@needy}/>
+          <ModuleCards title="In good hands" modules={@covered}/>
         </div>
         <aside class="stack">
-          <IdleList modules={@modules} me={@me}/>
+          <IdleList rosters={@rosters}/>
           <HistoryList/>
         </aside>
       </div>
     }
+    <ArchivedModules/>
   </main>
   if @is_adding { <NewModuleDialog on.close={@is_adding = false}/> }
+}
+
+view ArchivedModules() {
+  live listed = Server.modules.list()
+  live archived = (@listed else []).filter(it => it.is_archived)
+
+  if @archived.is_empty() { return }
+  <p class="archived row">
+    <span class="muted">"Archived:"</span>
+    for module in @archived {
+      <a class="module-name" href="/modules/{module.id}">{module.name}</a>
+    }
+  </p>
 }
 
 view NoModules(is_lead: Bool) {
@@ -63,30 +78,30 @@ view NoModules(is_lead: Bool) {
   </div>
 }
 
-view Totals(modules: [Roster]) {
-  live vacancies = modules.sum(it => it.vacancies)
-  live at_risk = modules.count(it => it.cover is :at_risk)
-  live places = modules.sum(it => it.maintainers.size)
+view Totals(rosters: [Roster]) {
+  live vacancies = rosters.sum(it => it.vacancies)
+  live at_risk = rosters.count(it => it.cover is :at_risk)
+  live places = rosters.sum(it => it.maintainers.size)
 
   <dl class="stats">
     <div><dt>"Vacancies"</dt><dd class.danger={@vacancies > 0}>"{@vacancies}"</dd></div>
     <div><dt>"Modules at risk"</dt><dd class.warning={@at_risk > 0}>"{@at_risk}"</dd></div>
     <div>
-      <dt>"Places held actively"</dt><dd>"{modules.sum(it => it.active_count)} of {@places}"</dd>
+      <dt>"Places held actively"</dt><dd>"{rosters.sum(it => it.active_count)} of {@places}"</dd>
     </div>
-    <div><dt>"Emeritus titles"</dt><dd>"{modules.sum(it => it.emeriti.size)}"</dd></div>
+    <div><dt>"Emeritus titles"</dt><dd>"{rosters.sum(it => it.emeriti.size)}"</dd></div>
   </dl>
 }
 
 // Those who are idle, and whose retirement nobody has asked for yet.
-view IdleList(modules: [Roster], me: Me) {
+view IdleList(rosters: [Roster]) {
   <section class="gone-idle card">
     <h2><Icon name={icons.moon}/>"Gone idle"</h2>
-    if not modules.any(module => module.maintainers.any(it => it.seat.standing is :idle)) {
+    if not rosters.any(module => module.maintainers.any(it => it.seat.standing is :idle)) {
       <p class="muted">"There's nobody to retire."</p>
     }
     <ul class="list">
-      for module in modules {
+      for module in rosters {
         for holder in module.maintainers key holder.seat.person_id {
           if holder.seat.standing is not :idle { continue }
           <li>
@@ -95,7 +110,7 @@ view IdleList(modules: [Roster], me: Me) {
               <br/>
               <LastReview day={holder.last_review}/>
             </PersonHeading>
-            if me.is_lead { <RetireButton holder={holder} module={module}/> }
+            if module.may_manage { <RetireButton holder={holder} module={module}/> }
           </li>
         }
       }

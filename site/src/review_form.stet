@@ -37,8 +37,8 @@ view ReviewDialog(module_id: Str, on.close) {
         "In module"
         <select name="module_id" value={module_id} required>
           <option value="">"Choose a module"</option>
-          for module in listed {
-            <option value={module.id}>{module.settings.name}</option>
+          for module in listed if not module.is_archived {
+            <option value={module.id}>{module.name}</option>
           }
         </select>
       </label>

@@ -37,7 +37,7 @@ view ReviewsScreen(
     page_size: @page_size,
   }
 
-  live module_options = @listed.map(it => FilterOption { value: it.id, label: it.settings.name })
+  live module_options = @listed.map(it => FilterOption { value: it.id, label: it.name })
   live reviewer_options = @everyone.map(it => FilterOption { value: it.id, label: it.name })
   live columns = [
     column("subject", "Review", sortable: false, cell_class: "wrap"),

@@ -1,11 +1,10 @@
 // A module's possible successors, best first.
-import ../../src/account { Me }
 import ../../src/roster { Roster }
 import ./activity_parts { LastReview, RecentCount, WeeklyBars }
 import ./lead_buttons { AppointButton }
 import ./person_link { PersonHeading }
 
-pub view SuccessorList(module: Roster, me: Me) {
+pub view SuccessorList(module: Roster) {
   live period = "in the last {module.settings.window_days} days"
 
   <section class="successors">
@@ -25,7 +24,7 @@ pub view SuccessorList(module: Roster, me: Me) {
           </PersonHeading>
           <WeeklyBars counts={successor.weekly_reviews}/>
           <RecentCount count={successor.recent_reviews}/>
-          if me.is_lead { <AppointButton successor={successor} module={module}/> }
+          if module.may_manage { <AppointButton successor={successor} module={module}/> }
         </li>
       }
     </ol>
