@@ -1,10 +1,14 @@
 // The record of what has been done to each module's roster.
 import server/backend { Tx, User }
 import ./account { name_of }
+import ./notices
 import ./state { Event, Happening, Move, State }
 
+// Adds an event to the history, and queues any mail about it.
 pub fn record(edit db: State, edit tx: Tx, module_id: Str, what: Happening) {
-  db.history.insert(tx.new_id(), Event { module_id, actor_id: tx.user_id, at: tx.now, what })
+  id = tx.new_id()
+  db.history.insert(id, Event { module_id, actor_id: tx.user_id, at: tx.now, what })
+  if what is :moved(person_id, move) { notices.queue(edit tx, id, person_id, move) }
 }
 
 pub data Entry { key id: Text, module_id: Text, module: Text, at: Moment, sentence: Text }

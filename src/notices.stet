@@ -1,0 +1,66 @@
+// Mail that tells someone of a change to their place. An idle maintainer is the person least
+// likely to open the app, so they wouldn't otherwise hear of their retirement.
+import error
+import smtp
+import server/backend { Tx }
+import server/jobs
+import server/mail
+import ./mail_settings { Mailer }
+import ./state { Move, database }
+
+// Each job holds the id of an event in the history.
+data Notices {}
+
+Notices is jobs.Queue { name = "notices" }
+
+data Letter { subject: Text, text: Text }
+
+// Returns none for a move that needs no mail.
+fn letter_for(move: Move, module: Str) -> Letter? {
+  match move {
+    :appointed => Letter {
+      subject: "You're listed as a maintainer of {module}",
+      text: "Log the reviews that you do in {module}, and you'll stay active there.",
+    }
+    :blocked => Letter {
+      subject: "Your place in {module} is waiting for a successor",
+      text: "You've gone idle in {module}, and will become emeritus once it can spare you. To stay on, log a recent review there.",
+    }
+    :retired | :relieved => Letter {
+      subject: "You're now an emeritus maintainer of {module}",
+      text: "Thank you for looking after {module}. Log a new review there, and you can have your place back.",
+    }
+    :removed | :called_off | :active_again | :returned => none
+  }
+}
+
+pub fn queue(edit tx: Tx, event_id: Str, person_id: Str, move: Move) {
+  if letter_for(move, "") is not none { Notices {}.add(edit tx, person_id, event_id) }
+}
+
+// Sends the notices until the server stops. account_mail logs what's wrong with the settings.
+pub fn send_all() {
+  (mailer, site_url) = (mail_settings.mailer(), mail_settings.site_url()) catch _ { return }
+  Notices {}.run_calls(database, :one_peer, job => send(mailer, site_url, job.value))
+}
+
+// If this fails, it's called again later.
+fn send(mailer: Mailer, site_url: Href, event_id: Str) {
+  event = database.state().history.get(event_id) else panic("the history is never rewritten")
+  :moved(person_id, move) = event.what else return
+  letter = letter_for(move, database.state().module_name(event.module_id)) else return
+  person = database.members().get(person_id) else return
+  if person.disabled { return }
+
+  address =
+    smtp.Address.parse_international(person.name) else fail jobs.give_up(error.other("bad address"))
+  link: Href = "{site_url}/modules/{event.module_id}"
+  message = smtp.Mail {
+    sender: smtp.Mailbox { name: "", address: mailer.sender },
+    to: [smtp.Mailbox { name: "", address }],
+    subject: letter.subject,
+    text: "{letter.text}\n\n{link}\n",
+  }
+
+  with mail.Transport = mailer.relay { jobs.require_sent(mail.try_send("", message)) }
+}
