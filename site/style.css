@@ -17,30 +17,65 @@ h2, .brand { font-size: 1.25rem }
 .hint { display: block; margin-top: 0.25rem; color: var(--muted-foreground) }
 
 /* A screen's frame */
-.with-aside { display: grid; grid-template-columns: minmax(0, 1fr); gap: 2rem; align-items: start; margin-top: 2rem }
+.with-aside {
+  display: grid;
+  grid-template-columns: minmax(0, 1fr);
+  gap: 2rem;
+  align-items: start;
+  margin-top: 2rem;
+}
 .with-aside > div { gap: 2rem }
 .with-aside section { display: grid; gap: 0.75rem; grid-template-columns: minmax(0, 1fr) }
 :is(.with-aside section, .module-card, .history li) > * { margin-block: 0 }
 aside h2 { display: flex; align-items: center; gap: 0.5rem }
 .with-aside :is(.list, .row):empty { display: none }
 .form-dialog { width: 30rem }
+.form-dialog [role=combobox], .sign-in button { width: 100% }
 
 @media (min-width: 68rem) {
   .with-aside { grid-template-columns: minmax(0, 1fr) 20rem }
 }
 
 /* A module's cover */
-.module-cards { display: grid; grid-template-columns: repeat(auto-fill, minmax(min(19rem, 100%), 1fr)); gap: 1rem }
+.module-cards {
+  display: grid;
+  grid-template-columns: repeat(auto-fill, minmax(min(19rem, 100%), 1fr));
+  gap: 1rem;
+}
 .module-card { display: flex; flex-direction: column; gap: 0.875rem; overflow-wrap: anywhere }
 .module-card .row { justify-content: space-between }
 .module-card h3 { font-size: 1.05rem }
-.card.module-card > .suggestion { display: flex; align-items: center; gap: 0.625rem; margin-top: auto; padding: 0.625rem 0.75rem; border-radius: var(--radius); background: var(--muted) }
+.card.module-card > .suggestion {
+  display: flex;
+  align-items: center;
+  gap: 0.625rem;
+  margin-top: auto;
+  padding: 0.625rem 0.75rem;
+  border-radius: var(--radius);
+  background: var(--muted);
+}
 .suggestion button:not(:hover) { border: 1px solid var(--border); background: var(--card) }
-.cover-banner { display: flex; flex-wrap: wrap; align-items: center; gap: 1rem 1.5rem; padding: 1rem 1.25rem; border: 1px solid var(--border); border-radius: var(--radius); background: var(--card) }
+.cover-banner {
+  display: flex;
+  flex-wrap: wrap;
+  align-items: center;
+  gap: 1rem 1.5rem;
+  padding: 1rem 1.25rem;
+  border: 1px solid var(--border);
+  border-radius: var(--radius);
+  background: var(--card);
+}
 .cover-banner .reason { margin-top: 0.25rem }
 
 .seats { display: flex; flex-wrap: wrap; gap: 0.375rem }
-.seat { display: grid; place-items: center; width: 2.5rem; height: 2.5rem; border: 2px solid var(--success-mark); border-radius: 50% }
+.seat {
+  display: grid;
+  place-items: center;
+  width: 2.5rem;
+  height: 2.5rem;
+  border: 2px solid var(--success-mark);
+  border-radius: 50%;
+}
 .seat .avatar { width: 2rem; height: 2rem }
 .seat-idle, .seat-retiring { border: 2px dotted var(--warning-mark) }
 :is(.seat-idle, .seat-retiring) .avatar { filter: grayscale(1) }
@@ -49,17 +84,32 @@ aside h2 { display: flex; align-items: center; gap: 0.5rem }
 /* Rows about people */
 .with-avatar { display: inline-flex; align-items: center; gap: 0.625rem }
 .person { flex: 1 1 8rem; min-width: 0; overflow-wrap: anywhere }
-.person small { display: block; color: var(--muted-foreground) }
+.person small { display: block; white-space: normal; color: var(--muted-foreground) }
 .maintainers > header { display: flex; align-items: center; justify-content: space-between }
 .list > li { flex-wrap: wrap; align-items: center; gap: 0.5rem 0.75rem }
-.rank { width: 1.25rem; color: var(--muted-foreground); font: 600 1.1rem var(--font-serif); text-align: center }
+.rank {
+  width: 1.25rem;
+  color: var(--muted-foreground);
+  font: 600 1.1rem var(--font-serif);
+  text-align: center;
+}
 .recent { min-width: 4.25rem; color: var(--muted-foreground); text-align: end; white-space: nowrap }
 .recent b { color: var(--foreground) }
 .standing-column { min-width: 7rem }
-.list > li > .buttons { display: flex; flex: 0 0 6.5rem; justify-content: end; gap: 0.25rem; margin-inline-start: auto }
-.badge.fading { background: none; color: var(--warning); box-shadow: inset 0 0 0 1px var(--warning-mark) }
+.list > li > .buttons {
+  display: flex;
+  flex: 0 0 6.5rem;
+  justify-content: end;
+  gap: 0.25rem;
+  margin-inline-start: auto;
+}
+.badge.fading {
+  background: none;
+  color: var(--warning);
+  box-shadow: inset 0 0 0 1px var(--warning-mark);
+}
 .return-hint { flex-basis: 100%; order: 1 }
-.portrait { width: 3.5rem; height: 3.5rem; font-size: 1.25rem }
+.portrait { margin-inline-end: 0.5rem; width: 3.5rem; height: 3.5rem; font-size: 1.25rem }
 
 .weeks { display: inline-flex; align-items: end; gap: 1px; height: 1.5rem }
 .weeks > span { width: 4px; border-radius: 1px; background: var(--chart-1) }
@@ -69,16 +119,52 @@ aside h2 { display: flex; align-items: center; gap: 0.5rem }
 .week-3 { height: 80% }
 .week-4 { height: 100% }
 
+@media (max-width: 48rem) {
+  .weeks { display: none }
+  .maintainers .person { flex-basis: 80% }
+  .places .person { flex-basis: 100% }
+  .places .list button { order: 1; margin-inline-start: auto }
+  .recent { min-width: 0 }
+}
+
 /* The history, as a timeline */
 .history ol { margin: 0; padding: 0; list-style: none }
-.history li { position: relative; margin: 0; padding-block: 0 0.875rem; padding-inline-start: 1.25rem; overflow-wrap: anywhere }
+.history li {
+  position: relative;
+  margin: 0;
+  padding-block: 0 0.875rem;
+  padding-inline-start: 1.25rem;
+  overflow-wrap: anywhere;
+}
 .history li::before, .history li:not(:last-child)::after { content: ""; position: absolute }
-.history li::before { inset-block-start: 0.45rem; inset-inline-start: 0; width: 7px; height: 7px; border-radius: 50%; background: var(--chart-1) }
-.history li::after { inset-block: 1.15rem -0.2rem; inset-inline-start: 3px; width: 1px; background: var(--border) }
+.history li::before {
+  inset-block-start: 0.45rem;
+  inset-inline-start: 0;
+  width: 7px;
+  height: 7px;
+  border-radius: 50%;
+  background: var(--chart-1);
+}
+.history li::after {
+  inset-block: 1.15rem -0.2rem;
+  inset-inline-start: 3px;
+  width: 1px;
+  background: var(--border);
+}
 .history li:last-child { padding-block: 0 }
 
 /* Signing in */
-.welcome { display: grid; grid-template-columns: repeat(auto-fit, minmax(min(20rem, 100%), 1fr)); gap: 2.5rem; align-content: center; align-items: center; max-width: 60rem; min-height: 100dvh; margin-inline: auto; padding: 1.5rem }
+.welcome {
+  display: grid;
+  grid-template-columns: repeat(auto-fit, minmax(min(20rem, 100%), 1fr));
+  gap: 2.5rem;
+  align-content: center;
+  align-items: center;
+  max-width: 60rem;
+  min-height: 100dvh;
+  margin-inline: auto;
+  padding: 1.5rem;
+}
 .welcome h1 { font-size: clamp(2rem, 5vw, 3rem); line-height: 1.1 }
 .welcome ul { display: grid; gap: 0.5rem; padding: 0; font-size: 1rem }
 .welcome li, .wordmark { display: flex; align-items: center; gap: 0.625rem }

@@ -19,7 +19,7 @@ test "a lead lists maintainers, including one who hasn't accepted their invitati
 
     tab.click("Add a maintainer")
     tab.type("Person", "example")
-    expect tab.texts(css("[role=option]")).sorted()
+    expect tab.texts(css("[role=option]"))
       == ["Bo (bo@example.com)", "Project lead (lead@example.com)"]
     tab.click("Bo (bo@example.com)")
     tab.type("Maintainer since (optional)", "2027-03-02")

@@ -92,8 +92,10 @@ view AppointDialog(module: Roster, on.close) {
 }
 
 fn choices(everyone: [people.Person], module: Roster, typed: Str) -> List<Option> {
+  placed = (module.maintainers + module.emeriti).map(it => copy it.seat.person_id)
   everyone
-    .filter(person => not module.maintainers.any(it => it.seat.person_id == person.id))
+    .filter(person => not person.is_disabled and not placed.has(person.id))
     .map(person => Option { value: person.id, label: "{person.name} ({person.email})" })
     .filter(option => text_search.contains(option.label, typed))
+    .sorted_by(option => text_search.fold(option.label))
 }

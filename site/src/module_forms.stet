@@ -47,7 +47,7 @@ view SettingsFields(edit settings: Draft<Settings>) {
   <Field label="What it does (optional)" value={edit @settings.summary}/>
   <Field
     label="Minimum maintainers"
-    hint="No retirement takes the module below this."
+    hint="No retirement takes the module below this. Lowering it can let a waiting one through."
     inputmode="numeric"
     value={edit @settings.minimum}
     required
