@@ -10,6 +10,7 @@ import ./lead_buttons { RetireButton }
 import ./module_cards { ModuleCards }
 import ./module_forms { NewModuleDialog }
 import ./person_link { PersonHeading }
+import ./reminders { Reminders }
 import ./review_form { LogReviewButton }
 
 view OverviewScreen() at "/" in Shell {
@@ -34,6 +35,7 @@ view OverviewScreen() at "/" in Shell {
     if @rosters.is_empty() {
       <NoModules is_lead={@me.is_lead}/>
     } else {
+      <Reminders rosters={@rosters} user_id={@me.id}/>
       <Totals rosters={@rosters}/>
       <div class="with-aside">
         <div class="stack">
