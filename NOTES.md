@@ -35,7 +35,8 @@ The brief is silent on these. Each says what the app does for now.
 - A module has a vacancy for each maintainer that it needs and doesn't have, leaving out those who wait to retire. So a new module, or one whose minimum was raised, has vacancies too.
 - A module is at risk if it has no vacancy, but fewer active maintainers than its minimum.
 - Blocked retirements go through oldest first, after an appointment, a return or a lower minimum. One is called off if a lead says so, or if the maintainer stops being idle.
-- A review is new if it was logged after the retirement, and isn't dated before it. Returning restores the original "since" date, even if successors have filled the module. Only a lead can then delete that review.
+- A review is new if it was logged after the retirement, and isn't dated before it. Returning restores the original "since" date, even if successors have filled the module.
+- Only a lead can delete a review that earned a return, or that called off a retirement. Deleting it undoes neither.
 - People are mailed when they're appointed, when their retirement is blocked, and when they become emeritus.
 - Removing a maintainer is for mistakes, and gives no emeritus title.
 - The same person can't log the same review twice in one module for one day.

@@ -35,8 +35,8 @@ pub fn place(db: State, module_id: Str, person_id: Str) -> Place {
 pub fn deletion_refusal(user: User, review: Review) -> Str? {
   if is_lead(user) { return none }
   if review.reviewer_id != user.id { return "That's someone else's review." }
-  if review.earned_return {
-    return "That review earned your return, so only a lead can delete it."
+  if review.is_relied_on {
+    return "Your place rests on that review, so only a lead can delete it."
   }
 
   none

@@ -3,6 +3,7 @@ import server/scenarios { kill, start, wait }
 import ./helpers { contributor, second_lead, the_lead }
 import ./main { play }
 import ./places
+import ./reviews
 
 with scenarios
 
@@ -124,5 +125,19 @@ test "a decision from a screen that's out of date is refused" {
       and e.message == "Nothing was saved, since Bo is now emeritus in parser."
     expect lead.client.send(Server.places.remove(bo.seat_in(parser))) fails e
       and e.message == "An emeritus title can't be taken away."
+  })
+}
+
+test "nobody can call off their retirement with a review, and then delete it" {
+  play(() => {
+    (lead, ann) = (the_lead(), contributor("Ann"))
+    parser = lead.add_module("parser")
+    lead.list_veterans(parser, [ann])
+    _ = lead.retire(parser, ann)
+    ann.review(parser, 90)
+    ann.client.send(Server.reviews.delete(ann.newest_review_id()))
+    ann.review(parser, 0)
+    expect ann.client.send(Server.reviews.delete(ann.newest_review_id())) fails e
+      and e.kind is :forbidden
   })
 }

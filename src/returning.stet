@@ -16,7 +16,7 @@ export mutation trade_back(edit db: State, edit tx: Tx, module_id: Text) {
     else fail calls.invalid("First log a review that you've done in {name} since you retired.")
 
   review = db.reviews.get(review_id) else panic("it was just found")
-  db.reviews.put(review_id, Review { ..review, earned_return: true })
+  db.reviews.put(review_id, Review { ..review, is_relied_on: true })
   db.places.put(ids, Place { since: place.since, seated_on: time.date(tx.now) })
   history.record(edit db, edit tx, module_id, :moved(ids.1, :returned))
   retirement.settle(edit db, edit tx, module_id)

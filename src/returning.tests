@@ -77,7 +77,7 @@ test "only a lead can delete the review that earned a return" {
     ann.trade_back(parser)
     deleting = Server.reviews.delete(ann.newest_review_id())
     expect ann.client.send(deleting) fails e
-      and e.message == "That review earned your return, so only a lead can delete it."
+      and e.message == "Your place rests on that review, so only a lead can delete it."
     lead.client.send(deleting)
   })
 }

@@ -8,6 +8,7 @@ import extra/data_table { Query, ServerPage }
 import server/backend { Tx, User }
 import ./access
 import ./account { name_of }
+import ./activity { Window }
 import ./retirement
 import ./state { Link, Review, State, Subject }
 
@@ -29,16 +30,26 @@ pub ListedReview is fields.Fields
 
 export mutation log(edit db: State, edit tx: Tx, entry: NewReview) {
   NewReview { module_id, subject, link, done_on } = entry
-  _ = access.open_module(db, module_id)
-  if done_on > time.date(tx.now) {
+  window = Window(access.open_module(db, module_id).settings, tx.now)
+  if done_on > window.today {
     fail calls.invalid("That day hasn't come yet, in UTC.", field: "done_on")
   }
 
-  review = Review { module_id, reviewer_id: tx.user_id, subject, link, done_on, logged_at: tx.now }
+  var review = Review {
+    module_id,
+    reviewer_id: tx.user_id,
+    subject,
+    link,
+    done_on,
+    logged_at: tx.now,
+  }
+
   if is_logged(db, review) {
     fail calls.invalid("You've already logged that review for that day.", field: "subject")
   }
 
+  is_retiring = db.places.get((module_id, tx.user_id))?.status is some(:retiring(_))
+  review.is_relied_on = is_retiring and window.covers(done_on)
   db.reviews.insert(tx.new_id(), review)
   retirement.settle(edit db, edit tx, module_id)
 }

@@ -69,7 +69,7 @@ pub data Review {
   link: Link? = none,
   done_on: Date,
   logged_at: Moment,
-  earned_return: Bool = false,
+  is_relied_on: Bool = false,  // It earned a return, or called off a retirement.
 }
 
 pub data ReviewIndexes {
@@ -214,10 +214,10 @@ pub State is saved_state.Stored {
 
     only_own_reviews = reviews.all_old_rows(
       before.reviews,
-      review => review.reviewer_id == tx.user_id and not review.earned_return,
+      review => review.reviewer_id == tx.user_id and not review.is_relied_on,
     )
     tx.guard_rule(
-      "only a lead deletes another's review, or a return's",
+      "only a lead deletes another's review, or one that's relied on",
       is_lead or only_own_reviews,
     )
   }

@@ -29,7 +29,7 @@ fn sample_state() -> State {
   db.places.put(("lexer", "di"), veteran())
   db.reviews.put("cy's", review("cy", "parser", 89))
   for module_id in ["parser", "lexer"] { retire(edit db, module_id, "ed", :emeritus(now - 1h)) }
-  db.reviews.put("ed's", Review { ..review("ed", "parser", 0), earned_return: true })
+  db.reviews.put("ed's", Review { ..review("ed", "parser", 0), is_relied_on: true })
   db.history.put("first", event("lead"))
   db
 }
@@ -87,12 +87,12 @@ test "nobody logs a review for someone else, or ahead of time" {
   expect broken_rule("ann", db => db.reviews.put("new", review("ann", "parser", -1))) == rule
 }
 
-test "only a lead deletes another's review, or a return's" {
+test "only a lead deletes another's review, or one that's relied on" {
   expect broken_rule(each("cy", "lead"), db => db.reviews.remove("cy's")) == ""
   expect broken_rule("ed", db => db.reviews.remove("ed's"))
-    == "only a lead deletes another's review, or a return's"
+    == "only a lead deletes another's review, or one that's relied on"
   expect broken_rule("ann", db => db.reviews.remove("cy's"))
-    == "only a lead deletes another's review, or a return's"
+    == "only a lead deletes another's review, or one that's relied on"
 }
 
 test "retirements can't leave a module below its minimum" {
