@@ -1,12 +1,18 @@
+import extra/data_table { Query }
 import server/access_test { Customer }
 import server/scenarios { anonymous }
 import server/two_worlds
 import ./account { joined, signed_in }
-import ./helpers { Actor, contributor, the_lead }
+import ./helpers { Actor, contributor, days_ago, the_lead }
 import ./main { play }
 import ./people { invited }
 import ./places
 import ./retirement
+import ./reviews
+import ./history
+import ./modules
+import ./profiles
+import ./roster
 
 // This finds each export by itself, and fails if a contributor can change what's another's, or use
 // what's only for leads.
@@ -37,6 +43,26 @@ test "only a lead can tell what someone's email address is" with scenarios {
       () => lead.post_call(Server.people.invite("Ann", "ann@example.com", :contributor)),
       () => lead.post_call(Server.people.invite("Ann", "amy@example.com", :contributor)),
     )
+  })
+}
+
+test "a visitor can't read any of the roster, or add to it" with scenarios {
+  play(() => {
+    (lead, visitor) = (the_lead(), anonymous())
+    module_id = lead.add_module("parser")
+    entry = reviews.NewReview { module_id, subject: "A change", done_on: days_ago(0) }
+    replies = [
+      visitor.post_call(Server.account.everyone()),
+      visitor.post_call(Server.history.page(none, "")),
+      visitor.post_call(Server.modules.list()),
+      visitor.post_call(Server.profiles.one(lead.id)),
+      visitor.post_call(Server.reviews.list(Query {})),
+      visitor.post_call(Server.reviews.log(entry)),
+      visitor.post_call(Server.roster.all()),
+      visitor.post_call(Server.roster.one(module_id)),
+    ]
+
+    for reply in replies { expect reply.status() == 401 }
   })
 }
 

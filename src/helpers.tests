@@ -76,9 +76,7 @@ pub fn Actor.vacancies_in(self, module_id: Str) -> Int {
 pub fn Actor.seat_in(self, module_id: Str) -> Seen<Seat> {
   module = @client.send(Server.roster.one(module_id))
   holders = module.maintainers + module.emeriti
-  Seen.of(
-    (holders.first_where(it => it.seat.person_id == @id) else panic("they have no place")).seat
-  )
+  Seen.of((holders.first_where(it => it.seat.person_id == @id) else fail calls.not_found()).seat)
 }
 
 pub fn Actor.standing_in(self, module_id: Str) -> Standing { @seat_in(module_id).value.standing }

@@ -1,5 +1,5 @@
 import test_tabs { css }
-import server/scenarios
+import server/scenarios { wait }
 import ./helpers { contributor, the_lead }
 import ./main { play }
 
@@ -42,5 +42,20 @@ test "a lead appoints a successor from the ranking" with test_tabs {
     tab.click(css("dialog button", text: "Appoint"))
     expect tab.texts(css(".maintainers .name")) == ["Ann"] and ann.standing_in(parser) is :active
     expect tab.is_visible("Nobody else has logged a review here in the last 30 days.")
+  })
+}
+
+test "if the suggestion changes while a lead is being asked, the question goes away"
+    with test_tabs {
+  play(() => {
+    (lead, ann, bo) = (the_lead(), contributor("Ann"), contributor("Bo"))
+    parser = lead.add_module("parser")
+    ann.review(parser, 5)
+    tab = lead.client.open_tab("/")
+    tab.click("Appoint Ann to parser")
+    bo.review(parser, 0)
+    wait(5s)
+    expect tab.count(css("dialog")) == 0 and tab.is_visible("Appoint Bo to parser")
+    expect lead.maintainer_names(parser).is_empty()
   })
 }
