@@ -6,6 +6,8 @@ import ./state { Place, PlaceKey, Review, Reviews, Settings, WindowDays }
 pub data Window { today: Date, days: WindowDays }
 
 pub fn Window.new(settings: Settings, now: Moment) -> Window {
+  claim result.today == time.date(now) and result.days == settings.window_days
+
   Window { today: time.date(now), days: settings.window_days }
 }
 

@@ -30,11 +30,13 @@ pub fn successors(db: State, module_id: Str, window: Window) -> List<Score> {
     score.reviews == counted.count(review => review.reviewer_id == score.person_id)
   }
 
+  claim every score in result { score.reviews > 0 }
   claim every i in 1..result.size { result[i - 1].reviews >= result[i].reviews }
 
   // Nobody who could be appointed is overlooked, and nobody is suggested for a place they have.
   claim every review in counted {
-    if is_free(db, module_id, review.reviewer_id) {
+    if not db.places.has((module_id, review.reviewer_id))
+        and not db.closed_accounts.has(review.reviewer_id) {
       any score in result { score.person_id == review.reviewer_id }
     }
   }
