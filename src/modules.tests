@@ -81,6 +81,12 @@ test "an archived module has no vacancies and takes no changes, until it's resto
     expect ann.client.send(Server.modules.set_archived(parser, false)) fails e
       and e.kind is :forbidden
 
+    own_page = ann.client.open_tab("/me")
+    expect own_page.is_visible("No place in any module yet.")
+    own_page.click("Log a review")
+    expect own_page.count(css("option[value='{parser}']")) == 0
+      and own_page.count(css("option")) == 2
+
     tab.visit("/")
     expect tab.texts(css(".module-card h3")) == ["lexer"]
     expect tab.texts(css(".stats dd")) == ["1", "0", "0 of 0", "0"]

@@ -31,6 +31,8 @@ test "a lead invites another, demotes them, and disables them" with scenarios, t
     office.type("Their email", "ann@example.com")
     office.type("Their role", "lead")
     office.click("Invite")
+    anns_row = css("tbody tr:first-child :is(.name, .badge, td:nth-child(2), td:nth-child(3))")
+    expect office.texts(anns_row) == ["ann", "Invited", "ann@example.com", "Lead"]
     anonymous().send(Server.reset.set_password(mailed_code("ann", since), "a-password"))
 
     ann = signed_in("ann")
@@ -40,6 +42,7 @@ test "a lead invites another, demotes them, and disables them" with scenarios, t
     expect ann.send(Server.people.list()) fails e and e.kind is :forbidden
     office.click("Manage ann@example.com")
     office.click("Disable")
+    expect office.texts(anns_row) == ["ann", "Disabled", "ann@example.com", "Contributor"]
     expect ann.send(Server.people.list()) fails e and e.kind is :signed_out
   })
 }

@@ -96,3 +96,14 @@ test "the table of maintainers has each place, with the idle ones first" with te
     expect becomes_true(2s, () => tab.texts(css("td .module-name")) == ["crypto", "parser"])
   })
 }
+
+test "a lead is told beforehand whether a retirement will open a vacancy" with test_tabs {
+  play(() => {
+    (lead, minimum) = (the_lead(), each(1, 2))
+    parser = lead.add_module("parser", minimum: minimum)
+    lead.list_veterans(parser, [contributor("Ann"), lead])
+    tab = lead.client.open_tab("/modules/{parser}")
+    tab.click("Retire Ann from parser")
+    expect tab.has_text(css("dialog"), "This opens a vacancy") == (minimum == 2)
+  })
+}
