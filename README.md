@@ -22,11 +22,11 @@ To check a change, run `stet prove --thorough`, and then `stet test --thorough -
 **Proved for the functions that decide:**
 - A maintainer is idle exactly when the module's window holds neither their start there nor a review of theirs in that very module.
 - A ranking counts only that module's recent reviews, and puts more reviews ahead of fewer. It has every recent reviewer with an open account and no place there, and nobody who has a place.
-- A module that can't spare anyone has a vacancy for each waiting retirement.
+- A module that can't spare anyone has a vacancy for each waiting retirement. The page leaves out an archived module's.
 
 **Checked at each save, and tested:** the history is never rewritten, a retirement waits only while it's blocked, an archived roster stays as it is, and only the right people delete a review, set a name or close an account.
 
-**Only tested:** that an allowed change does go through, the index that counts a module's maintainers, the order of waiting retirements, ties in a ranking, the mail, that visitors see nothing and only leads see email addresses, and everything that the page shows. The tests include two leads acting at once, stale screens, lost replies, crashes, and random stories that are compared with a plain model.
+**Only tested:** that an allowed change does go through, the indexes that count a module's maintainers and waiting retirements, the order of waiting retirements, ties in a ranking, the mail, that visitors see nothing and only leads see email addresses, and everything that the page shows. The tests include two leads acting at once, stale screens, lost replies, crashes, and random stories that are compared with a plain model.
 
 The proofs take Stet's store on trust.
 

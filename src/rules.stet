@@ -14,9 +14,10 @@ pub fn keeps_minimums(before: State, after: State) -> Bool {
 }
 
 pub fn retires_only_the_idle(before: State, after: State, now: Moment) -> Bool {
-  after.places.all_changes(before.places, (ids, _, next) => {
+  after.places.all_changes(before.places, (ids, was, next) => {
     place = next else return true
-    place.status is :serving or is_idle(after, ids, place, now)
+    if place.status is :serving { return true }
+    was?.seated_on == place.seated_on and is_idle(after, ids, place, now)
   })
 }
 

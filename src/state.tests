@@ -146,3 +146,8 @@ test "an archived module's roster stays as it is" {
 
   expect broken == "an archived module's roster stays as it is"
 }
+
+test "nobody becomes emeritus without having been a maintainer" {
+  expect broken_rule("lead", db => retire(edit db, "parser", "di"))
+    == "only an idle maintainer is retired"
+}
