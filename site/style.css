@@ -29,6 +29,8 @@ h2, .brand { font-size: 1.25rem }
 :is(.with-aside section, .module-card, .history li) > * { margin-block: 0 }
 aside h2 { display: flex; align-items: center; gap: 0.5rem }
 .with-aside :is(.list, .row):empty { display: none }
+.reminder { max-width: none }
+.reminder + .stats { margin-top: 2rem }
 .form-dialog { width: 30rem }
 .form-dialog [role=combobox], .sign-in button { width: 100% }
 
