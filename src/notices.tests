@@ -1,6 +1,9 @@
 import server/scenarios { checkpoint, last_as_reply, wait }
 import ./helpers { contributor, the_lead }
 import ./main { play }
+import ./retirement
+import ./places
+import ./people
 
 // Returns the text of the one mail that Ann gets after `act`.
 fn mail_to_ann(act: fn()) -> Text {
@@ -24,5 +27,51 @@ test "a maintainer is mailed when they're appointed, held for a successor, and r
     farewell = mail_to_ann(() => lead.appoint(parser, lead))
     expect farewell.contains("Thank you for looking after parser.")
     expect farewell.contains("https://app.example/modules/{parser}")
+  })
+}
+
+test "a maintainer who is retired at once is mailed too" with scenarios {
+  play(() => {
+    (lead, ann) = (the_lead(), contributor("Ann"))
+    parser = lead.add_module("parser")
+    _ = mail_to_ann(() => lead.list_veterans(parser, [ann, lead]))
+    farewell = mail_to_ann(() => { expect lead.retire(parser, ann) is :retired })
+    expect farewell.contains("Thank you for looking after parser.")
+  })
+}
+
+test "a called-off retirement, a return and a removal send no mail" with scenarios {
+  play(() => {
+    (lead, ann, bo, cy) = (the_lead(), contributor("Ann"), contributor("Bo"), contributor("Cy"))
+    parser = lead.add_module("parser", minimum: 2)
+    lead.list_veterans(parser, [ann, bo, cy])
+    expect [ann, bo, cy].map(it => lead.retire(parser, it)) == [:retired, :blocked, :blocked]
+    wait(20s)
+
+    since = checkpoint()
+    lead.client.send(Server.retirement.call_off(bo.seat_in(parser)))
+    for person in [ann, cy] { person.review(parser, 0) }
+    ann.trade_back(parser)
+    lead.client.send(Server.places.remove(bo.seat_in(parser)))
+    wait(20s)
+    expect since.outgoing_calls("MAIL").is_empty()
+  })
+}
+
+test "someone whose account is disabled isn't mailed about their retirement" with scenarios {
+  play(() => {
+    (lead, ann, bo) = (the_lead(), contributor("Ann"), contributor("Bo"))
+    parser = lead.add_module("parser")
+    lead.list_veterans(parser, [ann, bo, lead])
+    seats = [bo.seat_in(parser), ann.seat_in(parser)]
+    lead.client.send(Server.people.set_disabled(bo.id, true))
+    wait(20s)
+
+    since = checkpoint()
+    _ = mail_to_ann(() => {
+      for seat in seats { _ = lead.client.send(Server.retirement.retire(seat)) }
+    })
+
+    expect since.outgoing_calls("MAIL").size == 1
   })
 }

@@ -1,5 +1,6 @@
 import test_tabs { css }
 import server/scenarios
+import ./helpers { contributor, the_lead }
 import ./main { play }
 import ./sample { sample_project }
 
@@ -35,5 +36,30 @@ test "a name leads to that person's page, which has no buttons for anyone else" 
     expect tab.texts(css(".standing")) == ["Idle in 9 days"]
     tab.visit("/people/{project.tomas.id}")
     expect tab.is_visible("Can return") and tab.count(css("main button")) == 0
+  })
+}
+
+test "a person's page and their reminders go by each module's own window" with test_tabs {
+  play(() => {
+    (lead, ann) = (the_lead(), contributor("Ann"))
+
+    // With 90 days, the reviews in the brief modules would count, and the others wouldn't.
+    for (name, window_days, age) in [("brief", 30, 30), ("long", 120, 100)] {
+      held = lead.add_module("{name} held", window_days: window_days)
+      lead.list_veterans(held, [ann])
+      ann.review(held, age)
+      ann.review(lead.add_module("{name} other", window_days: window_days), age)
+    }
+
+    for tab in [ann.client.open_tab("/me"), lead.client.open_tab("/people/{ann.id}")] {
+      expect tab.texts(css(".places .module-name, .places .recent b, .places .standing"))
+        == ["brief held", "0", "Idle", "long held", "1", "Idle in 20 days"]
+      expect tab.texts(css(".prospects .module-name")) == ["long other"]
+    }
+
+    expect ann.client.open_tab("/").texts(css(".reminder")) == [
+      "brief held: You've gone idle. Log a recent review to keep your place.",
+      "long held: You'll go idle in 20 days, unless you log a review.",
+    ]
   })
 }

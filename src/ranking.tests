@@ -2,6 +2,7 @@ import test_tabs { css }
 import server/scenarios { wait }
 import ./helpers { contributor, the_lead }
 import ./main { play }
+import ./roster
 
 with scenarios
 
@@ -57,5 +58,24 @@ test "if the suggestion changes while a lead is being asked, the question goes a
     wait(5s)
     expect tab.count(css("dialog")) == 0 and tab.is_visible("Appoint Bo to parser")
     expect lead.maintainer_names(parser).is_empty()
+  })
+}
+
+test "a tie on both count and last review goes to whoever logged first" {
+  play(() => {
+    (lead, names) = (the_lead(), ["Ann", "Bo", "Cy"])
+    people = names.map(name => contributor(name))
+    (parser, lexer) = (lead.add_module("parser"), lead.add_module("lexer"))
+
+    // Neither order is that of their names or their accounts, forward or backward.
+    order = each([1, 2, 0], [2, 0, 1])
+    people[order[2]].review(lexer, 0)
+    people[order[2]].review(parser, 90)
+    for i in order { people[i].review(parser, 10 + i) }
+    for i in order.reversed() { people[i].review(parser, 3) }
+
+    expected = order.map(i => Text(names[i]))
+    expect lead.client.send(Server.roster.one(parser)).successors.map(it => copy it.name)
+      == expected
   })
 }
