@@ -135,12 +135,28 @@ pub fn State.module_name(self, id: Str) -> Text {
   @modules.get(id)?.settings.name else panic("a module is never deleted")
 }
 
+// These two say what the counts below mean. They go through all the places, and use no index.
+pub spec fn State.unretired_places(self, module_id: Str) -> SpecMap<PlaceKey, Place> {
+  @places.contents().filter((ids, place) => ids.0 == module_id and place.status is not :emeritus(_))
+}
+
+pub spec fn State.waiting_places(self, module_id: Str) -> SpecMap<PlaceKey, Place> {
+  @places.contents().filter((ids, place) => ids.0 == module_id and place.status is :retiring(_))
+}
+
+// The store stops counting here.
+pub const most_counted = 1 << 50
+
 pub fn State.maintainer_count(self, module_id: Str) -> Int {
+  claim result == min(@unretired_places(module_id).size(), most_counted)
+
   @places.count_by(it => it.maintained_module, module_id)
 }
 
 // Counts the module's maintainers who are waiting to retire.
 pub fn State.waiting_count(self, module_id: Str) -> Int {
+  claim result == min(@waiting_places(module_id).size(), most_counted)
+
   @places.count_by(it => it.blocking_module, module_id)
 }
 
