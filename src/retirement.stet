@@ -97,7 +97,7 @@ spec fn was_settled(before: State, after: State, ids: PlaceKey, now: Moment) -> 
   was.status is :retiring(_)
     and place == Place { ..was, status: place.status }
     and if activity.has_gone_quiet(before.reviews, ids, was.seated_on, Window(settings, now)) {
-      place.status is :emeritus(_) and maintainers.size() >= settings.minimum
+      place.status == :emeritus(now) and maintainers.size() >= settings.minimum
     } else {
       place.status is :serving
     }

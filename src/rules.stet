@@ -1,5 +1,6 @@
 // The rules about places, which `State.rules` holds every change to. Each compares the saved data
 // before a change with what it would be afterward.
+import time
 import ./activity { Window }
 import ./returning
 import ./state { Place, PlaceKey, State }
@@ -43,6 +44,29 @@ pub fn returns_are_earned(before: State, after: State, user_id: Str) -> Bool {
       and place.since == old_place.since
       and returning.new_review_id(before.reviews, ids, retired_at) is not none
   })
+}
+
+// This makes the place that someone returns to the one that they were appointed to.
+pub fn keeps_dates(before: State, after: State, now: Moment) -> Bool {
+  after.places.all_changes(before.places, (_, was, next) => {
+    place = next else return true
+    old_place = was else return place.seated_on == place.since and place.since <= time.date(now)
+    has_returned = old_place.status is :emeritus(_)
+    place.since == old_place.since
+      and place.seated_on == if has_returned { time.date(now) } else { old_place.seated_on }
+  })
+}
+
+// These times decide which reviews are new, and who has waited longest.
+pub fn dates_retirements(before: State, after: State, now: Moment) -> Bool {
+  after.places.all_new_values(
+    before.places,
+    place => place.status,
+    status => match status {
+      :serving => true
+      :retiring(at) | :emeritus(at) => at == now
+    },
+  )
 }
 
 pub fn waits_only_if_blocked(before: State, after: State) -> Bool {

@@ -208,6 +208,15 @@ pub State is saved_state.Stored {
     kept_titles = tx.keeps_rule("only its holder trades a title back, for a new review", are_earned)
     proved require kept_titles
 
+    has_same_dates = rules.keeps_dates(before, after, tx.now)
+    kept_dates =
+      tx.keeps_rule("a place keeps its dates, until a return renews its window", has_same_dates)
+    proved require kept_dates
+
+    are_dated = rules.dates_retirements(before, after, tx.now)
+    kept_times = tx.keeps_rule("a retirement has the time that it's saved", are_dated)
+    proved require kept_times
+
     is_settled = rules.waits_only_if_blocked(before, after)
     tx.guard_rule("a retirement waits only while it's blocked", is_settled)
 
@@ -227,6 +236,16 @@ pub State is saved_state.Stored {
     kept_reviews =
       tx.keeps_rule("nobody logs a review for someone else, or ahead of time", are_honest)
     proved require kept_reviews
+
+    are_as_logged = reviews.all_changes(before.reviews, (_, was, next) => match (was, next) {
+      (none, some(review)) => review.logged_at == tx.now
+      (some(old_review), some(review)) => review == Review { ..old_review, is_relied_on: true }
+      (_, none) => true
+    })
+
+    kept_log =
+      tx.keeps_rule("a review stays as it was logged, and says when that was", are_as_logged)
+    proved require kept_log
 
     only_own_reviews = reviews.all_old_rows(
       before.reviews,

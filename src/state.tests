@@ -7,6 +7,8 @@ fn days_ago(count: Int) -> Date { time.date(now - 24h * count) }
 
 fn veteran() -> Place { Place { since: days_ago(400), seated_on: days_ago(400) } }
 
+fn returned() -> Place { Place { ..veteran(), seated_on: days_ago(0) } }
+
 fn review(reviewer_id: Str, module_id: Str, age: Int) -> Review {
   Review { module_id, reviewer_id, subject: "A change", done_on: days_ago(age), logged_at: now }
 }
@@ -118,9 +120,9 @@ test "a retirement waits only while it's blocked" {
 
 test "only its holder trades a title back, for a new review" {
   rule = "only its holder trades a title back, for a new review"
-  expect broken_rule("ed", db => db.places.put(("parser", "ed"), veteran())) == ""
-  expect broken_rule("ed", db => db.places.put(("lexer", "ed"), veteran())) == rule
-  expect broken_rule(each("ann", "lead"), db => db.places.put(("parser", "ed"), veteran())) == rule
+  expect broken_rule("ed", db => db.places.put(("parser", "ed"), returned())) == ""
+  expect broken_rule("ed", db => db.places.put(("lexer", "ed"), returned())) == rule
+  expect broken_rule(each("ann", "lead"), db => db.places.put(("parser", "ed"), returned())) == rule
   expect broken_rule("lead", db => db.places.remove(("parser", "ed"))) == rule
 
   newcomer = Place { since: days_ago(0), seated_on: days_ago(0) }
@@ -150,4 +152,36 @@ test "an archived module's roster stays as it is" {
 test "nobody becomes emeritus without having been a maintainer" {
   expect broken_rule("lead", db => retire(edit db, "parser", "di"))
     == "only an idle maintainer is retired"
+}
+
+test "a place keeps its dates, until a return renews its window" {
+  rule = "a place keeps its dates, until a return renews its window"
+  redated = Place { ..veteran(), since: days_ago(500), status: :emeritus(now) }
+  expect broken_rule("lead", db => db.places.put(("parser", "ann"), redated)) == rule
+  expect broken_rule("lead", db => db.places.put(("parser", "ann"), returned())) == rule
+  expect broken_rule("ed", db => db.places.put(("parser", "ed"), veteran())) == rule
+
+  ahead = Place { since: days_ago(-1), seated_on: days_ago(-1) }
+  for newcomer in [ahead, returned()] {
+    expect broken_rule("lead", db => db.places.put(("parser", "di"), newcomer)) == rule
+  }
+}
+
+test "a retirement has the time that it's saved" {
+  rule = "a retirement has the time that it's saved"
+  at = each(now - 1ms, now + 1ms)
+  expect broken_rule("lead", db => retire(edit db, "parser", "ann", :emeritus(at))) == rule
+  expect broken_rule("lead", db => retire(edit db, "lexer", "di", :retiring(at))) == rule
+}
+
+test "a review stays as it was logged, and says when that was" {
+  rule = "a review stays as it was logged, and says when that was"
+  logged = review("cy", "parser", 89)
+  relied_on = Review { ..logged, is_relied_on: true }
+  expect broken_rule("cy", db => db.reviews.put("cy's", relied_on)) == ""
+  expect broken_rule("cy", db => db.reviews.put("cy's", review("cy", "lexer", 89))) == rule
+  expect broken_rule("lead", db => db.reviews.put("ed's", review("ed", "parser", 0))) == rule
+
+  mistimed = Review { ..logged, logged_at: each(now - 1ms, now + 1ms) }
+  expect broken_rule("cy", db => db.reviews.put(each("cy's", "new"), mistimed)) == rule
 }
