@@ -54,13 +54,16 @@ export mutation call_off(_lead: Staff, edit db: State, edit tx: Tx, seen: Seen<S
 // rest as the module can spare. Call this after any change that could affect one.
 pub fn settle(edit db: State, edit tx: Tx, module_id: Str) {
   claim identical(db, State { ..old db, places: db.places, history: db.history })
+  claim keeps_history(old db, db)
   claim every ids: PlaceKey {
-    db.places.row(ids) == old db.places.row(ids) or was_settled(old db, db, ids, tx.now)
+    db.places.row(ids) == old db.places.row(ids)
+      or (ids.0 == module_id and was_settled(old db, db, ids, tx.now))
   }
 
   spec start = db
   for person_id in waiting_in_order(db, module_id) {
     invariant identical(db, State { ..start, places: db.places, history: db.history })
+    invariant keeps_history(start, db)
     invariant every ids: PlaceKey {
       db.places.row(ids) == start.places.row(ids)
         or (ids.0 == module_id and was_settled(start, db, ids, tx.now))
@@ -72,6 +75,7 @@ pub fn settle(edit db: State, edit tx: Tx, module_id: Str) {
 
 fn settle_one(edit db: State, edit tx: Tx, ids: PlaceKey) {
   claim identical(db, State { ..old db, places: db.places, history: db.history })
+  claim keeps_history(old db, db)
   claim db.places.differs_only_at(old db.places, ids)
   claim db.places.row(ids) == old db.places.row(ids) or was_settled(old db, db, ids, tx.now)
 
@@ -85,6 +89,12 @@ fn settle_one(edit db: State, edit tx: Tx, ids: PlaceKey) {
   } else if can_spare_one(db, ids.0, settings) {
     db.places.put(ids, Place { ..place, status: :emeritus(tx.now) })
     history.record(edit db, edit tx, ids.0, :moved(ids.1, :relieved))
+  }
+}
+
+spec fn keeps_history(before: State, after: State) -> Bool {
+  every id: Text {
+    before.history.row(id) is none or after.history.row(id) == before.history.row(id)
   }
 }
 

@@ -22,15 +22,18 @@ export mutation trade_back(edit db: State, edit tx: Tx, module_id: Text) {
   retirement.settle(edit db, edit tx, module_id)
 }
 
+pub spec fn earns_return(reviews: Reviews, id: Text, ids: PlaceKey, retired_at: Moment) -> Bool {
+  reviews.row(id) is some(review)
+    and review.module_id == ids.0
+    and review.reviewer_id == ids.1
+    and review.logged_at >= retired_at
+    and review.done_on >= time.date(retired_at)
+}
+
 // Finds a review that lets an emeritus maintainer return.
 pub fn new_review_id(reviews: Reviews, ids: PlaceKey, retired_at: Moment) -> Text? {
-  claim (result is not none) == any id: Text {
-    reviews.row(id) is some(review)
-      and review.module_id == ids.0
-      and review.reviewer_id == ids.1
-      and review.logged_at >= retired_at
-      and review.done_on >= time.date(retired_at)
-  }
+  claim (result is not none) == any id: Text { earns_return(reviews, id, ids, retired_at) }
+  claim if result is some(found) { earns_return(reviews, found, ids, retired_at) }
 
   theirs = reviews.all_with_key(it => it.place, ids).keys()
   theirs.first_where(id => reviews.get(id) is some(review) and is_new(review, retired_at))

@@ -183,10 +183,13 @@ pub State is saved_state.Stored {
     is_lead = tx.role >= Role.lead.rank()
 
     only_own_name = names.all_changes(before.names, (person_id, _, _) => person_id == tx.user_id)
-    tx.guard_rule("only a lead sets someone else's name", is_lead or only_own_name)
+    kept_names = tx.keeps_rule("only a lead sets someone else's name", is_lead or only_own_name)
+    proved require kept_names
 
     same_accounts = closed_accounts.all_changes(before.closed_accounts, (_, _, _) => false)
-    tx.guard_rule("only a lead closes or reopens an account", is_lead or same_accounts)
+    kept_accounts =
+      tx.keeps_rule("only a lead closes or reopens an account", is_lead or same_accounts)
+    proved require kept_accounts
 
     same_modules = modules.all_changes(before.modules, (_, _, _) => false)
     kept_modules = tx.keeps_rule("only a lead changes a module", is_lead or same_modules)
@@ -220,13 +223,15 @@ pub State is saved_state.Stored {
     is_settled = rules.waits_only_if_blocked(before, after)
     tx.guard_rule("a retirement waits only while it's blocked", is_settled)
 
-    tx.guard_rule(
+    kept_archive = tx.keeps_rule(
       "an archived module's roster stays as it is",
       rules.spares_the_archived(before, after),
     )
+    proved require kept_archive
 
     is_intact = history.all_old_rows(before.history, _ => false)
-    tx.guard_rule("the history is never rewritten", is_intact)
+    kept_history = tx.keeps_rule("the history is never rewritten", is_intact)
+    proved require kept_history
 
     are_honest = reviews.all_new_values(
       before.reviews,
@@ -251,9 +256,10 @@ pub State is saved_state.Stored {
       before.reviews,
       review => review.reviewer_id == tx.user_id and not review.is_relied_on,
     )
-    tx.guard_rule(
+    kept_evidence = tx.keeps_rule(
       "only a lead deletes another's review, or one that's relied on",
       is_lead or only_own_reviews,
     )
+    proved require kept_evidence
   }
 }
