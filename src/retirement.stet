@@ -60,8 +60,21 @@ pub fn settle(edit db: State, edit tx: Tx, module_id: Str) {
       or (ids.0 == module_id and was_settled(old db, db, ids, tx.now))
   }
 
+  // Nobody is left waiting who could have gone.
+  claim every ids: PlaceKey {
+    if (succeeds and ids.0 == module_id) or (old db).is_blocked_if_waiting(ids) {
+      db.is_blocked_if_waiting(ids)
+    }
+  }
+
   spec start = db
-  for person_id in waiting_in_order(db, module_id) {
+  waiting = waiting_in_order(db, module_id)
+  for done, person_id in waiting {
+    invariant every i in 0..done { db.is_blocked_if_waiting((module_id, waiting[i])) }
+    invariant every ids: PlaceKey {
+      if start.is_blocked_if_waiting(ids) { db.is_blocked_if_waiting(ids) }
+    }
+
     invariant identical(db, State { ..start, places: db.places, history: db.history })
     invariant keeps_history(start, db)
     invariant every ids: PlaceKey {
@@ -78,6 +91,11 @@ fn settle_one(edit db: State, edit tx: Tx, ids: PlaceKey) {
   claim keeps_history(old db, db)
   claim db.places.differs_only_at(old db.places, ids)
   claim db.places.row(ids) == old db.places.row(ids) or was_settled(old db, db, ids, tx.now)
+  claim every other: PlaceKey {
+    if (succeeds and other == ids) or (old db).is_blocked_if_waiting(other) {
+      db.is_blocked_if_waiting(other)
+    }
+  }
 
   settings = access.open_module(db, ids.0).settings
   place = access.place(db, ids.0, ids.1)
@@ -119,9 +137,20 @@ fn can_spare_one(db: State, module_id: Str, settings: Settings) -> Bool {
 
 // Returns the ids of those who wait to retire, starting with whoever has waited longest.
 fn waiting_in_order(db: State, module_id: Str) -> List<Text> {
+  claim every ids: PlaceKey {
+    if ids.0 == module_id and db.places.row(ids)?.status is some(:retiring(_)) { result.has(ids.1) }
+  }
+
+  places = db.places.all().under(module_id).to_list()
   var waiting = List<(Moment, Text)>()
-  for row in db.places.all().under(module_id) {
-    if row.value().status is :retiring(asked_at) { waiting.push((asked_at, row.key().1)) }
+  for done, (ids, place) in places {
+    invariant every (key, held) in places[..done] {
+      if held.status is :retiring(_) {
+        any it in waiting { it.1 == key.1 }
+      }
+    }
+
+    if place.status is :retiring(asked_at) { waiting.push((asked_at, ids.1)) }
   }
 
   waiting.sorted().map(it => copy it.1)

@@ -136,12 +136,23 @@ pub fn State.module_name(self, id: Str) -> Text {
 }
 
 // These two say what the counts below mean. They go through all the places, and use no index.
-pub spec fn State.unretired_places(self, module_id: Str) -> SpecMap<PlaceKey, Place> {
+pub spec fn State.unretired_places(self, module_id: Text) -> SpecMap<PlaceKey, Place> {
   @places.contents().filter((ids, place) => ids.0 == module_id and place.status is not :emeritus(_))
 }
 
-pub spec fn State.waiting_places(self, module_id: Str) -> SpecMap<PlaceKey, Place> {
+pub spec fn State.waiting_places(self, module_id: Text) -> SpecMap<PlaceKey, Place> {
   @places.contents().filter((ids, place) => ids.0 == module_id and place.status is :retiring(_))
+}
+
+// A module's count can only go up if someone joins it.
+pub proof fn only_newcomers_add(before: State, after: State, module_id: Text) {
+  about before.unretired_places(module_id), after.unretired_places(module_id)
+  spec earlier = before.unretired_places(module_id)
+  spec later = after.unretired_places(module_id)
+  spec has_no_newcomer = every ids: PlaceKey { earlier.has(ids) or not later.has(ids) }
+  claim if has_no_newcomer { later.size() <= earlier.size() }
+
+  if has_no_newcomer { pigeonhole(later.keys(), ids => ids, earlier.keys()) }
 }
 
 // The store stops counting here.
@@ -159,6 +170,18 @@ pub fn State.waiting_count(self, module_id: Str) -> Int {
 
   @places.count_by(it => it.blocking_module, module_id)
 }
+
+// Whoever waits to retire is in a module that can't spare anyone.
+pub spec fn State.is_valid(self) -> Bool {
+  every ids: PlaceKey { @is_blocked_if_waiting(ids) }
+}
+
+pub spec fn State.is_blocked_if_waiting(self, ids: PlaceKey) -> Bool {
+  if @places.row(ids)?.status is not some(:retiring(_)) { return true }
+  @modules.row(ids.0) is some(module) and @unretired_places(ids.0).size() <= module.settings.minimum
+}
+
+pub proof fn new_state_is_valid() { claim State {}.is_valid() }
 
 pub const database = saved_state.Database<State>.new()
 
@@ -222,6 +245,9 @@ pub State is saved_state.Stored {
 
     is_settled = rules.waits_only_if_blocked(before, after)
     tx.guard_rule("a retirement waits only while it's blocked", is_settled)
+    if not tx.skips_proof {
+      proved require if before.is_valid() { after.is_valid() }
+    }
 
     kept_archive = tx.keeps_rule(
       "an archived module's roster stays as it is",
