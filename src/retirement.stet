@@ -156,10 +156,24 @@ fn waiting_in_order(db: State, module_id: Str) -> List<Text> {
   waiting.sorted().map(it => copy it.1)
 }
 
+pub spec fn places_to_fill(db: State, module_id: Text, minimum: Minimum) -> Int {
+  shortfall = max(0, minimum - db.unretired_places(module_id).size())
+  shortfall + db.waiting_places(module_id).size()
+}
+
 // Returns how many appointments a module needs, to have its minimum once those who wait have gone.
 pub fn vacancies(db: State, module_id: Str, minimum: Minimum) -> Int {
   // Each blocked retirement is a vacancy.
   claim if db.maintainer_count(module_id) <= minimum { result >= db.waiting_count(module_id) }
+
+  // So is each maintainer that the module is short of, and nothing else is.
+  claim if db.is_valid() and db.modules.row(module_id)?.settings.minimum == minimum {
+    result == places_to_fill(db, module_id, minimum)
+  }
+
+  spec (waiting, unretired) = (db.waiting_places(module_id), db.unretired_places(module_id))
+  proof pigeonhole(waiting.keys(), ids => ids, unretired.keys())
+  prove if waiting.size() > 0 { waiting.has(waiting.keys()[0]) }
 
   staying = db.maintainer_count(module_id) - db.waiting_count(module_id)
   max(0, minimum - staying)

@@ -32,12 +32,38 @@ pub data Roster {
   successors: List<Successor>,  // The best comes first.
 }
 
+pub spec fn Roster.shows_vacancies(self, db: State) -> Bool {
+  module = db.modules.row(@id) else return false
+  if module.is_archived { return @vacancies == 0 and @cover is :archived }
+  @vacancies == retirement.places_to_fill(db, @id, module.settings.minimum)
+    and (@cover is :vacant) == (@vacancies > 0)
+}
+
 export query one(user: User, now: Now, db: State, id: Text) -> Roster {
+  claim succeeds == (db.modules.row(id) is not none)
+  claim if succeeds { result.id == id }
+  claim if succeeds and db.is_valid() { result.shows_vacancies(db) }
+
+  // A module never looks staffed while someone is waiting to leave it.
+  claim if succeeds and db.is_valid() and result.cover is :covered | :at_risk {
+    every person_id: Text {
+      db.places.row((id, person_id))?.status is not some(:retiring(_))
+    }
+  }
+
   roster_of(db, user, id, access.module(db, id), now)
 }
 
 // Gives the modules that aren't archived, in order of name, each with only its best successor.
 export query all(user: User, now: Now, db: State) -> List<Roster> {
+  claim succeeds and every id: Text {
+    (db.modules.row(id)?.is_archived == false) == any roster in result { roster.id == id }
+  }
+
+  claim if succeeds and db.is_valid() {
+    every roster in result { roster.shows_vacancies(db) }
+  }
+
   var rosters = List<Roster>()
   for (id, module) in db.modules.all_by(it => it.name).to_list() {
     if module.is_archived { continue }
@@ -50,6 +76,9 @@ export query all(user: User, now: Now, db: State) -> List<Roster> {
 }
 
 fn roster_of(db: State, user: User, id: Str, module: Module, now: Moment) -> Roster {
+  claim result.id == id
+  claim if db.is_valid() and db.modules.row(id) == module { result.shows_vacancies(db) }
+
   Module { settings, is_archived } = module
   window = Window(settings, now)
   everyone = holders_in(db, id, window)
