@@ -1,6 +1,6 @@
 // Who has gone idle where.
 import time { Date }
-import ./state { Place, PlaceKey, Review, Reviews, Settings, WindowDays }
+import ./state { Place, PlaceKey, Review, Reviews, Settings, State, WindowDays }
 
 // The days that count as recent in a module, which end today.
 pub data Window { today: Date, days: WindowDays }
@@ -9,6 +9,12 @@ pub fn Window.new(settings: Settings, now: Moment) -> Window {
   claim result.today == time.date(now) and result.days == settings.window_days
 
   Window { today: time.date(now), days: settings.window_days }
+}
+
+// A module's own window, which every claim about a screen goes by.
+pub spec fn window_in(db: State, module_id: Text, now: Moment) -> Window? {
+  module = try db.modules.row(module_id)
+  Window { today: time.date(now), days: module.settings.window_days }
 }
 
 pub fn Window.age_of(self, day: Date) -> Int { Int(@today.day_number()) - day.day_number() }

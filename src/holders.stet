@@ -33,7 +33,30 @@ pub data Holder {
   weekly_reviews: List<Int>,
 }
 
+// What's shown agrees with the saved place, and with its holder's reviews in that very module.
+pub spec fn Holder.is_true_to(self, db: State, window: Window) -> Bool {
+  ids = (@seat.module_id, @seat.person_id)
+  place = db.places.row(ids) else return false
+  has_right_standing = match place.status {
+    :serving if activity.has_gone_quiet(db.reviews, ids, place.seated_on, window) =>
+      @seat.standing is :idle
+    :serving => @seat.standing is :active | :fading
+    :retiring(_) => @seat.standing is :retiring
+    :emeritus(at) => {
+      has_new_review = any id: Text { returning.earns_return(db.reviews, id, ids, at) }
+      if has_new_review { @seat.standing is :may_return } else { @seat.standing is :emeritus }
+    }
+  }
+
+  has_right_standing
+    and @since == place.since
+    and (@retired_on is none) == (place.status is not :emeritus(_))
+}
+
 pub fn holder(db: State, module_id: Str, person_id: Str, place: Place, window: Window) -> Holder {
+  claim result.seat.module_id == module_id and result.seat.person_id == person_id
+  claim if db.places.row((module_id, person_id)) == place { result.is_true_to(db, window) }
+
   reviews = activity.reviews_by(db.reviews, module_id, person_id)
   last_review = activity.latest_day(reviews)
   days_left = activity.days_left(place, last_review, window)

@@ -12,13 +12,46 @@ pub data Prospect { key module_id: Text, module: Text, rank: Int, out_of: Int, r
 
 pub data Profile { name: Text, places: List<HeldPlace> = [], prospects: List<Prospect> = [] }
 
-export query mine(user: User, now: Now, db: State) -> Profile { profile_of(db, user.id, now) }
+// It has each of their places outside the archive and nobody else's, by each module's own window.
+pub spec fn Profile.shows_places(self, db: State, person_id: Text, now: Moment) -> Bool {
+  are_true = every held in @places {
+    held.holder.seat.person_id == person_id
+      and activity.window_in(db, held.holder.seat.module_id, now) is some(window)
+      and held.holder.is_true_to(db, window)
+  }
 
-export query one(_user: User, now: Now, db: State, id: Text) -> Profile { profile_of(db, id, now) }
+  are_true and every id: Text {
+    if db.modules.row(id)?.is_archived == false and db.places.row((id, person_id)) is not none {
+      any held in @places { held.holder.seat.module_id == id }
+    }
+  }
+}
+
+export query mine(user: User, now: Now, db: State) -> Profile {
+  claim if succeeds { result.shows_places(db, user.id, now) }
+
+  profile_of(db, user.id, now)
+}
+
+export query one(_user: User, now: Now, db: State, id: Text) -> Profile {
+  claim if succeeds { result.shows_places(db, id, now) }
+
+  profile_of(db, id, now)
+}
 
 fn profile_of(db: State, person_id: Str, now: Moment) -> Profile {
+  claim succeeds == (db.names.row(person_id) is not none)
+  claim if succeeds { result.shows_places(db, person_id, now) }
+
   var profile = Profile { name: access.person_name(db, person_id) }
-  for (module_id, module) in db.modules.all_by(it => it.name).to_list() {
+  by_name = db.modules.all_by(it => it.name).to_list()
+  for done, (module_id, module) in by_name {
+    invariant every (id, earlier) in by_name[..done] {
+      if not earlier.is_archived and db.places.row((id, person_id)) is not none {
+        any held in profile.places { held.holder.seat.module_id == id }
+      }
+    }
+
     if module.is_archived { continue }
     window = Window(module.settings, now)
     if db.places.get((module_id, person_id)) is some(place) {

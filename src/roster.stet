@@ -39,9 +39,25 @@ pub spec fn Roster.shows_vacancies(self, db: State) -> Bool {
     and (@cover is :vacant) == (@vacancies > 0)
 }
 
+// It lists everyone who has a place in the module and nobody else, by that module's own window.
+pub spec fn Roster.shows_places(self, db: State, now: Moment) -> Bool {
+  window = activity.window_in(db, @id, now) else return false
+  are_its_holders(@maintainers + @emeriti, db, @id, window)
+    and @maintainers.all(it => it.retired_on is none)
+    and @emeriti.all(it => it.retired_on is not none)
+}
+
+spec fn are_its_holders(shown: [Holder], db: State, module_id: Text, window: Window) -> Bool {
+  are_true = every it in shown { it.seat.module_id == module_id and it.is_true_to(db, window) }
+  are_true and every person_id: Text {
+    db.places.row((module_id, person_id)) is none
+      or any it in shown { it.seat.person_id == person_id }
+  }
+}
+
 export query one(user: User, now: Now, db: State, id: Text) -> Roster {
   claim succeeds == (db.modules.row(id) is not none)
-  claim if succeeds { result.id == id }
+  claim if succeeds { result.id == id and result.shows_places(db, now) }
   claim if succeeds and db.is_valid() { result.shows_vacancies(db) }
 
   // A module never looks staffed while someone is waiting to leave it.
@@ -58,6 +74,10 @@ export query one(user: User, now: Now, db: State, id: Text) -> Roster {
 export query all(user: User, now: Now, db: State) -> List<Roster> {
   claim succeeds and every id: Text {
     (db.modules.row(id)?.is_archived == false) == any roster in result { roster.id == id }
+  }
+
+  claim if succeeds {
+    every roster in result { roster.shows_places(db, now) }
   }
 
   claim if succeeds and db.is_valid() {
@@ -77,6 +97,7 @@ export query all(user: User, now: Now, db: State) -> List<Roster> {
 
 fn roster_of(db: State, user: User, id: Str, module: Module, now: Moment) -> Roster {
   claim result.id == id
+  claim if db.modules.row(id) == module { result.shows_places(db, now) }
   claim if db.is_valid() and db.modules.row(id) == module { result.shows_vacancies(db) }
 
   Module { settings, is_archived } = module
@@ -106,8 +127,10 @@ table cover_of(is_archived: Bool, has_vacancy: Bool, has_enough_active: Bool) ->
 }
 
 fn holders_in(db: State, module_id: Str, window: Window) -> List<Holder> {
-  places = db.places.all().under(module_id)
-  everyone = places.map(row => holder(db, module_id, row.key().1, row.value(), window))
+  claim are_its_holders(result, db, module_id, window)
+
+  places = db.places.all().under(module_id).to_list()
+  everyone = places.map(((ids, place)) => holder(db, module_id, ids.1, place, window))
   everyone.sorted_by(it => (it.since, it.name[..]))
 }
 
