@@ -27,21 +27,39 @@ pub spec fn Profile.shows_places(self, db: State, person_id: Text, now: Moment) 
   }
 }
 
+// Each rank is the one that they have on that module's own screen.
+pub spec fn Profile.shows_ranks(self, db: State, person_id: Text, now: Moment) -> Bool {
+  every prospect in @prospects { prospect.is_rank_of(db, person_id, now) }
+}
+
+spec fn Prospect.is_rank_of(self, db: State, person_id: Text, now: Moment) -> Bool {
+  window = activity.window_in(db, @module_id, now) else return false
+  scores = ranking.successors(db, @module_id, window)
+  score = scores.get(@rank - 1) else return false
+  score.person_id == person_id and score.reviews == @recent_reviews and scores.size == @out_of
+}
+
 export query mine(user: User, now: Now, db: State) -> Profile {
-  claim if succeeds { result.shows_places(db, user.id, now) }
+  claim if succeeds {
+    result.shows_places(db, user.id, now) and result.shows_ranks(db, user.id, now)
+  }
 
   profile_of(db, user.id, now)
 }
 
 export query one(_user: User, now: Now, db: State, id: Text) -> Profile {
-  claim if succeeds { result.shows_places(db, id, now) }
+  claim if succeeds {
+    result.shows_places(db, id, now) and result.shows_ranks(db, id, now)
+  }
 
   profile_of(db, id, now)
 }
 
 fn profile_of(db: State, person_id: Str, now: Moment) -> Profile {
   claim succeeds == (db.names.row(person_id) is not none)
-  claim if succeeds { result.shows_places(db, person_id, now) }
+  claim if succeeds {
+    result.shows_places(db, person_id, now) and result.shows_ranks(db, person_id, now)
+  }
 
   var profile = Profile { name: access.person_name(db, person_id) }
   by_name = db.modules.all_by(it => it.name).to_list()

@@ -55,9 +55,21 @@ spec fn are_its_holders(shown: [Holder], db: State, module_id: Text, window: Win
   }
 }
 
+// Its successors are the best of the module's ranking, up to `most` of them.
+pub spec fn Roster.shows_ranking(self, db: State, now: Moment, most: Int?) -> Bool {
+  window = activity.window_in(db, @id, now) else return false
+  scores = ranking.successors(db, @id, window)
+  @successors.size == min(scores.size, most else scores.size) and every i, it in @successors {
+    it.person_id == scores[i].person_id
+      and it.recent_reviews == scores[i].reviews
+      and it.last_review == scores[i].last_review
+  }
+}
+
 export query one(user: User, now: Now, db: State, id: Text) -> Roster {
   claim succeeds == (db.modules.row(id) is not none)
   claim if succeeds { result.id == id and result.shows_places(db, now) }
+  claim if succeeds { result.shows_ranking(db, now, none) }
   claim if succeeds and db.is_valid() { result.shows_vacancies(db) }
 
   // A module never looks staffed while someone is waiting to leave it.
@@ -77,7 +89,9 @@ export query all(user: User, now: Now, db: State) -> List<Roster> {
   }
 
   claim if succeeds {
-    every roster in result { roster.shows_places(db, now) }
+    every roster in result {
+      roster.shows_places(db, now) and roster.shows_ranking(db, now, 1)
+    }
   }
 
   claim if succeeds and db.is_valid() {
@@ -98,6 +112,7 @@ export query all(user: User, now: Now, db: State) -> List<Roster> {
 fn roster_of(db: State, user: User, id: Str, module: Module, now: Moment) -> Roster {
   claim result.id == id
   claim if db.modules.row(id) == module { result.shows_places(db, now) }
+  claim if db.modules.row(id) == module { result.shows_ranking(db, now, none) }
   claim if db.is_valid() and db.modules.row(id) == module { result.shows_vacancies(db) }
 
   Module { settings, is_archived } = module
