@@ -141,3 +141,55 @@ test "nobody can call off their retirement with a review, and then delete it" {
       and e.kind is :forbidden
   })
 }
+
+test "only a review inside the module's own window calls off a retirement, and is then kept" {
+  play(() => {
+    (lead, ann, days) = (the_lead(), contributor("Ann"), each(30, 120))
+    parser = lead.add_module("parser", window_days: days)
+    lead.list_veterans(parser, [ann])
+    _ = lead.retire(parser, ann)
+
+    // The last review comes once she's active again, so nothing rests on it.
+    for (age, vacancies, is_kept) in [(days, 1, false), (days - 1, 0, true), (0, 0, false)] {
+      ann.review(parser, age)
+      expect lead.vacancies_in(parser) == vacancies
+      expect is_kept == (ann.client.send(Server.reviews.delete(ann.newest_review_id())) fails _)
+    }
+  })
+}
+
+test "a retirement and a removal that are saved at once leave a maintainer" {
+  play(() => {
+    (lead, deputy, ann, bo) = (the_lead(), second_lead(), contributor("Ann"), contributor("Bo"))
+    parser = lead.add_module("parser")
+    lead.list_veterans(parser, [ann, bo])
+    (retiring, removing) =
+      (Server.retirement.retire(ann.seat_in(parser)), Server.places.remove(bo.seat_in(parser)))
+    are_saved = at_once(() => _ = lead.client.send(retiring), () => deputy.client.send(removing))
+
+    expect are_saved[0]
+    expect lead.maintainer_names(parser) == [if are_saved[1] { "Ann" } else { "Bo" }]
+    expect lead.vacancies_in(parser) == if are_saved[1] { 1 } else { 0 }
+  })
+}
+
+test "a review that's saved along with a successor either keeps the place, or earns it back" {
+  play(() => {
+    (lead, ann) = (the_lead(), contributor("Ann"))
+    parser = lead.add_module("parser")
+    lead.list_veterans(parser, [ann])
+    _ = lead.retire(parser, ann)
+    expect at_once(() => ann.review(parser, 0), () => lead.appoint(parser, lead)) == [true, true]
+
+    if ann.standing_in(parser) is not :active { ann.trade_back(parser) }
+    expect lead.maintainer_names(parser) == ["Ann", "Project lead"]
+    expect lead.vacancies_in(parser) == 0
+  })
+}
+
+// Makes both calls at the same time, in varying orders, and says which of them succeeded.
+fn at_once(first: fn() fails calls.CallError, second: fn() fails calls.CallError) -> List<Bool> {
+  simulate(only: [], () => tasks.map_index(2, i => {
+    if i == 0 { not (first() fails _) } else { not (second() fails _) }
+  }))
+}

@@ -22,7 +22,8 @@ fn retire(edit db: State, module_id: Str, person_id: Str, status: Status = :emer
 }
 
 // The parser needs two maintainers, and has Ann, Bo and Cy. Di maintains the lexer. Only Cy is
-// active. Ed is emeritus in both, and has a new review in the parser.
+// active. Ed is emeritus in both, and has a new review in the parser. The docs need both Ann and
+// Bo, so Ann is waiting to retire there.
 fn sample_state() -> State {
   var db = State {}
   db.modules.put("parser", Module { settings: Settings { name: "parser", minimum: 2 } })
@@ -32,6 +33,9 @@ fn sample_state() -> State {
   db.reviews.put("cy's", review("cy", "parser", 89))
   for module_id in ["parser", "lexer"] { retire(edit db, module_id, "ed", :emeritus(now - 1h)) }
   db.reviews.put("ed's", Review { ..review("ed", "parser", 0), is_relied_on: true })
+  db.modules.put("docs", Module { settings: Settings { name: "docs", minimum: 2 } })
+  db.places.put(("docs", "bo"), veteran())
+  retire(edit db, "docs", "ann", :retiring(now - 1h))
   db.history.put("first", event("lead"))
   db
 }
@@ -184,4 +188,25 @@ test "a review stays as it was logged, and says when that was" {
 
   mistimed = Review { ..logged, logged_at: each(now - 1ms, now + 1ms) }
   expect broken_rule("cy", db => db.reviews.put(each("cy's", "new"), mistimed)) == rule
+}
+
+test "a lower minimum can't leave a retirement waiting" {
+  broken = broken_rule("lead", db => {
+    _ = db.modules.update("docs", module => { module.settings.minimum = 1 })
+  })
+
+  expect broken == "a retirement waits only while it's blocked"
+}
+
+test "someone who waits to retire needs a lead or a recent review there, to call it off" {
+  rule = "only a lead appoints, removes or retires"
+  expect broken_rule("lead", db => db.places.put(("docs", "ann"), veteran())) == ""
+  for (module_id, age, expected) in [("docs", 89, ""), ("docs", 90, rule), ("lexer", 0, rule)] {
+    broken = broken_rule("ann", db => {
+      db.reviews.put("new", review("ann", module_id, age))
+      db.places.put(("docs", "ann"), veteran())
+    })
+
+    expect broken == expected
+  }
 }
