@@ -1,9 +1,10 @@
 import test_tabs { css }
-import server/scenarios
+import server/scenarios { wait }
 import ./helpers { contributor, the_lead }
 import ./main { play }
 import ./places
 import ./retirement
+import ./modules
 
 test "a module's history tells its own story, newest first" with scenarios, test_tabs {
   play(() => {
@@ -45,5 +46,19 @@ test "a module's history tells its own story, newest first" with scenarios, test
       "Project lead appointed Ann.",
       "Project lead added the module.",
     ]
+  })
+}
+
+test "an event has the time of its change, and archiving twice is one event" with scenarios {
+  play(() => {
+    lead = the_lead()
+    parser = lead.add_module("parser")
+    wait(3h)
+    for _ in 0..2 { lead.client.send(Server.modules.set_archived(parser, true)) }
+    wait(1h + 1m)
+
+    entries = lead.client.send(Server.history.page(parser, "")).entries
+    expect entries.map(it => "{(Clock.now() - it.at).ms() / 1h.ms()}h ago: {it.sentence}")
+      == ["1h ago: Project lead archived the module.", "4h ago: Project lead added the module."]
   })
 }

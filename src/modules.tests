@@ -95,3 +95,16 @@ test "an archived module has no vacancies and takes no changes, until it's resto
     expect tab.is_visible("2 vacancies") and tab.is_visible("Project lead restored the module.")
   })
 }
+
+test "a lead changes every setting, but can't take another module's name" {
+  play(() => {
+    lead = the_lead()
+    (parser, _) = (lead.add_module("parser"), lead.add_module("lexer"))
+    expect lead.change_settings(parser, settings => settings.name = "Lexer") fails e
+      and e.message == "There's already a module with that name."
+
+    wanted = Settings { name: "reader", summary: "Reads text", minimum: 4, window_days: 45 }
+    lead.change_settings(parser, settings => { settings = Settings { ..wanted, name: " reader " } })
+    expect lead.client.send(Server.roster.one(parser)).settings == wanted
+  })
+}

@@ -5,14 +5,14 @@ import ./retirement
 import ./places
 import ./people
 
-// Returns the text of the one mail that Ann gets after `act`.
+// Returns the subject and the text of the one mail that Ann gets after `act`.
 fn mail_to_ann(act: fn()) -> Text {
   since = checkpoint()
   act()
   wait(20s)
   sent = since.outgoing_calls("MAIL ann@example.com")
   expect sent.size == 1
-  Text(last_as_reply(sent).body)
+  "{sent[0].header("subject")}\n{last_as_reply(sent).body}"
 }
 
 test "a maintainer is mailed when they're appointed, held for a successor, and retired"
@@ -20,11 +20,16 @@ test "a maintainer is mailed when they're appointed, held for a successor, and r
   play(() => {
     (lead, ann) = (the_lead(), contributor("Ann"))
     parser = lead.add_module("parser")
-    expect mail_to_ann(() => lead.list_veterans(parser, [ann])).contains("you'll stay active there")
-    expect mail_to_ann(() => _ = lead.retire(parser, ann))
-      .contains("To stay on, log a recent review")
+    welcome = mail_to_ann(() => lead.list_veterans(parser, [ann]))
+    expect welcome.starts_with("You're listed as a maintainer of parser\n")
+    expect welcome.contains("you'll stay active there")
+
+    warning = mail_to_ann(() => _ = lead.retire(parser, ann))
+    expect warning.starts_with("Your place in parser is waiting for a successor\n")
+    expect warning.contains("To stay on, log a recent review")
 
     farewell = mail_to_ann(() => lead.appoint(parser, lead))
+    expect farewell.starts_with("You're now an emeritus maintainer of parser\n")
     expect farewell.contains("Thank you for looking after parser.")
     expect farewell.contains("https://app.example/modules/{parser}")
   })
@@ -36,6 +41,7 @@ test "a maintainer who is retired at once is mailed too" with scenarios {
     parser = lead.add_module("parser")
     _ = mail_to_ann(() => lead.list_veterans(parser, [ann, lead]))
     farewell = mail_to_ann(() => { expect lead.retire(parser, ann) is :retired })
+    expect farewell.starts_with("You're now an emeritus maintainer of parser\n")
     expect farewell.contains("Thank you for looking after parser.")
   })
 }

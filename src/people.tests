@@ -33,6 +33,7 @@ test "a lead invites another, demotes them, and disables them" with scenarios, t
     office.click("Invite")
     anns_row = css("tbody tr:first-child :is(.name, .badge, td:nth-child(2), td:nth-child(3))")
     expect office.texts(anns_row) == ["ann", "Invited", "ann@example.com", "Lead"]
+    expect not office.is_visible("Manage lead@example.com")
     anonymous().send(Server.reset.set_password(mailed_code("ann", since), "a-password"))
 
     ann = signed_in("ann")
@@ -56,7 +57,8 @@ test "a lead can disable another, even the first, but not themselves" with scena
   })
 }
 
-test "someone whose account is disabled is neither ranked nor appointed" with scenarios {
+test "someone whose account is disabled is neither ranked nor appointed, but keeps their name"
+    with scenarios {
   play(() => {
     (lead, ann) = (the_lead(), contributor("Ann"))
     parser = lead.add_module("parser")
@@ -64,6 +66,8 @@ test "someone whose account is disabled is neither ranked nor appointed" with sc
     lead.client.send(Server.people.set_disabled(ann.id, true))
     expect lead.client.send(Server.roster.one(parser)).successors.is_empty()
     expect lead.appoint(parser, ann) fails e and e.message == "Ann's account is closed."
+    expect lead.client.send(Server.people.invite("Ann", "amy@example.com", :contributor)) fails e
+      and e.message.starts_with("Someone here already goes by that name.")
     lead.client.send(Server.people.set_disabled(ann.id, false))
     expect lead.client.send(Server.roster.one(parser)).successors.size == 1
   })
@@ -77,6 +81,8 @@ test "withdrawing a mistyped invitation marks its place, and frees its name"
     (parser, id) = (lead.add_module("parser"), id_of(lead.client, "nan"))
     lead.client.send(Server.places.appoint(parser, id, none))
     lead.client.send(Server.people.withdraw(id))
+    expect lead.client.send(Server.places.appoint(lead.add_module("lexer"), id, none)) fails e
+      and e.message == "Ann's account is closed."
     lead.client.send(Server.people.invite("Ann", "ann@example.com", :contributor))
     tab = lead.client.open_tab("/modules/{parser}")
     expect tab.is_visible("account closed") and tab.is_visible("Project lead appointed Ann.")
