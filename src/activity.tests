@@ -63,3 +63,15 @@ test "the bars show each week's reviews, with this week last" with test_tabs {
     expect heights == ["week-1", "week-0", "week-1", "week-2"]
   })
 }
+
+test "a maintainer is warned from the first day of the window's last quarter" {
+  play(() => {
+    lead = the_lead()
+    parser = lead.add_module("parser", window_days: 40)
+    lead.list_veterans(parser, [lead])
+    lead.review(parser, 30)
+    expect lead.standing_in(parser) is :fading
+    lead.review(parser, 29)
+    expect lead.standing_in(parser) is :active
+  })
+}

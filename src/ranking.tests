@@ -29,6 +29,12 @@ test "successors are ranked by their recent reviews in this module alone" with t
     expect tab.texts(css(".successors small"))
       == ["Last review Jan 30, 2027", "Last review Feb 21, 2027", "Last review Feb 20, 2027"]
     expect tab.count(css(".successors button")) == 0
+    expect tab.attribute(css(".successors li:last-child .weeks"), "aria-label")
+      == "4 reviews in the last 26 weeks"
+
+    tab.visit("/me")
+    expect tab.texts(css(".prospects .module-name, .prospects small, .prospects b"))
+      == ["lexer", "Ranked 1 of 2", "4", "parser", "Ranked 3 of 3", "1"]
   })
 }
 

@@ -1,8 +1,10 @@
 import test_tabs { css }
 import server/scenarios { wait }
-import ./helpers { Actor, contributor, the_lead }
+import ./helpers { Actor, contributor, days_ago, the_lead }
 import ./main { play }
 import ./reviews
+import ./roster
+import ./modules
 
 with scenarios
 
@@ -79,5 +81,41 @@ test "only a lead can delete the review that earned a return" {
     expect ann.client.send(deleting) fails e
       and e.message == "Your place rests on that review, so only a lead can delete it."
     lead.client.send(deleting)
+  })
+}
+
+test "an emeritus maintainer keeps the day that they retired, and fills no seat" with test_tabs {
+  play(() => {
+    (lead, _, parser) = with_ann_retired()
+    wait(48h)
+    lead.change_settings(parser, settings => settings.minimum = 2)
+    expect lead.client.send(Server.roster.one(parser)).emeriti[0].retired_on == days_ago(2)
+    expect lead.client.open_tab("/modules/{parser}").texts(css(".cover, .reason"))
+      == ["1 vacancy", "It's 1 maintainer short of its minimum."]
+  })
+}
+
+test "a return is offered on its holder's page too, but not while the module is archived"
+    with test_tabs {
+  play(() => {
+    (lead, ann, parser) = with_ann_retired()
+    ann.review(parser, 0)
+    tab = ann.client.open_tab("/people/{ann.id}")
+    expect tab.is_visible("Return to parser")
+    lead.client.send(Server.modules.set_archived(parser, true))
+    tab.visit("/modules/{parser}")
+    expect tab.is_visible("Can return") and not tab.is_visible("Return to parser")
+  })
+}
+
+test "the review that earned one return doesn't earn a second" {
+  play(() => {
+    (lead, ann, parser) = with_ann_retired(window_days: 7)
+    ann.review(parser, 0)
+    ann.trade_back(parser)
+    wait(24h * 7)
+    expect lead.retire(parser, ann) is :retired
+    expect ann.trade_back(parser) fails e
+      and e.message == "First log a review that you've done in parser since you retired."
   })
 }

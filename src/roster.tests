@@ -31,7 +31,9 @@ test "a blocked retirement shows as a vacancy until a successor is appointed" wi
     expect tab.is_visible(role(:img, "Ann: Waiting to retire"))
       and tab.count(css(".seat-vacant")) == 1
 
-    confirm(tab, "Appoint Bo to parser")
+    tab.click("Appoint Bo to parser")
+    expect tab.has_text(css("dialog"), "A waiting retirement goes through")
+    tab.click(css(".confirm-buttons .primary"))
     expect banner(tab) == ["Covered", "2 active · needs 2", "It has enough active maintainers."]
     expect tab.texts(css(".maintainers .name")) == ["Project lead", "Bo"]
     expect tab.texts(css(".emeriti .name, .emeriti small"))
