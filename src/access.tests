@@ -1,9 +1,9 @@
 import extra/data_table { Query }
 import server/access_test { Customer }
-import server/scenarios { anonymous }
+import server/scenarios { Reply, anonymous, checkpoint }
 import server/two_worlds
-import ./account { joined, signed_in }
-import ./helpers { Actor, contributor, days_ago, the_lead }
+import ./account { joined, mailed_code, signed_in }
+import ./helpers { Actor, actor, contributor, days_ago, the_lead }
 import ./main { play }
 import ./people { invited }
 import ./places
@@ -13,6 +13,7 @@ import ./history
 import ./modules
 import ./profiles
 import ./roster
+import ./reset
 
 // This finds each export by itself, and fails if a contributor can change what's another's, or use
 // what's only for leads.
@@ -44,6 +45,35 @@ test "only a lead can tell what someone's email address is" with scenarios {
       () => lead.post_call(Server.people.invite("Ann", "amy@example.com", :contributor)),
     )
   })
+}
+
+// Signing in is left to the test above, since here the outsiders would try Ann's real password.
+test "an email address stays hidden once its owner has places, ranks and reviews" with scenarios {
+  set_time_limit(5m)
+  two_worlds.run(
+    play,
+    worlds => {
+      (lead, (bo, _)) = (the_lead(), invited("bo"))
+      _ = worlds.secretly_either(
+        owner: lead.client,
+        outsiders: [bo, anonymous()],
+        () => take_part_as_ann(lead, "ann"),
+        () => take_part_as_ann(lead, "amy"),
+      )
+    },
+    except: ["POST /_calls/account/sign_in"],
+  )
+}
+
+// Ann accepts an invitation to this mailbox, maintains one module and is ranked in another.
+fn take_part_as_ann(lead: Actor, mailbox: Str) -> Reply {
+  since = checkpoint()
+  reply = lead.client.post_call(Server.people.invite("Ann", "{mailbox}@example.com", :contributor))
+  anonymous().send(Server.reset.set_password(mailed_code(mailbox, since), "a-password"))
+  ann = actor(signed_in(mailbox))
+  lead.appoint(lead.add_module("parser"), ann)
+  ann.review(lead.add_module("lexer"), 0)
+  reply
 }
 
 test "a visitor can't read any of the roster, or add to it" with scenarios {
@@ -89,12 +119,12 @@ fn set_up_users(name: Str) -> Customer {
 // The test can't make up a decision that names a real place, so this shows it one of each kind.
 fn use_each_decision(lead: Actor, user: Actor, module_name: Str) {
   module_id = lead.add_module(module_name)
-  lead.list_veterans(module_id, [user, lead])
-  lead.client.send(Server.places.remove(lead.seat_in(module_id)))
+  lead.list_veterans(module_id, [user])
   _ = lead.retire(module_id, user)
   lead.client.send(Server.retirement.call_off(user.seat_in(module_id)))
   _ = lead.retire(module_id, user)
   lead.appoint(module_id, lead)
   for age in [0, 100] { user.review(module_id, age) }
   user.trade_back(module_id)
+  lead.client.send(Server.places.remove(lead.seat_in(module_id)))
 }
