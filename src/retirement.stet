@@ -173,7 +173,6 @@ pub fn vacancies(db: State, module_id: Str, minimum: Minimum) -> Int {
 
   spec (waiting, unretired) = (db.waiting_places(module_id), db.unretired_places(module_id))
   proof pigeonhole(waiting.keys(), ids => ids, unretired.keys())
-  prove if waiting.size() > 0 { waiting.has(waiting.keys()[0]) }
 
   staying = db.maintainer_count(module_id) - db.waiting_count(module_id)
   max(0, minimum - staying)

@@ -152,7 +152,10 @@ pub proof fn only_newcomers_add(before: State, after: State, module_id: Text) {
   spec has_no_newcomer = every ids: PlaceKey { earlier.has(ids) or not later.has(ids) }
   claim if has_no_newcomer { later.size() <= earlier.size() }
 
-  if has_no_newcomer { pigeonhole(later.keys(), ids => ids, earlier.keys()) }
+  if has_no_newcomer {
+    // Each later place is a different one of the earlier places.
+    pigeonhole(later.keys(), ids => ids, earlier.keys())
+  }
 }
 
 // The store stops counting here.
