@@ -25,19 +25,20 @@ The brief is silent on these. Each says what the app does for now.
 6. Only a lead changes a module, appoints or removes a maintainer, or starts a retirement.
 7. Nobody logs a review in someone else's name, or for a day that hasn't come.
 8. The history is never rewritten.
+9. A place keeps its "since" date. A retirement and a review each have the time that they were saved, and what a review says is never edited.
 
 ## Other rules that you'd notice
 - Days are counted in UTC.
 - A maintainer is idle once a whole window has passed since their last review in the module. With 90 days, a review 89 days ago keeps them active, and one 90 days ago doesn't. They're warned in the window's last quarter.
 - An appointment or a return starts a fresh window. A lead may give a past date for someone who was already a maintainer, and the window then runs from that date.
-- Successors are ranked by how many reviews they did in the module within its window. A tie goes to the later review, and then to whoever logged first. The module's own maintainers and emeriti aren't ranked.
+- Successors are ranked by how many reviews they did in the module within its window. A tie goes to the later review, and then to whoever first logged one of the reviews that count. The module's own maintainers and emeriti aren't ranked.
 - A lead may appoint anyone with an account, ranked or not, even before they've accepted their invitation.
 - A module has a vacancy for each maintainer that it needs and doesn't have, leaving out those who wait to retire. So a new module, or one whose minimum was raised, has vacancies too.
 - A module is at risk if it has no vacancy, but fewer active maintainers than its minimum.
 - Blocked retirements go through oldest first, after an appointment, a return or a lower minimum. One is called off if a lead says so, or if the maintainer stops being idle.
 - A review is new if it was logged after the retirement, and isn't dated before it. Returning restores the original "since" date, even if successors have filled the module.
 - Only a lead can delete a review that earned a return, or that called off a retirement. Deleting it undoes neither.
-- People are mailed when they're appointed, when their retirement is blocked, and when they become emeritus.
+- People are mailed when they're appointed, when their retirement is blocked, and when they become emeritus, unless their account is disabled.
 - Removing a maintainer is for mistakes, and gives no emeritus title.
 - The same person can't log the same review twice in one module for one day.
 - Someone whose account is disabled, or whose invitation is withdrawn, is neither ranked nor appointed. Any place of theirs is marked, and goes idle in the usual way.

@@ -13,22 +13,37 @@ To check a change, run `stet prove --thorough`, and then `stet test --thorough -
 
 ## What's proved, and what's only tested
 **Proved for every mutation,** and checked again at each save:
-- No retirement or removal leaves a module below its minimum. Saves take effect one at a time, so that covers two at once.
-- Only someone who is idle in a module is retired from it.
-- An emeritus title ends only when its holder takes back their old place, with a new review in that module.
-- Only a lead changes a module, appoints or removes a maintainer, or starts a retirement.
-- Nobody logs a review in another's name, or for a day that hasn't come.
+- No retirement or removal leaves a module below its minimum, counting each of its places that isn't emeritus. Saves take effect one at a time, so that covers two at once.
+- Only someone who is idle in a module is retired from it, and a retirement waits only while the module can't spare anyone.
+- An emeritus title ends only when its holder takes back their old place, with a review in that module that was neither logged nor done before they retired.
+- A place keeps its "since" date through a retirement and a return, and a return starts a fresh window.
+- A retirement and a review each have the time that they were saved. A review is never edited, except to mark it as relied on.
+- Only a lead changes a module, appoints or removes a maintainer, starts a retirement, sets someone else's name, or marks an account as closed or open.
+- Nobody logs a review in another's name, or for a day that hasn't come. Only a lead deletes another's review, or one that's marked as relied on.
+- The history is never rewritten. An archived module takes no new reviews, and its places stay as they are.
 
 **Proved for the functions that decide:**
 - A maintainer is idle exactly when the module's window holds neither their start there nor a review of theirs in that very module.
-- A ranking counts only that module's recent reviews, and puts more reviews ahead of fewer. It has every recent reviewer with an open account and no place there, and nobody who has a place.
-- A module that can't spare anyone has a vacancy for each waiting retirement. The page leaves out an archived module's.
+- A ranking has each of the module's recent reviewers once, apart from those with a place there or a closed account, and it has nobody else.
+- It counts each recent review in that module once, and no other review. More reviews come first, then the later review, and then the review with the lowest id. So another module's reviews can't even break a tie.
 
-**Checked at each save, and tested:** the history is never rewritten, a retirement waits only while it's blocked, an archived roster stays as it is, and only the right people delete a review, set a name or close an account.
+**Proved for what's sent to the page:**
+- A module has exactly one vacancy for each waiting retirement, and one for each maintainer that it's short of. It's marked as vacant just when it has any. An archived module has none, and the overview has every other module.
+- A roster has everyone with a place in that module, and nobody else. A person's page has all their places outside archived modules. Each place has its saved "since" date, and is shown as active, idle, waiting, emeritus or able to return just when it is, by that module's own window.
+- A roster's successors are that module's ranking, of which the overview gets the first. Any rank on a person's page is their rank there.
 
-**Only tested:** that an allowed change does go through, the indexes that count a module's maintainers and waiting retirements, the order of waiting retirements, ties in a ranking, the mail, that visitors see nothing and only leads see email addresses, and everything that the page shows. The tests include two leads acting at once, stale screens, lost replies, crashes, and random stories that are compared with a plain model.
+**Only tested:**
+- That an allowed change does go through, and saves what was asked for.
+- The order in which waiting retirements go through, and that a recent review or a longer window calls one off.
+- Which reviews get marked as relied on, that disabling an account marks it as closed, and that a review that's logged earlier gets a lower id.
+- What the history says, and the mail.
+- That visitors see nothing, and that only leads see email addresses.
+- A maintainer's count of reviews and days left, the weekly bars, "at risk", the order of lists other than a ranking and that they repeat nothing, and that a person's page misses none of their ranks.
+- Everything that the page draws from what it's sent.
 
-The proofs take Stet's store on trust.
+The tests include two people acting at once, stale screens, lost replies, crashes, and random stories that are compared with a plain model.
+
+**Where the proofs stop.** They take Stet's store and sign-in on trust, and say nothing of a call that panics. They cover the changes that this release makes, and not rows that another release saved. In particular, the exact count of vacancies assumes that none left a retirement waiting in a module that could spare someone.
 
 ## Where things are
 - src/state.stet has the saved data and lists its rules, and src/rules.stet spells out those about places. src/access.stet says who may do what. No table is private, since everyone with an account may read them all.

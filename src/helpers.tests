@@ -16,7 +16,9 @@ import ./state { ModuleName, Settings, Subject }
 
 pub data Actor { client: TestClient, id: Text }
 
-pub fn actor(client: TestClient) -> Actor { Actor { client, id: client.send(Server.account.me()).id } }
+pub fn actor(client: TestClient) -> Actor {
+  Actor { client, id: client.send(Server.account.me()).id }
+}
 
 pub fn the_lead() -> Actor { actor(signed_in("lead")) }
 pub fn second_lead() -> Actor { actor(invited("deputy", :lead).0) }
