@@ -15,7 +15,7 @@ To check a change, run `stet prove --thorough`, and then `stet test --thorough -
 **Proved for every mutation,** and checked again at each save:
 - No retirement or removal leaves a module below its minimum, counting each of its places that isn't emeritus. Saves take effect one at a time, so that covers two at once.
 - Only someone who is idle in a module is retired from it, and a retirement waits only while the module can't spare anyone.
-- An emeritus title ends only when its holder takes back their old place, with a review in that module that was neither logged nor done before they retired.
+- An emeritus title ends only when its holder takes back their old place, with a review in that module that wasn't logged before they retired, or dated an earlier day.
 - A place keeps its "since" date through a retirement and a return, and a return starts a fresh window.
 - A retirement and a review each have the time that they were saved. A review is never edited, except to mark it as relied on.
 - Only a lead changes a module, appoints or removes a maintainer, starts a retirement, sets someone else's name, or marks an account as closed or open.
