@@ -102,3 +102,11 @@ test "a person changes their name, but nobody takes another's" with scenarios, t
     expect newcomer.is_visible("Sign out")
   })
 }
+
+test "a second space doesn't make someone else's name free" with scenarios {
+  play(() => {
+    (_, bo) = (joined("Ann Lee"), joined("Bo"))
+    expect bo.send(Server.account.rename(Edit.of("Bo", "Ann  Lee"))) fails e
+      and e.message.starts_with("Someone here already goes by that name.")
+  })
+}
