@@ -43,4 +43,5 @@ The brief is silent on these. Each says what the app does for now.
 - The same person can't log the same review twice in one module for one day.
 - Someone whose account is disabled, or whose invitation is withdrawn, is neither ranked nor appointed. Any place of theirs is marked, and goes idle in the usual way.
 - Two modules can't share a name, and nobody can take a name that someone else goes by.
+- Case, extra spaces and invisible characters don't make a name or a review's subject different. A name has to show something.
 - An archived module keeps its record, but has no vacancies, and takes no reviews or roster changes until it's restored.

@@ -6,6 +6,7 @@ import server/backend { Password, Session, User }
 import ../share/joining { anyone_may_join }
 import ./access
 import ./account_mail
+import ./spelling
 import ./state { database, State }
 
 pub type UserName = state.UserName
@@ -14,10 +15,12 @@ pub fn name_of(db: State, user_id: Str) -> Text { db.names.get(user_id) else "" 
 
 // Leads appoint people by name, so nobody may take one that's someone else's.
 pub fn set_name(edit db: State, user_id: Str, name: UserName) {
-  wanted = unicode.name_key(name)
+  wanted = spelling.key(name)
+  if wanted.is_empty() { fail error.bad_request("Enter a name.") }
+
   for row in db.names.all() {
     is_anothers = row.key() != user_id and db.closed_accounts.get(row.key()) != some(:withdrawn)
-    if is_anothers and unicode.name_key(row.value()) == wanted {
+    if is_anothers and spelling.key(row.value()) == wanted {
       fail error.bad_request("Someone here already goes by that name. Add an initial or a handle.")
     }
   }

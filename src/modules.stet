@@ -5,7 +5,8 @@ import server/backend { Staff, Tx, User }
 import ./access
 import ./history
 import ./retirement
-import ./state { Module, ModuleName, Settings, State }
+import ./spelling
+import ./state { Module, Settings, State }
 
 pub data ListedModule { key id: Text, name: Text, is_archived: Bool }
 
@@ -61,15 +62,17 @@ export mutation set_archived(
   history.record(edit db, edit tx, id, if is_archived { :archived } else { :restored })
 }
 
-// Trims the name, and refuses it if another module has it.
+// Trims the name, and refuses it if another module's reads the same. The index of names can't tell,
+// since it only ignores case.
 fn with_free_name(db: State, id: Str, settings: Settings) -> Settings {
-  name = ModuleName.of(unicode.trim(settings.name))
-    else fail calls.invalid("Enter a name.", field: "name")
+  wanted = spelling.key(settings.name)
+  if wanted.is_empty() { fail calls.invalid("Enter a name.", field: "name") }
 
-  if db.modules.find(it => it.name, unicode.name_key(name)) is some((other_id, _))
-      and other_id != id {
-    fail calls.invalid("There's already a module with that name.", field: "name")
+  for row in db.modules.all() {
+    if row.key() != id and spelling.key(row.value().settings.name) == wanted {
+      fail calls.invalid("There's already a module with that name.", field: "name")
+    }
   }
 
-  Settings { ..settings, name }
+  Settings { ..settings, name: unicode.trim(settings.name) }
 }

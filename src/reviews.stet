@@ -3,13 +3,13 @@ import calls
 import fields
 import text_search
 import time { Date }
-import unicode
 import extra/data_table { Query, ServerPage }
 import server/backend { Tx, User }
 import ./access
 import ./account { name_of }
 import ./activity { Window }
 import ./retirement
+import ./spelling
 import ./state { Link, Review, State, Subject }
 
 pub data NewReview { module_id: Text, subject: Subject, link: Link? = none, done_on: Date }
@@ -55,11 +55,9 @@ export mutation log(edit db: State, edit tx: Tx, entry: NewReview) {
 }
 
 fn is_logged(db: State, review: Review) -> Bool {
-  subject = unicode.name_key(review.subject)
+  subject = spelling.key(review.subject)
   theirs = db.reviews.all_with_key(it => it.place, (review.module_id, review.reviewer_id)).values()
-  theirs.any(
-    other => other.done_on == review.done_on and unicode.name_key(other.subject) == subject
-  )
+  theirs.any(other => other.done_on == review.done_on and spelling.key(other.subject) == subject)
 }
 
 // A review is never edited, so its id is enough to say what the person saw.

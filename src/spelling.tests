@@ -52,8 +52,11 @@ test "a name that shows nothing is refused" {
   play(() => {
     (lead, bo) = (the_lead(), contributor("Bo"))
     parser = lead.add_module("parser")
+
+    // Without the soft hyphen, a few of these would be blank, which a name's type can't hold.
     for c in invisibles() {
-      expect enter(entrance, "{c} {c}", lead, bo, parser) fails e and e.message == "Enter a name."
+      expect enter(entrance, "\u{ad} {c}", lead, bo, parser) fails e
+        and e.message == "Enter a name."
     }
   })
 }
