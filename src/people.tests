@@ -1,5 +1,5 @@
 import test_tabs { css, open_tab }
-import server/scenarios { TestClient, anonymous, checkpoint }
+import server/scenarios { TestClient, anonymous, checkpoint, start }
 import ./account { mailed_code, signed_in }
 import ./helpers { contributor, the_lead }
 import ./main { play }
@@ -86,5 +86,14 @@ test "withdrawing a mistyped invitation marks its place, and frees its name"
     lead.client.send(Server.people.invite("Ann", "ann@example.com", :contributor))
     tab = lead.client.open_tab("/modules/{parser}")
     expect tab.is_visible("account closed") and tab.is_visible("Project lead appointed Ann.")
+  })
+}
+
+test "a lead who is added by a new ADMIN_EMAIL gets a name of their own" with scenarios {
+  play(() => {
+    first = the_lead()
+    start(["ADMIN_EMAIL=second@example.com"])
+    expect first.client.send(Server.people.list()).map(it => copy it.name)
+      == ["Project lead", "Project lead 2"]
   })
 }
