@@ -15,14 +15,9 @@ pub fn name_of(db: State, user_id: Str) -> Text { db.names.get(user_id) else "" 
 
 // Leads appoint people by name, so nobody may take one that's someone else's.
 pub fn set_name(edit db: State, user_id: Str, name: UserName) {
-  wanted = spelling.key(name)
-  if wanted.is_empty() { fail error.bad_request("Enter a name.") }
-
-  for row in db.names.all() {
-    is_anothers = row.key() != user_id and db.closed_accounts.get(row.key()) != some(:withdrawn)
-    if is_anothers and spelling.key(row.value()) == wanted {
-      fail error.bad_request("Someone here already goes by that name. Add an initial or a handle.")
-    }
+  if spelling.key(name).is_empty() { fail error.bad_request("Enter a name.") }
+  if db.is_anothers_name(user_id, name) {
+    fail error.bad_request("Someone here already goes by that name. Add an initial or a handle.")
   }
 
   db.names.put(user_id, name)

@@ -6,6 +6,7 @@ import server/saved_state
 import server/store
 import ./roles { Role }
 import ./rules
+import ./spelling
 
 // A form shows the message that follows each `where`.
 pub type UserName = Text
@@ -135,6 +136,18 @@ pub fn State.module_name(self, id: Str) -> Text {
   @modules.get(id)?.settings.name else panic("a module is never deleted")
 }
 
+// Says whether anyone but this person goes by a name. A withdrawn invitation frees its name.
+pub fn State.is_anothers_name(self, person_id: Str, name: Str) -> Bool {
+  wanted = spelling.key(name)
+  @names.all()
+    .to_list()
+    .any(
+      ((id, theirs)) => id != person_id
+        and spelling.key(theirs) == wanted
+        and @closed_accounts.get(id) != some(:withdrawn)
+    )
+}
+
 // These two say what the counts below mean. They go through all the places, and use no index.
 pub spec fn State.unretired_places(self, module_id: Text) -> SpecMap<PlaceKey, Place> {
   @places.contents().filter((ids, place) => ids.0 == module_id and place.status is not :emeritus(_))
@@ -211,6 +224,14 @@ pub State is saved_state.Stored {
     only_own_name = names.all_changes(before.names, (person_id, _, _) => person_id == tx.user_id)
     kept_names = tx.keeps_rule("only a lead sets someone else's name", is_lead or only_own_name)
     proved require kept_names
+
+    are_distinct = names.all_changes(before.names, (person_id, _, next) => {
+      name = next else return true
+      not after.is_anothers_name(person_id, name)
+    })
+
+    kept_apart = tx.keeps_rule("nobody takes a name that someone else goes by", are_distinct)
+    proved require kept_apart
 
     same_accounts = closed_accounts.all_changes(before.closed_accounts, (_, _, _) => false)
     kept_accounts =

@@ -26,6 +26,7 @@ fn retire(edit db: State, module_id: Str, person_id: Str, status: Status = :emer
 // Bo, so Ann is waiting to retire there.
 fn sample_state() -> State {
   var db = State {}
+  db.names.put("cy", "Cy Young")
   db.modules.put("parser", Module { settings: Settings { name: "parser", minimum: 2 } })
   db.modules.put("lexer", Module { settings: Settings { name: "lexer", minimum: 1 } })
   for id in ["ann", "bo", "cy"] { db.places.put(("parser", id), veteran()) }
@@ -54,6 +55,20 @@ test "only a lead sets someone else's name" {
   expect broken_rule(each("ann", "lead"), db => db.names.put("ann", "Ann")) == ""
   expect broken_rule("bo", db => db.names.put("ann", "Ann"))
     == "only a lead sets someone else's name"
+}
+
+test "nobody takes a name that someone else goes by" {
+  rule = "nobody takes a name that someone else goes by"
+  expect broken_rule(each("ann", "lead"), db => db.names.put("ann", "cy  young")) == rule
+  expect broken_rule("cy", db => db.names.put("cy", "CY YOUNG")) == ""
+  for (closure, expected) in [(Closure.disabled, rule), (Closure.withdrawn, "")] {
+    broken = broken_rule("lead", db => {
+      db.closed_accounts.put("cy", closure)
+      db.names.put("ann", "Cy Young")
+    })
+
+    expect broken == expected
+  }
 }
 
 test "only a lead closes or reopens an account" {
