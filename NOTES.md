@@ -26,6 +26,7 @@ The brief is silent on these. Each says what the app does for now.
 7. Nobody logs a review in someone else's name, or for a day that hasn't come.
 8. The history is never rewritten.
 9. A place keeps its "since" date. A retirement and a review each have the time that they were saved, and what a review says is never edited.
+10. Nobody takes a name that someone else goes by. Withdrawing an invitation frees its name.
 
 ## Other rules that you'd notice
 - Days are counted in UTC.
@@ -42,6 +43,6 @@ The brief is silent on these. Each says what the app does for now.
 - Removing a maintainer is for mistakes, and gives no emeritus title.
 - The same person can't log the same review twice in one module for one day.
 - Someone whose account is disabled, or whose invitation is withdrawn, is neither ranked nor appointed. Any place of theirs is marked, and goes idle in the usual way.
-- Two modules can't share a name, and nobody can take a name that someone else goes by.
+- Two modules can't share a name.
 - Case, extra spaces and invisible characters don't make a name or a review's subject different. A name has to show something.
 - An archived module keeps its record, but has no vacancies, and takes no reviews or roster changes until it's restored.

@@ -19,6 +19,7 @@ To check a change, run `stet prove --thorough`, and then `stet test --thorough -
 - A place keeps its "since" date through a retirement and a return, and a return starts a fresh window.
 - A retirement and a review each have the time that they were saved. A review is never edited, except to mark it as relied on.
 - Only a lead changes a module, appoints or removes a maintainer, starts a retirement, sets someone else's name, or marks an account as closed or open.
+- Nobody takes a name that someone else goes by, other than one from a withdrawn invitation.
 - Nobody logs a review in another's name, or for a day that hasn't come. Only a lead deletes another's review, or one that's marked as relied on.
 - The history is never rewritten. An archived module takes no new reviews, and its places stay as they are.
 
@@ -36,6 +37,7 @@ To check a change, run `stet prove --thorough`, and then `stet test --thorough -
 - That an allowed change does go through, and saves what was asked for.
 - The order in which waiting retirements go through, and that a recent review or a longer window calls one off.
 - Which reviews get marked as relied on, that disabling an account marks it as closed, and that a review that's logged earlier gets a lower id.
+- Which spellings count as the same name, and that a module's name or a review isn't repeated.
 - What the history says, and the mail.
 - That visitors see nothing, and that only leads see email addresses.
 - A maintainer's count of reviews and days left, the weekly bars, "at risk", the order of lists other than a ranking and that they repeat nothing, and that a person's page misses none of their ranks.
@@ -58,5 +60,5 @@ For a hosting service, run `stet release --verify --target x86_64-linux-gnu` and
 - HOST=0.0.0.0 serves other machines, and PORT is 8080 by default. HOSTS lists the names that people call it by, separated by commas, such as notes.example.com or a router's nas.lan or nas.fritz.box. The server refuses any other, apart from an address or a local name such as localhost.
 - STET_BEHIND_PROXY=https says that a proxy in front of it handles TLS. With no proxy, as on a local network, set it to `none`. Passwords and cookies then travel unencrypted.
 - DATA is the folder that it saves in, which has to be on a disk that lasts. After the first start, set DATA_THERE=1, so that it won't start empty if that disk is missing. Back it up with `out/backup --from FOLDER --to NEW_FOLDER`, and never with cp.
-- ADMIN_EMAIL and ADMIN_PASSWORD add a lead. Leads can demote or disable each other. Use an address that's yours, since its mail can reset the password. If no lead can sign in, a new address adds another.
+- ADMIN_EMAIL and ADMIN_PASSWORD add a lead. Leads can demote or disable each other. Use an address that's yours, since its mail can reset the password. If no lead can sign in, a new address adds another, who starts as "Project lead", with a number if that name is taken.
 - SMTP is the mail relay's HOST:PORT, and SMTP_LOGIN is user:password@HOST if it needs a login. MAIL_FROM is the sender's address, and SITE_URL is where a mail's links lead.

@@ -22,8 +22,19 @@ pub fn add_first_lead() {
     "ADMIN_PASSWORD",
     database,
     Role.lead.rank(),
-    (draft, lead) => { draft.state.names.insert(lead.id, "Project lead") },
+    (draft, lead) => name_new_lead(edit draft.state, lead.id),
   )
+}
+
+// There's nobody to ask for another name, and refusing would leave the project without its lead.
+fn name_new_lead(edit db: State, id: Str) {
+  var name: UserName = "Project lead", number = 1
+  while db.is_anothers_name(id, name) {
+    number += 1
+    name = "Project lead {number}"
+  }
+
+  account.set_name(edit db, id, name)
 }
 
 pub data Person {
