@@ -1,4 +1,4 @@
-import server/scenarios { checkpoint, last_as_reply, wait }
+import server/scenarios { Checkpoint, checkpoint, last_as_reply, set_peer, wait }
 import ./helpers { contributor, the_lead }
 import ./main { play }
 import ./retirement
@@ -80,4 +80,25 @@ test "someone whose account is disabled isn't mailed about their retirement" wit
 
     expect since.outgoing_calls("MAIL").size == 1
   })
+}
+
+test "a warning that was held up isn't mailed once its maintainer is emeritus" with scenarios {
+  play(() => {
+    (lead, ann) = (the_lead(), contributor("Ann"))
+    parser = lead.add_module("parser")
+    _ = mail_to_ann(() => lead.list_veterans(parser, [ann]))
+
+    since = checkpoint()
+    set_peer("smtp", :down)
+    expect lead.retire(parser, ann) is :blocked
+    wait(1m)
+    lead.appoint(parser, lead)
+    set_peer("smtp", :ok)
+    wait(20m)
+    expect subjects_to_ann(since) == ["You're now an emeritus maintainer of parser"]
+  })
+}
+
+fn subjects_to_ann(since: Checkpoint) -> List<Text> {
+  since.outgoing_calls("MAIL ann@example.com").map(it => it.header("subject"))
 }
