@@ -1,9 +1,10 @@
 import server/scenarios { Checkpoint, checkpoint, last_as_reply, set_peer, wait }
-import ./helpers { contributor, the_lead }
+import ./helpers { Actor, contributor, the_lead }
 import ./main { play }
 import ./retirement
 import ./places
 import ./people
+import ./roster
 
 // Returns the subject and the text of the one mail that Ann gets after `act`.
 fn mail_to_ann(act: fn()) -> Text {
@@ -101,4 +102,50 @@ test "a warning that was held up isn't mailed once its maintainer is emeritus" w
 
 fn subjects_to_ann(since: Checkpoint) -> List<Text> {
   since.outgoing_calls("MAIL ann@example.com").map(it => it.header("subject"))
+}
+
+type Step = list | retire | call_off | add_successor | come_back | remove
+
+const stories: List<List<Step>> = [
+  [:list, :retire, :call_off, :retire, :add_successor, :come_back, :remove],
+  [:add_successor, :list, :remove, :list, :retire, :come_back],
+]
+
+test "mail that was held up tells someone where they stand now, and nothing else" with scenarios {
+  story = each(stories)
+  steps = story[..each(1..=story.size)]
+  play(() => {
+    (lead, ann) = (the_lead(), contributor("Ann"))
+    (parser, since) = (lead.add_module("parser"), checkpoint())
+    set_peer("smtp", :down)
+    for step in steps { take_step(step, lead, ann, parser) }
+    wait(5s)
+    set_peer("smtp", :ok)
+    wait(20m)
+
+    shown = lead.client.send(Server.roster.one(parser))
+    anns = (shown.maintainers + shown.emeriti).first_where(it => it.name == "Ann")
+    truth: List<Text> = match anns?.seat.standing {
+      none => []
+      some(:retiring) => ["Your place in parser is waiting for a successor"]
+      some(:emeritus | :may_return) => ["You're now an emeritus maintainer of parser"]
+      some(_) => ["You're listed as a maintainer of parser"]
+    }
+
+    expect Set.of(subjects_to_ann(since)) == Set.of(truth)
+  })
+}
+
+fn take_step(step: Step, lead: Actor, ann: Actor, module_id: Str) {
+  match step {
+    :list => lead.list_veterans(module_id, [ann])
+    :retire => _ = lead.retire(module_id, ann)
+    :call_off => lead.client.send(Server.retirement.call_off(ann.seat_in(module_id)))
+    :add_successor => lead.appoint(module_id, lead)
+    :remove => lead.client.send(Server.places.remove(ann.seat_in(module_id)))
+    :come_back => {
+      ann.review(module_id, 0)
+      ann.trade_back(module_id)
+    }
+  }
 }
