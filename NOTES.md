@@ -39,7 +39,7 @@ The brief is silent on these. Each says what the app does for now.
 - Blocked retirements go through oldest first, after an appointment, a return or a lower minimum. One is called off if a lead says so, or if the maintainer stops being idle.
 - A review is new if it was logged after the retirement, and isn't dated before it. Returning restores the original "since" date, even if successors have filled the module.
 - Only a lead can delete a review that earned a return, or that called off a retirement. Deleting it undoes neither.
-- People are mailed when they're appointed, when their retirement is blocked, and when they become emeritus, unless their account is disabled.
+- People are mailed when they're appointed, when their retirement is blocked, and when they become emeritus, unless their account is disabled. A mail that's held up is dropped if it's no longer true.
 - Removing a maintainer is for mistakes, and gives no emeritus title.
 - The same person can't log the same review twice in one module for one day.
 - Someone whose account is disabled, or whose invitation is withdrawn, is neither ranked nor appointed. Any place of theirs is marked, and goes idle in the usual way.

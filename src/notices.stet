@@ -6,7 +6,7 @@ import server/backend { Tx }
 import server/jobs
 import server/mail
 import ./mail_settings { Mailer }
-import ./state { Move, database }
+import ./state { Move, Status, database }
 
 // Each job holds the id of an event in the history.
 data Notices {}
@@ -34,6 +34,14 @@ fn letter_for(move: Move, module: Str) -> Letter? {
   }
 }
 
+// A mail that's held up can arrive after a newer one, so it's only sent while it's still true.
+table is_still_true(move: Move, status: Status) -> Bool {
+  :appointed            | :serving     => true
+  :blocked              | :retiring(_) => true
+  :retired or :relieved | :emeritus(_) => true
+  _                     | _            => false
+}
+
 pub fn queue(edit tx: Tx, event_id: Str, person_id: Str, move: Move) {
   if letter_for(move, "") is not none { Notices {}.add(edit tx, person_id, event_id) }
 }
@@ -48,6 +56,9 @@ pub fn send_all() {
 fn send(mailer: Mailer, site_url: Href, event_id: Str) {
   event = database.state().history.get(event_id) else panic("the history is never rewritten")
   :moved(person_id, move) = event.what else return
+  place = database.state().places.get((event.module_id, person_id)) else return
+  if not is_still_true(move, place.status) { return }
+
   letter = letter_for(move, database.state().module_name(event.module_id)) else return
   person = database.members().get(person_id) else return
   if person.disabled { return }
