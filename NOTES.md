@@ -3,11 +3,17 @@
 ## Open questions
 The brief is silent on these. Each says what the app does for now.
 
+- **Should someone who can't sign in count toward a module's minimum?** They do, whether their account is disabled, or their invitation is unanswered or withdrawn. So a module's last real maintainer can be retired in favor of one, and the module shows as "Covered" until that place goes idle. Leaving them out would show a vacancy at once. *Please decide this before the app is used in earnest.*
+- **May a mistaken appointment be taken back in a module that can't spare anyone?** No. It stays, and hides a vacancy, until the module has one more than its minimum. A retirement that it let through isn't undone either. The alternative is to let a removal leave a module short.
 - **How long is "idle", and how recent is "recent"?** Each module has one review window for both, which is 90 days unless a lead changes it.
 - **What becomes of a blocked retirement?** It's saved, shows as a vacancy, and goes through by itself once the module can spare the maintainer.
 - **May an active maintainer ask for emeritus status?** No. Only idle maintainers are retired, and only by a lead.
 - **May a lead bring back an emeritus maintainer?** No. They come back by themselves, with a new review.
-- **Does anyone confirm a review?** No. The log goes by trust, everyone can read it, and a lead can delete a false entry.
+- **Does anyone confirm a review?** No. The log goes by trust, everyone can read it, and a lead can delete a false entry. Anyone can join and log any number, though, and a lead deletes them one at a time. Thousands for one day from one account also slow everyone's saves while they come in.
+- **When are two reviews the same?** When they have the same subject, module and day. The link plays no part, so a second change with the same title is refused, and one link counts again under a new subject or day.
+- **Should a review be kept from its reviewer in more cases?** They can still delete one in an archived module, or one that counts again because a longer window called off their retirement. That retirement stays off.
+- **Does time in the archive count toward going idle?** Yes, although nobody can log a review then. So after a long spell, all of a restored module's maintainers are idle. The alternative is a fresh window for each.
+- **Should names that only look alike be refused?** They aren't. Someone can imitate a name with another alphabet's letters, or by writing it backward under a right-to-left mark. "Add a maintainer" shows email addresses, but the list of successors doesn't.
 
 ## Rules that always hold
 ### Who may see and do what

@@ -13,7 +13,7 @@ To check a change, run `stet prove --thorough`, and then `stet test --thorough -
 
 ## What's proved, and what's only tested
 **Proved for every mutation,** and checked again at each save:
-- No retirement or removal leaves a module below its minimum, counting each of its places that isn't emeritus. Saves take effect one at a time, so that covers two at once.
+- No retirement or removal leaves a module below its minimum, counting each of its places that isn't emeritus, even if its holder is idle or can't sign in. Saves take effect one at a time, so that covers two at once.
 - Only someone who is idle in a module is retired from it, and a retirement waits only while the module can't spare anyone.
 - An emeritus title ends only when its holder takes back their old place, with a review in that module that wasn't logged before they retired, or dated an earlier day.
 - A place keeps its "since" date through a retirement and a return, and a return starts a fresh window.
@@ -21,7 +21,7 @@ To check a change, run `stet prove --thorough`, and then `stet test --thorough -
 - Only a lead changes a module, appoints or removes a maintainer, starts a retirement, sets someone else's name, or marks an account as closed or open.
 - Nobody takes a name that someone else goes by, other than one from a withdrawn invitation.
 - Nobody logs a review in another's name, or for a day that hasn't come. Only a lead deletes another's review, or one that's marked as relied on.
-- The history is never rewritten. An archived module takes no new reviews, and its places stay as they are.
+- The history is never rewritten. An archived module takes no new reviews, and its places stay as they are, though its reviews can still be deleted.
 
 **Proved for the functions that decide:**
 - A maintainer is idle exactly when the module's window holds neither their start there nor a review of theirs in that very module.
@@ -39,8 +39,9 @@ To check a change, run `stet prove --thorough`, and then `stet test --thorough -
 - Which reviews get marked as relied on, that disabling an account marks it as closed, and that a review that's logged earlier gets a lower id.
 - Which spellings count as the same name, and that a module's name or a review isn't repeated.
 - What the history says, and the mail.
-- That visitors see nothing, and that only leads see email addresses.
-- A maintainer's count of reviews and days left, the weekly bars, "at risk", the order of lists other than a ranking and that they repeat nothing, and that a person's page misses none of their ranks.
+- That visitors see nothing, and that only leads see email addresses, invite people and give roles.
+- The names in a roster or a ranking, a maintainer's last review, count of reviews and days left, and the date shown for a retirement.
+- The weekly bars, a module's count of active maintainers, whether it's "at risk" or "covered", the order of lists other than a ranking and that they repeat nothing, and that a person's page misses none of their ranks.
 - Everything that the page draws from what it's sent.
 
 The tests include two people acting at once, stale screens, lost replies, crashes, and random stories that are compared with a plain model.
