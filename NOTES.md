@@ -1,19 +1,7 @@
 # Notes
 
 ## Open questions
-The brief is silent on these. Each says what the app does for now.
-
 - **Should someone who can't sign in count toward a module's minimum?** They do, whether their account is disabled, or their invitation is unanswered or withdrawn. So a module's last real maintainer can be retired in favor of one, and the module shows as "Covered" until that place goes idle. Leaving them out would show a vacancy at once. *Please decide this before the app is used in earnest.*
-- **May a mistaken appointment be taken back in a module that can't spare anyone?** No. It stays, and hides a vacancy, until the module has one more than its minimum. A retirement that it let through isn't undone either. The alternative is to let a removal leave a module short.
-- **How long is "idle", and how recent is "recent"?** Each module has one review window for both, which is 90 days unless a lead changes it.
-- **What becomes of a blocked retirement?** It's saved, shows as a vacancy, and goes through by itself once the module can spare the maintainer.
-- **May an active maintainer ask for emeritus status?** No. Only idle maintainers are retired, and only by a lead.
-- **May a lead bring back an emeritus maintainer?** No. They come back by themselves, with a new review.
-- **Does anyone confirm a review?** No. The log goes by trust, everyone can read it, and a lead can delete a false entry. Anyone can join and log any number, though, and a lead deletes them one at a time. Thousands for one day from one account also slow everyone's saves while they come in.
-- **When are two reviews the same?** When they have the same subject, module and day. The link plays no part, so a second change with the same title is refused, and one link counts again under a new subject or day.
-- **Should a review be kept from its reviewer in more cases?** They can still delete one in an archived module, or one that counts again because a longer window called off their retirement. That retirement stays off.
-- **Does time in the archive count toward going idle?** Yes, although nobody can log a review then. So after a long spell, all of a restored module's maintainers are idle. The alternative is a fresh window for each.
-- **Should names that only look alike be refused?** They aren't. Someone can imitate a name with another alphabet's letters, or by writing it backward under a right-to-left mark. "Add a maintainer" shows email addresses, but the list of successors doesn't.
 
 ## Rules that always hold
 ### Who may see and do what
@@ -23,7 +11,7 @@ The brief is silent on these. Each says what the app does for now.
 - A **lead** is a contributor who also lists the modules, appoints, removes and retires maintainers, deletes anyone's review, and manages accounts. Only leads see email addresses.
 
 ### The roster
-1. Retirement never takes a module below its minimum, even when two are saved at once. Nor does removing a maintainer.
+1. Retirement never takes a module below its minimum, even when two are saved at once. Nor does removing a maintainer, unless their appointment is fresh.
 2. A blocked retirement shows as a vacancy, and waits only while the module can't spare anyone.
 3. Only an idle maintainer is retired, and only from the module where they're idle.
 4. Reviews in one module never keep someone active in another, or improve their ranking there.
@@ -36,19 +24,25 @@ The brief is silent on these. Each says what the app does for now.
 
 ## Other rules that you'd notice
 - Days are counted in UTC.
+- Each module has one review window, which decides both who is idle and which reviews are recent. It's 90 days unless a lead changes it.
 - A maintainer is idle once a whole window has passed since their last review in the module. With 90 days, a review 89 days ago keeps them active, and one 90 days ago doesn't. They're warned in the window's last quarter.
 - An appointment or a return starts a fresh window. A lead may give a past date for someone who was already a maintainer, and the window then runs from that date.
 - Successors are ranked by how many reviews they did in the module within its window. A tie goes to the later review, and then to whoever first logged one of the reviews that count. The module's own maintainers and emeriti aren't ranked.
 - A lead may appoint anyone with an account, ranked or not, even before they've accepted their invitation.
 - A module has a vacancy for each maintainer that it needs and doesn't have, leaving out those who wait to retire. So a new module, or one whose minimum was raised, has vacancies too.
 - A module is at risk if it has no vacancy, but fewer active maintainers than its minimum.
-- Blocked retirements go through oldest first, after an appointment, a return or a lower minimum. One is called off if a lead says so, or if the maintainer stops being idle.
+- An active maintainer can't ask for emeritus status, and a lead can't bring an emeritus maintainer back.
+- A blocked retirement is saved, and goes through by itself. They go oldest first, after an appointment, a return or a lower minimum. One is called off if a lead says so, or if the maintainer stops being idle.
 - A review is new if it was logged after the retirement, and isn't dated before it. Returning restores the original "since" date, even if successors have filled the module.
-- Only a lead can delete a review that earned a return, or that called off a retirement. Deleting it undoes neither.
+- Only a lead can delete a review that earned a return, or that called off a retirement. Deleting it undoes neither. A reviewer can delete any other of their own, even in an archived module, or one that counts again because a longer window called off their retirement. That retirement stays off.
 - People are mailed when they're appointed, when their retirement is blocked, and when they become emeritus, unless their account is disabled. A mail that's held up is dropped if it's no longer true.
-- Removing a maintainer is for mistakes, and gives no emeritus title.
-- The same person can't log the same review twice in one module for one day.
+- Removing a maintainer is for mistakes, and gives no emeritus title. A lead may remove one whom the module can't spare while their appointment is fresh, and the vacancy then shows.
+- An appointment is fresh if it was saved today or in the six days before, whatever its "since" date, and nobody has become emeritus in that module since it was saved.
+- The same person can't log the same review twice in one module for one day. Two that both have links are the same exactly when the links are the same text. If either has no link, their subjects decide. Reviews that are already saved stay.
+- Nobody confirms a review. The log goes by trust, and a lead deletes false entries one at a time. Anyone can join and log any number, and thousands for one day from one account slow everyone's saves while they come in.
 - Someone whose account is disabled, or whose invitation is withdrawn, is neither ranked nor appointed. Any place of theirs is marked, and goes idle in the usual way.
 - Two modules can't share a name.
 - Case, extra spaces and invisible characters don't make a name or a review's subject different. A name has to show something.
+- Names that only look alike aren't refused, so one can be imitated with another alphabet's letters, or backward under a right-to-left mark. "Add a maintainer" shows email addresses, but the list of successors doesn't.
 - An archived module keeps its record, but has no vacancies, and takes no reviews or roster changes until it's restored.
+- Time in the archive counts toward going idle, so after a long spell all of a restored module's maintainers are idle.
