@@ -50,7 +50,15 @@ pub fn Actor.appoint(self, module_id: Str, person: Actor) {
 }
 
 pub fn Actor.retire(self, module_id: Str, person: Actor) -> Outcome {
-  @client.send(Server.retirement.retire(person.seat_in(module_id)))
+  @client.send(Server.retirement.retire(@seat_of(person.id, module_id)))
+}
+
+pub fn Actor.disable(self, person: Actor) {
+  @client.send(Server.people.set_disabled(person.id, true))
+}
+
+pub fn Actor.enable(self, person: Actor) {
+  @client.send(Server.people.set_disabled(person.id, false))
 }
 
 pub fn Actor.trade_back(self, module_id: Str) {
@@ -74,11 +82,13 @@ pub fn Actor.vacancies_in(self, module_id: Str) -> Int {
   @client.send(Server.roster.one(module_id)).vacancies
 }
 
-// Returns someone's place as it's shown now.
-pub fn Actor.seat_in(self, module_id: Str) -> Seen<Seat> {
+// Returns someone's place as it's shown now, even if they can't sign in to look.
+pub fn Actor.seat_of(self, person_id: Str, module_id: Str) -> Seen<Seat> {
   module = @client.send(Server.roster.one(module_id))
-  holders = module.maintainers + module.emeriti
-  Seen.of((holders.first_where(it => it.seat.person_id == @id) else fail calls.not_found()).seat)
+  found = (module.maintainers + module.emeriti).first_where(it => it.seat.person_id == person_id)
+  Seen.of((found else fail calls.not_found()).seat)
 }
+
+pub fn Actor.seat_in(self, module_id: Str) -> Seen<Seat> { @seat_of(@id, module_id) }
 
 pub fn Actor.standing_in(self, module_id: Str) -> Standing { @seat_in(module_id).value.standing }
