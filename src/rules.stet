@@ -5,12 +5,14 @@ import ./activity { Window }
 import ./returning
 import ./state { Place, PlaceKey, State }
 
+// Only open accounts count, so losing a closed account's place costs a module nobody.
 pub fn keeps_minimums(before: State, after: State) -> Bool {
   after.places.all_changes(before.places, (ids, was, next) => {
     has_left = is_maintainer(was) and not is_maintainer(next)
     not has_left
+      or after.closed_accounts.has(ids.1)
       or (after.modules.get(ids.0) is some(module)
-        and after.maintainer_count(ids.0) >= module.settings.minimum)
+        and after.open_count(ids.0) >= module.settings.minimum)
   })
 }
 

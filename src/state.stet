@@ -157,6 +157,23 @@ pub spec fn State.waiting_places(self, module_id: Text) -> SpecMap<PlaceKey, Pla
   @places.contents().filter((ids, place) => ids.0 == module_id and place.status is :retiring(_))
 }
 
+// The places that count toward a module's minimum. It goes through all of them, and uses no index.
+pub spec fn State.counted_places(self, module_id: Text) -> SpecMap<PlaceKey, Place> {
+  @places.contents().filter(
+    (ids, place) => ids.0 == module_id
+      and place.status is not :emeritus(_)
+      and @closed_accounts.row(ids.1) is none
+  )
+}
+
+// Counts the module's maintainers whose accounts are open, including any who wait to retire.
+pub fn State.open_count(self, module_id: Str) -> Int {
+  claim result == @counted_places(module_id).size()
+
+  unretired = @places.all_with_key(it => it.maintained_module, module_id).keys()
+  unretired.count(ids => not @closed_accounts.has(ids.1))
+}
+
 // A module's count can only go up if someone joins it.
 pub proof fn only_newcomers_add(before: State, after: State, module_id: Text) {
   about before.unretired_places(module_id), after.unretired_places(module_id)

@@ -125,6 +125,22 @@ test "retirements can't leave a module below its minimum" {
   })
 }
 
+test "a closed account doesn't count toward a minimum, and losing its place costs nobody" {
+  (closure, is_removed) = (each(Closure.all), each(true, false))
+  for (closed_id, expected) in [("cy", "nobody leaves a module below its minimum"), ("ann", "")] {
+    broken = broken_rule("lead", db => {
+      for id in ["bo", closed_id] { db.closed_accounts.put(id, closure) }
+      if is_removed {
+        db.places.remove(("parser", "ann"))
+      } else {
+        retire(edit db, "parser", "ann")
+      }
+    })
+
+    expect broken == expected
+  }
+}
+
 test "only an idle maintainer is retired" {
   status = each(Status.emeritus(now), Status.retiring(now))
   expect broken_rule("lead", db => retire(edit db, "parser", "cy", status))
