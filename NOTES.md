@@ -1,7 +1,7 @@
 # Notes
 
 ## Open questions
-- **Should someone who can't sign in count toward a module's minimum?** They do, whether their account is disabled, or their invitation is unanswered or withdrawn. So a module's last real maintainer can be retired in favor of one, and the module shows as "Covered" until that place goes idle. Leaving them out would show a vacancy at once. *Please decide this before the app is used in earnest.*
+There are none.
 
 ## Rules that always hold
 ### Who may see and do what
@@ -11,8 +11,8 @@
 - A **lead** is a contributor who also lists the modules, appoints, removes and retires maintainers, deletes anyone's review, and manages accounts. Only leads see email addresses.
 
 ### The roster
-1. Retirement never takes a module below its minimum, even when two are saved at once. Nor does removing a maintainer, unless their appointment is fresh.
-2. A blocked retirement shows as a vacancy, and waits only while the module can't spare anyone.
+1. Retirement never takes a module below its minimum of maintainers whose accounts are open, even when it's saved at the same time as another retirement, a removal or the closing of an account. Nor does removing a maintainer, unless their appointment is fresh.
+2. Outside the archive, a module with fewer such maintainers than its minimum always shows a vacancy. So does a blocked retirement, which waits only while the module can't spare that maintainer.
 3. Only an idle maintainer is retired, and only from the module where they're idle.
 4. Reviews in one module never keep someone active in another, or improve their ranking there.
 5. An emeritus title ends in just one way: its holder trades it for their old place, after logging a new review in that module.
@@ -29,20 +29,22 @@
 - An appointment or a return starts a fresh window. A lead may give a past date for someone who was already a maintainer, and the window then runs from that date.
 - Successors are ranked by how many reviews they did in the module within its window. A tie goes to the later review, and then to whoever first logged one of the reviews that count. The module's own maintainers and emeriti aren't ranked.
 - A lead may appoint anyone with an account, ranked or not, even before they've accepted their invitation.
-- A module has a vacancy for each maintainer that it needs and doesn't have, leaving out those who wait to retire. So a new module, or one whose minimum was raised, has vacancies too.
+- A module's vacancies are its minimum, less the maintainers who count and aren't waiting to retire, and never below zero. So a new module, or one whose minimum was raised, has vacancies too.
 - A module is at risk if it has no vacancy, but fewer active maintainers than its minimum.
 - An active maintainer can't ask for emeritus status, and a lead can't bring an emeritus maintainer back.
-- A blocked retirement is saved, and goes through by itself. They go oldest first, after an appointment, a return or a lower minimum. One is called off if a lead says so, or if the maintainer stops being idle.
+- A blocked retirement is saved, and goes through by itself. They go oldest first, after an appointment, a return, a lower minimum, an enabled account or a restored module. One is called off if a lead says so, or if the maintainer stops being idle.
 - A review is new if it was logged after the retirement, and isn't dated before it. Returning restores the original "since" date, even if successors have filled the module.
 - Only a lead can delete a review that earned a return, or that called off a retirement. Deleting it undoes neither. A reviewer can delete any other of their own, even in an archived module, or one that counts again because a longer window called off their retirement. That retirement stays off.
-- People are mailed when they're appointed, when their retirement is blocked, and when they become emeritus, unless their account is disabled. A mail that's held up is dropped if it's no longer true.
+- People are mailed when they're appointed, when their retirement is blocked, and when they become emeritus, unless their account is closed. A mail that's held up is dropped if it's no longer true.
 - Removing a maintainer is for mistakes, and gives no emeritus title. A lead may remove one whom the module can't spare while their appointment is fresh, and the vacancy then shows.
 - An appointment is fresh if it was saved today or in the six days before, whatever its "since" date, and nobody has become emeritus in that module since it was saved.
 - The same person can't log the same review twice in one module for one day. Two that both have links are the same exactly when the links are the same text. If either has no link, their subjects decide. Reviews that are already saved stay.
 - Nobody confirms a review. The log goes by trust, and a lead deletes false entries one at a time. Anyone can join and log any number, and thousands for one day from one account slow everyone's saves while they come in.
-- Someone whose account is disabled, or whose invitation is withdrawn, is neither ranked nor appointed. Any place of theirs is marked, and goes idle in the usual way.
+- An account is closed if it's disabled, or its invitation is withdrawn. Its owner is neither ranked nor appointed. Any place of theirs stays listed and marked, and goes idle in the usual way, but doesn't count toward the minimum or as active until the account is enabled. An unanswered invitation does count.
+- Closing an account is never refused for leaving a module short. The vacancy shows at once, and the account's own waiting retirements go through. Any that an earlier release left waiting go through when the server starts.
+- A closed account's place can always be removed, and its retirement is never blocked, though it has to be idle. Its emeritus title can't be removed, because of rule 5.
 - Two modules can't share a name.
 - Case, extra spaces and invisible characters don't make a name or a review's subject different. A name has to show something.
 - Names that only look alike aren't refused, so one can be imitated with another alphabet's letters, or backward under a right-to-left mark. "Add a maintainer" shows email addresses, but the list of successors doesn't.
-- An archived module keeps its record, but has no vacancies, and takes no reviews or roster changes until it's restored.
+- An archived module keeps its record, but has no vacancies, and takes no reviews or roster changes until it's restored. Its waiting retirements are looked at again then, even those of closed accounts.
 - Time in the archive counts toward going idle, so after a long spell all of a restored module's maintainers are idle.

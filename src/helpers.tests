@@ -2,7 +2,7 @@
 import calls { Edit, Seen }
 import time { Date }
 import extra/data_table { Query }
-import server/scenarios { TestClient }
+import server/scenarios { TestClient, anonymous }
 import ./account { joined, signed_in }
 import ./holders { Seat, Standing }
 import ./modules
@@ -23,6 +23,13 @@ pub fn actor(client: TestClient) -> Actor {
 pub fn the_lead() -> Actor { actor(signed_in("lead")) }
 pub fn second_lead() -> Actor { actor(invited("deputy", :lead).0) }
 pub fn contributor(name: Str) -> Actor { actor(joined(name)) }
+
+// Someone who hasn't answered their invitation, and so isn't signed in.
+pub fn Actor.invite(self, name: Str) -> Actor {
+  @client.send(Server.people.invite(name, "{name.lower_ascii()}@example.com", :contributor))
+  found = @client.send(Server.people.list()).first_where(it => it.name == name)
+  Actor { client: anonymous(), id: (found else panic("not listed")).id }
+}
 
 pub fn days_ago(count: Int) -> Date { time.date(Clock.now() - 24h * count) }
 
@@ -51,6 +58,10 @@ pub fn Actor.appoint(self, module_id: Str, person: Actor) {
 
 pub fn Actor.retire(self, module_id: Str, person: Actor) -> Outcome {
   @client.send(Server.retirement.retire(@seat_of(person.id, module_id)))
+}
+
+pub fn Actor.remove(self, module_id: Str, person: Actor) {
+  @client.send(Server.places.remove(@seat_of(person.id, module_id)))
 }
 
 pub fn Actor.disable(self, person: Actor) {

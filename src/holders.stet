@@ -50,6 +50,7 @@ pub spec fn Holder.is_true_to(self, db: State, window: Window) -> Bool {
 
   has_right_standing
     and @since == place.since
+    and @is_account_closed == (db.closed_accounts.row(ids.1) is not none)
     and (@retired_on is none) == (place.status is not :emeritus(_))
 }
 

@@ -60,6 +60,7 @@ export mutation set_archived(
   if module.is_archived == is_archived { return }
   db.modules.put(id, Module { ..module, is_archived })
   history.record(edit db, edit tx, id, if is_archived { :archived } else { :restored })
+  if not is_archived { retirement.settle(edit db, edit tx, id) }
 }
 
 // Trims the name, and refuses it if another module's reads the same. The index of names can't tell,

@@ -10,6 +10,7 @@ import server/password_reset
 import ./account
 import ./account { UserName }
 import ./account_mail
+import ./retirement
 import ./roles
 import ./roles { Role }
 import ./state { database, State }
@@ -84,6 +85,7 @@ Invitation is backend.Change {
 export mutation withdraw(lead: Staff, edit db: State, edit tx: Tx, id: Text) {
   members.withdraw_invitation(edit tx, id, members.as_staff(lead), database)
   db.closed_accounts.put(id, :withdrawn)
+  retirement.settle_all(edit db, edit tx)
 }
 
 export mutation set_role(lead: Staff, edit _db: State, edit tx: Tx, id: Text, role: Role) {
@@ -105,4 +107,6 @@ export mutation set_disabled(
     members.enable(edit tx, id, members.as_staff(lead), database)
     db.closed_accounts.remove(id)
   }
+
+  retirement.settle_all(edit db, edit tx)
 }

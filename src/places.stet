@@ -47,7 +47,7 @@ export mutation remove(_lead: Staff, edit db: State, edit tx: Tx, seen: Seen<Sea
   settings = access.open_module(db, module_id).settings
   place = holders.place_as_seen(db, seen, Window(settings, tx.now))
   if place.status is :emeritus(_) { fail calls.invalid("An emeritus title can't be taken away.") }
-  if db.maintainer_count(module_id) <= settings.minimum {
+  if not db.can_spare((module_id, person_id), settings.minimum) {
     fail calls.invalid(
       "That would leave {settings.name} below its minimum of {settings.minimum}. Appoint someone else first."
     )

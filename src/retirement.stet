@@ -7,7 +7,7 @@ import ./account { name_of }
 import ./activity { Window }
 import ./history
 import ./holders { Seat }
-import ./state { Minimum, Place, PlaceKey, Settings, State }
+import ./state { Minimum, Place, PlaceKey, State }
 
 pub type Outcome = retired | blocked
 
@@ -27,7 +27,7 @@ export mutation retire(_lead: Staff, edit db: State, edit tx: Tx, seen: Seen<Sea
     )
   }
 
-  if can_spare_one(db, module_id, settings) {
+  if db.can_spare((module_id, person_id), settings.minimum) {
     db.places.put((module_id, person_id), Place { ..place, status: :emeritus(tx.now) })
     history.record(edit db, edit tx, module_id, :moved(person_id, :retired))
     :retired
@@ -48,6 +48,13 @@ export mutation call_off(_lead: Staff, edit db: State, edit tx: Tx, seen: Seen<S
 
   db.places.put((module_id, person_id), Place { ..place, status: :serving })
   history.record(edit db, edit tx, module_id, :moved(person_id, :called_off))
+}
+
+// Settles each module outside the archive. Closing or reopening an account can affect any of them.
+pub fn settle_all(edit db: State, edit tx: Tx) {
+  for (id, module) in db.modules.all().to_list() {
+    if not module.is_archived { settle(edit db, edit tx, id) }
+  }
 }
 
 // Calls off the waiting retirements of those who are active again, and lets through as many of the
@@ -104,7 +111,7 @@ fn settle_one(edit db: State, edit tx: Tx, ids: PlaceKey) {
   if not activity.is_idle(db.reviews, ids.0, ids.1, place, Window(settings, tx.now)) {
     db.places.put(ids, Place { ..place, status: :serving })
     history.record(edit db, edit tx, ids.0, :moved(ids.1, :active_again))
-  } else if can_spare_one(db, ids.0, settings) {
+  } else if db.can_spare(ids, settings.minimum) {
     db.places.put(ids, Place { ..place, status: :emeritus(tx.now) })
     history.record(edit db, edit tx, ids.0, :moved(ids.1, :relieved))
   }
@@ -121,18 +128,15 @@ spec fn was_settled(before: State, after: State, ids: PlaceKey, now: Moment) -> 
   settings = before.modules.row(ids.0)?.settings else return false
   was = before.places.row(ids) else return false
   place = after.places.row(ids) else return false
-  maintainers = after.places.rows_with(it => it.maintained_module, ids.0)
+  is_spared = after.closed_accounts.row(ids.1) is not none
+    or after.counted_places(ids.0).size() >= settings.minimum
   was.status is :retiring(_)
     and place == Place { ..was, status: place.status }
     and if activity.has_gone_quiet(before.reviews, ids, was.seated_on, Window(settings, now)) {
-      place.status == :emeritus(now) and maintainers.size() >= settings.minimum
+      place.status == :emeritus(now) and is_spared
     } else {
       place.status is :serving
     }
-}
-
-fn can_spare_one(db: State, module_id: Str, settings: Settings) -> Bool {
-  db.maintainer_count(module_id) > settings.minimum
 }
 
 // Returns the ids of those who wait to retire, starting with whoever has waited longest.
@@ -156,24 +160,18 @@ fn waiting_in_order(db: State, module_id: Str) -> List<Text> {
   waiting.sorted().map(it => copy it.1)
 }
 
+// Its minimum, less the maintainers who count and aren't waiting to retire.
 pub spec fn places_to_fill(db: State, module_id: Text, minimum: Minimum) -> Int {
-  shortfall = max(0, minimum - db.unretired_places(module_id).size())
-  shortfall + db.waiting_places(module_id).size()
+  max(0, minimum - (db.counted_places(module_id).size() - db.waiting_places(module_id).size()))
 }
 
 // Returns how many appointments a module needs, to have its minimum once those who wait have gone.
 pub fn vacancies(db: State, module_id: Str, minimum: Minimum) -> Int {
+  claim result == places_to_fill(db, module_id, minimum)
+
   // Each blocked retirement is a vacancy.
-  claim if db.maintainer_count(module_id) <= minimum { result >= db.waiting_count(module_id) }
+  claim if db.open_count(module_id) <= minimum { result >= db.waiting_count(module_id) }
 
-  // So is each maintainer that the module is short of, and nothing else is.
-  claim if db.is_valid() and db.modules.row(module_id)?.settings.minimum == minimum {
-    result == places_to_fill(db, module_id, minimum)
-  }
-
-  spec (waiting, unretired) = (db.waiting_places(module_id), db.unretired_places(module_id))
-  proof pigeonhole(waiting.keys(), ids => ids, unretired.keys())
-
-  staying = db.maintainer_count(module_id) - db.waiting_count(module_id)
+  staying = db.open_count(module_id) - db.waiting_count(module_id)
   max(0, minimum - staying)
 }

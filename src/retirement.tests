@@ -173,6 +173,21 @@ test "a retirement and a removal that are saved at once leave a maintainer" {
   })
 }
 
+test "a retirement and a closing that are saved at once both succeed, and leave a vacancy" {
+  play(() => {
+    (lead, deputy, ann, bo) = (the_lead(), second_lead(), contributor("Ann"), contributor("Bo"))
+    parser = lead.add_module("parser")
+    lead.list_veterans(parser, [ann, bo])
+    retiring = Server.retirement.retire(ann.seat_in(parser))
+    expect at_once(() => _ = lead.client.send(retiring), () => deputy.disable(bo)) == [true, true]
+    expect lead.vacancies_in(parser) == 1
+
+    // Either way, enabling Bo leaves him alone in the module.
+    deputy.enable(bo)
+    expect lead.maintainer_names(parser) == ["Bo"] and lead.vacancies_in(parser) == 0
+  })
+}
+
 test "a review that's saved along with a successor either keeps the place, or earns it back" {
   play(() => {
     (lead, ann) = (the_lead(), contributor("Ann"))

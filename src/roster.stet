@@ -35,7 +35,11 @@ pub data Roster {
 pub spec fn Roster.shows_vacancies(self, db: State) -> Bool {
   module = db.modules.row(@id) else return false
   if module.is_archived { return @vacancies == 0 and @cover is :archived }
+
+  // So each waiting retirement is one vacancy, and so is each maintainer that it's short of.
+  shortfall = max(0, module.settings.minimum - db.counted_places(@id).size())
   @vacancies == retirement.places_to_fill(db, @id, module.settings.minimum)
+    and (not db.is_valid() or @vacancies == shortfall + db.waiting_places(@id).size())
     and (@cover is :vacant) == (@vacancies > 0)
 }
 
@@ -79,7 +83,7 @@ export query one(user: User, now: Now, db: State, id: Text) -> Roster {
   claim if succeeds { result.id == id and result.shows_places(db, now) }
   claim if succeeds { result.shows_ranking(db, now, none) }
   claim if succeeds { result.hides_no_shortage(db) }
-  claim if succeeds and db.is_valid() { result.shows_vacancies(db) }
+  claim if succeeds { result.shows_vacancies(db) }
 
   // A module never looks staffed while someone is waiting to leave it.
   claim if succeeds and db.is_valid() and result.cover is :covered | :at_risk {
@@ -99,11 +103,13 @@ export query all(user: User, now: Now, db: State) -> List<Roster> {
 
   claim if succeeds {
     every roster in result {
-      roster.shows_places(db, now) and roster.shows_ranking(db, now, 1) and roster.hides_no_shortage(db)
+      roster.shows_places(db, now)
+        and roster.shows_ranking(db, now, 1)
+        and roster.hides_no_shortage(db)
     }
   }
 
-  claim if succeeds and db.is_valid() {
+  claim if succeeds {
     every roster in result { roster.shows_vacancies(db) }
   }
 
@@ -123,13 +129,14 @@ fn roster_of(db: State, user: User, id: Str, module: Module, now: Moment) -> Ros
   claim if db.modules.row(id) == module { result.shows_places(db, now) }
   claim if db.modules.row(id) == module { result.shows_ranking(db, now, none) }
   claim if db.modules.row(id) == module { result.hides_no_shortage(db) }
-  claim if db.is_valid() and db.modules.row(id) == module { result.shows_vacancies(db) }
+  claim if db.modules.row(id) == module { result.shows_vacancies(db) }
 
   Module { settings, is_archived } = module
   window = Window(settings, now)
   everyone = holders_in(db, id, window)
   vacancies = if is_archived { 0 } else { retirement.vacancies(db, id, settings.minimum) }
-  active_count = everyone.count(it => it.seat.standing is :active | :fading)
+  active_count =
+    everyone.count(it => not it.is_account_closed and it.seat.standing is :active | :fading)
 
   Roster {
     id,

@@ -74,6 +74,9 @@ pub fn dates_retirements(before: State, after: State, now: Moment) -> Bool {
 pub fn waits_only_if_blocked(before: State, after: State) -> Bool {
   after.places.all_changes(before.places, (ids, _, _) => is_settled(after, ids.0))
     and after.modules.all_changes(before.modules, (id, _, _) => is_settled(after, id))
+    and after.closed_accounts.all_changes(before.closed_accounts, (_, _, _) => {
+      after.modules.all().keys().all(id => is_settled(after, id))
+    })
 }
 
 pub fn spares_the_archived(before: State, after: State) -> Bool {
@@ -85,7 +88,8 @@ fn is_open(db: State, module_id: Str) -> Bool { db.modules.get(module_id)?.is_ar
 
 fn is_settled(db: State, module_id: Str) -> Bool {
   module = db.modules.get(module_id) else return false
-  db.waiting_count(module_id) == 0 or db.maintainer_count(module_id) <= module.settings.minimum
+  waiting = db.places.all_with_key(it => it.blocking_module, module_id).keys()
+  module.is_archived or not waiting.any(ids => db.can_spare(ids, module.settings.minimum))
 }
 
 fn is_maintainer(place: Place?) -> Bool { place is some(held) and held.status is not :emeritus(_) }

@@ -148,22 +148,33 @@ pub fn State.is_anothers_name(self, person_id: Str, name: Str) -> Bool {
     )
 }
 
-// These two say what the counts below mean. They go through all the places, and use no index.
-pub spec fn State.unretired_places(self, module_id: Text) -> SpecMap<PlaceKey, Place> {
-  @places.contents().filter((ids, place) => ids.0 == module_id and place.status is not :emeritus(_))
-}
-
-pub spec fn State.waiting_places(self, module_id: Text) -> SpecMap<PlaceKey, Place> {
-  @places.contents().filter((ids, place) => ids.0 == module_id and place.status is :retiring(_))
-}
-
-// The places that count toward a module's minimum. It goes through all of them, and uses no index.
+// The places that count toward a module's minimum. This goes through all of them, and uses no
+// index.
 pub spec fn State.counted_places(self, module_id: Text) -> SpecMap<PlaceKey, Place> {
   @places.contents().filter(
     (ids, place) => ids.0 == module_id
       and place.status is not :emeritus(_)
       and @closed_accounts.row(ids.1) is none
   )
+}
+
+// Those of them whose holders are waiting to retire.
+pub spec fn State.waiting_places(self, module_id: Text) -> SpecMap<PlaceKey, Place> {
+  @counted_places(module_id).filter((_, place) => place.status is :retiring(_))
+}
+
+// A module's count can only go up if someone joins it, or their account is reopened.
+pub proof fn only_newcomers_add(before: State, after: State, module_id: Text) {
+  about before.counted_places(module_id), after.counted_places(module_id)
+  spec earlier = before.counted_places(module_id)
+  spec later = after.counted_places(module_id)
+  spec has_no_newcomer = every ids: PlaceKey { earlier.has(ids) or not later.has(ids) }
+  claim if has_no_newcomer { later.size() <= earlier.size() }
+
+  if has_no_newcomer {
+    // Each later place is a different one of the earlier places.
+    pigeonhole(later.keys(), ids => ids, earlier.keys())
+  }
 }
 
 // Counts the module's maintainers whose accounts are open, including any who wait to retire.
@@ -174,44 +185,30 @@ pub fn State.open_count(self, module_id: Str) -> Int {
   unretired.count(ids => not @closed_accounts.has(ids.1))
 }
 
-// A module's count can only go up if someone joins it.
-pub proof fn only_newcomers_add(before: State, after: State, module_id: Text) {
-  about before.unretired_places(module_id), after.unretired_places(module_id)
-  spec earlier = before.unretired_places(module_id)
-  spec later = after.unretired_places(module_id)
-  spec has_no_newcomer = every ids: PlaceKey { earlier.has(ids) or not later.has(ids) }
-  claim if has_no_newcomer { later.size() <= earlier.size() }
-
-  if has_no_newcomer {
-    // Each later place is a different one of the earlier places.
-    pigeonhole(later.keys(), ids => ids, earlier.keys())
-  }
-}
-
-// The store stops counting here.
-pub const most_counted = 1 << 50
-
-pub fn State.maintainer_count(self, module_id: Str) -> Int {
-  claim result == min(@unretired_places(module_id).size(), most_counted)
-
-  @places.count_by(it => it.maintained_module, module_id)
-}
-
-// Counts the module's maintainers who are waiting to retire.
+// Counts those of them who are waiting to retire.
 pub fn State.waiting_count(self, module_id: Str) -> Int {
-  claim result == min(@waiting_places(module_id).size(), most_counted)
+  claim result == @waiting_places(module_id).size()
 
-  @places.count_by(it => it.blocking_module, module_id)
+  waiting = @places.all_with_key(it => it.blocking_module, module_id).keys()
+  waiting.count(ids => not @closed_accounts.has(ids.1))
 }
 
-// Whoever waits to retire is in a module that can't spare anyone.
+// Says whether a module could lose this maintainer without ending up any shorter of its minimum.
+pub fn State.can_spare(self, ids: PlaceKey, minimum: Minimum) -> Bool {
+  @closed_accounts.has(ids.1) or @open_count(ids.0) > minimum
+}
+
+// Outside the archive, whoever waits to retire is in a module that can't spare them.
 pub spec fn State.is_valid(self) -> Bool {
   every ids: PlaceKey { @is_blocked_if_waiting(ids) }
 }
 
 pub spec fn State.is_blocked_if_waiting(self, ids: PlaceKey) -> Bool {
   if @places.row(ids)?.status is not some(:retiring(_)) { return true }
-  @modules.row(ids.0) is some(module) and @unretired_places(ids.0).size() <= module.settings.minimum
+  module = @modules.row(ids.0) else return false
+  module.is_archived
+    or (@closed_accounts.row(ids.1) is none
+      and @counted_places(ids.0).size() <= module.settings.minimum)
 }
 
 pub proof fn new_state_is_valid() { claim State {}.is_valid() }

@@ -43,7 +43,10 @@ fn sample_state() -> State {
 
 // Returns the name of the rule that this edit breaks, or "" if it breaks none.
 fn broken_rule(user_id: Str, make_edit: fn(edit State)) -> Text {
-  before = sample_state()
+  broken_rule_from(sample_state(), user_id, make_edit)
+}
+
+fn broken_rule_from(before: State, user_id: Str, make_edit: fn(edit State)) -> Text {
   role = if user_id == "lead" { Role.lead } else { Role.contributor }
   var after = copy before, tx = saved_state.fake_tx(user_id, now, role.rank())
   make_edit(edit after)
@@ -127,14 +130,10 @@ test "retirements can't leave a module below its minimum" {
 
 test "a closed account doesn't count toward a minimum, and losing its place costs nobody" {
   (closure, is_removed) = (each(Closure.all), each(true, false))
-  for (closed_id, expected) in [("cy", "nobody leaves a module below its minimum"), ("ann", "")] {
+  for (closed_id, expected) in [("cy", "nobody leaves a module below its minimum"), ("bo", "")] {
     broken = broken_rule("lead", db => {
-      for id in ["bo", closed_id] { db.closed_accounts.put(id, closure) }
-      if is_removed {
-        db.places.remove(("parser", "ann"))
-      } else {
-        retire(edit db, "parser", "ann")
-      }
+      for id in ["cy", closed_id] { db.closed_accounts.put(id, closure) }
+      if is_removed { db.places.remove(("parser", "bo")) } else { retire(edit db, "parser", "bo") }
     })
 
     expect broken == expected
@@ -227,6 +226,23 @@ test "a lower minimum can't leave a retirement waiting" {
   })
 
   expect broken == "a retirement waits only while it's blocked"
+}
+
+test "closing or reopening an account can't leave a retirement waiting, outside the archive" {
+  (is_archived, is_closing) = (each(true, false), each(true, false))
+  var before = sample_state()
+  before.places.put(("docs", "cy"), veteran())
+  before.closed_accounts.put("cy", :disabled)
+  _ = before.modules.update("docs", module => { module.is_archived = is_archived })
+  broken = broken_rule_from(before, "lead", db => {
+    if is_closing {
+      db.closed_accounts.put("ann", :disabled)
+    } else {
+      db.closed_accounts.remove("cy")
+    }
+  })
+
+  expect broken == if is_archived { "" } else { "a retirement waits only while it's blocked" }
 }
 
 test "someone who waits to retire needs a lead or a recent review there, to call it off" {
