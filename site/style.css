@@ -80,7 +80,8 @@ aside h2 { display: flex; align-items: center; gap: 0.5rem }
 }
 .seat .avatar { width: 2rem; height: 2rem }
 .seat-idle, .seat-retiring { border: 2px dotted var(--warning-mark) }
-:is(.seat-idle, .seat-retiring) .avatar { filter: grayscale(1) }
+.seat-closed { border: 2px dotted var(--muted-foreground); opacity: 0.6 }
+:is(.seat-idle, .seat-retiring, .seat-closed) .avatar { filter: grayscale(1) }
 .seat-vacant { border: 2px dashed var(--destructive); color: var(--destructive) }
 
 /* Rows about people */

@@ -26,6 +26,7 @@ pub data Roster {
   may_manage: Bool,
   cover: Cover,
   vacancies: Int,
+  open_count: Int,  // The maintainers who count toward the minimum.
   active_count: Int,
   maintainers: List<Holder>,  // The longest serving comes first.
   emeriti: List<Holder>,
@@ -144,6 +145,7 @@ fn roster_of(db: State, user: User, id: Str, module: Module, now: Moment) -> Ros
     may_manage: access.is_lead(user) and not is_archived,
     cover: cover_of(is_archived, vacancies > 0, active_count >= settings.minimum),
     vacancies,
+    open_count: db.open_count(id),
     active_count,
     maintainers: everyone.filter(it => it.retired_on is none),
     emeriti: everyone.filter(it => it.retired_on is not none),

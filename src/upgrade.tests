@@ -5,7 +5,6 @@ import server/scenarios { start }
 import server/store
 import ./helpers { days_ago, the_lead }
 import ./main
-import ./roster
 import ./state { Closure, Module, Place, PlaceKey, Settings, UserName }
 
 // The saved tables that these tests fill, with no rules.

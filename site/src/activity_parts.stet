@@ -39,8 +39,10 @@ pub view Service(holder: Holder) {
     <LastReview day={holder.last_review}/>
     " · since {month_of(holder.since)}"
   }
-  if holder.is_account_closed { " · " <span class="danger">"account closed"</span> }
+  if holder.is_account_closed { " · " <ClosedMark/> }
 }
+
+pub view ClosedMark() { <span class="danger">"account closed"</span> }
 
 pub view ActivityColumns(holder: Holder) {
   <WeeklyBars counts={holder.weekly_reviews}/>

@@ -21,9 +21,11 @@ pub view CoverBadge(module: Roster) {
 pub view Seats(module: Roster) {
   <div class="seats">
     for holder in module.maintainers key holder.seat.person_id {
-      label = "{holder.name}: {label_of(holder.seat.standing)}"
+      mark = if holder.is_account_closed { ", account closed" } else { "" }
+      label = "{holder.name}: {label_of(holder.seat.standing)}{mark}"
       <span
         class="seat seat-{holder.seat.standing.name}"
+        class.seat-closed={holder.is_account_closed}
         role="img"
         aria-label={label}
         data-tip={label}
@@ -43,7 +45,7 @@ pub view Seats(module: Roster) {
 pub view CoverReason(module: Roster) {
   live waiting = names_of(module, :retiring)
   live idle = names_of(module, :idle)
-  live missing = module.settings.minimum - module.maintainers.size
+  live missing = module.settings.minimum - module.open_count
 
   <p class="reason">
     match module.cover {
@@ -60,8 +62,9 @@ pub view CoverReason(module: Roster) {
   </p>
 }
 
+// A closed account has no bearing on a module's cover, so it's left out.
 fn names_of(module: Roster, standing: Standing) -> List<Text> {
-  module.maintainers.filter(it => it.seat.standing == standing).map(it => copy it.name)
+  module.maintainers.filter(it => it.seat.standing == standing and not it.is_account_closed).map(it => copy it.name)
 }
 
 pub view Headcount(module: Roster) {

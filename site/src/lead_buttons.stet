@@ -31,7 +31,7 @@ pub view AppointButton(successor: Successor, module: Roster) {
 pub view RetireButton(holder: Holder, module: Roster) {
   live decision = calls.deciding_on(holder.seat)
   live label = "Retire {holder.name} from {module.settings.name}"
-  live detail = if module.maintainers.size > module.settings.minimum {
+  live detail = if holder.is_account_closed or module.open_count > module.settings.minimum {
     "They become emeritus here, and can return after logging a new review."
   } else {
     "The module can't spare them yet. This opens a vacancy, and they retire once it's filled."

@@ -6,7 +6,7 @@ import time { Date }
 import extra/data_table { DataTable, FilterOption, column }
 import ../../src/holders { Holder, Standing }
 import ../../src/roster { Roster }
-import ./activity_parts { StandingBadge, WeeklyBars, label_of }
+import ./activity_parts { ClosedMark, StandingBadge, WeeklyBars, label_of }
 import ./layout { Shell }
 import ./person_link { PersonLink }
 
@@ -15,7 +15,9 @@ data PlaceRow {
   person: Text,
   module_id: Text,
   module: Text,
-  standing: Standing,
+  is_account_closed: Bool,
+  badge: Standing,
+  standing: Standing?,  // What the filter counts it as. A closed account is never counted as active.
   days_left: Int,
   last_review: Date?,
   recent_reviews: Int,
@@ -25,12 +27,15 @@ data PlaceRow {
 PlaceRow is fields.Fields
 
 fn row_for(module: Roster, holder: Holder) -> PlaceRow {
+  is_uncounted = holder.is_account_closed and holder.seat.standing is :active | :fading
   PlaceRow {
     person_id: holder.seat.person_id,
     person: holder.name,
     module_id: module.id,
     module: module.settings.name,
-    standing: holder.seat.standing,
+    is_account_closed: holder.is_account_closed,
+    badge: holder.seat.standing,
+    standing: if is_uncounted { none } else { holder.seat.standing },
     days_left: holder.days_left,
     last_review: holder.last_review,
     recent_reviews: holder.recent_reviews,
@@ -79,9 +84,10 @@ view PlaceCell(row: PlaceRow, field: Str) {
   match field {
     "person" => <span class="with-avatar">
       <Avatar name={row.person}/><PersonLink id={row.person_id} name={row.person}/>
+      if row.is_account_closed { <small><ClosedMark/></small> }
     </span>
     "module" => <a class="module-name" href="/modules/{row.module_id}">{row.module}</a>
-    "standing" => <StandingBadge standing={row.standing} days_left={row.days_left}/>
+    "standing" => <StandingBadge standing={row.badge} days_left={row.days_left}/>
     "last_review" => if row.last_review is some(day) {
       {locale.date(day)}
     } else {

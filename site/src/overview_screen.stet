@@ -3,7 +3,7 @@ import icons { Icon }
 import ../../src/account
 import ../../src/modules
 import ../../src/roster { Roster }
-import ./activity_parts { LastReview }
+import ./activity_parts { ClosedMark, LastReview }
 import ./history_list { HistoryList }
 import ./layout { Shell }
 import ./lead_buttons { RetireButton }
@@ -111,6 +111,7 @@ view IdleList(rosters: [Roster]) {
               <a class="module-name" href="/modules/{module.id}">{module.settings.name}</a>
               <br/>
               <LastReview day={holder.last_review}/>
+              if holder.is_account_closed { " · " <ClosedMark/> }
             </PersonHeading>
             if module.may_manage { <RetireButton holder={holder} module={module}/> }
           </li>
