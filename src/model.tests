@@ -2,9 +2,11 @@
 // no code with it. After each step, both modules have to look the same in the two.
 import random
 import server/scenarios { wait }
+import ./account { signed_in }
 import ./helpers { Actor, contributor, the_lead }
 import ./main { play }
-import ./places
+import ./modules
+import ./people
 import ./retirement
 import ./roster { Roster }
 
@@ -21,6 +23,8 @@ type Step =
   | trade_back
   | set_minimum(Int)
   | set_window(Int)
+  | set_disabled(Bool)
+  | set_archived(Bool)
 
 // One person in one module. Days are counted from the story's first.
 data Record {
@@ -35,6 +39,8 @@ data Model {
   window: Int = first_window,
   people: List<Record>,
   queue: List<Int> = [],
+  closed: Set<Int> = Set(),
+  is_archived: Bool = false,
 }
 
 fn Model.recent(self, who: Int, today: Int) -> Int {
@@ -45,13 +51,26 @@ fn Model.is_idle(self, who: Int, today: Int) -> Bool {
   @people[who].seated_on is some(day) and today - day >= @window and @recent(who, today) == 0
 }
 
-fn Model.headcount(self) -> Int { @people.count(it => it.seated_on is not none) }
+// The maintainers who count toward the minimum.
+fn Model.counted(self) -> List<Int> {
+  var counted = List<Int>()
+  for who, person in @people {
+    if person.seated_on is not none and not @closed.has(who) { counted.push(who) }
+  }
+
+  counted
+}
+
+fn Model.can_lose(self, who: Int) -> Bool { @closed.has(who) or @counted().size > @minimum }
 
 fn Model.allows(self, step: Step, who: Int, today: Int) -> Bool {
   person = @people[who]
   match step {
+    :set_disabled(_) | :set_archived(_) => true
+    _ if @is_archived => false
+    :list_veteran | :appoint | :review(_) | :trade_back if @closed.has(who) => false
     :list_veteran | :appoint => person.seated_on is none and person.retired_on is none
-    :remove => person.seated_on is not none and @headcount() > @minimum
+    :remove => person.seated_on is not none and @can_lose(who)
     :retire => @is_idle(who, today) and not @queue.has(who)
     :trade_back => person.has_new_review
     :call_off => @queue.has(who)
@@ -71,6 +90,9 @@ fn Model.apply(edit self, step: Step, who: Int, today: Int) {
     :call_off => @queue.retain(other => other != who)
     :set_minimum(minimum) => @minimum = minimum
     :set_window(days) => @window = days
+    :set_disabled(true) => _ = @closed.add(who)
+    :set_disabled(false) => _ = @closed.swap_remove(who)
+    :set_archived(is_archived) => @is_archived = is_archived
     :review(age) => {
       @people[who].review_days.push(today - age)
       if @people[who].retired_on is some(day) and today - age >= day {
@@ -79,15 +101,20 @@ fn Model.apply(edit self, step: Step, who: Int, today: Int) {
     }
   }
 
+  if @is_archived { return }
   @queue = @queue.filter(other => @is_idle(other, today))
-  while @headcount() > @minimum and not @queue.is_empty() {
-    first = @queue.remove(0)
+  while @queue.find_where(other => @can_lose(other)) is some(position) {
+    first = @queue.remove(position)
     @people[first] = Record { retired_on: today, review_days: @people[first].review_days }
   }
 }
 
 fn Model.facts(self, today: Int) -> List<Text> {
-  var facts: List<Text> = ["{max(0, @minimum - @headcount()) + @queue.size} vacancies"]
+  staying = @counted().filter(who => not @queue.has(who))
+  vacancies = if @is_archived { 0 } else { max(0, @minimum - staying.size) }
+  active = staying.count(who => not @is_idle(who, today))
+  var facts: List<Text> = ["{vacancies} vacancies", "{active} active"]
+  if not @is_archived and active >= @minimum { facts.push("covered") }
   for who, person in @people {
     if @word_for(who, today) is some(word) {
       facts.push("{names[who]} {word} {@recent(who, today)}")
@@ -104,11 +131,12 @@ fn Model.word_for(self, who: Int, today: Int) -> Text? {
   if person.retired_on is not none { return "emeritus" }
   if @is_idle(who, today) { return "idle" }
   if person.seated_on is not none { return "active" }
-  if @recent(who, today) > 0 { "successor" } else { none }
+  if @recent(who, today) > 0 and not @closed.has(who) { "successor" } else { none }
 }
 
 fn facts_in(module: Roster) -> List<Text> {
-  var facts: List<Text> = ["{module.vacancies} vacancies"]
+  var facts: List<Text> = ["{module.vacancies} vacancies", "{module.active_count} active"]
+  if module.cover is :covered { facts.push("covered") }
   for holder in module.maintainers + module.emeriti {
     word = if holder.seat.standing is :fading { "active" } else { holder.seat.standing.name }
     facts.push("{holder.name} {word} {holder.recent_reviews}")
@@ -125,13 +153,17 @@ fn send(step: Step, lead: Actor, person: Actor, module_id: Str, number: Int) {
   match step {
     :list_veteran => lead.list_veterans(module_id, [person])
     :appoint => lead.appoint(module_id, person)
-    :remove => lead.client.send(Server.places.remove(person.seat_in(module_id)))
+    :remove => lead.remove(module_id, person)
     :retire => _ = lead.retire(module_id, person)
-    :call_off => lead.client.send(Server.retirement.call_off(person.seat_in(module_id)))
+    :call_off => lead.client.send(Server.retirement.call_off(lead.seat_of(person.id, module_id)))
     :review(age) => person.review(module_id, age, subject: "#{number}")
     :trade_back => person.trade_back(module_id)
     :set_minimum(minimum) => lead.change_settings(module_id, settings => settings.minimum = minimum)
     :set_window(days) => lead.change_settings(module_id, settings => settings.window_days = days)
+    :set_disabled(is_disabled) =>
+      lead.client.send(Server.people.set_disabled(person.id, is_disabled))
+    :set_archived(is_archived) =>
+      lead.client.send(Server.modules.set_archived(module_id, is_archived))
   }
 }
 
@@ -144,30 +176,40 @@ table step_for(roll: Int, amount: Int) -> Step {
   12..=13 | _ => :trade_back
   14      | _ => :call_off
   15      | _ => :set_window(first_window + amount * 3)
-  _       | _ => :set_minimum(amount + 1)
+  16      | _ => :set_minimum(amount + 1)
+  17..=19 | _ => :set_disabled(amount == 0)
+  20      | 0 => :set_archived(true)
+  _       | _ => :set_archived(false)
 }
 
 test "the server agrees with a plain model of the rules" with scenarios {
   set_time_limit(5m)
   var dice = random.new(each(1, 2, 3, 4))
   play(() => {
-    (lead, people) = (the_lead(), names.map(name => contributor(name)))
+    lead = the_lead()
+    var actors = names.map(name => contributor(name))
     ids = ["parser", "lexer"].map(
       name => lead.add_module(name, minimum: 2, window_days: first_window)
     )
     var models = ids.map(_ => Model { people: names.map(_ => Record {}) })
 
     // The story takes 28 days, since a sign-in lasts for 30.
-    for number in 0..336 {
-      // A day passes every 12 steps. The second between the others orders the waiting retirements.
-      today = number / 12
-      wait(if number > 0 and number % 12 == 0 { 24h } else { 1s })
-      (step, who, which) = (step_for(dice.below(17), dice.below(3)), dice.below(4), dice.below(2))
+    for number in 0..504 {
+      // A day passes every 18 steps. The second between the others orders the waiting retirements.
+      today = number / 18
+      wait(if number > 0 and number % 18 == 0 { 24h } else { 1s })
+      (step, who, which) = (step_for(dice.below(23), dice.below(3)), dice.below(4), dice.below(2))
 
       is_allowed = models[which].allows(step, who, today)
-      expect is_allowed != (send(step, lead, people[who], ids[which], number) fails _)
-      if is_allowed { models[which].apply(step, who, today) }
-      for i, model in models {
+      expect is_allowed != (send(step, lead, actors[who], ids[which], number) fails _)
+
+      // Disabling an account signs it out.
+      if step is :set_disabled(false) and models[which].closed.has(who) {
+        actors[who].client = signed_in(names[who])
+      }
+
+      for i, edit model in models {
+        if is_allowed and (i == which or step is :set_disabled(_)) { model.apply(step, who, today) }
         expect facts_in(lead.client.send(Server.roster.one(ids[i]))) == model.facts(today)
       }
     }
