@@ -28,6 +28,7 @@ There are none.
 - A maintainer is idle once a whole window has passed since their last review in the module. With 90 days, a review 89 days ago keeps them active, and one 90 days ago doesn't. They're warned in the window's last quarter.
 - An appointment or a return starts a fresh window. A lead may give a past date for someone who was already a maintainer, and the window then runs from that date.
 - Successors are ranked by how many reviews they did in the module within its window. A tie goes to the later review, and then to whoever first logged one of the reviews that count. The module's own maintainers and emeriti aren't ranked.
+- Where nobody is ranked, the page says just that. The card and the screen of a vacant or at-risk module name its emeriti who may return, apart from closed accounts, whether or not anyone is ranked.
 - A lead may appoint anyone with an account, ranked or not, even before they've accepted their invitation.
 - A module's vacancies are its minimum, less the maintainers who count and aren't waiting to retire, and never below zero. So a new module, or one whose minimum was raised, has vacancies too.
 - A module is at risk if it has no vacancy, but fewer active maintainers than its minimum.

@@ -67,7 +67,7 @@ aside h2 { display: flex; align-items: center; gap: 0.5rem }
   border-radius: var(--radius);
   background: var(--card);
 }
-.cover-banner .reason { margin-top: 0.25rem }
+.cover-banner :is(.reason, .returners) { margin-top: 0.25rem }
 
 .seats { display: flex; flex-wrap: wrap; gap: 0.375rem }
 .seat {

@@ -48,7 +48,8 @@ test "a lead appoints a successor from the ranking" with test_tabs {
     tab.click("Appoint Ann to parser")
     tab.click(css("dialog button", text: "Appoint"))
     expect tab.texts(css(".maintainers .name")) == ["Ann"] and ann.standing_in(parser) is :active
-    expect tab.is_visible("Nobody else has logged a review here in the last 30 days.")
+    expect tab.is_visible("Ranked by their reviews in this module in the last 30 days.")
+    expect tab.is_visible("No successor is ranked yet.")
   })
 }
 

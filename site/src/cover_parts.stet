@@ -2,7 +2,7 @@
 import avatar { Avatar }
 import icons { Icon }
 import locale
-import ../../src/holders { Standing }
+import ../../src/holders { Holder, Standing }
 import ../../src/roster { Roster }
 import ./activity_parts { label_of }
 
@@ -41,10 +41,11 @@ pub view Seats(module: Roster) {
   </div>
 }
 
-// Says why a module has the badge that it does.
+// Says why a module has the badge that it does, and which of its emeriti could help.
 pub view CoverReason(module: Roster) {
-  live waiting = names_of(module, :retiring)
-  live idle = names_of(module, :idle)
+  live waiting = names_of(module.maintainers, :retiring)
+  live idle = names_of(module.maintainers, :idle)
+  live returners = names_of(module.emeriti, :may_return)
   live missing = module.settings.minimum - module.open_count
 
   <p class="reason">
@@ -60,11 +61,14 @@ pub view CoverReason(module: Roster) {
       :archived => "Its roster stays as it is, unless a lead restores it."
     }
   </p>
+  if module.cover is :vacant | :at_risk and not @returners.is_empty() {
+    <p class="returners">"{locale.list(@returners)} can return from emeritus."</p>
+  }
 }
 
 // A closed account has no bearing on a module's cover, so it's left out.
-fn names_of(module: Roster, standing: Standing) -> List<Text> {
-  module.maintainers.filter(it => it.seat.standing == standing and not it.is_account_closed).map(it => copy it.name)
+fn names_of(holders: [Holder], standing: Standing) -> List<Text> {
+  holders.filter(it => it.seat.standing == standing and not it.is_account_closed).map(it => copy it.name)
 }
 
 pub view Headcount(module: Roster) {

@@ -41,7 +41,7 @@ view Suggestion(module: Roster) {
         <AppointButton key={best.person_id} successor={best} module={module}/>
       }
     } else {
-      <small class="muted">"No successor yet, since nobody else has reviewed here lately."</small>
+      <small class="muted">"No successor is ranked yet."</small>
     }
   </div>
 }

@@ -68,7 +68,7 @@ view Prospects(prospects: [Prospect]) {
   <section class="prospects">
     <h2>"In line to succeed"</h2>
     if prospects.is_empty() {
-      <p class="empty">"No recent reviews in any other module."</p>
+      <p class="empty">"Not ranked in any module."</p>
     }
     <ul class="list">
       for prospect in prospects {

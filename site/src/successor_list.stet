@@ -5,15 +5,13 @@ import ./lead_buttons { AppointButton }
 import ./person_link { PersonHeading }
 
 pub view SuccessorList(module: Roster) {
-  live period = "in the last {module.settings.window_days} days"
-
   <section class="successors">
     <hgroup>
       <h2>"Possible successors"</h2>
-      <p>"Ranked by their reviews in this module {@period}."</p>
+      <p>"Ranked by their reviews in this module in the last {module.settings.window_days} days."</p>
     </hgroup>
     if module.successors.is_empty() {
-      <p class="empty">"Nobody else has logged a review here {@period}."</p>
+      <p class="empty">"No successor is ranked yet."</p>
     }
     <ol class="list">
       for i, successor in module.successors {
