@@ -29,6 +29,7 @@ type Step =
 // One person in one module. Days are counted from the story's first.
 data Record {
   seated_on: Int? = none,
+  fresh_until: Int? = none,  // The last day on which their appointment can be taken back.
   retired_on: Int? = none,
   has_new_review: Bool = false,
   review_days: List<Int> = [],
@@ -70,7 +71,8 @@ fn Model.allows(self, step: Step, who: Int, today: Int) -> Bool {
     _ if @is_archived => false
     :list_veteran | :appoint | :review(_) | :trade_back if @closed.has(who) => false
     :list_veteran | :appoint => person.seated_on is none and person.retired_on is none
-    :remove => person.seated_on is not none and @can_lose(who)
+    :remove => person.seated_on is not none
+      and (@can_lose(who) or (person.fresh_until is some(day) and today <= day))
     :retire => @is_idle(who, today) and not @queue.has(who)
     :trade_back => person.has_new_review
     :call_off => @queue.has(who)
@@ -101,11 +103,14 @@ fn Model.apply(edit self, step: Step, who: Int, today: Int) {
     }
   }
 
+  if step is :list_veteran | :appoint { @people[who].fresh_until = today + 6 }
+
   if @is_archived { return }
   @queue = @queue.filter(other => @is_idle(other, today))
   while @queue.find_where(other => @can_lose(other)) is some(position) {
     first = @queue.remove(position)
     @people[first] = Record { retired_on: today, review_days: @people[first].review_days }
+    for edit person in @people { person.fresh_until = none }
   }
 }
 

@@ -8,7 +8,7 @@ import ./activity { Window }
 import ./history
 import ./holders { Seat }
 import ./retirement
-import ./state { Place, State }
+import ./state { Event, Place, PlaceKey, State }
 
 // `since` is for someone who was already a maintainer before they were listed here.
 export mutation appoint(
@@ -41,18 +41,58 @@ export mutation appoint(
   retirement.settle(edit db, edit tx, module_id)
 }
 
-// Takes back an appointment that was a mistake.
+// Takes back an appointment that was a mistake. Only a fresh one may leave a vacancy.
 export mutation remove(_lead: Staff, edit db: State, edit tx: Tx, seen: Seen<Seat>) {
   Seat { module_id, person_id, .. } = seen.value
   settings = access.open_module(db, module_id).settings
   place = holders.place_as_seen(db, seen, Window(settings, tx.now))
   if place.status is :emeritus(_) { fail calls.invalid("An emeritus title can't be taken away.") }
-  if not db.can_spare((module_id, person_id), settings.minimum) {
+
+  ids: PlaceKey = (module_id, person_id)
+  if not db.can_spare(ids, settings.minimum) and not is_fresh(db, ids, tx.now) {
     fail calls.invalid(
       "That would leave {settings.name} below its minimum of {settings.minimum}. Appoint someone else first."
     )
   }
 
-  db.places.remove((module_id, person_id))
+  db.places.remove(ids)
   history.record(edit db, edit tx, module_id, :moved(person_id, :removed))
+}
+
+// Today, and the six days before.
+const fresh_days = 7
+
+// Says whether an appointment was saved in the last week, and no retirement may have relied on it.
+// This goes by the history, since a place's own dates can be set back.
+pub fn is_fresh(db: State, ids: PlaceKey, now: Moment) -> Bool {
+  claim result == any id: Text {
+    db.history.row(id) is some(event)
+      and event.module_id == ids.0
+      and event.what == :moved(ids.1, :appointed)
+      and time.date(event.at).day_number() >= time.date(now).day_number() - 6
+      and has_no_emeritus_after(db, ids.0, id)
+  }
+
+  today = time.date(now).day_number()
+  events = db.history.all_with_key(it => it.module, ids.0).values()
+  for event in reverse events {
+    :moved(person_id, move) = event.what else continue
+    if move is :retired | :relieved { return false }
+    if move is :appointed
+        and person_id == ids.1
+        and today - time.date(event.at).day_number() < fresh_days {
+      return true
+    }
+  }
+
+  false
+}
+
+// Ids sort in the order of saving, even within one change.
+spec fn has_no_emeritus_after(db: State, module_id: Text, event_id: Text) -> Bool {
+  every id: Text {
+    if id > event_id and db.history.row(id) is some(event) and event.module_id == module_id {
+      event.what is not :moved(_, :retired | :relieved)
+    }
+  }
 }

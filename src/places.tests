@@ -1,9 +1,11 @@
 // Appointing and removing maintainers.
 import test_tabs { css }
-import server/scenarios
+import time
+import server/scenarios { wait }
 import ./helpers { contributor, days_ago, the_lead }
 import ./main { play }
 import ./people
+import ./roster
 
 with scenarios
 
@@ -45,11 +47,12 @@ test "nobody is appointed twice, and the person and the module have to exist" {
   })
 }
 
-test "a mistaken appointment is removed, but not below the minimum" with test_tabs {
+test "a week-old appointment is removed, but not below the minimum" with test_tabs {
   play(() => {
     (lead, ann, bo) = (the_lead(), contributor("Ann"), contributor("Bo"))
     parser = lead.add_module("parser")
     lead.list_veterans(parser, [ann, bo])
+    wait(24h * 7)
     tab = lead.client.open_tab("/modules/{parser}")
     for name in ["Ann", "Bo"] {
       tab.click("Remove {name} from parser")
@@ -60,6 +63,60 @@ test "a mistaken appointment is removed, but not below the minimum" with test_ta
       "That would leave parser below its minimum of 1. Appoint someone else first."
     )
     expect tab.texts(css(".maintainers .name")) == ["Bo"]
+  })
+}
+
+const too_few = "That would leave parser below its minimum of 1. Appoint someone else first."
+
+test "an appointment of March 1 can be taken back until March 7 ends, whatever its date" {
+  (is_in_time, is_veteran) = (each(true, false), each(true, false))
+  play(() => {
+    (lead, cy) = (the_lead(), contributor("Cy"))
+    parser = lead.add_module("parser")
+    if is_veteran { lead.list_veterans(parser, [cy]) } else { lead.appoint(parser, cy) }
+    midnight = time.parse("2027-03-08T00:00:00Z") else panic("that's a time")
+    wait(midnight - Clock.now() - if is_in_time { 1m } else { 0s })
+    if is_in_time {
+      lead.remove(parser, cy)
+      shown = lead.client.send(Server.roster.one(parser))
+      expect shown.maintainers.is_empty() and shown.emeriti.is_empty() and shown.vacancies == 1
+    } else {
+      expect lead.remove(parser, cy) fails e and e.message == too_few
+    }
+  })
+}
+
+test "an appointment that let someone retire stays, until the module can spare it" {
+  play(() => {
+    (lead, ann, cy) = (the_lead(), contributor("Ann"), contributor("Cy"))
+    parser = lead.add_module("parser")
+    lead.list_veterans(parser, [ann])
+    expect lead.retire(parser, ann) is :blocked
+    lead.appoint(parser, cy)
+    expect ann.standing_in(parser) is :emeritus
+    expect lead.remove(parser, cy) fails e and e.message == too_few
+
+    ann.review(parser, 0)
+    ann.trade_back(parser)
+    lead.remove(parser, cy)
+    expect lead.maintainer_names(parser) == ["Ann"]
+  })
+}
+
+test "only someone's own appointment, and later titles in that module, decide if it's fresh" {
+  play(() => {
+    (lead, ann, bo, cy) = (the_lead(), contributor("Ann"), contributor("Bo"), contributor("Cy"))
+    (parser, lexer) = (lead.add_module("parser"), lead.add_module("lexer"))
+    lead.list_veterans(parser, [ann, bo])
+    expect lead.retire(parser, ann) is :retired
+    lead.change_settings(parser, settings => settings.minimum = 3)
+    lead.appoint(parser, cy)
+    lead.list_veterans(lexer, [ann, bo])
+    expect lead.retire(lexer, ann) is :retired
+
+    expect lead.remove(parser, bo) fails e and e.message.starts_with("That would leave parser")
+    lead.remove(parser, cy)
+    expect lead.maintainer_names(parser) == ["Bo"] and lead.vacancies_in(parser) == 2
   })
 }
 

@@ -2,17 +2,20 @@
 // before a change with what it would be afterward.
 import time
 import ./activity { Window }
+import ./places
 import ./returning
 import ./state { Place, PlaceKey, State }
 
-// Only open accounts count, so losing a closed account's place costs a module nobody.
-pub fn keeps_minimums(before: State, after: State) -> Bool {
+// Only open accounts count, so losing a closed account's place costs a module nobody. A fresh
+// appointment may be taken back whatever that leaves, but never retired.
+pub fn keeps_minimums(before: State, after: State, now: Moment) -> Bool {
   after.places.all_changes(before.places, (ids, was, next) => {
     has_left = is_maintainer(was) and not is_maintainer(next)
     not has_left
       or after.closed_accounts.has(ids.1)
       or (after.modules.get(ids.0) is some(module)
         and after.open_count(ids.0) >= module.settings.minimum)
+      or (next is none and places.is_fresh(before, ids, now))
   })
 }
 

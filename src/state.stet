@@ -256,8 +256,10 @@ pub State is saved_state.Stored {
     kept_modules = tx.keeps_rule("only a lead changes a module", is_lead or same_modules)
     proved require kept_modules
 
-    kept_minimum =
-      tx.keeps_rule("nobody leaves a module below its minimum", rules.keeps_minimums(before, after))
+    kept_minimum = tx.keeps_rule(
+      "nobody leaves a module below its minimum",
+      rules.keeps_minimums(before, after, tx.now),
+    )
     proved require kept_minimum
 
     are_idle = rules.retires_only_the_idle(before, after, tx.now)

@@ -104,6 +104,20 @@ test "a removal can't leave a module below its minimum" {
   expect broken == "nobody leaves a module below its minimum"
 }
 
+test "only a fresh appointment may leave its module short, and only by a removal" {
+  (age, later_move, is_removed) = (each(6, 7), each(Move.all), each(true, false))
+  var before = sample_state()
+  appointed = Event { ..event("lead"), module_id: "lexer", what: :moved("di", :appointed) }
+  before.history.put("1", Event { ..appointed, at: now - 24h * age })
+  before.history.put("2", Event { ..appointed, what: :moved("ed", later_move) })
+  broken = broken_rule_from(before, "lead", db => {
+    if is_removed { db.places.remove(("lexer", "di")) } else { retire(edit db, "lexer", "di") }
+  })
+
+  is_allowed = is_removed and age == 6 and later_move is not :retired | :relieved
+  expect broken == if is_allowed { "" } else { "nobody leaves a module below its minimum" }
+}
+
 test "nobody logs a review for someone else, or ahead of time" {
   rule = "nobody logs a review for someone else, or ahead of time"
   expect broken_rule("ann", db => db.reviews.put("new", review("ann", "parser", 0))) == ""
