@@ -12,7 +12,7 @@ import ./retirement { Outcome }
 import ./returning
 import ./reviews { NewReview }
 import ./roster
-import ./state { ModuleName, Settings, Subject }
+import ./state { Link, ModuleName, Settings, Subject }
 
 pub data Actor { client: TestClient, id: Text }
 
@@ -77,8 +77,8 @@ pub fn Actor.trade_back(self, module_id: Str) {
 }
 
 // Logs a review that was done `age` days ago.
-pub fn Actor.review(self, module_id: Str, age: Int, subject: Subject = "A change") {
-  @client.send(Server.reviews.log(NewReview { module_id, subject, done_on: days_ago(age) }))
+pub fn Actor.review(self, module_id: Str, age: Int, subject: Subject = "A change", link: Link? = none) {
+  @client.send(Server.reviews.log(NewReview { module_id, subject, link, done_on: days_ago(age) }))
 }
 
 pub fn Actor.newest_review_id(self) -> Text {

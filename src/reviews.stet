@@ -44,9 +44,7 @@ export mutation log(edit db: State, edit tx: Tx, entry: NewReview) {
     logged_at: tx.now,
   }
 
-  if is_logged(db, review) {
-    fail calls.invalid("You've already logged that review for that day.", field: "subject")
-  }
+  check_not_logged(db, review)
 
   is_retiring = db.places.get((module_id, tx.user_id))?.status is some(:retiring(_))
   review.is_relied_on = is_retiring and window.covers(done_on)
@@ -54,10 +52,18 @@ export mutation log(edit db: State, edit tx: Tx, entry: NewReview) {
   retirement.settle(edit db, edit tx, module_id)
 }
 
-fn is_logged(db: State, review: Review) -> Bool {
+// Two changes can share a title, so links tell reviews apart wherever both have one.
+fn check_not_logged(db: State, review: Review) {
+  refusal = "You've already logged that review for that day."
   subject = spelling.key(review.subject)
-  theirs = db.reviews.all_with_key(it => it.place, (review.module_id, review.reviewer_id)).values()
-  theirs.any(other => other.done_on == review.done_on and spelling.key(other.subject) == subject)
+  for other in activity.reviews_by(db.reviews, review.module_id, review.reviewer_id) {
+    if other.done_on != review.done_on { continue }
+    if other.link is not none and review.link is not none {
+      if other.link == review.link { fail calls.invalid(refusal, field: "link") }
+    } else if spelling.key(other.subject) == subject {
+      fail calls.invalid(refusal, field: "subject")
+    }
+  }
 }
 
 // A review is never edited, so its id is enough to say what the person saw.

@@ -2,6 +2,7 @@ import test_tabs { css }
 import server/scenarios { wait }
 import ./helpers { contributor, days_ago, the_lead }
 import ./main { play }
+import ./roster
 
 with scenarios
 
@@ -31,6 +32,39 @@ test "a contributor logs a review, and is told about each mistake" with test_tab
       "Feb 27, 2027", "",
     ]
     expect tab.attribute("#2 Faster floats", "href") == "https://forge.example/2"
+  })
+}
+
+const first_link: Link = "https://example.com/pull/1"
+
+test "two changes with one title both count, and one change under two titles doesn't" {
+  play(() => {
+    (parser, ann) = (the_lead().add_module("parser"), contributor("Ann"))
+    refusal = "You've already logged that review for that day."
+    ann.review(parser, 0, subject: "Fix typo", link: first_link)
+    ann.review(parser, 0, subject: "Fix typo", link: "https://example.com/pull/2")
+    expect ann.review(parser, 0, subject: "PR 1", link: first_link) fails e
+      and e.message == refusal
+      and e.field == "link"
+    expect ann.review(parser, 0, subject: "fix typo") fails e
+      and e.message == refusal
+      and e.field == "subject"
+    ann.review(parser, 1, subject: "PR 1", link: first_link)
+    expect ann.client.send(Server.roster.one(parser)).successors.map(it => it.recent_reviews) == [3]
+  })
+}
+
+test "a link only repeats the same text, from the same person in the same module" {
+  play(() => {
+    (lead, ann) = (the_lead(), contributor("Ann"))
+    (parser, lexer) = (lead.add_module("parser"), lead.add_module("lexer"))
+    ann.review(parser, 0, link: first_link)
+    ann.review(lexer, 0, link: first_link)
+    lead.review(parser, 0, link: first_link)
+    ann.review(parser, 0, link: "https://example.com/PULL/1")
+    ann.review(parser, 0, link: "https://example.com/pull/1/")
+    for subject in ["No link", "Nor here"] { ann.review(parser, 0, subject: subject) }
+    expect ann.client.send(Server.reviews.list(Query {})).total == 7
   })
 }
 
