@@ -77,7 +77,13 @@ pub fn Actor.trade_back(self, module_id: Str) {
 }
 
 // Logs a review that was done `age` days ago.
-pub fn Actor.review(self, module_id: Str, age: Int, subject: Subject = "A change", link: Link? = none) {
+pub fn Actor.review(
+  self,
+  module_id: Str,
+  age: Int,
+  subject: Subject = "A change",
+  link: Link? = none,
+) {
   @client.send(Server.reviews.log(NewReview { module_id, subject, link, done_on: days_ago(age) }))
 }
 

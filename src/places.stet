@@ -55,8 +55,10 @@ export mutation remove(_lead: Staff, edit db: State, edit tx: Tx, seen: Seen<Sea
     )
   }
 
+  spec start = db
   db.places.remove(ids)
   history.record(edit db, edit tx, module_id, :moved(person_id, :removed))
+  proof state.one_leaver_costs_one(start, db, ids)
 }
 
 // Today, and the six days before.
@@ -73,19 +75,14 @@ pub fn is_fresh(db: State, ids: PlaceKey, now: Moment) -> Bool {
       and has_no_emeritus_after(db, ids.0, id)
   }
 
-  today = time.date(now).day_number()
-  events = db.history.all_with_key(it => it.module, ids.0).values()
-  for event in reverse events {
-    :moved(person_id, move) = event.what else continue
-    if move is :retired | :relieved { return false }
-    if move is :appointed
-        and person_id == ids.1
-        and today - time.date(event.at).day_number() < fresh_days {
-      return true
-    }
-  }
-
-  false
+  events = db.history.all_with_key(it => it.module, ids.0).to_list()
+  last_title = events.find_last_where(((_, event)) => event.what is :moved(_, :retired | :relieved))
+  first_later = if last_title is some(position) { position + 1 } else { 0 }
+  prove every (id, _) in events[first_later..] { has_no_emeritus_after(db, ids.0, id) }
+  events[first_later..].any(
+    ((_, event)) => event.what == :moved(ids.1, :appointed)
+      and time.date(now).day_number() - time.date(event.at).day_number() < fresh_days
+  )
 }
 
 // Ids sort in the order of saving, even within one change.

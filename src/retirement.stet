@@ -28,8 +28,10 @@ export mutation retire(_lead: Staff, edit db: State, edit tx: Tx, seen: Seen<Sea
   }
 
   if db.can_spare((module_id, person_id), settings.minimum) {
+    spec start = db
     db.places.put((module_id, person_id), Place { ..place, status: :emeritus(tx.now) })
     history.record(edit db, edit tx, module_id, :moved(person_id, :retired))
+    proof state.one_leaver_costs_one(start, db, (module_id, person_id))
     :retired
   } else {
     db.places.put((module_id, person_id), Place { ..place, status: :retiring(tx.now) })
@@ -52,7 +54,31 @@ export mutation call_off(_lead: Staff, edit db: State, edit tx: Tx, seen: Seen<S
 
 // Settles each module outside the archive. Closing or reopening an account can affect any of them.
 pub fn settle_all(edit db: State, edit tx: Tx) {
-  for (id, module) in db.modules.all().to_list() {
+  claim identical(db, State { ..old db, places: db.places, history: db.history })
+  claim keeps_history(old db, db)
+  claim every ids: PlaceKey {
+    db.places.row(ids) == old db.places.row(ids)
+      or (db.modules.row(ids.0)?.is_archived == false and was_settled(old db, db, ids, tx.now))
+  }
+
+  claim every ids: PlaceKey {
+    if succeeds and db.modules.row(ids.0) is not none { db.is_blocked_if_waiting(ids) }
+  }
+
+  spec start = db
+  modules = db.modules.all().to_list()
+  for done, (id, module) in modules {
+    invariant identical(db, State { ..start, places: db.places, history: db.history })
+    invariant keeps_history(start, db)
+    invariant every ids: PlaceKey {
+      db.places.row(ids) == start.places.row(ids)
+        or (db.modules.row(ids.0)?.is_archived == false and was_settled(start, db, ids, tx.now))
+    }
+
+    invariant every i in 0..done {
+      every person_id: Text { db.is_blocked_if_waiting((modules[i].0, person_id)) }
+    }
+
     if not module.is_archived { settle(edit db, edit tx, id) }
   }
 }
@@ -112,8 +138,10 @@ fn settle_one(edit db: State, edit tx: Tx, ids: PlaceKey) {
     db.places.put(ids, Place { ..place, status: :serving })
     history.record(edit db, edit tx, ids.0, :moved(ids.1, :active_again))
   } else if db.can_spare(ids, settings.minimum) {
+    spec start = db
     db.places.put(ids, Place { ..place, status: :emeritus(tx.now) })
     history.record(edit db, edit tx, ids.0, :moved(ids.1, :relieved))
+    proof state.one_leaver_costs_one(start, db, ids)
   }
 }
 
@@ -171,6 +199,18 @@ pub fn vacancies(db: State, module_id: Str, minimum: Minimum) -> Int {
 
   // Each blocked retirement is a vacancy.
   claim if db.open_count(module_id) <= minimum { result >= db.waiting_count(module_id) }
+
+  // So is each maintainer that the module is short of, and nothing else is.
+  claim if db.is_valid()
+      and db.modules.row(module_id) is some(module)
+      and not module.is_archived
+      and module.settings.minimum == minimum {
+    result
+      == max(0, minimum - db.counted_places(module_id).size()) + db.waiting_places(module_id).size()
+  }
+
+  spec (waiting, counted) = (db.waiting_places(module_id), db.counted_places(module_id))
+  proof pigeonhole(waiting.keys(), ids => ids, counted.keys())
 
   staying = db.open_count(module_id) - db.waiting_count(module_id)
   max(0, minimum - staying)

@@ -177,12 +177,25 @@ pub proof fn only_newcomers_add(before: State, after: State, module_id: Text) {
   }
 }
 
+// Changing one place costs its module one maintainer at most.
+pub proof fn one_leaver_costs_one(before: State, after: State, ids: PlaceKey) {
+  require after.places.differs_only_at(before.places, ids)
+  require identical(after.closed_accounts, before.closed_accounts)
+
+  spec (earlier, later) = (before.counted_places(ids.0), after.counted_places(ids.0))
+  claim later.size() >= earlier.size() - 1
+
+  pigeonhole(earlier.keys(), key => key, later.keys() + [ids])
+}
+
 // Counts the module's maintainers whose accounts are open, including any who wait to retire.
 pub fn State.open_count(self, module_id: Str) -> Int {
   claim result == @counted_places(module_id).size()
 
   unretired = @places.all_with_key(it => it.maintained_module, module_id).keys()
-  unretired.count(ids => not @closed_accounts.has(ids.1))
+  counted = unretired.filter(ids => not @closed_accounts.has(ids.1))
+  proof are_as_many(counted, @counted_places(module_id))
+  counted.size
 }
 
 // Counts those of them who are waiting to retire.
@@ -190,7 +203,18 @@ pub fn State.waiting_count(self, module_id: Str) -> Int {
   claim result == @waiting_places(module_id).size()
 
   waiting = @places.all_with_key(it => it.blocking_module, module_id).keys()
-  waiting.count(ids => not @closed_accounts.has(ids.1))
+  counted = waiting.filter(ids => not @closed_accounts.has(ids.1))
+  proof are_as_many(counted, @waiting_places(module_id))
+  counted.size
+}
+
+proof fn are_as_many(keys: [PlaceKey], places: SpecMap<PlaceKey, Place>) {
+  require keys.all_distinct(ids => ids)
+  require every ids: PlaceKey { keys.has(ids) == places.has(ids) }
+  claim keys.size == places.size()
+
+  pigeonhole(keys, ids => ids, places.keys())
+  pigeonhole(places.keys(), ids => ids, keys)
 }
 
 // Says whether a module could lose this maintainer without ending up any shorter of its minimum.

@@ -68,7 +68,9 @@ pub view CoverReason(module: Roster) {
 
 // A closed account has no bearing on a module's cover, so it's left out.
 fn names_of(holders: [Holder], standing: Standing) -> List<Text> {
-  holders.filter(it => it.seat.standing == standing and not it.is_account_closed).map(it => copy it.name)
+  holders
+    .filter(it => it.seat.standing == standing and not it.is_account_closed)
+    .map(it => copy it.name)
 }
 
 pub view Headcount(module: Roster) {

@@ -17,7 +17,8 @@ data PlaceRow {
   module: Text,
   is_account_closed: Bool,
   badge: Standing,
-  standing: Standing?,  // What the filter counts it as. A closed account is never counted as active.
+  // What the filter counts it as. A closed account is never counted as active.
+  standing: Standing?,
   days_left: Int,
   last_review: Date?,
   recent_reviews: Int,

@@ -8,7 +8,9 @@ pub view SuccessorList(module: Roster) {
   <section class="successors">
     <hgroup>
       <h2>"Possible successors"</h2>
-      <p>"Ranked by their reviews in this module in the last {module.settings.window_days} days."</p>
+      <p>
+        "Ranked by their reviews in this module in the last {module.settings.window_days} days."
+      </p>
     </hgroup>
     if module.successors.is_empty() {
       <p class="empty">"No successor is ranked yet."</p>
