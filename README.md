@@ -1,6 +1,6 @@
 # Emeritus
 
-A roster for a software library's maintainers. Contributors log the reviews that they do in each module. The app shows who has gone idle where, and ranks possible successors. A lead appoints them, and moves idle maintainers to emeritus status, which they can trade back after a new review. A retirement that would leave a module short waits as a vacancy. [NOTES.md](NOTES.md) has the rules.
+A roster for a software library's maintainers. Contributors log the reviews that they do in each module. The app shows who has gone idle where, and ranks possible successors. A lead appoints them, and moves idle maintainers to emeritus status, which they can trade back after a new review. A retirement that would leave a module short waits as a vacancy, and a closed account never hides one. [NOTES.md](NOTES.md) has the rules.
 
 ## Starting it
 It's written in Stet, and needs Node 22.15 or later.
@@ -13,8 +13,9 @@ To check a change, run `stet prove --thorough`, and then `stet test --thorough -
 
 ## What's proved, and what's only tested
 **Proved for every mutation,** and checked again at each save:
-- No retirement or removal leaves a module below its minimum, counting each of its places that isn't emeritus, even if its holder is idle or can't sign in. Saves take effect one at a time, so that covers two at once.
-- Only someone who is idle in a module is retired from it, and a retirement waits only while the module can't spare anyone.
+- Retiring someone whose account is open never leaves a module below its minimum. That counts each of its places that isn't emeritus and whose account isn't marked as closed, even if its holder is idle or hasn't answered an invitation. Saves take effect one at a time, so that covers a retirement that's saved along with another, a removal or a closing.
+- Nor does removing them, unless the history shows that they were appointed there within the last seven days, counting today, and that nobody has become emeritus there since.
+- Only someone who is idle in a module is retired from it, and outside the archive, a retirement waits only while its account is open and the module can't spare anyone.
 - An emeritus title ends only when its holder takes back their old place, with a review in that module that wasn't logged before they retired, or dated an earlier day.
 - A place keeps its "since" date through a retirement and a return, and a return starts a fresh window.
 - A retirement and a review each have the time that they were saved. A review is never edited, except to mark it as relied on.
@@ -29,24 +30,24 @@ To check a change, run `stet prove --thorough`, and then `stet test --thorough -
 - It counts each recent review in that module once, and no other review. More reviews come first, then the later review, and then the review with the lowest id. So another module's reviews can't even break a tie.
 
 **Proved for what's sent to the page:**
-- A module has exactly one vacancy for each waiting retirement, and one for each maintainer that it's short of. It's marked as vacant just when it has any. An archived module has none, and the overview has every other module.
-- A roster has everyone with a place in that module, and nobody else. A person's page has all their places outside archived modules. Each place has its saved "since" date, and is shown as active, idle, waiting, emeritus or able to return just when it is, by that module's own window.
+- A module's vacancies are its minimum, less its maintainers whose accounts are open and who aren't waiting to retire. So one with too few open accounts always shows a vacancy, and each waiting retirement is one more. It's marked as vacant just when it has any. An archived module has none, and the overview has every other module.
+- A roster has everyone with a place in that module, and nobody else. A person's page has all their places outside archived modules. Each place has its saved "since" date, says whether its account is closed, and is shown as active, idle, waiting, emeritus or able to return just when it is, by that module's own window.
 - A roster's successors are that module's ranking, of which the overview gets the first. Any rank on a person's page is their rank there.
 
 **Only tested:**
-- That an allowed change does go through, and saves what was asked for.
+- That an allowed change does go through, and saves what was asked for. That includes closing an account that a module needs, and removing a closed account's place or a fresh appointment.
 - The order in which waiting retirements go through, and that a recent review or a longer window calls one off.
-- Which reviews get marked as relied on, that disabling an account marks it as closed, and that a review that's logged earlier gets a lower id.
-- Which spellings count as the same name, and that a module's name or a review isn't repeated.
-- What the history says, and the mail.
+- Which reviews get marked as relied on, that disabling an account or withdrawing its invitation marks it as closed, and that a review that's logged earlier gets a lower id.
+- Which spellings count as the same name, and that a module's name or a review isn't repeated, whether by its link or its subject.
+- What the history says, including that it has every appointment and retirement in order, and the mail.
 - That visitors see nothing, and that only leads see email addresses, invite people and give roles.
 - The names in a roster or a ranking, a maintainer's last review, count of reviews and days left, and the date shown for a retirement.
-- The weekly bars, a module's count of active maintainers, whether it's "at risk" or "covered", the order of lists other than a ranking and that they repeat nothing, and that a person's page misses none of their ranks.
+- The weekly bars, a module's counts of active maintainers and of open accounts, whether it's "at risk" or "covered", the order of lists other than a ranking and that they repeat nothing, and that a person's page misses none of their ranks.
 - Everything that the page draws from what it's sent.
 
 The tests include two people acting at once, stale screens, lost replies, crashes, and random stories that are compared with a plain model.
 
-**Where the proofs stop.** They take Stet's store and sign-in on trust, and say nothing of a call that panics. They cover the changes that this release makes, and not rows that another release saved. In particular, the exact count of vacancies assumes that none left a retirement waiting in a module that could spare someone.
+**Where the proofs stop.** They take Stet's store and sign-in on trust, and say nothing of a call that panics. They cover the changes that this release makes, and not rows that another release saved. In particular, that each waiting retirement is a vacancy assumes that none was left waiting that could have gone through. Each start lets any such through, though only a test shows that it does.
 
 ## Where things are
 - src/state.stet has the saved data and lists its rules, and src/rules.stet spells out those about places. src/access.stet says who may do what. No table is private, since everyone with an account may read them all.
