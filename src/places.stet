@@ -8,7 +8,7 @@ import ./activity { Window }
 import ./history
 import ./holders { Seat }
 import ./retirement
-import ./state { Event, Place, PlaceKey, State }
+import ./state { Place, PlaceKey, State }
 
 // `since` is for someone who was already a maintainer before they were listed here.
 export mutation appoint(
