@@ -33,7 +33,7 @@ There are none.
 - A module's vacancies are its minimum, less the maintainers who count and aren't waiting to retire, and never below zero. So a new module, or one whose minimum was raised, has vacancies too.
 - A module is at risk if it has no vacancy, but fewer active maintainers than its minimum.
 - An active maintainer can't ask for emeritus status, and a lead can't bring an emeritus maintainer back.
-- A blocked retirement is saved, and goes through by itself. They go oldest first, after an appointment, a return, a lower minimum, an enabled account or a restored module. One is called off if a lead says so, or if the maintainer stops being idle.
+- Blocked retirements are saved, and go through by themselves, oldest first, after an appointment, a return, a lower minimum, an enabled account or a restored module. One is called off if a lead says so, or if the maintainer stops being idle.
 - A review is new if it was logged after the retirement, and isn't dated before it. Returning restores the original "since" date, even if successors have filled the module.
 - Only a lead can delete a review that earned a return, or that called off a retirement. Deleting it undoes neither. A reviewer can delete any other of their own, even in an archived module, or one that counts again because a longer window called off their retirement. That retirement stays off.
 - People are mailed when they're appointed, when their retirement is blocked, and when they become emeritus, unless their account is closed. A mail that's held up is dropped if it's no longer true.
@@ -41,9 +41,9 @@ There are none.
 - An appointment is fresh if it was saved today or in the six days before, whatever its "since" date, and nobody has become emeritus in that module since it was saved.
 - The same person can't log the same review twice in one module for one day. Two that both have links are the same exactly when the links are the same text. If either has no link, their subjects decide. Reviews that are already saved stay.
 - Nobody confirms a review. The log goes by trust, and a lead deletes false entries one at a time. Anyone can join and log any number, and thousands for one day from one account slow everyone's saves while they come in.
-- An account is closed if it's disabled, or its invitation is withdrawn. Its owner is neither ranked nor appointed. Any place of theirs stays listed and marked, and goes idle in the usual way, but doesn't count toward the minimum or as active until the account is enabled. An unanswered invitation does count.
+- An account is closed if it's disabled, or its invitation is withdrawn. Its owner is neither ranked nor appointed. Any place of theirs stays listed and marked, and goes idle in the usual way, but doesn't count toward the minimum, or as active in any count or filter, until the account is enabled. An unanswered invitation does count.
 - Closing an account is never refused for leaving a module short. The vacancy shows at once, and the account's own waiting retirements go through. Any that an earlier release left waiting go through when the server starts.
-- A closed account's place can always be removed, and its retirement is never blocked, though it has to be idle. Its emeritus title can't be removed, because of rule 5.
+- Outside the archive, a closed account's place can always be removed, and its retirement is never blocked, though it has to be idle. Its emeritus title can't be removed, because of rule 5.
 - Two modules can't share a name.
 - Case, extra spaces and invisible characters don't make a name or a review's subject different. A name has to show something.
 - Names that only look alike aren't refused, so one can be imitated with another alphabet's letters, or backward under a right-to-left mark. "Add a maintainer" shows email addresses, but the list of successors doesn't.
