@@ -8,7 +8,7 @@ There are none.
 - A **visitor** sees nothing of the project, and can only join or sign in.
 - A **contributor** is anyone with an account. They see all the modules, maintainers, rankings, reviews and history. They log and delete their own reviews.
 - A **maintainer** is a contributor with a place in a module. An **emeritus** maintainer has been retired from one, and may trade the title back.
-- A **lead** is a contributor who also lists the modules, appoints, removes and retires maintainers, deletes anyone's review, and manages accounts. Only leads see email addresses.
+- A **lead** is a contributor who also lists the modules, appoints, removes and retires maintainers, deletes anyone's review, previews, saves, lists and undoes imports, and manages accounts. Only leads see email addresses.
 
 ### The roster
 1. Retirement never takes a module below its minimum of maintainers whose accounts are open, even when it's saved at the same time as another retirement, a removal or the closing of an account. Nor does removing a maintainer, unless their appointment is fresh.
@@ -17,10 +17,14 @@ There are none.
 4. Reviews in one module never keep someone active in another, or improve their ranking there.
 5. An emeritus title ends in just one way: its holder trades it for their old place, after logging a new review in that module.
 6. Only a lead changes a module, appoints or removes a maintainer, or starts a retirement.
-7. Nobody logs a review in someone else's name, or for a day that hasn't come.
+7. Nobody logs a review for a day that hasn't come. A review in someone else's name comes only from a lead's import, and always says whose.
 8. The history is never rewritten.
 9. A place keeps its "since" date. A retirement and a review each have the time that they were saved, and what a review says is never edited.
 10. Nobody takes a name that someone else goes by. Withdrawing an invitation frees its name.
+
+### Imports
+11. An import never adds a review that's already there, even when two leads save the same file at once.
+12. An import or an undo is saved whole or not at all, and an undo deletes only that import's reviews.
 
 ## Other rules that you'd notice
 - Days are counted in UTC.
@@ -40,8 +44,9 @@ There are none.
 - Removing a maintainer is for mistakes, and gives no emeritus title. A lead may remove one whom the module can't spare while their appointment is fresh, and the vacancy then shows.
 - An appointment is fresh if it was saved today or in the six days before, whatever its "since" date, and nobody has become emeritus in that module since it was saved.
 - The same person can't log the same review twice in one module for one day. Two that both have links are the same exactly when the links are the same text. If either has no link, their subjects decide. Reviews that are already saved stay.
-- Nobody confirms a review. The log goes by trust, and a lead deletes false entries one at a time. Anyone can join and log any number, and thousands for one day from one account slow everyone's saves while they come in.
+- Nobody confirms a review. The log goes by trust, and a lead deletes false entries one at a time, or undoes a whole import. Anyone can join and log any number, and thousands for one day from one account slow everyone's saves while they come in.
 - An account is closed if it's disabled, or its invitation is withdrawn. Its owner is neither ranked nor appointed. Any place of theirs stays listed and marked, and goes idle in the usual way, but doesn't count toward the minimum, or as active in any count or filter, until the account is enabled. An unanswered invitation does count.
+- A closed account's badge says "Account closed" in place of "Active", "Idle in…" or "Can return". It still says "Idle" or "Emeritus".
 - Closing an account is never refused for leaving a module short. The vacancy shows at once, and the account's own waiting retirements go through. Any that an earlier release left waiting go through when the server starts.
 - Outside the archive, a closed account's place can always be removed, and its retirement is never blocked, though it has to be idle. Its emeritus title can't be removed, because of rule 5.
 - Two modules can't share a name.
@@ -49,3 +54,10 @@ There are none.
 - Names that only look alike aren't refused, so one can be imitated with another alphabet's letters, or backward under a right-to-left mark. "Add a maintainer" shows email addresses, but the list of successors doesn't.
 - An archived module keeps its record, but has no vacancies, and takes no reviews or roster changes until it's restored. Its waiting retirements are looked at again then, even those of closed accounts.
 - Time in the archive counts toward going idle, so after a long spell all of a restored module's maintainers are idle.
+
+### Importing reviews
+- A file is UTF-8 CSV of up to 5,000 rows and 1,000,000 bytes. Its header names `reviewer`, `module`, `day`, `subject` and optionally `link`, in any order and case. Other columns, spaces around a cell and blank lines are ignored.
+- The rows are judged in order. One is skipped if its reviewer is unknown or closed, or else its module is unknown or archived. Otherwise it's bad if its day is unreadable or hasn't come, or the form would refuse its subject or link. Otherwise it's a repeat if it's the same as a saved review or an earlier new row. The rest are new.
+- A preview saves nothing. Saving judges the rows afresh. One bad row stops it, and with no new row it records nothing.
+- An imported review is its reviewer's like any other, logged when it's imported, in the file's order. Each module's history gets one line for the import.
+- Any lead may undo an import, once. That deletes its remaining reviews, even in an archived module, and each of those modules' histories says so. It reverses no return and restarts no retirement.
