@@ -46,7 +46,7 @@ There are none.
 - The same person can't log the same review twice in one module for one day. Two that both have links are the same exactly when the links are the same text. If either has no link, their subjects decide. Reviews that are already saved stay.
 - Nobody confirms a review. The log goes by trust, and a lead deletes false entries one at a time, or undoes a whole import. Anyone can join and log any number, and thousands for one day from one account slow everyone's saves while they come in.
 - An account is closed if it's disabled, or its invitation is withdrawn. Its owner is neither ranked nor appointed. Any place of theirs stays listed and marked, and goes idle in the usual way, but doesn't count toward the minimum, or as active in any count or filter, until the account is enabled. An unanswered invitation does count.
-- A closed account's badge says "Account closed" in place of "Active", "Idle in…" or "Can return". It still says "Idle" or "Emeritus".
+- A closed account's badge says "Account closed" in place of "Active", "Idle in…" or "Can return". It still says "Idle" or "Emeritus". The Maintainers table's filter counts any closed account's title as "Emeritus".
 - Closing an account is never refused for leaving a module short. The vacancy shows at once, and the account's own waiting retirements go through. Any that an earlier release left waiting go through when the server starts.
 - Outside the archive, a closed account's place can always be removed, and its retirement is never blocked, though it has to be idle. Its emeritus title can't be removed, because of rule 5.
 - Two modules can't share a name.

@@ -121,7 +121,7 @@ test "closed accounts are marked, and left out of the counts and the reasons" wi
     expect banner(tab) == ["At risk", "0 active · needs 1", "With Ann idle, too few are active."]
     expect tab.texts(css(".stats dd")) == ["0", "1", "0 of 3", "0"]
     expect tab.texts(css(".gone-idle :is(.name, .danger)")) == ["Ann", "Bo", "account closed"]
-    for label in ["Ann: Idle", "Bo: Idle, account closed", "Cy: Active, account closed"] {
+    for label in ["Ann: Idle", "Bo: Idle, account closed", "Cy: Account closed"] {
       expect tab.is_visible(role(:img, label))
     }
 
@@ -134,7 +134,7 @@ test "closed accounts are marked, and left out of the counts and the reasons" wi
     tab.visit("/maintainers")
     expect tab.texts(css("td :is(.name, small, .standing)")) == [
       "Ann", "Idle", "Bo", "account closed", "Idle", "Project lead", "Active", "Cy",
-      "account closed", "Active",
+      "account closed", "Account closed",
     ]
     tab.click("Filter by Standing")
     expect tab.screen().contains("Idle2") and tab.screen().contains("Active1")

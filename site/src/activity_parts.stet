@@ -20,7 +20,17 @@ table tone_of(standing: Standing) -> Literal {
   :may_return or :emeritus => "primary"
 }
 
-pub view StandingBadge(standing: Standing, days_left: Int = 0) {
+// A closed account can't be active or return, whatever its reviews say.
+pub fn shows_as_closed(standing: Standing, is_account_closed: Bool) -> Bool {
+  is_account_closed and standing is :active | :fading | :may_return
+}
+
+pub view StandingBadge(standing: Standing, is_account_closed: Bool, days_left: Int = 0) {
+  if shows_as_closed(standing, is_account_closed) {
+    <span class="badge standing">"Account closed"</span>
+    return
+  }
+
   <span class="badge standing {tone_of(standing)}">
     if standing is :fading {
       "Idle in {days_left.with_noun("day", "days")}"
@@ -48,7 +58,7 @@ pub view ActivityColumns(holder: Holder) {
   <WeeklyBars counts={holder.weekly_reviews}/>
   <RecentCount count={holder.recent_reviews}/>
   <span class="standing-column">
-    <StandingBadge standing={holder.seat.standing} days_left={holder.days_left}/>
+    <StandingBadge standing={holder.seat.standing} is_account_closed={holder.is_account_closed} days_left={holder.days_left}/>
   </span>
 }
 

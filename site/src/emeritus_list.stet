@@ -21,7 +21,7 @@ pub view EmeritusList(module: Roster, me: Me) {
           if holder.seat.person_id == me.id and module.cover is not :archived {
             <ReturnOffer holder={holder} module_name={module.settings.name}/>
           } else if holder.seat.standing is :may_return {
-            <StandingBadge standing={:may_return}/>
+            <StandingBadge standing={:may_return} is_account_closed={holder.is_account_closed}/>
           }
         </li>
       }

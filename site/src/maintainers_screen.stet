@@ -17,7 +17,7 @@ data PlaceRow {
   module: Text,
   is_account_closed: Bool,
   badge: Standing,
-  // What the filter counts it as. A closed account is never counted as active.
+  // What the filter counts it as. A closed account is never counted as active or able to return.
   standing: Standing?,
   days_left: Int,
   last_review: Date?,
@@ -28,7 +28,6 @@ data PlaceRow {
 PlaceRow is fields.Fields
 
 fn row_for(module: Roster, holder: Holder) -> PlaceRow {
-  is_uncounted = holder.is_account_closed and holder.seat.standing is :active | :fading
   PlaceRow {
     person_id: holder.seat.person_id,
     person: holder.name,
@@ -36,7 +35,11 @@ fn row_for(module: Roster, holder: Holder) -> PlaceRow {
     module: module.settings.name,
     is_account_closed: holder.is_account_closed,
     badge: holder.seat.standing,
-    standing: if is_uncounted { none } else { holder.seat.standing },
+    standing: match holder.seat.standing {
+      :active | :fading if holder.is_account_closed => none
+      :may_return if holder.is_account_closed => :emeritus
+      else => holder.seat.standing
+    },
     days_left: holder.days_left,
     last_review: holder.last_review,
     recent_reviews: holder.recent_reviews,
@@ -88,7 +91,7 @@ view PlaceCell(row: PlaceRow, field: Str) {
       if row.is_account_closed { <small><ClosedMark/></small> }
     </span>
     "module" => <a class="module-name" href="/modules/{row.module_id}">{row.module}</a>
-    "standing" => <StandingBadge standing={row.badge} days_left={row.days_left}/>
+    "standing" => <StandingBadge standing={row.badge} is_account_closed={row.is_account_closed} days_left={row.days_left}/>
     "last_review" => if row.last_review is some(day) {
       {locale.date(day)}
     } else {
