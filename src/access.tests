@@ -106,6 +106,7 @@ fn set_up_users(name: Str) -> Customer {
     people: [user.client],
     staff: [copy lead.client],
     staff_only: [
+      "/_calls/imports/*",
       "/_calls/people/*",
       "/_calls/places/*",
       "/_calls/retirement/*",

@@ -5,12 +5,13 @@ import extra/data_table { Query }
 import server/scenarios { TestClient, anonymous }
 import ./account { joined, signed_in }
 import ./holders { Seat, Standing }
+import ./imports { Preview }
 import ./modules
 import ./people { invited }
 import ./places
 import ./retirement { Outcome }
 import ./returning
-import ./reviews { NewReview }
+import ./reviews { ListedReview, NewReview }
 import ./roster
 import ./state { Link, ModuleName, Settings, Subject }
 
@@ -86,6 +87,14 @@ pub fn Actor.review(
 ) {
   @client.send(Server.reviews.log(NewReview { module_id, subject, link, done_on: days_ago(age) }))
 }
+
+// The log's first page, which has the latest days.
+pub fn Actor.logged(self) -> List<ListedReview> { @client.send(Server.reviews.list(Query {})).rows }
+
+// A file of reviews, whose first row is on line 2.
+pub fn csv_file(rows: [Text]) -> Text { "reviewer,module,day,subject,link\n{rows.join("\n")}" }
+
+pub fn Actor.preview(self, file: Str) -> Preview { @client.send(Server.imports.preview(file)) }
 
 pub fn Actor.newest_review_id(self) -> Text {
   copy @client.send(Server.reviews.list(Query { filter: "reviewer:{@id}" })).rows[0].id

@@ -1,9 +1,11 @@
 // The server's routes.
 import server/backend
 import server/http
+import ../share/import_limits
 import ./account
 import ./account_mail
 import ./history
+import ./imports
 import ./modules
 import ./notices
 import ./people
@@ -23,10 +25,14 @@ pub fn config() -> http.Config {
   }
 }
 
+// A file of reviews is sent as JSON, where each of its bytes can take up to six.
+const import_options = http.Options { max_body: 7 * import_limits.max_bytes }
+
 // A file's add_routes serves its queries and mutations.
 pub fn add(edit router: backend.Router) {
   account.add_routes(edit router)
   history.add_routes(edit router)
+  router.with(import_options, group => imports.add_routes(edit group))
   modules.add_routes(edit router)
   people.add_routes(edit router)
   places.add_routes(edit router)

@@ -1,0 +1,92 @@
+// Deciding what each row of an import is: skipped, bad, a repeat or new.
+import time
+import unicode
+import server/members { Members }
+import ./repeats { KnownReviews }
+import ./review_file { Row }
+import ./spelling
+import ./state { Link, Review, State, Subject }
+
+pub type SkipReason = unknown_reviewer | closed_reviewer | unknown_module | archived_module
+
+// A reviewer or a module that caused skips, as the file first spells it.
+pub data Skip { name: Text, reason: SkipReason, rows: Int }
+
+pub data BadRow { key line: Int, reason: Text }
+
+// Each list is in the file's order.
+pub data Judgment {
+  new: List<Review> = [],
+  repeats: Int = 0,
+  skips: List<Skip> = [],
+  bad: List<BadRow> = [],
+}
+
+pub fn judge(db: State, accounts: Members, rows: [Row], now: Moment) -> Judgment {
+  module_ids = Map.of(
+    db.modules.all().to_list(),
+    ((id, module)) => (spelling.key(module.settings.name), copy id),
+  )
+  var known = KnownReviews(db.reviews.all().values())
+  var judgment = Judgment {}, skips = Map<(SkipReason, Text), Skip>()
+  for row in rows {
+    match reading_of(db, accounts, module_ids, row, now) {
+      :skipped(reason) => count_skip(edit skips, row, reason)
+      :bad(reason) => judgment.bad.push(BadRow { line: row.line, reason })
+      :review(review) if known.has(review) => judgment.repeats += 1
+      :review(review) => {
+        known.add(review)
+        judgment.new.push(review)
+      }
+    }
+  }
+
+  judgment.skips = skips.values()
+  judgment
+}
+
+// What a row is by itself, before it's compared with other reviews.
+type Reading = skipped(SkipReason) | bad(Text) | review(Review)
+
+fn reading_of(
+  db: State,
+  accounts: Members,
+  module_ids: Map<Text, Text>,
+  row: Row,
+  now: Moment,
+) -> Reading {
+  reviewer_id = accounts.by_name(row.reviewer)?.id else return :skipped(:unknown_reviewer)
+  if db.closed_accounts.has(reviewer_id) { return :skipped(:closed_reviewer) }
+  module_id = module_ids.get(spelling.key(row.module)) else return :skipped(:unknown_module)
+  if db.modules.get(module_id)?.is_archived != false { return :skipped(:archived_module) }
+
+  done_on = review_file.day_of(row.day)
+    else return :bad("The day isn't a date such as 2027-02-21, or a time with its zone.")
+  if done_on > time.date(now) { return :bad("That day hasn't come yet, in UTC.") }
+
+  if row.subject.is_empty() { return :bad("It has no subject.") }
+  subject = Subject.of(row.subject) else return :bad("The subject is over 200 characters.")
+  link = Link.of(row.link)
+  if link is none and not row.link.is_empty() {
+    return :bad("The link has to start with https:// or http://, and fit in 2,000 bytes.")
+  }
+
+  :review(Review { module_id, reviewer_id, subject, link, done_on, logged_at: now })
+}
+
+// Spellings that would find the same account or module are counted together.
+fn count_skip(edit skips: Map<(SkipReason, Text), Skip>, row: Row, reason: SkipReason) {
+  (name, key) = match reason {
+    :unknown_reviewer | :closed_reviewer => (row.reviewer, unicode.name_key(row.reviewer))
+    :unknown_module | :archived_module => (row.module, spelling.key(row.module))
+  }
+
+  skips.get_or_insert((reason, key), Skip { name, reason, rows: 0 }).rows += 1
+}
+
+// Counts reviews by their module's id.
+pub fn count_by_module(reviews: [Review]) -> Map<Text, Int> {
+  var counts = Map<Text, Int>()
+  for review in reviews { counts.get_or_insert(review.module_id, 0) += 1 }
+  counts
+}
