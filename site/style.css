@@ -14,6 +14,7 @@ h2, .brand { font-size: 1.25rem }
 .module-name { font-family: var(--font-code); overflow-wrap: anywhere }
 :is(.module-name, .name, .subject):any-link:not(:hover) { text-decoration: none }
 .name { color: inherit; font-weight: 550 }
+.imported-by { display: block; font-weight: normal }
 .hint { display: block; margin-top: 0.25rem; color: var(--muted-foreground) }
 
 /* A screen's frame */

@@ -1,9 +1,10 @@
 import extra/data_table { Query }
 import server/access_test { Customer }
-import server/scenarios { Reply, anonymous, checkpoint }
+import server/scenarios { Reply, TestClient, anonymous, checkpoint }
 import server/two_worlds
 import ./account { joined, mailed_code, signed_in }
-import ./helpers { Actor, actor, contributor, days_ago, the_lead }
+import ./helpers { Actor, actor, contributor, csv_file, days_ago, the_lead }
+import ./imports
 import ./main { play }
 import ./people { invited }
 import ./places
@@ -44,6 +45,7 @@ test "only a lead can tell what someone's email address is" with scenarios {
       () => lead.post_call(Server.people.invite("Ann", "ann@example.com", :contributor)),
       () => lead.post_call(Server.people.invite("Ann", "amy@example.com", :contributor)),
     )
+    guess_by_import(bo)
   })
 }
 
@@ -60,6 +62,7 @@ test "an email address stays hidden once its owner has places, ranks and reviews
         () => take_part_as_ann(lead, "ann"),
         () => take_part_as_ann(lead, "amy"),
       )
+      guess_by_import(bo)
     },
     except: ["POST /_calls/account/sign_in"],
   )
@@ -73,7 +76,17 @@ fn take_part_as_ann(lead: Actor, mailbox: Str) -> Reply {
   ann = actor(signed_in(mailbox))
   lead.appoint(lead.add_module("parser"), ann)
   ann.review(lead.add_module("lexer"), 0)
+  _ = lead.import_file(csv_file(["{mailbox}@example.com,lexer,2027-02-20,Imported,"]))
   reply
+}
+
+// An import tells whether an address has an account.
+fn guess_by_import(outsider: TestClient) {
+  file = csv_file(["ann@example.com,lexer,2027-02-20,A guess,"])
+  for client in [outsider, anonymous()] {
+    _ = client.post_call(Server.imports.preview(file))
+    _ = client.post_call(Server.imports.save(file))
+  }
 }
 
 test "a visitor can't read any of the roster, or add to it" with scenarios {
@@ -128,4 +141,5 @@ fn use_each_decision(lead: Actor, user: Actor, module_name: Str) {
   for age in [0, 100] { user.review(module_id, age) }
   user.trade_back(module_id)
   lead.client.send(Server.places.remove(lead.seat_in(module_id)))
+  _ = lead.import_file(csv_file(["lead@example.com,{module_name},2027-02-20,Imported,"]))
 }

@@ -4,8 +4,9 @@ import time { Date }
 import extra/data_table { Query }
 import server/scenarios { TestClient, anonymous }
 import ./account { joined, signed_in }
+import ./history
 import ./holders { Seat, Standing }
-import ./imports { Preview }
+import ./imports { Counts, Preview }
 import ./modules
 import ./people { invited }
 import ./places
@@ -95,6 +96,13 @@ pub fn Actor.logged(self) -> List<ListedReview> { @client.send(Server.reviews.li
 pub fn csv_file(rows: [Text]) -> Text { "reviewer,module,day,subject,link\n{rows.join("\n")}" }
 
 pub fn Actor.preview(self, file: Str) -> Preview { @client.send(Server.imports.preview(file)) }
+
+pub fn Actor.import_file(self, file: Str) -> Counts { @client.send(Server.imports.save(file)) }
+
+// The newest comes first.
+pub fn Actor.history_of(self, module_id: Str) -> List<Text> {
+  @client.send(Server.history.page(Text(module_id), "")).entries.map(it => copy it.sentence)
+}
 
 pub fn Actor.newest_review_id(self) -> Text {
   copy @client.send(Server.reviews.list(Query { filter: "reviewer:{@id}" })).rows[0].id

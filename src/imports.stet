@@ -1,10 +1,13 @@
 // Loading a code host's export into the log of reviews, which only leads may do.
+import calls
 import fields
 import unicode
-import server/backend { Now, Request, Staff }
+import server/backend { Now, Request, Staff, Tx }
+import ./history
 import ./judging { BadRow, Judgment, Skip }
+import ./retirement
 import ./review_file
-import ./state { database, State }
+import ./state { database, Import, PlaceKey, Review, State }
 
 // How many of a file's rows are of each kind.
 pub data Counts { new: Int, repeats: Int, skipped: Int, bad: Int }
@@ -44,5 +47,35 @@ fn preview_of(db: State, judgment: Judgment) -> Preview {
     new_by_module: by_module.sorted_by(it => unicode.name_key(it.module)),
     skips: judgment.skips.sorted_by(skip => -skip.rows),
     first_bad: judgment.bad[..min(judgment.bad.size, bad_rows_shown)],
+  }
+}
+
+// Judges the rows afresh, since much may have changed after the preview.
+export mutation save(_lead: Staff, edit db: State, edit tx: Tx, file: Text) -> Counts {
+  judgment = judging.judge(db, tx.members, review_file.rows_of(file), tx.now)
+  if judgment.bad.first() is some(bad) {
+    fail calls.invalid("Nothing was imported, because of line {bad.line}. {bad.reason}")
+  }
+
+  if judgment.new.is_empty() { return counts_of(judgment) }
+
+  id = tx.new_id()
+  db.imports.insert(id, Import { lead_id: tx.user_id, at: tx.now, added: judgment.new.size })
+  add_reviews(edit db, edit tx, id, judgment.new)
+  for module_id, count in judging.count_by_module(judgment.new) {
+    history.record(edit db, edit tx, module_id, :imported(count))
+  }
+
+  retirement.settle_all(edit db, edit tx)
+  counts_of(judgment)
+}
+
+fn add_reviews(edit db: State, edit tx: Tx, import_id: Text, reviews: [Review]) {
+  // As if they were logged one by one, only the first that calls off a retirement is relied on.
+  var called_off = Set<PlaceKey>()
+  for review in reviews {
+    is_relied_on = retirement.is_called_off_by(db, review, tx.now)
+      and called_off.add((review.module_id, review.reviewer_id))
+    db.reviews.insert(tx.new_id(), Review { ..review, is_relied_on, import_id })
   }
 }

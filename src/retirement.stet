@@ -7,7 +7,7 @@ import ./account { name_of }
 import ./activity { Window }
 import ./history
 import ./holders { Seat }
-import ./state { Minimum, Place, PlaceKey, State }
+import ./state { Minimum, Place, PlaceKey, Review, State }
 
 pub type Outcome = retired | blocked
 
@@ -50,6 +50,14 @@ export mutation call_off(_lead: Staff, edit db: State, edit tx: Tx, seen: Seen<S
 
   db.places.put((module_id, person_id), Place { ..place, status: :serving })
   history.record(edit db, edit tx, module_id, :moved(person_id, :called_off))
+}
+
+// Says whether its reviewer waits to retire from its module, and it's recent enough to keep them
+// on.
+pub fn is_called_off_by(db: State, review: Review, now: Moment) -> Bool {
+  db.places.get((review.module_id, review.reviewer_id))?.status is some(:retiring(_))
+    and db.modules.get(review.module_id) is some(module)
+    and Window(module.settings, now).covers(review.done_on)
 }
 
 // Settles each module outside the archive. Closing or reopening an account can affect any of them.

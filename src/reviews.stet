@@ -7,7 +7,7 @@ import extra/data_table { Query, ServerPage }
 import server/backend { Tx, User }
 import ./access
 import ./account { name_of }
-import ./activity { Window }
+import ./activity
 import ./retirement
 import ./spelling
 import ./state { Link, Review, State, Subject }
@@ -23,6 +23,7 @@ pub data ListedReview {
   subject: Text,
   link: Text?,
   done_on: Date,
+  imported_by: Text?,
   may_delete: Bool,
 }
 
@@ -30,8 +31,8 @@ pub ListedReview is fields.Fields
 
 export mutation log(edit db: State, edit tx: Tx, entry: NewReview) {
   NewReview { module_id, subject, link, done_on } = entry
-  window = Window(access.open_module(db, module_id).settings, tx.now)
-  if done_on > window.today {
+  _ = access.open_module(db, module_id)
+  if done_on > time.date(tx.now) {
     fail calls.invalid("That day hasn't come yet, in UTC.", field: "done_on")
   }
 
@@ -46,8 +47,7 @@ export mutation log(edit db: State, edit tx: Tx, entry: NewReview) {
 
   check_not_logged(db, review)
 
-  is_retiring = db.places.get((module_id, tx.user_id))?.status is some(:retiring(_))
-  review.is_relied_on = is_retiring and window.covers(done_on)
+  review.is_relied_on = retirement.is_called_off_by(db, review, tx.now)
   db.reviews.insert(tx.new_id(), review)
   retirement.settle(edit db, edit tx, module_id)
 }
@@ -110,6 +110,11 @@ fn listed(db: State, user: User, id: Str, review: Review) -> ListedReview {
     subject: review.subject,
     link: review.link,
     done_on: review.done_on,
+    imported_by: review.import_id.map(import_id => importer_of(db, import_id)),
     may_delete: access.deletion_refusal(user, review) is none,
   }
+}
+
+fn importer_of(db: State, import_id: Str) -> Text {
+  name_of(db, db.imports.get(import_id)?.lead_id else panic("an import is never deleted"))
 }

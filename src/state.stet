@@ -71,7 +71,11 @@ pub data Review {
   done_on: Date,
   logged_at: Moment,
   is_relied_on: Bool = false,  // It earned a return, or called off a retirement.
+  import_id: Text? = none,     // This is none if its reviewer logged it.
 }
+
+// One file of reviews that a lead has saved. `added` is how many were new.
+pub data Import { lead_id: Text, at: Moment, added: Int }
 
 pub data ReviewIndexes {
   day: store.Index<Date>,
@@ -107,6 +111,7 @@ pub type Happening =
   | minimum_set(Int)
   | window_set(Int)
   | moved(person_id: Text, move: Move)
+  | imported(reviews: Int)
 
 pub data Event { module_id: Text, actor_id: Text, at: Moment, what: Happening }
 
@@ -128,6 +133,7 @@ pub type State {
   pub places: store.Table<PlaceKey, Place, store.InMemory, PlaceIndexes> = store.Table(),
   pub reviews: Reviews = store.Table(),                                                 // by id
   pub history: store.Table<Text, Event, store.InMemory, EventIndexes> = store.Table(),  // by id
+  pub imports: store.Table<Text, Import> = store.Table(),                               // by id
 }
 
 pub State is store.Tables
@@ -256,7 +262,7 @@ pub State is saved_state.Stored {
   // This runs after every change, and if a rule is broken, nothing is saved. A rule that has a
   // `proved require` is also proved for every mutation.
   fn rules(before: State, after: State, edit tx: saved_state.Tx) {
-    State { names, closed_accounts, modules, places: _, reviews, history } = after
+    State { names, closed_accounts, modules, places: _, reviews, history, imports } = after
     is_lead = tx.role >= Role.lead.rank()
 
     only_own_name = names.all_changes(before.names, (person_id, _, _) => person_id == tx.user_id)
@@ -325,12 +331,29 @@ pub State is saved_state.Stored {
 
     are_honest = reviews.all_new_values(
       before.reviews,
-      review => (review.reviewer_id, review.done_on),
-      ((reviewer_id, done_on)) => reviewer_id == tx.user_id and done_on <= time.date(tx.now),
+      review => (review.reviewer_id, review.done_on, review.import_id),
+      ((reviewer_id, done_on, import_id)) => done_on <= time.date(tx.now) and match import_id {
+        some(id) => imports.has(id) and not before.imports.has(id)
+        none => reviewer_id == tx.user_id
+      },
     )
-    kept_reviews =
-      tx.keeps_rule("nobody logs a review for someone else, or ahead of time", are_honest)
+    kept_reviews = tx.keeps_rule(
+      "nobody logs a review ahead of time, or for someone else but by an import",
+      are_honest,
+    )
     proved require kept_reviews
+
+    are_signed = imports.all_changes(
+      before.imports,
+      (_, was, next) => is_lead and match (was, next) {
+        (none, some(record)) => record.lead_id == tx.user_id and record.at == tx.now
+        else => false
+      },
+    )
+
+    kept_imports =
+      tx.keeps_rule("only a lead imports, and an import always says who and when", are_signed)
+    proved require kept_imports
 
     are_as_logged = reviews.all_changes(before.reviews, (_, was, next) => match (was, next) {
       (none, some(review)) => review.logged_at == tx.now

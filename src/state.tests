@@ -118,8 +118,10 @@ test "only a fresh appointment may leave its module short, and only by a removal
   expect broken == if is_allowed { "" } else { "nobody leaves a module below its minimum" }
 }
 
+const honesty_rule = "nobody logs a review ahead of time, or for someone else but by an import"
+
 test "nobody logs a review for someone else, or ahead of time" {
-  rule = "nobody logs a review for someone else, or ahead of time"
+  rule = honesty_rule
   expect broken_rule("ann", db => db.reviews.put("new", review("ann", "parser", 0))) == ""
   expect broken_rule("lead", db => db.reviews.put("new", review("ann", "parser", 0))) == rule
   expect broken_rule("ann", db => db.reviews.put("new", review("ann", "parser", -1))) == rule
@@ -270,4 +272,46 @@ test "someone who waits to retire needs a lead or a recent review there, to call
 
     expect broken == expected
   }
+}
+
+fn import_by(lead_id: Str) -> Import { Import { lead_id, at: now, added: 1 } }
+
+fn imported(import_id: Text, age: Int = 0) -> Review {
+  Review { ..review("ann", "parser", age), import_id }
+}
+
+// The deputy has made two imports. The first has two reviews left, and the second has one.
+fn state_with_imports() -> State {
+  var db = sample_state()
+  for id in ["first", "second"] { db.imports.put(id, import_by("deputy")) }
+  for id in ["first a", "first b"] { db.reviews.put(id, imported("first")) }
+  db.reviews.put("second a", imported("second"))
+  db
+}
+
+test "a review in another's name belongs to the import that's being saved" {
+  (import_id, age) = (each("new", "first", "unknown"), each(0, -1))
+  broken = broken_rule_from(state_with_imports(), "lead", db => {
+    db.imports.put("new", import_by("lead"))
+    db.reviews.put("new", imported(import_id, age))
+  })
+
+  expect broken == if import_id == "new" and age == 0 { "" } else { honesty_rule }
+}
+
+test "an imported review can't be passed off as its reviewer's own" {
+  unmarked = review("ann", "parser", 0)
+  expect broken_rule_from(state_with_imports(), "ann", db => db.reviews.put("first a", unmarked))
+    == "a review stays as it was logged, and says when that was"
+}
+
+test "only a lead imports, and an import always says who and when" {
+  (rule, before) =
+    ("only a lead imports, and an import always says who and when", state_with_imports())
+  expect broken_rule("ann", db => db.imports.put("new", import_by("ann"))) == rule
+  expect broken_rule("lead", db => db.imports.put("new", import_by("deputy"))) == rule
+  mistimed = Import { ..import_by("lead"), at: now - 1ms }
+  expect broken_rule("lead", db => db.imports.put("new", mistimed)) == rule
+  expect broken_rule_from(before, "lead", db => db.imports.put("first", import_by("lead"))) == rule
+  expect broken_rule_from(before, "lead", db => db.imports.remove("first")) == rule
 }

@@ -58,7 +58,11 @@ pub view ActivityColumns(holder: Holder) {
   <WeeklyBars counts={holder.weekly_reviews}/>
   <RecentCount count={holder.recent_reviews}/>
   <span class="standing-column">
-    <StandingBadge standing={holder.seat.standing} is_account_closed={holder.is_account_closed} days_left={holder.days_left}/>
+    <StandingBadge
+      standing={holder.seat.standing}
+      is_account_closed={holder.is_account_closed}
+      days_left={holder.days_left}
+    />
   </span>
 }
 

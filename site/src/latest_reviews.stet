@@ -22,6 +22,7 @@ pub view LatestReviews(scope: Scope, id: Str) {
           <div class="person">
             <ReviewSubject review={review}/>
             <small>"{context} · {locale.date(review.done_on)}"</small>
+            <ImportedBy review={review}/>
           </div>
         </li>
       }
@@ -39,5 +40,11 @@ pub view ReviewSubject(review: ListedReview) {
     <a class="subject" href={href} target="_blank" rel="noreferrer">{review.subject}</a>
   } else {
     <span class="subject">{review.subject}</span>
+  }
+}
+
+pub view ImportedBy(review: ListedReview) {
+  if review.imported_by is some(name) {
+    <small class="imported-by muted">"Imported by {name}"</small>
   }
 }

@@ -91,7 +91,11 @@ view PlaceCell(row: PlaceRow, field: Str) {
       if row.is_account_closed { <small><ClosedMark/></small> }
     </span>
     "module" => <a class="module-name" href="/modules/{row.module_id}">{row.module}</a>
-    "standing" => <StandingBadge standing={row.badge} is_account_closed={row.is_account_closed} days_left={row.days_left}/>
+    "standing" => <StandingBadge
+      standing={row.badge}
+      is_account_closed={row.is_account_closed}
+      days_left={row.days_left}
+    />
     "last_review" => if row.last_review is some(day) {
       {locale.date(day)}
     } else {

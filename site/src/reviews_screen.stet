@@ -6,7 +6,7 @@ import widgets/dialog
 import ../../src/account
 import ../../src/modules
 import ../../src/reviews { ListedReview }
-import ./latest_reviews { ReviewSubject }
+import ./latest_reviews { ImportedBy, ReviewSubject }
 import ./layout { Shell }
 import ./person_link { PersonLink }
 import ./review_form { LogReviewButton }
@@ -69,7 +69,7 @@ view ReviewsScreen(
     <DataTable table={@table} label="Reviews" empty="Nobody has logged a review yet.">
       view cell(review, field) {
         match field {
-          "subject" => <ReviewSubject review={review}/>
+          "subject" => <div><ReviewSubject review={review}/><ImportedBy review={review}/></div>
           "module" => <a class="module-name" href="/modules/{review.module_id}">{review.module}</a>
           "reviewer" => <PersonLink id={review.reviewer_id} name={review.reviewer}/>
           "done_on" => "{locale.date(review.done_on)}"
