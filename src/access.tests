@@ -142,4 +142,6 @@ fn use_each_decision(lead: Actor, user: Actor, module_name: Str) {
   user.trade_back(module_id)
   lead.client.send(Server.places.remove(lead.seat_in(module_id)))
   _ = lead.import_file(csv_file(["lead@example.com,{module_name},2027-02-20,Imported,"]))
+  lead.undo(lead.past_imports()[0])
+  _ = lead.import_file(csv_file(["lead@example.com,{module_name},2027-02-20,Imported,"]))
 }

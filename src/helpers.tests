@@ -6,7 +6,7 @@ import server/scenarios { TestClient, anonymous }
 import ./account { joined, signed_in }
 import ./history
 import ./holders { Seat, Standing }
-import ./imports { Counts, Preview }
+import ./imports { Counts, PastImport, Preview }
 import ./modules
 import ./people { invited }
 import ./places
@@ -98,6 +98,11 @@ pub fn csv_file(rows: [Text]) -> Text { "reviewer,module,day,subject,link\n{rows
 pub fn Actor.preview(self, file: Str) -> Preview { @client.send(Server.imports.preview(file)) }
 
 pub fn Actor.import_file(self, file: Str) -> Counts { @client.send(Server.imports.save(file)) }
+
+// The newest comes first.
+pub fn Actor.past_imports(self) -> List<PastImport> { @client.send(Server.imports.list()) }
+
+pub fn Actor.undo(self, past: PastImport) { @client.send(Server.imports.undo(past.id)) }
 
 // The newest comes first.
 pub fn Actor.history_of(self, module_id: Str) -> List<Text> {

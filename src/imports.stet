@@ -3,6 +3,7 @@ import calls
 import fields
 import unicode
 import server/backend { Now, Request, Staff, Tx }
+import ./account { name_of }
 import ./history
 import ./judging { BadRow, Judgment, Skip }
 import ./retirement
@@ -77,5 +78,44 @@ fn add_reviews(edit db: State, edit tx: Tx, import_id: Text, reviews: [Review]) 
     is_relied_on = retirement.is_called_off_by(db, review, tx.now)
       and called_off.add((review.module_id, review.reviewer_id))
     db.reviews.insert(tx.new_id(), Review { ..review, is_relied_on, import_id })
+  }
+}
+
+pub data PastImport {
+  id: Text,
+  lead: Text,
+  at: Moment,
+  added: Int,
+  remaining: Int,
+  is_undone: Bool,
+}
+
+pub PastImport is fields.Fields
+
+// The newest comes first.
+export query list(_lead: Staff, db: State) -> List<PastImport> {
+  db.imports.all().reversed().to_list().map(((id, record)) => PastImport {
+    id,
+    lead: name_of(db, record.lead_id),
+    at: record.at,
+    added: record.added,
+    remaining: db.reviews.count_by(it => it.import_id, id),
+    is_undone: record.is_undone,
+  })
+}
+
+// An import only ever loses reviews, so its id is enough to say what the lead agreed to delete.
+export mutation undo(_lead: Staff, edit db: State, edit tx: Tx, id: Text) {
+  record = db.imports.get(id) else fail calls.not_found("There's no such import.")
+  if record.is_undone { fail calls.invalid("That import has already been undone.") }
+
+  db.imports.put(id, Import { ..record, is_undone: true })
+  counts = judging.count_by_module(db.reviews.all_with_key(it => it.import_id, id).values())
+  for review_id in db.reviews.all_with_key(it => it.import_id, id).keys() {
+    db.reviews.remove(review_id)
+  }
+
+  for module_id, count in counts {
+    history.record(edit db, edit tx, module_id, :import_undone(count))
   }
 }

@@ -1,7 +1,7 @@
 import tasks
 import test_tabs { css }
 import extra/data_table { Query }
-import server/scenarios
+import server/scenarios { anonymous }
 import ./helpers { Actor, contributor, csv_file, second_lead, the_lead }
 import ./main { play }
 import ./modules
@@ -51,6 +51,7 @@ test "imported reviews keep people active and rank them, and aren't added twice"
     expect ranking(lead, parser) == ["Di 1 2027-02-20", "Cy 1 2027-02-20"]
 
     expect lead.import_file(first_export) == counts(repeats: 4) and lead.logged().size == 4
+    expect lead.past_imports().size == 1
     appointed = "Project lead appointed Ann."
     expect lead.history_of(parser)[..2] == ["Project lead imported 3 reviews.", appointed]
     expect lead.history_of(docs)[..2] == ["Project lead imported 1 review.", appointed]
@@ -92,6 +93,9 @@ test "saving leaves out the repeats and the skipped rows" {
     expect ranking(lead, parser) == ["Cy 4 2027-02-22"]
     expect cy.review(parser, 8, subject: "fix typo") fails e
       and e.message == "You've already logged that review for that day."
+
+    lead.undo(lead.past_imports()[0])
+    expect ranking(lead, parser) == ["Cy 1 2027-02-20"]
   })
 }
 
@@ -105,7 +109,7 @@ test "one bad row or one row too many stops the whole import" {
       and e.message == "That file has no “day” column."
     expect lead.import_file(csv_file(rows)) fails e
       and e.message == "That file is too large. It may have up to 5,000 rows."
-    expect lead.logged().is_empty()
+    expect lead.logged().is_empty() and lead.past_imports().is_empty()
 
     expect lead.import_file(csv_file(rows[..5_000])) == counts(new: 5_000)
     expect lead.client.send(Server.reviews.list(Query {})).total == 5_000
@@ -126,7 +130,7 @@ fn Actor.delete_review(self, subject: Str) {
   @client.send(Server.reviews.delete((found else panic("not listed")).id))
 }
 
-test "imported reviews earn a return and call off a retirement, by the usual rules" {
+test "imported reviews earn a return, call off a retirement, and an undo restarts no retirement" {
   play(() => {
     (Project { lead, ann, parser, .. }, bo) = after_two_retirements()
     _ = lead.import_file(csv_file([
@@ -143,6 +147,21 @@ test "imported reviews earn a return and call off a retirement, by the usual rul
 
     expect bo.delete_review("C") fails e and e.kind is :forbidden
     bo.delete_review("A")
+    [c, b, a] = lead.past_imports() else panic("there were three")
+    expect [a, b, c].map(it => (it.remaining, it.added)) == [(1, 2), (1, 1), (1, 1)]
+
+    lead.undo(c)
+    expect bo.standing_in(parser) is :idle and lead.vacancies_in(parser) == 0
+    expect lead.client.send(Server.roster.one(parser)).cover is :at_risk
+    expect lead.undo(c) fails e and e.message == "That import has already been undone."
+
+    lead.client.send(Server.modules.set_archived(parser, true))
+    lead.undo(b)
+    expect lead.history_of(parser)[0] == "Project lead undid an import, which deleted 1 review."
+    lead.client.send(Server.modules.set_archived(parser, false))
+    expect ann.standing_in(parser) is :emeritus
+    expect lead.logged().map(it => "{it.reviewer} {it.subject}") == ["Ann A"]
+    expect lead.import_file(file_c) == counts(new: 1)
   })
 }
 
@@ -158,7 +177,7 @@ test "only the first row that calls off a retirement is relied on" {
   })
 }
 
-test "its holder can trade a title back for an imported review, which keeps its mark" {
+test "its holder can trade a title back for an imported review, and an undo reverses no return" {
   play(() => {
     (Project { lead, ann, parser, .. }, _) = after_two_retirements()
     _ = lead.import_file(csv_file(["ann@example.com,parser,2027-03-01,B,"]))
@@ -166,6 +185,9 @@ test "its holder can trade a title back for an imported review, which keeps its 
     expect lead.maintainer_names(parser) == ["Ann"]
     expect ann.logged().map(it => (copy it.imported_by, it.may_delete))
       == [(some("Project lead"), false)]
+
+    lead.undo(lead.past_imports()[0])
+    expect ann.logged().is_empty() and lead.maintainer_names(parser) == ["Ann"]
   })
 }
 
@@ -178,7 +200,7 @@ test "of two leads who save the same file at once, one is told that it's all rep
       expect reports.has(counts(new: 4)) and reports.has(counts(repeats: 4))
     })
 
-    expect leads[0].logged().size == 4
+    expect leads[0].logged().size == 4 and leads[0].past_imports().size == 1
   })
 }
 
@@ -197,8 +219,74 @@ test "an import is saved whole or not at all, even if the server crashes or its 
     (same_call, saving) =
       (lead.client.with_header("idempotency-key", "k1"), Server.imports.save(first_export))
     _ = simulate(() => same_call.post_call(saving))
-    saved = (lead.logged().size, lead.history_of(parser).size, lead.history_of(docs).size)
-    expect saved == (0, 2, 2) or saved == (4, 3, 3)
+    saved = (
+      lead.logged().size,
+      lead.history_of(parser).size,
+      lead.history_of(docs).size,
+      lead.past_imports().size,
+    )
+    expect saved == (0, 2, 2, 0) or saved == (4, 3, 3, 1)
     expect same_call.send(saving) == counts(new: 4) and lead.logged().size == 4
+  })
+}
+
+test "an undo is saved whole or not at all, even if the server crashes or its disk fails" {
+  play(() => {
+    Project { lead, parser, docs, .. } = first_day()
+    _ = lead.import_file(first_export)
+    undoing = Server.imports.undo(lead.past_imports()[0].id)
+    _ = simulate(() => lead.client.post_call(undoing))
+    saved = (lead.logged().size, lead.history_of(parser).size, lead.history_of(docs).size)
+    expect saved == if lead.past_imports()[0].is_undone { (0, 4, 4) } else { (4, 3, 3) }
+  })
+}
+
+test "any lead may undo an import, and only the modules that lose reviews say so" {
+  play(() => {
+    (Project { lead, ann, parser, docs, .. }, deputy) = (first_day(), second_lead())
+    _ = lead.import_file(first_export)
+    ann.delete_review("Old guide")
+    ann.review(docs, 90, subject: "Old guide")
+    deputy.undo(deputy.past_imports()[0])
+    expect lead.logged().map(it => (copy it.subject, copy it.imported_by)) == [("Old guide", none)]
+    expect lead.history_of(parser)[0] == "deputy undid an import, which deleted 3 reviews."
+    expect lead.history_of(docs)[0] == "Project lead imported 1 review."
+    expect lead.past_imports().map(it => "{it.lead} {it.remaining} {it.is_undone}")
+      == ["Project lead 0 true"]
+  })
+}
+
+test "of two leads who undo the same import at once, one is refused" {
+  play(() => {
+    Project { lead, parser, .. } = first_day()
+    _ = lead.import_file(first_export)
+    (leads, past) = ([lead, second_lead()], lead.past_imports())
+    simulate(only: [], () => {
+      are_refused = tasks.map_index(2, i => leads[i].undo(past[0]) fails _)
+      expect are_refused.has(true) and are_refused.has(false)
+    })
+
+    expect lead.logged().is_empty()
+    expect lead.history_of(parser).count(line => line.contains("undid")) == 1
+  })
+}
+
+test "only a lead previews, saves, lists or undoes an import" {
+  play(() => {
+    Project { lead, cy, .. } = first_day()
+    _ = lead.import_file(first_export)
+    file = csv_file(["cy@example.com,parser,2027-02-21,Mine,"])
+    for (client, status) in [(copy cy.client, 403), (anonymous(), 401)] {
+      replies = [
+        client.post_call(Server.imports.preview(file)),
+        client.post_call(Server.imports.save(file)),
+        client.post_call(Server.imports.list()),
+        client.post_call(Server.imports.undo(lead.past_imports()[0].id)),
+      ]
+
+      for reply in replies { expect reply.status() == status }
+    }
+
+    expect lead.logged().size == 4
   })
 }

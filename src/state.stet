@@ -75,12 +75,13 @@ pub data Review {
 }
 
 // One file of reviews that a lead has saved. `added` is how many were new.
-pub data Import { lead_id: Text, at: Moment, added: Int }
+pub data Import { lead_id: Text, at: Moment, added: Int, is_undone: Bool = false }
 
 pub data ReviewIndexes {
   day: store.Index<Date>,
   module: store.Index<Text>,
   place: store.Index<PlaceKey>,
+  import_id: store.Index<Text>,
 }
 
 pub ReviewIndexes is store.Indexes<Text, Review> {
@@ -88,6 +89,7 @@ pub ReviewIndexes is store.Indexes<Text, Review> {
     @day.add(review.done_on)
     @module.add(review.module_id)
     @place.add((review.module_id, review.reviewer_id))
+    if review.import_id is some(id) { @import_id.add(id) }
   }
 }
 
@@ -112,6 +114,7 @@ pub type Happening =
   | window_set(Int)
   | moved(person_id: Text, move: Move)
   | imported(reviews: Int)
+  | import_undone(reviews: Int)
 
 pub data Event { module_id: Text, actor_id: Text, at: Moment, what: Happening }
 
@@ -347,13 +350,24 @@ pub State is saved_state.Stored {
       before.imports,
       (_, was, next) => is_lead and match (was, next) {
         (none, some(record)) => record.lead_id == tx.user_id and record.at == tx.now
-        else => false
+        (some(old_record), some(record)) => record == Import { ..old_record, is_undone: true }
+        (_, none) => false
       },
     )
 
     kept_imports =
       tx.keeps_rule("only a lead imports, and an import always says who and when", are_signed)
     proved require kept_imports
+
+    is_undo_exact = imports.all_changes(before.imports, (id, _, next) => {
+      if next?.is_undone != true { return true }
+      reviews.all_with_key(it => it.import_id, id).keys().is_empty()
+        and reviews.all_old_rows(before.reviews, review => review.import_id == id)
+    })
+
+    kept_others =
+      tx.keeps_rule("an undo deletes all of its import's reviews, and no others", is_undo_exact)
+    proved require kept_others
 
     are_as_logged = reviews.all_changes(before.reviews, (_, was, next) => match (was, next) {
       (none, some(review)) => review.logged_at == tx.now

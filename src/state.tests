@@ -315,3 +315,29 @@ test "only a lead imports, and an import always says who and when" {
   expect broken_rule_from(before, "lead", db => db.imports.put("first", import_by("lead"))) == rule
   expect broken_rule_from(before, "lead", db => db.imports.remove("first")) == rule
 }
+
+test "an undo deletes all of its import's reviews, and no others" {
+  rule = "an undo deletes all of its import's reviews, and no others"
+  (deleted, expected): (List<Text>, Str) = each(
+    (["first a", "first b"], ""),
+    (["first a"], rule),
+    (["first a", "first b", "second a"], rule),
+    (["first a", "first b", "cy's"], rule),
+  )
+  broken = broken_rule_from(state_with_imports(), "lead", db => {
+    db.imports.put("first", Import { ..import_by("deputy"), is_undone: true })
+    for id in deleted { db.reviews.remove(id) }
+  })
+
+  expect broken == expected
+}
+
+test "only a lead undoes an import, and it stays undone" {
+  (kept, undone) = (import_by("deputy"), Import { ..import_by("deputy"), is_undone: true })
+  for (user_id, was, next) in [("ann", kept, undone), ("lead", undone, kept)] {
+    var before = sample_state()
+    before.imports.put("first", was)
+    expect broken_rule_from(before, user_id, db => db.imports.put("first", next))
+      == "only a lead imports, and an import always says who and when"
+  }
+}
