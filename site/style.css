@@ -157,6 +157,16 @@ aside h2 { display: flex; align-items: center; gap: 0.5rem }
 }
 .history li:last-child { padding-block: 0 }
 
+/* Importing reviews */
+.import-source { --column-width: 22rem; align-items: start }
+.import-source > form { max-width: none }
+.import-source textarea { min-height: 7rem; max-height: 16rem; font-family: var(--font-code) }
+.import-preview { overflow-wrap: anywhere }
+.import-preview .columns { --gap: 2rem; align-items: start }
+.import-preview > footer { justify-content: end }
+#import-step { outline: none; scroll-margin-top: 5rem }
+.file-guide pre { overflow-x: auto }
+
 /* Signing in */
 .welcome {
   display: grid;

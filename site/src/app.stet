@@ -4,6 +4,7 @@ import site
 import ./layout { Layout }
 import ./account_screen
 import ./accounts_screen
+import ./import_screen
 import ./maintainers_screen
 import ./module_screen
 import ./overview_screen

@@ -26,6 +26,7 @@ view ReviewsScreen(
     page_size: @page_size,
   })
 
+  live me = await Server.account.me()
   live listed = await Server.modules.list()
   live everyone = await Server.account.everyone()
 
@@ -64,6 +65,9 @@ view ReviewsScreen(
         <h1>"Reviews"</h1>
         <p>"A review counts only in the module where it was done."</p>
       </hgroup>
+      if @me.is_lead {
+        <a class="button" href="/reviews/import"><Icon name={icons.file_up}/>"Import reviews"</a>
+      }
       if not @listed.is_empty() { <LogReviewButton class="primary"/> }
     </header>
     <DataTable table={@table} label="Reviews" empty="Nobody has logged a review yet.">
