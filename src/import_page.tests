@@ -1,10 +1,11 @@
 // Importing reviews as a lead does it, on the page.
 import test_tabs { BrowserTab, css }
 import server/scenarios { wait }
-import ./helpers { contributor, csv_file }
+import ./helpers { contributor, csv_file, second_lead }
 import ./imports { first_day, first_export }
 import ./main { play }
 import ./modules
+import ./reviews
 
 with scenarios, test_tabs
 
@@ -127,5 +128,32 @@ test "a contributor isn't offered the screen, and can't open it" {
     expect not tab.is_visible("Import reviews")
     tab.visit("/reviews/import")
     expect tab.is_visible("Go to the modules") and not tab.is_visible("Or paste it")
+  })
+}
+
+test "past imports are listed newest first, and one is undone after confirming" {
+  play(() => {
+    (project, deputy) = (first_day(), second_lead())
+    tab = deputy.client.open_tab("/reviews/import")
+    expect tab.is_visible("Nothing has been imported yet.")
+    _ = project.lead.import_file(first_export)
+    project.cy.client.send(Server.reviews.delete(project.cy.newest_review_id()))
+    wait(24h)
+    _ = deputy.import_file(csv_file(["cy@example.com,docs,2027-03-02,Later,"]))
+    tab.reload()
+    cells = css(".past-imports td")
+    [later, _, _, _, earlier, ..] = tab.texts(cells) else panic("there are two rows")
+    expect later.starts_with("Mar 2, 2027") and earlier.starts_with("Mar 1, 2027")
+    expect tab.texts(cells)
+      == [later, "deputy", "1 of 1", "Undo", earlier, "Project lead", "3 of 4", "Undo"]
+
+    for (answer, left) in [("Cancel", 4), ("Undo the import", 1)] {
+      tab.click(css(".past-imports tr:last-child td button"))
+      expect tab.has_text(css("dialog"), "This deletes its 3 remaining reviews.")
+      tab.click(answer)
+      expect deputy.logged().size == left
+    }
+
+    expect tab.texts(cells)[4..] == [earlier, "Project lead", "0 of 4", "Undone"]
   })
 }

@@ -5,10 +5,11 @@ import ../../share/import_limits { max_bytes, max_rows, too_many_bytes }
 import ../../src/imports { Counts, Preview }
 import ./import_preview { PreviewDetails }
 import ./layout { Shell }
+import ./past_imports { PastImports }
 
 view ImportScreen() at "/reviews/import" in Shell {
   // Anyone but a lead is refused this, and gets the error page.
-  live _past = await Server.imports.list()
+  live past = await Server.imports.list()
 
   <title>"Import reviews · Emeritus"</title>
   <main class="flow">
@@ -19,6 +20,7 @@ view ImportScreen() at "/reviews/import" in Shell {
       </hgroup>
     </header>
     <Importer/>
+    <PastImports past={@past}/>
   </main>
 }
 
