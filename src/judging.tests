@@ -1,10 +1,13 @@
 // What a preview says of each row.
+import random
+import extra/data_table { Query }
 import server/scenarios
-import ./helpers { contributor, csv_file, the_lead }
+import ./helpers { contributor, csv_file, days_ago, the_lead }
 import ./imports { Counts }
 import ./main { play }
 import ./modules
 import ./people
+import ./reviews
 
 with scenarios
 
@@ -115,5 +118,39 @@ test "a file of the largest size gets through, however much of it has to be esca
     expect lead.preview(full).counts.skipped == 1
     expect lead.preview("{full}\n") fails e
       and e.message == "That file is too large. It may have up to 1,000,000 bytes."
+  })
+}
+
+test "a file adds just the reviews that the form would take, one by one" {
+  var dice = random.new(each(1, 2, 3))
+  subjects: [Str] = ["Fix typo", "FIX  typo", "Tidy", "https://example.com/1"]
+  links: [Str] = ["", "https://example.com/1", "https://example.com/2", "https://example.com/3"]
+  play(() => {
+    (lead, names) = (the_lead(), ["ann", "bo"])
+    people = names.map(name => contributor(name))
+    (by_form, _) = (lead.add_module("by form"), lead.add_module("by file"))
+    for _ in 0..8 {
+      var rows = List<Text>(), taken = 0
+      for _ in 0..8 {
+        (who, age) = (dice.below(2), dice.below(3))
+        (subject, link) = (subjects[dice.below(4)], links[dice.below(4)])
+        if not (people[who].review(by_form, age, subject: subject, link: Link.of(link)) fails _) {
+          taken += 1
+        }
+
+        rows.push("{names[who]}@example.com,by file,{days_ago(age)},{subject},{link}")
+      }
+
+      counts = lead.import_file(csv_file(rows))
+      expect counts == Counts { new: taken, repeats: rows.size - taken, skipped: 0, bad: 0 }
+    }
+
+    log = lead.client.send(Server.reviews.list(Query { page_size: 100 })).rows
+    [typed, loaded] = ["by form", "by file"].map(
+      name => log
+        .filter(it => it.module == name)
+        .map(it => (copy it.reviewer, copy it.subject, copy it.link, it.done_on))
+    ) else panic("there are two")
+    expect typed == loaded
   })
 }

@@ -3,7 +3,8 @@
 import random
 import server/scenarios { wait }
 import ./account { signed_in }
-import ./helpers { Actor, contributor, the_lead }
+import ./helpers { Actor, contributor, csv_file, days_ago, the_lead }
+import ./imports
 import ./main { play }
 import ./modules
 import ./people
@@ -20,20 +21,37 @@ type Step =
   | retire
   | call_off
   | review(age: Int)
+  | import_reviews(age: Int)
+  | undo_import
   | trade_back
   | set_minimum(Int)
   | set_window(Int)
   | set_disabled(Bool)
   | set_archived(Bool)
 
+// A review `is_new` while it earns a return. `batch` is its import's position, counting from 1.
+data Logged { day: Int, is_new: Bool, batch: Int? }
+
 // One person in one module. Days are counted from the story's first.
 data Record {
   seated_on: Int? = none,
   fresh_until: Int? = none,  // The last day on which their appointment can be taken back.
   retired_on: Int? = none,
-  has_new_review: Bool = false,
-  review_days: List<Int> = [],
+  reviews: List<Logged> = [],
 }
+
+fn Record.has_new_review(self) -> Bool { @reviews.any(it => it.is_new) }
+
+fn Record.log(edit self, day: Int, batch: Int?) {
+  @reviews.push(Logged {
+    day,
+    is_new: @retired_on is some(retired_on) and day >= retired_on,
+    batch,
+  })
+}
+
+// An import has a row for this person, and one for the next.
+fn in_file(who: Int) -> List<Int> { [who, (who + 1) % names.size] }
 
 data Model {
   minimum: Int = 2,
@@ -42,10 +60,11 @@ data Model {
   queue: List<Int> = [],
   closed: Set<Int> = Set(),
   is_archived: Bool = false,
+  imports: Int = 0,  // How many haven't been undone. An undo takes the newest.
 }
 
 fn Model.recent(self, who: Int, today: Int) -> Int {
-  @people[who].review_days.count(day => today - day < @window)
+  @people[who].reviews.count(it => today - it.day < @window)
 }
 
 fn Model.is_idle(self, who: Int, today: Int) -> Bool {
@@ -67,14 +86,15 @@ fn Model.can_lose(self, who: Int) -> Bool { @closed.has(who) or @counted().size 
 fn Model.allows(self, step: Step, who: Int, today: Int) -> Bool {
   person = @people[who]
   match step {
-    :set_disabled(_) | :set_archived(_) => true
+    :set_disabled(_) | :set_archived(_) | :import_reviews(_) => true
+    :undo_import => @imports > 0
     _ if @is_archived => false
     :list_veteran | :appoint | :review(_) | :trade_back if @closed.has(who) => false
     :list_veteran | :appoint => person.seated_on is none and person.retired_on is none
     :remove => person.seated_on is not none
       and (@can_lose(who) or (person.fresh_until is some(day) and today <= day))
     :retire => @is_idle(who, today) and not @queue.has(who)
-    :trade_back => person.has_new_review
+    :trade_back => person.has_new_review()
     :call_off => @queue.has(who)
     :review(_) | :set_minimum(_) | :set_window(_) => true
   }
@@ -85,7 +105,7 @@ fn Model.apply(edit self, step: Step, who: Int, today: Int) {
     :list_veteran => @people[who].seated_on = today - 400
     :appoint | :trade_back => @people[who] = Record {
       seated_on: today,
-      review_days: @people[who].review_days,
+      reviews: @people[who].reviews.map(it => Logged { ..it, is_new: false }),
     }
     :remove => @people[who].seated_on = none
     :retire => @queue.push(who)
@@ -95,11 +115,16 @@ fn Model.apply(edit self, step: Step, who: Int, today: Int) {
     :set_disabled(true) => _ = @closed.add(who)
     :set_disabled(false) => _ = @closed.swap_remove(who)
     :set_archived(is_archived) => @is_archived = is_archived
-    :review(age) => {
-      @people[who].review_days.push(today - age)
-      if @people[who].retired_on is some(day) and today - age >= day {
-        @people[who].has_new_review = true
-      }
+    :review(age) => @people[who].log(today - age, none)
+    :import_reviews(age) => {
+      unskipped = in_file(who).filter(other => not @is_archived and not @closed.has(other))
+      if not unskipped.is_empty() { @imports += 1 }
+      for other in unskipped { @people[other].log(today - age, @imports) }
+    }
+    :undo_import => {
+      newest = @imports
+      for edit person in @people { person.reviews.retain(it => it.batch != newest) }
+      @imports -= 1
     }
   }
 
@@ -109,7 +134,7 @@ fn Model.apply(edit self, step: Step, who: Int, today: Int) {
   @queue = @queue.filter(other => @is_idle(other, today))
   while @queue.find_where(other => @can_lose(other)) is some(position) {
     first = @queue.remove(position)
-    @people[first] = Record { retired_on: today, review_days: @people[first].review_days }
+    @people[first] = Record { retired_on: today, reviews: @people[first].reviews }
     for edit person in @people { person.fresh_until = none }
   }
 }
@@ -132,7 +157,7 @@ fn Model.facts(self, today: Int) -> List<Text> {
 fn Model.word_for(self, who: Int, today: Int) -> Text? {
   person = @people[who]
   if @queue.has(who) { return "retiring" }
-  if person.has_new_review { return "may_return" }
+  if person.has_new_review() { return "may_return" }
   if person.retired_on is not none { return "emeritus" }
   if @is_idle(who, today) { return "idle" }
   if person.seated_on is not none { return "active" }
@@ -154,8 +179,20 @@ fn facts_in(module: Roster) -> List<Text> {
   facts.sorted()
 }
 
-fn send(step: Step, lead: Actor, person: Actor, module_id: Str, number: Int) {
+// A module on the server, and the ids of its imports that haven't been undone.
+data Target { id: Text, name: Text, import_ids: List<Text> = [] }
+
+fn send(step: Step, lead: Actor, actors: [Actor], who: Int, edit target: Target, number: Int) {
+  (person, module_id) = (actors[who], copy target.id)
   match step {
+    :import_reviews(age) => {
+      rows =
+        in_file(who).map(it => "{names[it]}@example.com,{target.name},{days_ago(age)},#{number},")
+      if lead.import_file(csv_file(rows + rows)).new > 0 {
+        target.import_ids.push(copy lead.past_imports()[0].id)
+      }
+    }
+    :undo_import => lead.client.send(Server.imports.undo(target.import_ids.pop() else ""))
     :list_veteran => lead.list_veterans(module_id, [person])
     :appoint => lead.appoint(module_id, person)
     :remove => lead.remove(module_id, person)
@@ -184,7 +221,9 @@ table step_for(roll: Int, amount: Int) -> Step {
   16      | _ => :set_minimum(amount + 1)
   17..=19 | _ => :set_disabled(amount == 0)
   20      | 0 => :set_archived(true)
-  _       | _ => :set_archived(false)
+  20..=22 | _ => :set_archived(false)
+  23..=24 | _ => :import_reviews(amount * 4)
+  _       | _ => :undo_import
 }
 
 test "the server agrees with a plain model of the rules" with scenarios {
@@ -193,20 +232,22 @@ test "the server agrees with a plain model of the rules" with scenarios {
   play(() => {
     lead = the_lead()
     var actors = names.map(name => contributor(name))
-    ids = ["parser", "lexer"].map(
-      name => lead.add_module(name, minimum: 2, window_days: first_window)
-    )
-    var models = ids.map(_ => Model { people: names.map(_ => Record {}) })
+    var targets = ["parser", "lexer"].map(name => Target {
+      id: lead.add_module(name, minimum: 2, window_days: first_window),
+      name,
+    })
+
+    var models = targets.map(_ => Model { people: names.map(_ => Record {}) })
 
     // The story takes 28 days, since a sign-in lasts for 30.
-    for number in 0..504 {
-      // A day passes every 18 steps. The second between the others orders the waiting retirements.
-      today = number / 18
-      wait(if number > 0 and number % 18 == 0 { 24h } else { 1s })
-      (step, who, which) = (step_for(dice.below(23), dice.below(3)), dice.below(4), dice.below(2))
+    for number in 0..588 {
+      // A day passes every 21 steps. The second between the others orders the waiting retirements.
+      today = number / 21
+      wait(if number > 0 and number % 21 == 0 { 24h } else { 1s })
+      (step, who, which) = (step_for(dice.below(27), dice.below(3)), dice.below(4), dice.below(2))
 
       is_allowed = models[which].allows(step, who, today)
-      expect is_allowed != (send(step, lead, actors[who], ids[which], number) fails _)
+      expect is_allowed != (send(step, lead, actors, who, edit targets[which], number) fails _)
 
       // Disabling an account signs it out.
       if step is :set_disabled(false) and models[which].closed.has(who) {
@@ -215,7 +256,7 @@ test "the server agrees with a plain model of the rules" with scenarios {
 
       for i, edit model in models {
         if is_allowed and (i == which or step is :set_disabled(_)) { model.apply(step, who, today) }
-        expect facts_in(lead.client.send(Server.roster.one(ids[i]))) == model.facts(today)
+        expect facts_in(lead.client.send(Server.roster.one(targets[i].id))) == model.facts(today)
       }
     }
   })
