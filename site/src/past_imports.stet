@@ -10,7 +10,7 @@ pub view PastImports(past: List<PastImport>) {
     column("at", "When", sortable: false),
     column("lead", "Imported by", sortable: false),
     column("remaining", "Reviews left", sortable: false),
-    data_table.actions_column("Actions"),
+    data_table.actions_column("Actions", width: 88),
   ]
   live table = data_table.table(past, it => it.id, @columns)
 
