@@ -2,7 +2,7 @@
 import time
 import unicode
 import server/members { Members }
-import ./repeats { KnownReviews }
+import ./repeats
 import ./review_file { Row }
 import ./spelling
 import ./state { Link, Review, State, Subject }
@@ -15,34 +15,24 @@ pub data Skip { name: Text, reason: SkipReason, rows: Int }
 pub data BadRow { key line: Int, reason: Text }
 
 // Each list is in the file's order.
-pub data Judgment {
-  new: List<Review> = [],
-  repeats: Int = 0,
-  skips: List<Skip> = [],
-  bad: List<BadRow> = [],
-}
+pub data Judgment { new: List<Review>, repeats: Int, skips: List<Skip>, bad: List<BadRow> }
 
 pub fn judge(db: State, accounts: Members, rows: [Row], now: Moment) -> Judgment {
   module_ids = Map.of(
     db.modules.all().to_list(),
     ((id, module)) => (spelling.key(module.settings.name), copy id),
   )
-  var known = KnownReviews(db.reviews.all().values())
-  var judgment = Judgment {}, skips = Map<(SkipReason, Text), Skip>()
+  var reviews = List<Review>(), bad = List<BadRow>(), skips = Map<(SkipReason, Text), Skip>()
   for row in rows {
     match reading_of(db, accounts, module_ids, row, now) {
       :skipped(reason) => count_skip(edit skips, row, reason)
-      :bad(reason) => judgment.bad.push(BadRow { line: row.line, reason })
-      :review(review) if known.has(review) => judgment.repeats += 1
-      :review(review) => {
-        known.add(review)
-        judgment.new.push(review)
-      }
+      :bad(reason) => bad.push(BadRow { line: row.line, reason })
+      :review(review) => reviews.push(review)
     }
   }
 
-  judgment.skips = skips.values()
-  judgment
+  new = repeats.new_among(reviews, db.reviews)
+  Judgment { new, repeats: reviews.size - new.size, skips: skips.values(), bad }
 }
 
 // What a row is by itself, before it's compared with other reviews.

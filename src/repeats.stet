@@ -1,7 +1,7 @@
 // Telling whether a review is already there, without comparing it with each of the others.
 import time { Date }
 import ./spelling
-import ./state { Review }
+import ./state { Review, Reviews }
 
 // Two changes can share a title, so links tell reviews apart wherever both have one.
 pub spec fn are_same(a: Review, b: Review) -> Bool {
@@ -15,6 +15,19 @@ pub spec fn are_same(a: Review, b: Review) -> Bool {
     }
 }
 
+// Leaves out each review that's the same as a saved one, or as an earlier one that was kept.
+pub fn new_among(reviews: [Review], saved: Reviews) -> List<Review> {
+  var known = KnownReviews(saved, Set.of(reviews.map(review => review.done_on)))
+  var kept = List<Review>()
+  for review in reviews {
+    if known.has(review) { continue }
+    known.add(review)
+    kept.push(review)
+  }
+
+  kept
+}
+
 // A review's module, reviewer and day, and then its link or its subject's key.
 type Mark = (Text, Text, Date, Text)
 
@@ -23,19 +36,23 @@ fn mark(review: Review, text: Str) -> Mark {
 }
 
 // The reviews that another could repeat.
-pub type KnownReviews {
+type KnownReviews {
   links: Set<Mark> = Set(),
   subjects: Set<Mark> = Set(),
   unlinked_subjects: Set<Mark> = Set(),
 }
 
-pub fn KnownReviews.new(reviews: [Review]) -> KnownReviews {
+// Starts with the saved reviews of just these days, so that the rest of the log costs nothing.
+fn KnownReviews.new(saved: Reviews, days: Set<Date>) -> KnownReviews {
   var known = KnownReviews {}
-  for review in reviews { known.add(review) }
+  for day in days {
+    for review in saved.all_with_key(it => it.day, day).values() { known.add(review) }
+  }
+
   known
 }
 
-pub fn KnownReviews.add(edit self, review: Review) {
+fn KnownReviews.add(edit self, review: Review) {
   subject = mark(review, spelling.key(review.subject))
   _ = @subjects.add(subject)
   if review.link is some(link) {
@@ -45,7 +62,7 @@ pub fn KnownReviews.add(edit self, review: Review) {
   }
 }
 
-pub fn KnownReviews.has(self, review: Review) -> Bool {
+fn KnownReviews.has(self, review: Review) -> Bool {
   subject = mark(review, spelling.key(review.subject))
   link = review.link else return @subjects.has(subject)
   @links.has(mark(review, link)) or @unlinked_subjects.has(subject)
