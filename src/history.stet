@@ -41,7 +41,8 @@ fn entry(db: State, id: Str, event: Event) -> Entry {
     :minimum_set(minimum) => "{actor} set the minimum to {minimum}."
     :window_set(days) => "{actor} set the review window to {days} days."
     :imported(count) => "{actor} imported {count.with_noun("review", "reviews")}."
-    :import_undone(count) => "{actor} undid an import, which deleted {count.with_noun("review", "reviews")}."
+    :import_undone(count) =>
+      "{actor} undid an import, which deleted {count.with_noun("review", "reviews")}."
     :moved(person_id, move) => describe(move, actor, name_of(db, person_id))
   }
 

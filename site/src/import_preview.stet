@@ -10,7 +10,9 @@ pub view PreviewDetails(preview: Preview) {
   <dl class="stats">
     <div><dt>"New"</dt><dd>{counts.new.with_commas()}</dd></div>
     <div><dt>"Repeats"</dt><dd>{counts.repeats.with_commas()}</dd></div>
-    <div><dt>"Skipped"</dt><dd class.warning={counts.skipped > 0}>{counts.skipped.with_commas()}</dd></div>
+    <div>
+      <dt>"Skipped"</dt><dd class.warning={counts.skipped > 0}>{counts.skipped.with_commas()}</dd>
+    </div>
     <div><dt>"Bad"</dt><dd class.danger={counts.bad > 0}>{counts.bad.with_commas()}</dd></div>
   </dl>
   if counts.bad > 0 { <BadRows first={preview.first_bad} total={counts.bad}/> }
@@ -24,7 +26,9 @@ view BadRows(first: [BadRow], total: Int) {
   <div class="bad-rows stack">
     <p class="alert danger" role="alert">
       "One bad row stops the whole import. Mend the file, and preview it again."
-      if total > first.size { " These are the first {first.size} of {total.with_commas()}." }
+      if total > first.size {
+        " These are the first {first.size} of {total.with_commas()}."
+      }
     </p>
     <ul>
       for row in first { <li><b>"Line {row.line}:"</b>" {row.reason}"</li> }
@@ -63,6 +67,7 @@ view SkippedRows(skips: [Skip]) {
     reason: in_words(skip.reason),
     rows: skip.rows,
   })
+
   live columns = [
     column("name", "Reviewer or module", cell_class: "wrap"),
     column("reason", "Why", cell_class: "wrap"),

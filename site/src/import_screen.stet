@@ -47,7 +47,8 @@ view Importer() {
 
     [file] = files else return refuse("Choose one file at a time.")
     if Files.size(file) > max_bytes { return refuse(too_many_bytes) }
-    text = await Files.read_text(file) else return refuse("That file couldn't be read as UTF-8 text.")
+    text =
+      await Files.read_text(file) else return refuse("That file couldn't be read as UTF-8 text.")
     await show_preview("Preview of {Files.name(file)}", text)
   }
 
@@ -91,7 +92,9 @@ view Importer() {
           </FileButton>
           <small>"or drop one here"</small>
         </DropZone>
-        <label>"Or paste it" <textarea value={edit @pasted} spellcheck="false" required></textarea></label>
+        <label>
+          "Or paste it" <textarea value={edit @pasted} spellcheck="false" required></textarea>
+        </label>
         if not @problem.is_empty() { <p class="alert danger" role="alert">{@problem}</p> }
         <footer><button class="primary">"Preview"</button></footer>
       </form>
@@ -117,10 +120,16 @@ view FileGuide() {
     <h2>"What the file looks like"</h2>
     <pre tabindex="0">{example}</pre>
     <ul>
-      <li><code>"reviewer"</code>" is the email address of an account, or of someone you've invited."</li>
+      <li>
+        <code>"reviewer"</code>" is the email address of an account, or of someone you've invited."
+      </li>
       <li><code>"module"</code>" is a module's name."</li>
-      <li><code>"day"</code>" is a date, or a time with its zone, which counts for its day in UTC."</li>
-      <li><code>"subject"</code>" says what was reviewed, and "<code>"link"</code>" is optional."</li>
+      <li>
+        <code>"day"</code>" is a date, or a time with its zone, which counts for its day in UTC."
+      </li>
+      <li>
+        <code>"subject"</code>" says what was reviewed, and "<code>"link"</code>" is optional."
+      </li>
     </ul>
     <small class="muted">
       "The columns can be in any order, and others are ignored. It has to be UTF-8, with up to {max_rows.with_commas()} rows and {max_bytes.with_commas()} bytes."

@@ -42,7 +42,12 @@ view UndoButton(record: PastImport) {
 
     reviews = record.remaining.with_noun("remaining review", "remaining reviews")
     detail = "This deletes its {reviews}. It reverses no return, and restarts no retirement."
-    if await dialog.confirm("{@label}?", detail: detail, accept: "Undo the import", is_destructive: true) {
+    if await dialog.confirm(
+      "{@label}?",
+      detail: detail,
+      accept: "Undo the import",
+      is_destructive: true,
+    ) {
       await Server.imports.undo(record.id)
       toasts.show("The import is undone.", kind: :success)
     }
