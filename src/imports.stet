@@ -6,9 +6,10 @@ import server/backend { Now, Request, Staff, Tx }
 import ./account { name_of }
 import ./history
 import ./judging { BadRow, Judgment, Skip }
+import ./repeats
 import ./retirement
 import ./review_file
-import ./state { database, Import, PlaceKey, Review, State }
+import ./state { database, Import, PlaceKey, Review, Reviews, State }
 
 // How many of a file's rows are of each kind.
 pub data Counts { new: Int, repeats: Int, skipped: Int, bad: Int }
@@ -53,6 +54,10 @@ fn preview_of(db: State, judgment: Judgment) -> Preview {
 
 // Judges the rows afresh, since much may have changed after the preview.
 export mutation save(_lead: Staff, edit db: State, edit tx: Tx, file: Text) -> Counts {
+  claim if succeeds { only_adds_new(old db.reviews, db.reviews) }
+  claim if succeeds and result.new == 0 { identical(db, old db) }
+  claim if succeeds { result.bad == 0 }
+
   judgment = judging.judge(db, tx.members, review_file.rows_of(file), tx.now)
   if judgment.bad.first() is some(bad) {
     fail calls.invalid("Nothing was imported, because of line {bad.line}. {bad.reason}")
@@ -71,10 +76,48 @@ export mutation save(_lead: Staff, edit db: State, edit tx: Tx, file: Text) -> C
   counts_of(judgment)
 }
 
+// No saved review is touched, and none that's added is the same as any other.
+spec fn only_adds_new(before: Reviews, after: Reviews) -> Bool {
+  every id: Text {
+    if before.row(id) is not none {
+      after.row(id) == before.row(id)
+    } else if after.row(id) is some(added) {
+      every other_id: Text {
+        if other_id != id and after.row(other_id) is some(other) {
+          not repeats.are_same(other, added)
+        }
+      }
+    }
+  }
+}
+
+spec fn is_copy(added: Review, review: Review, import_id: Text) -> Bool {
+  added == Review { ..review, is_relied_on: added.is_relied_on, import_id }
+}
+
 fn add_reviews(edit db: State, edit tx: Tx, import_id: Text, reviews: [Review]) {
+  proved require repeats.are_new(reviews, db.reviews)
+  claim identical(db, State { ..old db, reviews: db.reviews })
+  claim only_adds_new(old db.reviews, db.reviews)
+  claim every id: Text {
+    if old db.reviews.row(id) is none and db.reviews.row(id) is some(added) {
+      any review in reviews { is_copy(added, review, import_id) }
+    }
+  }
+
+  spec start = db
+
   // As if they were logged one by one, only the first that calls off a retirement is relied on.
   var called_off = Set<PlaceKey>()
-  for review in reviews {
+  for done, review in reviews {
+    invariant identical(db, State { ..start, reviews: db.reviews })
+    invariant only_adds_new(start.reviews, db.reviews)
+    invariant every id: Text {
+      if start.reviews.row(id) is none and db.reviews.row(id) is some(added) {
+        any it in reviews[..done] { is_copy(added, it, import_id) }
+      }
+    }
+
     is_relied_on = retirement.is_called_off_by(db, review, tx.now)
       and called_off.add((review.module_id, review.reviewer_id))
     db.reviews.insert(tx.new_id(), Review { ..review, is_relied_on, import_id })
@@ -106,16 +149,42 @@ export query list(_lead: Staff, db: State) -> List<PastImport> {
 
 // An import only ever loses reviews, so its id is enough to say what the lead agreed to delete.
 export mutation undo(_lead: Staff, edit db: State, edit tx: Tx, id: Text) {
+  claim identical(db.places, old db.places)
+  claim if succeeds {
+    old db.imports.row(id)?.is_undone == false and db.imports.row(id)?.is_undone == true
+  }
+
+  claim every review_id: Text {
+    was = old db.reviews.row(review_id)
+    if succeeds {
+      db.reviews.row(review_id) == if was?.import_id == id { none } else { was }
+    }
+  }
+
   record = db.imports.get(id) else fail calls.not_found("There's no such import.")
   if record.is_undone { fail calls.invalid("That import has already been undone.") }
 
   db.imports.put(id, Import { ..record, is_undone: true })
   counts = judging.count_by_module(db.reviews.all_with_key(it => it.import_id, id).values())
-  for review_id in db.reviews.all_with_key(it => it.import_id, id).keys() {
-    db.reviews.remove(review_id)
-  }
-
+  remove_reviews(edit db.reviews, id)
   for module_id, count in counts {
     history.record(edit db, edit tx, module_id, :import_undone(count))
+  }
+}
+
+fn remove_reviews(edit saved: Reviews, import_id: Text) {
+  claim every id: Text {
+    was = old saved.row(id)
+    saved.row(id) == if was?.import_id == import_id { none } else { was }
+  }
+
+  spec start = saved
+  ids = saved.all_with_key(it => it.import_id, import_id).keys()
+  for done, id in ids {
+    invariant every it: Text {
+      saved.row(it) == if ids[..done].has(it) { none } else { start.row(it) }
+    }
+
+    saved.remove(id)
   }
 }

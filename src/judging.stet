@@ -17,7 +17,17 @@ pub data BadRow { key line: Int, reason: Text }
 // Each list is in the file's order.
 pub data Judgment { new: List<Review>, repeats: Int, skips: List<Skip>, bad: List<BadRow> }
 
+pub spec fn may_be_logged(db: State, review: Review, now: Moment) -> Bool {
+  db.modules.row(review.module_id)?.is_archived == false
+    and db.closed_accounts.row(review.reviewer_id) is none
+    and review.done_on <= time.date(now)
+    and review.logged_at == now
+}
+
 pub fn judge(db: State, accounts: Members, rows: [Row], now: Moment) -> Judgment {
+  claim repeats.are_new(result.new, db.reviews)
+  claim every review in result.new { may_be_logged(db, review, now) }
+
   module_ids = Map.of(
     db.modules.all().to_list(),
     ((id, module)) => (spelling.key(module.settings.name), copy id),
@@ -45,6 +55,8 @@ fn reading_of(
   row: Row,
   now: Moment,
 ) -> Reading {
+  claim if result is :review(review) { may_be_logged(db, review, now) }
+
   reviewer_id = accounts.by_name(row.reviewer)?.id else return :skipped(:unknown_reviewer)
   if db.closed_accounts.has(reviewer_id) { return :skipped(:closed_reviewer) }
   module_id = module_ids.get(spelling.key(row.module)) else return :skipped(:unknown_module)

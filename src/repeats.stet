@@ -15,11 +15,37 @@ pub spec fn are_same(a: Review, b: Review) -> Bool {
     }
 }
 
+pub spec fn is_saved(saved: Reviews, review: Review) -> Bool {
+  any id: Text { saved.row(id) is some(other) and are_same(other, review) }
+}
+
+// None of these is the same as a saved review, or as another of them.
+pub spec fn are_new(reviews: [Review], saved: Reviews) -> Bool {
+  every i, review in reviews {
+    not is_saved(saved, review) and every j in 0..i { not are_same(reviews[j], review) }
+  }
+}
+
 // Leaves out each review that's the same as a saved one, or as an earlier one that was kept.
 pub fn new_among(reviews: [Review], saved: Reviews) -> List<Review> {
+  claim are_new(result, saved)
+  claim every review in result { reviews.has(review) }
+
+  // Nothing is left out unless it would be there twice.
+  claim every review in reviews {
+    is_saved(saved, review) or any other in result { are_same(other, review) }
+  }
+
   var known = KnownReviews(saved, Set.of(reviews.map(review => review.done_on)))
   var kept = List<Review>()
-  for review in reviews {
+  for done, review in reviews {
+    invariant are_new(kept, saved)
+    invariant every other in kept { reviews.has(other) }
+    invariant every earlier in reviews[..done] { known.covers(earlier) }
+    invariant every it in reviews {
+      known.covers(it) == (is_saved(saved, it) or any other in kept { are_same(other, it) })
+    }
+
     if known.has(review) { continue }
     known.add(review)
     kept.push(review)
@@ -42,17 +68,67 @@ type KnownReviews {
   unlinked_subjects: Set<Mark> = Set(),
 }
 
+// What `has` answers. A proof can use this without knowing that a call returns.
+spec fn KnownReviews.covers(self, review: Review) -> Bool {
+  subject = (review.module_id, review.reviewer_id, review.done_on, spelling.key(review.subject))
+  link = review.link else return @subjects.has(subject)
+  @links.has((subject.0, subject.1, subject.2, link)) or @unlinked_subjects.has(subject)
+}
+
 // Starts with the saved reviews of just these days, so that the rest of the log costs nothing.
 fn KnownReviews.new(saved: Reviews, days: Set<Date>) -> KnownReviews {
+  claim every review: Review {
+    result.covers(review) == (days.has(review.done_on) and is_saved(saved, review))
+  }
+
   var known = KnownReviews {}
   for day in days {
-    for review in saved.all_with_key(it => it.day, day).values() { known.add(review) }
+    invariant every review: Review {
+      is_done = days.has(review.done_on) and not _rest.has(review.done_on)
+      known.covers(review) == (is_done and is_saved(saved, review))
+    }
+
+    that_day = saved.all_with_key(it => it.day, day).values()
+    prove every other in that_day {
+      other.done_on == day and any id: Text { saved.row(id) == other }
+    }
+
+    prove every id: Text {
+      if saved.row(id) is some(other) and other.done_on == day { that_day.has(other) }
+    }
+
+    prove every review: Review {
+      (any other in that_day { are_same(other, review) })
+        == (review.done_on == day and is_saved(saved, review))
+    }
+
+    known.add_all(that_day)
   }
 
   known
 }
 
+fn KnownReviews.add_all(edit self, reviews: [Review]) {
+  claim every other: Review {
+    @covers(other)
+      == ((old self).covers(other) or any review in reviews { are_same(review, other) })
+  }
+
+  spec start = self
+  for done, review in reviews {
+    invariant every other: Review {
+      @covers(other) == (start.covers(other) or any it in reviews[..done] { are_same(it, other) })
+    }
+
+    @add(review)
+  }
+}
+
 fn KnownReviews.add(edit self, review: Review) {
+  claim every other: Review {
+    @covers(other) == ((old self).covers(other) or are_same(review, other))
+  }
+
   subject = mark(review, spelling.key(review.subject))
   _ = @subjects.add(subject)
   if review.link is some(link) {
@@ -63,6 +139,8 @@ fn KnownReviews.add(edit self, review: Review) {
 }
 
 fn KnownReviews.has(self, review: Review) -> Bool {
+  claim result == @covers(review)
+
   subject = mark(review, spelling.key(review.subject))
   link = review.link else return @subjects.has(subject)
   @links.has(mark(review, link)) or @unlinked_subjects.has(subject)

@@ -8,6 +8,7 @@ import server/backend { Tx, User }
 import ./access
 import ./account { name_of }
 import ./activity
+import ./repeats
 import ./retirement
 import ./spelling
 import ./state { Link, Review, State, Subject }
@@ -52,8 +53,9 @@ export mutation log(edit db: State, edit tx: Tx, entry: NewReview) {
   retirement.settle(edit db, edit tx, module_id)
 }
 
-// Two changes can share a title, so links tell reviews apart wherever both have one.
 fn check_not_logged(db: State, review: Review) {
+  claim fails == repeats.is_saved(db.reviews, review)
+
   refusal = "You've already logged that review for that day."
   subject = spelling.key(review.subject)
   for other in activity.reviews_by(db.reviews, review.module_id, review.reviewer_id) {
