@@ -41,7 +41,7 @@ test "a row is skipped for its reviewer, or else its module, before it can be ba
     (_, old_module) = (lead.add_module("parser"), lead.add_module("old"))
     lead.disable(bo)
     lead.client.send(Server.modules.set_archived(old_module, true))
-    preview = lead.preview("""
+    file = """
       reviewer,module,day,subject
       dependabot[bot],parser,2027-02-20,
       dependabot[bot],wasm,2027-02-20,Bump
@@ -49,12 +49,14 @@ test "a row is skipped for its reviewer, or else its module, before it can be ba
       cy@example.com,wasm,2027-02-20,Tidy
       cy@example.com,old,2027-02-20,Tidy
       cy@example.com,parser,2027-02-20,Tidy
-      """)
+      """
+    preview = lead.preview(file)
     expect preview.counts == Counts { new: 1, repeats: 0, skipped: 5, bad: 0 }
     expect preview.skips.map(it => "{it.name} {it.reason.name} {it.rows}") == [
       "dependabot[bot] unknown_reviewer 2", "bo@example.com closed_reviewer 1",
       "wasm unknown_module 1", "old archived_module 1",
     ]
+    expect lead.import_file(file) == preview.counts and lead.logged().size == 1
   })
 }
 
