@@ -57,7 +57,11 @@ There are none.
 
 ### Importing reviews
 - A file is UTF-8 CSV of up to 5,000 rows and 1,000,000 bytes. Its header names `reviewer`, `module`, `day`, `subject` and optionally `link`, in any order and case. Other columns, spaces around a cell and blank lines are ignored.
+- A row of only commas and spaces is a blank line. A file is refused as not CSV if a row has more or fewer cells than the header, or a quote is out of place. It's also refused if it names one of the five columns twice.
+- A time counts only for its day in UTC. It may be in ISO 8601, or end as in `09:00:00 +0100` or `09:00:00 UTC`. One with no zone is unreadable.
 - The rows are judged in order. One is skipped if its reviewer is unknown or closed, or else its module is unknown or archived. Otherwise it's bad if its day is unreadable or hasn't come, or the form would refuse its subject or link. Otherwise it's a repeat if it's the same as a saved review or an earlier new row. The rest are new.
+- A withdrawn invitation's address is unknown. Inviting it again makes a new account, for which the same rows are new.
+- A preview counts the spellings of one address or module together, and lists those with as many rows in the file's order. A bad row's line is the one that it starts on, counting the header and blank lines.
 - A preview saves nothing. Saving judges the rows afresh. One bad row stops it, and with no new row it records nothing.
-- An imported review is its reviewer's like any other, logged when it's imported, in the file's order. Each module's history gets one line for the import.
-- Any lead may undo an import, once. That deletes its remaining reviews, even in an archived module, and each of those modules' histories says so. It reverses no return and restarts no retirement.
+- An imported review is its reviewer's like any other, logged when it's imported, in the file's order. Each module's history gets one line for the import. Of the rows that could call off a retirement, the first one does, so only that one needs a lead to delete it.
+- Any lead may undo an import, once. That deletes its remaining reviews, even in an archived module, and each of those modules' histories says so. It reverses no return and restarts no retirement. An undone import stays in the list.

@@ -1,6 +1,6 @@
 # Emeritus
 
-A roster for a software library's maintainers. Contributors log the reviews that they do in each module. The app shows who has gone idle where, and ranks possible successors. A lead appoints them, and moves idle maintainers to emeritus status, which they can trade back after a new review. A retirement that would leave a module short waits as a vacancy, and a closed account never hides one. [NOTES.md](NOTES.md) has the rules.
+A roster for a software library's maintainers. Contributors log the reviews that they do in each module, or a lead imports them from the code host. The app shows who has gone idle where, and ranks possible successors. A lead appoints them, and moves idle maintainers to emeritus status, which they can trade back after a new review. A retirement that would leave a module short waits as a vacancy, and a closed account never hides one. [NOTES.md](NOTES.md) has the rules.
 
 ## Starting it
 It's written in Stet, and needs Node 22.15 or later.
@@ -10,6 +10,16 @@ It's written in Stet, and needs Node 22.15 or later.
 Open http://127.0.0.1:8081, and sign in with those as the project's lead. Add a module, invite its maintainers under Accounts, and list them on the module's screen. Anyone else can join as a contributor. Mail, including the code for joining, is printed in the terminal. The server also starts with no settings, but then has no lead.
 
 To check a change, run `stet prove --thorough`, and then `stet test --thorough --scripts`.
+
+## Importing reviews
+On the Reviews screen, a lead presses "Import reviews", and picks or pastes a CSV file of up to 5,000 rows and 1,000,000 bytes:
+
+    reviewer,module,day,subject,link
+    ann@example.com,parser,2026-12-21,Tidy up,https://example.com/1
+
+The preview says what's new, and whose rows would be skipped. Invite those people, and load the file again. Files may overlap, since a review that's already there isn't added twice.
+
+**A deleted review comes back if it's imported again,** so take a false one out of the export too. Any lead can undo an import from the same screen. A review belongs to the import that added it, so undoing that one deletes it even if a later file had it too. Import the later file again to bring it back.
 
 ## What's proved, and what's only tested
 **Proved for every mutation,** and checked again at each save:
@@ -21,13 +31,16 @@ To check a change, run `stet prove --thorough`, and then `stet test --thorough -
 - A retirement and a review each have the time that they were saved. A review is never edited, except to mark it as relied on.
 - Only a lead changes a module, appoints or removes a maintainer, starts a retirement, sets someone else's name, or marks an account as closed or open.
 - Nobody takes a name that someone else goes by, other than one from a withdrawn invitation.
-- Nobody logs a review in another's name, or for a day that hasn't come. Only a lead deletes another's review, or one that's marked as relied on.
+- Nobody logs a review for a day that hasn't come. One in another's name is only ever added by a lead's import, and is saved with that import, which always has the lead who made it. Only a lead deletes another's review, or one that's marked as relied on.
+- Only a lead undoes an import, and it stays undone. That deletes all of its remaining reviews, and no others.
 - The history is never rewritten. An archived module takes no new reviews, and its places stay as they are, though its reviews can still be deleted.
 
 **Proved for the functions that decide:**
 - A maintainer is idle exactly when the module's window holds neither their start there nor a review of theirs in that very module.
 - A ranking has each of the module's recent reviewers once, apart from those with a place there or a closed account, and it has nobody else.
 - It counts each recent review in that module once, and no other review. More reviews come first, then the later review, and then the review with the lowest id. So another module's reviews can't even break a tie.
+- An import changes no saved review, and adds none that's the same as a saved one or as another that it adds. Saves take effect one at a time, so that covers two leads who save one file at once. The form refuses a repeat by that same rule, and a row is only called a repeat if it is one.
+- An import that reports no new rows has changed nothing. An undo changes nobody's place, and can't be done twice.
 
 **Proved for what's sent to the page:**
 - A module's vacancies are its minimum, less its maintainers whose accounts are open and who aren't waiting to retire. So one with too few open accounts always shows a vacancy, and each waiting retirement is one more. It's marked as vacant just when it has any. An archived module has none, and the overview has every other module.
@@ -38,21 +51,24 @@ To check a change, run `stet prove --thorough`, and then `stet test --thorough -
 - That an allowed change does go through, and saves what was asked for. That includes closing an account that a module needs, and removing a closed account's place or a fresh appointment.
 - The order in which waiting retirements go through, and that a recent review or a longer window calls one off.
 - Which reviews get marked as relied on, that disabling an account or withdrawing its invitation marks it as closed, and that a review that's logged earlier gets a lower id.
-- Which spellings count as the same name, and that a module's name or a review isn't repeated, whether by its link or its subject.
+- Which spellings count as the same name or subject, and that a module's name isn't repeated.
+- How a file is read, which account and module a row finds, which rows are skipped or bad, and that a bad one stops the import. Also that every new row is saved, in the file's order, and the counts in a preview, a report and the list of imports.
+- That a listed review names whoever imported it, and that a crash leaves an import or an undo whole or not there at all.
 - What the history says, including that it has every appointment and retirement in order, and the mail.
-- That visitors see nothing, and that only leads see email addresses, invite people and give roles.
+- That visitors see nothing, and that only leads see email addresses, preview and list imports, invite people and give roles.
 - The names in a roster or a ranking, a maintainer's last review, count of reviews and days left, and the date shown for a retirement.
 - The weekly bars, a module's counts of active maintainers and of open accounts, whether it's "at risk" or "covered", the order of lists other than a ranking and that they repeat nothing, and that a person's page misses none of their ranks.
 - Everything that the page draws from what it's sent.
 
-The tests include two people acting at once, stale screens, lost replies, crashes, and random stories that are compared with a plain model.
+The tests include two people acting at once, stale screens, lost replies, crashes, and random stories that are compared with a plain model. test/largest_import.py runs files of the largest size through the built server, beside 20,000 saved reviews.
 
 **Where the proofs stop.** They take Stet's store and sign-in on trust, and say nothing of a call that panics. They cover the changes that this release makes, and not rows that another release saved. In particular, that each waiting retirement is a vacancy assumes that none was left waiting that could have gone through. Each start lets any such through, though only a test shows that it does.
 
 ## Where things are
-- src/state.stet has the saved data and lists its rules, and src/rules.stet spells out those about places. src/access.stet says who may do what. No table is private, since everyone with an account may read them all.
+- src/state.stet has the saved data and lists its rules, and src/rules.stet spells out those about places. src/access.stet says who may do what. No table is private, since none has anything that a contributor mustn't know. An import's file isn't kept.
 - src/activity.stet, ranking.stet, retirement.stet and returning.stet are the heart of it.
-- site/src/ is the page, with a file for each screen. It uses Stet's look, data tables, dialogs, toasts, menus, tooltips and combobox. It has no tabs, since a lead needs to see maintainers and successors together. A module's few people are lists and not data tables, since their order is fixed.
+- src/imports.stet previews, saves and undoes an import. review_file.stet reads its file, judging.stet decides what each row is, and repeats.stet has the rule for when two reviews are the same.
+- site/src/ is the page, with a file for each screen. It uses Stet's look, data tables, dialogs, toasts, menus, tooltips and combobox, and the drop zone and file button from uploads. It leaves the upload queue, since a picked file is sent as text, just like a pasted one, and the code view, since the example file is three plain lines. It has no tabs, since a lead needs to see maintainers and successors together. A module's few people are lists and not data tables, since their order is fixed.
 - src/sample.tests builds a lifelike project for scenes and screenshots.
 
 ## Putting it online
@@ -62,5 +78,6 @@ For a hosting service, run `stet release --verify --target x86_64-linux-gnu` and
 - HOST=0.0.0.0 serves other machines, and PORT is 8080 by default. HOSTS lists the names that people call it by, separated by commas, such as notes.example.com or a router's nas.lan or nas.fritz.box. The server refuses any other, apart from an address or a local name such as localhost.
 - STET_BEHIND_PROXY=https says that a proxy in front of it handles TLS. With no proxy, as on a local network, set it to `none`. Passwords and cookies then travel unencrypted.
 - DATA is the folder that it saves in, which has to be on a disk that lasts. After the first start, set DATA_THERE=1, so that it won't start empty if that disk is missing. Back it up with `out/backup --from FOLDER --to NEW_FOLDER`, and never with cp.
+- A proxy has to let through requests of up to 7 MB under /_calls/imports, for the largest files.
 - ADMIN_EMAIL and ADMIN_PASSWORD add a lead. Leads can demote or disable each other. Use an address that's yours, since its mail can reset the password. If no lead can sign in, a new address adds another, who starts as "Project lead", with a number if that name is taken.
 - SMTP is the mail relay's HOST:PORT, and SMTP_LOGIN is user:password@HOST if it needs a login. MAIL_FROM is the sender's address, and SITE_URL is where a mail's links lead.

@@ -127,8 +127,8 @@ pub EventIndexes is store.Indexes<Text, Event> {
 // Why someone can no longer sign in.
 pub type Closure = disabled | withdrawn
 
-// Everyone who is signed in may see all of these rows. Email addresses, which only leads may see,
-// are kept apart from them by server/members.
+// None of these rows is a secret from anyone who is signed in. Email addresses, which only leads
+// may see, are kept apart from them by server/members.
 pub type State {
   pub names: store.Table<Text, UserName> = store.Table(),  // by person id
   pub closed_accounts: store.Table<Text, Closure> = store.Table(),  // by person id
