@@ -68,7 +68,7 @@ The tests include two people acting at once, stale screens, lost replies, crashe
 - src/state.stet has the saved data and lists its rules, and src/rules.stet spells out those about places. src/access.stet says who may do what. No table is private, since none has anything that a contributor mustn't know. An import's file isn't kept.
 - src/activity.stet, ranking.stet, retirement.stet and returning.stet are the heart of it.
 - src/imports.stet previews, saves and undoes an import. review_file.stet reads its file, judging.stet decides what each row is, and repeats.stet has the rule for when two reviews are the same.
-- site/src/ is the page, with a file for each screen. It uses Stet's look, data tables, dialogs, toasts, menus, tooltips and combobox, and the drop zone and file button from uploads. It leaves the upload queue, since a picked file is sent as text, just like a pasted one, and the code view, since the example file is three plain lines. It has no tabs, since a lead needs to see maintainers and successors together. A module's few people are lists and not data tables, since their order is fixed.
+- site/src/ is the page, with a file for each screen. It uses Stet's look, data tables, dialogs, toasts, menus, tooltips, combobox and code view, and the drop zone and file button from uploads. It leaves the upload queue, since a picked file is sent as text, just like a pasted one. It has no tabs, since a lead needs to see maintainers and successors together. A module's few people are lists and not data tables, since their order is fixed.
 - src/sample.tests builds a lifelike project for scenes and screenshots.
 
 ## Putting it online

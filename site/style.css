@@ -165,7 +165,6 @@ aside h2 { display: flex; align-items: center; gap: 0.5rem }
 .import-preview .columns { --gap: 2rem; align-items: start }
 .import-preview > footer { justify-content: end }
 #import-step { outline: none; scroll-margin-top: 5rem }
-.file-guide pre { overflow-x: auto }
 
 /* Signing in */
 .welcome {

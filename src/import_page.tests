@@ -46,8 +46,8 @@ test "the screen's own example can be imported" {
   play(() => {
     (lead, _) = (first_day().lead, contributor("Bo"))
     tab = lead.client.open_tab("/reviews/import")
-    on_one_line = tab.texts(css(".file-guide pre"))[0]
-    paste(tab, on_one_line.replace(" ann@", "\nann@").replace(" bo@", "\nbo@"))
+    tab.click(css(".file-guide button"))
+    paste(tab, tab.copied() else panic("nothing was copied"))
     expect tab.texts(css(".stats dd")) == ["2", "0", "0", "0"]
   })
 }

@@ -1,6 +1,7 @@
 // Where a lead loads the code host's export.
 import icons { Icon }
 import uploads { DropZone, FileButton }
+import extra/code_view
 import ../../share/import_limits { max_bytes, max_rows, too_many_bytes }
 import ../../src/imports { Counts, Preview }
 import ./import_preview { PreviewDetails }
@@ -118,7 +119,7 @@ const example = """
 view FileGuide() {
   <div class="file-guide card stack">
     <h2>"What the file looks like"</h2>
-    <pre tabindex="0">{example}</pre>
+    <code_view.Code text={example} title="reviews.csv" line_numbers={false}/>
     <ul>
       <li>
         <code>"reviewer"</code>" is the email address of an account, or of someone you've invited."
