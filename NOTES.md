@@ -1,22 +1,23 @@
 # Notes
 
 ## Open questions
-There are none.
+- **What should stepping down do when the module can't spare that maintainer?** The ticket says that they become emeritus as of today, but makes no exception to rules 1 and 2. Those outrank it, so for now they wait like any blocked retirement: the module shows a vacancy, and they become emeritus once it can spare them. It could be refused instead, but then no lead would see that a successor is needed.
+- **May someone take back a step-down that's waiting?** For now nobody can, since the ticket's only way back is from the title, after a new review.
 
 ## Rules that always hold
 ### Who may see and do what
 - A **visitor** sees nothing of the project, and can only join or sign in.
 - A **contributor** is anyone with an account. They see all the modules, maintainers, rankings, reviews and history. They log and delete their own reviews.
-- A **maintainer** is a contributor with a place in a module. An **emeritus** maintainer has been retired from one, and may trade the title back.
+- A **maintainer** is a contributor with a place in a module. An **emeritus** maintainer has been retired from one or has stepped down, and may trade the title back.
 - A **lead** is a contributor who also lists the modules, appoints, removes and retires maintainers, deletes anyone's review, previews, saves, lists and undoes imports, and manages accounts. Only leads see email addresses.
 
 ### The roster
-1. Retirement never takes a module below its minimum of maintainers whose accounts are open, even when it's saved at the same time as another retirement, a removal or the closing of an account. Nor does removing a maintainer, unless their appointment is fresh.
+1. Retirement, which includes stepping down, never takes a module below its minimum of maintainers whose accounts are open, even when it's saved at the same time as another retirement, a removal or the closing of an account. Nor does removing a maintainer, unless their appointment is fresh.
 2. Outside the archive, a module with fewer such maintainers than its minimum always shows a vacancy. So does a blocked retirement, which waits only while the module can't spare that maintainer.
-3. Only an idle maintainer is retired, and only from the module where they're idle.
+3. Unless they step down, only an idle maintainer is retired, and only from the module where they're idle.
 4. Reviews in one module never keep someone active in another, or improve their ranking there.
 5. An emeritus title ends in just one way: its holder trades it for their old place, after logging a new review in that module.
-6. Only a lead changes a module, appoints or removes a maintainer, or starts a retirement.
+6. Only a lead changes a module, appoints or removes a maintainer, or starts a retirement, except that a maintainer may step down.
 7. Nobody logs a review for a day that hasn't come. A review in someone else's name comes only from a lead's import, and always says whose.
 8. The history is never rewritten.
 9. A place keeps its "since" date. A retirement and a review each have the time that they were saved, and what a review says is never edited.
@@ -25,6 +26,11 @@ There are none.
 ### Imports
 11. An import never adds a review that's already there, even when two leads save the same file at once.
 12. An import or an undo is saved whole or not at all, and an undo deletes only that import's reviews.
+
+### Stepping down
+13. Nobody steps down for someone else, not even a lead. Nor does anyone while their place's "since" date is today or one of the six days before.
+14. Stepping down from one module changes nothing in any other.
+15. Someone who has stepped down returns only by their own choice, after a new review in that module. None that was already logged counts.
 
 ## Other rules that you'd notice
 - Days are counted in UTC.
@@ -36,13 +42,15 @@ There are none.
 - A lead may appoint anyone with an account, ranked or not, even before they've accepted their invitation.
 - A module's vacancies are its minimum, less the maintainers who count and aren't waiting to retire, and never below zero. So a new module, or one whose minimum was raised, has vacancies too.
 - A module is at risk if it has no vacancy, but fewer active maintainers than its minimum.
-- An active maintainer can't ask for emeritus status, and a lead can't bring an emeritus maintainer back.
-- Blocked retirements are saved, and go through by themselves, oldest first, after an appointment, a return, a lower minimum, an enabled account or a restored module. One is called off if a lead says so, or if the maintainer stops being idle.
+- A lead can't bring an emeritus maintainer back.
+- A maintainer steps down with a button on the module's screen or under Your places, whether they're active or idle, and confirms it. It's refused, and there's no button, if they have no place there or are emeritus, if they've already stepped down and are waiting, if the module is archived, or by rule 13.
+- Someone who steps down and can't be spared is shown as "Waiting to retire", and doesn't count as active. If a lead's retirement of them was already waiting, it keeps its turn and becomes their own.
+- Blocked retirements are saved, and go through by themselves, oldest first, after an appointment, a return, a lower minimum, an enabled account or a restored module. One that a lead began is called off if a lead says so, or if the maintainer stops being idle. A step-down is never called off.
 - A review is new if it was logged after the retirement, and isn't dated before it. Returning restores the original "since" date, even if successors have filled the module.
 - Only a lead can delete a review that earned a return, or that called off a retirement. Deleting it undoes neither. A reviewer can delete any other of their own, even in an archived module, or one that counts again because a longer window called off their retirement. That retirement stays off.
 - People are mailed when they're appointed, when their retirement is blocked, and when they become emeritus, unless their account is closed. A mail that's held up is dropped if it's no longer true.
 - Removing a maintainer is for mistakes, and gives no emeritus title. A lead may remove one whom the module can't spare while their appointment is fresh, and the vacancy then shows.
-- An appointment is fresh if it was saved today or in the six days before, whatever its "since" date, and nobody has become emeritus in that module since it was saved.
+- An appointment is fresh if it was saved today or in the six days before, whatever its "since" date, and nobody has become emeritus in that module since it was saved, even by stepping down.
 - The same person can't log the same review twice in one module for one day. Two that both have links are the same exactly when the links are the same text. If either has no link, their subjects decide. Reviews that are already saved stay.
 - Nobody confirms a review. The log goes by trust, and a lead deletes false entries one at a time, or undoes a whole import. Anyone can join and log any number, and thousands for one day from one account slow everyone's saves while they come in.
 - An account is closed if it's disabled, or its invitation is withdrawn. Its owner is neither ranked nor appointed. Any place of theirs stays listed and marked, and goes idle in the usual way, but doesn't count toward the minimum, or as active in any count or filter, until the account is enabled. An unanswered invitation does count.
