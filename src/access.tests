@@ -140,6 +140,9 @@ fn use_each_decision(lead: Actor, user: Actor, module_name: Str) {
   lead.appoint(module_id, lead)
   for age in [0, 100] { user.review(module_id, age) }
   user.trade_back(module_id)
+  user.step_down(module_id)
+  user.review(module_id, 0, subject: "Another")
+  user.trade_back(module_id)
   lead.client.send(Server.places.remove(lead.seat_in(module_id)))
   _ = lead.import_file(csv_file(["lead@example.com,{module_name},2027-02-20,Imported,"]))
   lead.undo(lead.past_imports()[0])

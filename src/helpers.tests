@@ -15,6 +15,7 @@ import ./returning
 import ./reviews { ListedReview, NewReview }
 import ./roster
 import ./state { Link, ModuleName, Settings, Subject }
+import ./stepping_down
 
 pub data Actor { client: TestClient, id: Text }
 
@@ -72,6 +73,10 @@ pub fn Actor.disable(self, person: Actor) {
 
 pub fn Actor.enable(self, person: Actor) {
   @client.send(Server.people.set_disabled(person.id, false))
+}
+
+pub fn Actor.step_down(self, module_id: Str) {
+  @client.send(Server.stepping_down.step_down(module_id))
 }
 
 pub fn Actor.trade_back(self, module_id: Str) {

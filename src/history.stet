@@ -65,5 +65,6 @@ fn describe(move: Move, actor: Str, person: Str) -> Text {
     :called_off => "{actor} called off {person}'s retirement."
     :active_again => "{person} is active again, so their retirement is off."
     :returned => "{person} returned from emeritus status."
+    :stepped_down => "{person} stepped down."
   }
 }

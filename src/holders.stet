@@ -42,8 +42,8 @@ pub spec fn Holder.is_true_to(self, db: State, window: Window) -> Bool {
       @seat.standing is :idle
     :serving => @seat.standing is :active | :fading
     :retiring(_) => @seat.standing is :retiring
-    :emeritus(at) => {
-      has_new_review = any id: Text { returning.earns_return(db.reviews, id, ids, at) }
+    :emeritus(_) => {
+      has_new_review = any id: Text { returning.earns_return(db.reviews, id, ids, place) }
       if has_new_review { @seat.standing is :may_return } else { @seat.standing is :emeritus }
     }
   }
@@ -63,7 +63,7 @@ pub fn holder(db: State, module_id: Str, person_id: Str, place: Place, window: W
   days_left = activity.days_left(place, last_review, window)
   standing: Standing = match place.status {
     :retiring(_) => :retiring
-    :emeritus(at) if new_review_id(db.reviews, (module_id, person_id), at) is none => :emeritus
+    :emeritus(_) if new_review_id(db.reviews, (module_id, person_id), place) is none => :emeritus
     :emeritus(_) => :may_return
     :serving if activity.is_idle(db.reviews, module_id, person_id, place, window) => :idle
     :serving if days_left * 4 <= window.days => :fading

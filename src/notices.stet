@@ -26,7 +26,7 @@ fn letter_for(move: Move, module: Str) -> Letter? {
       subject: "Your place in {module} is waiting for a successor",
       text: "You've gone idle in {module}, and will become emeritus once it can spare you. To stay on, log a recent review there.",
     }
-    :retired | :relieved => Letter {
+    :retired | :relieved | :stepped_down => Letter {
       subject: "You're now an emeritus maintainer of {module}",
       text: "Thank you for looking after {module}. Log a new review there, and you can have your place back.",
     }
@@ -38,7 +38,7 @@ fn letter_for(move: Move, module: Str) -> Letter? {
 table is_still_true(move: Move, status: Status) -> Bool {
   :appointed            | :serving     => true
   :blocked              | :retiring(_) => true
-  :retired or :relieved | :emeritus(_) => true
+  :retired or :relieved or :stepped_down | :emeritus(_) => true
   _                     | _            => false
 }
 

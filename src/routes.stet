@@ -17,6 +17,7 @@ import ./returning
 import ./reviews
 import ./roster
 import ./state { database }
+import ./stepping_down
 
 // To keep one user from filling the server, add `calls_per_tenant` (`stet doc OVERLOAD`).
 pub fn config() -> http.Config {
@@ -42,6 +43,7 @@ pub fn add(edit router: backend.Router) {
   returning.add_routes(edit router)
   reviews.add_routes(edit router)
   roster.add_routes(edit router)
+  stepping_down.add_routes(edit router)
   backend.add_sign_out(edit router, database)
   router.background(() => account_mail.send_codes(database))
   router.background(() => account_mail.send_links(database))

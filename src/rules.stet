@@ -19,22 +19,42 @@ pub fn keeps_minimums(before: State, after: State, now: Moment) -> Bool {
   })
 }
 
+// `step_downs_are_chosen` covers the one exception, here and in `needs_no_lead`.
 pub fn retires_only_the_idle(before: State, after: State, now: Moment) -> Bool {
   after.places.all_changes(before.places, (ids, was, next) => {
     place = next else return true
     if place.status is :serving { return true }
-    was?.seated_on == place.seated_on and is_idle(after, ids, place, now)
+    was?.seated_on == place.seated_on
+      and (place.step_down is not none or is_idle(after, ids, place, now))
   })
 }
 
-// A contributor's change can settle a retirement that a lead began, but can't begin one.
+// A contributor's change can settle a retirement that a lead began, but can only begin their own.
 pub fn needs_no_lead(before: State, after: State, now: Moment) -> Bool {
   after.places.all_changes(before.places, (ids, was, next) => {
     (some(old_place), some(place)) = (was, next) else return false
     match old_place.status {
-      :serving => false
+      :serving => place.step_down is not none
       :retiring(_) => place.status is :emeritus(_) or not is_idle(after, ids, place, now)
       :emeritus(_) => true  // `returns_are_earned` covers this.
+    }
+  })
+}
+
+// Only a place's holder marks it as stepped down from, and the mark lasts just until they return.
+pub fn step_downs_are_chosen(before: State, after: State, user_id: Str, now: Moment) -> Bool {
+  after.places.all_changes(before.places, (ids, was, next) => {
+    place = next else return true
+    old_place = was else return place.step_down is none
+    if place.status is :serving {
+      place.step_down is none and (old_place.step_down is none or not is_maintainer(was))
+    } else if place.step_down == old_place.step_down {
+      true
+    } else {
+      ids.1 == user_id
+        and is_maintainer(was)
+        and old_place.step_down is none
+        and old_place.since.day_number() <= time.date(now).day_number() - 7
     }
   })
 }
@@ -42,12 +62,12 @@ pub fn needs_no_lead(before: State, after: State, now: Moment) -> Bool {
 pub fn returns_are_earned(before: State, after: State, user_id: Str) -> Bool {
   after.places.all_changes(before.places, (ids, was, next) => {
     old_place = was else return true
-    :emeritus(retired_at) = old_place.status else return true
+    if old_place.status is not :emeritus(_) { return true }
     place = next else return false
     ids.1 == user_id
       and place.status is :serving
       and place.since == old_place.since
-      and returning.new_review_id(before.reviews, ids, retired_at) is not none
+      and returning.new_review_id(before.reviews, ids, old_place) is not none
   })
 }
 

@@ -47,9 +47,18 @@ pub ModuleIndexes is store.Indexes<Text, Module> {
 // Someone who is `retiring` is still a maintainer, since the module can't spare them yet.
 pub type Status = serving | retiring(asked_at: Moment) | emeritus(retired_at: Moment)
 
+// Someone's own choice to retire. It has the last review that they'd logged in the module by then,
+// since ids keep their order even if the clock stands still or is set back.
+pub data StepDown { last_review_id: Text? }
+
 // One person's place in one module. `seated_on` is `since`, or else the day that they last
-// returned.
-pub data Place { since: Date, seated_on: Date, status: Status = :serving }
+// returned. `step_down` lasts until they return.
+pub data Place {
+  since: Date,
+  seated_on: Date,
+  status: Status = :serving,
+  step_down: StepDown? = none,
+}
 
 // The module's id, and then the person's.
 pub type PlaceKey = (Text, Text)
@@ -105,6 +114,7 @@ pub type Move =
   | called_off
   | active_again
   | returned
+  | stepped_down
 
 pub type Happening =
   | added
@@ -302,6 +312,10 @@ pub State is saved_state.Stored {
     may_decide = is_lead or rules.needs_no_lead(before, after, tx.now)
     kept_people = tx.keeps_rule("only a lead appoints, removes or retires", may_decide)
     proved require kept_people
+
+    are_chosen = rules.step_downs_are_chosen(before, after, tx.user_id, tx.now)
+    kept_choice = tx.keeps_rule("only its holder steps down from a place, after a week", are_chosen)
+    proved require kept_choice
 
     are_earned = rules.returns_are_earned(before, after, tx.user_id)
     kept_titles = tx.keeps_rule("only its holder trades a title back, for a new review", are_earned)

@@ -114,7 +114,7 @@ test "only a fresh appointment may leave its module short, and only by a removal
     if is_removed { db.places.remove(("lexer", "di")) } else { retire(edit db, "lexer", "di") }
   })
 
-  is_allowed = is_removed and age == 6 and later_move is not :retired | :relieved
+  is_allowed = is_removed and age == 6 and later_move is not :retired | :relieved | :stepped_down
   expect broken == if is_allowed { "" } else { "nobody leaves a module below its minimum" }
 }
 
@@ -339,5 +339,53 @@ test "only a lead undoes an import, and it stays undone" {
     before.imports.put("first", was)
     expect broken_rule_from(before, user_id, db => db.imports.put("first", next))
       == "only a lead imports, and an import always says who and when"
+  }
+}
+
+const choice_rule = "only its holder steps down from a place, after a week"
+
+fn stepped_down(place: Place, status: Status = :emeritus(now)) -> Place {
+  Place { ..place, status, step_down: StepDown { last_review_id: none } }
+}
+
+test "nobody steps down for someone else, whether they're active or idle" {
+  (user_id, holder_id) = (each("bo", "cy", "lead"), each("bo", "cy"))
+  broken = broken_rule(user_id, db => db.places.put(("parser", holder_id), stepped_down(veteran())))
+  expect broken == if user_id == holder_id { "" } else { choice_rule }
+}
+
+test "nobody steps down in their first week, or from a title" {
+  for (age, expected) in [(0, choice_rule), (6, choice_rule), (7, "")] {
+    var before = sample_state()
+    place = Place { since: days_ago(age), seated_on: days_ago(age) }
+    before.places.put(("parser", "cy"), place)
+    expect expected
+      == broken_rule_from(before, "cy", db => db.places.put(("parser", "cy"), stepped_down(place)))
+  }
+
+  expect broken_rule("ed", db => db.places.put(("parser", "ed"), stepped_down(veteran())))
+    == choice_rule
+}
+
+test "stepping down can't leave a module below its minimum" {
+  expect broken_rule("di", db => db.places.put(("lexer", "di"), stepped_down(veteran())))
+    == "nobody leaves a module below its minimum"
+}
+
+test "nobody who serves is marked as having stepped down" {
+  (id, marked) = (each("cy", "lead"), stepped_down(veteran(), :serving))
+  expect broken_rule(id, db => db.places.put(("parser", id), marked)) == choice_rule
+}
+
+test "a review that was logged before stepping down earns no return, whatever its time" {
+  rule = "only its holder trades a title back, for a new review"
+  for (last_review_id, expected) in [("ed's", rule), ("earlier", "")] {
+    var before = sample_state()
+    _ = before.places.update(("parser", "ed"), place => {
+      place.step_down = StepDown { last_review_id }
+    })
+
+    expect expected
+      == broken_rule_from(before, "ed", db => db.places.put(("parser", "ed"), returned()))
   }
 }

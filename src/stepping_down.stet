@@ -1,0 +1,39 @@
+// A maintainer retiring themselves from one module, whether or not they're idle.
+import calls
+import time { Date }
+import server/backend { Tx }
+import ./access
+import ./history
+import ./state { Place, PlaceKey, Reviews, State, StepDown }
+
+// It takes no person, so nobody can ask on another's behalf.
+export mutation step_down(edit db: State, edit tx: Tx, module_id: Text) {
+  settings = access.open_module(db, module_id).settings
+  ids: PlaceKey = (module_id, tx.user_id)
+  place = db.places.get(ids) else fail calls.forbidden("You have no place in {settings.name}.")
+  if refusal(place, settings.name, time.date(tx.now)) is some(reason) { fail calls.invalid(reason) }
+  if not db.can_spare(ids, settings.minimum) {
+    fail calls.invalid("{settings.name} can't spare you yet.")
+  }
+
+  leaving = Place { ..place, step_down: StepDown { last_review_id: last_logged(db.reviews, ids) } }
+  db.places.put(ids, Place { ..leaving, status: :emeritus(tx.now) })
+  history.record(edit db, edit tx, module_id, :moved(ids.1, :stepped_down))
+}
+
+// Today, and the six days before.
+const days_too_new = 7
+
+// Returns why its holder may not step down from this place, or none if they may.
+fn refusal(place: Place, module_name: Str, today: Date) -> Text? {
+  if place.status is :emeritus(_) { return "You're already emeritus in {module_name}." }
+  if today.day_number() - place.since.day_number() < days_too_new {
+    return "You can't step down in your first week in {module_name}. If the appointment was a mistake, ask a lead to remove you."
+  }
+
+  none
+}
+
+fn last_logged(reviews: Reviews, ids: PlaceKey) -> Text? {
+  reviews.all_with_key(it => it.place, ids).keys().last()
+}

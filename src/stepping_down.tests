@@ -1,0 +1,148 @@
+import server/scenarios { checkpoint, move_clock, wait }
+import ./helpers { Actor, contributor, days_ago, the_lead }
+import ./main { play }
+import ./modules
+import ./places
+import ./roster
+
+with scenarios
+
+data Project { lead: Actor, ann: Actor, bo: Actor, parser: Text, docs: Text }
+
+// Each module needs one maintainer. Ann and Bo are veterans in both, and reviewed in both
+// yesterday.
+fn project() -> Project {
+  (lead, ann, bo) = (the_lead(), contributor("Ann"), contributor("Bo"))
+  (parser, docs) = (lead.add_module("parser"), lead.add_module("docs"))
+  for module_id in [parser, docs] {
+    lead.list_veterans(module_id, [ann, bo])
+    for person in [ann, bo] { person.review(module_id, 1) }
+  }
+
+  Project { lead, ann, bo, parser, docs }
+}
+
+test "an active maintainer steps down from one module, and is mailed once" {
+  play(() => {
+    Project { lead, ann, parser, docs, .. } = project()
+    wait(20s)
+    (since, docs_history, log) = (checkpoint(), lead.history_of(docs), lead.logged())
+    ann.step_down(parser)
+
+    shown = lead.client.send(Server.roster.one(parser))
+    expect shown.emeriti.map(it => (copy it.name, it.retired_on)) == [("Ann", some(days_ago(0)))]
+    expect shown.cover is :covered and shown.active_count == 1 and shown.successors.is_empty()
+    expect ann.standing_in(parser) is :emeritus and ann.standing_in(docs) is :active
+    expect lead.history_of(parser)[0] == "Ann stepped down."
+    expect lead.history_of(docs) == docs_history and lead.logged() == log
+    wait(20s)
+    expect since.outgoing_calls("MAIL").size == 1
+    expect since.outgoing_calls("MAIL ann@example.com")[0].header("subject")
+      == "You're now an emeritus maintainer of parser"
+  })
+}
+
+test "only a review that's logged afterward, for that day and module, earns a return" {
+  play(() => {
+    Project { lead, ann, parser, docs, .. } = project()
+    ann.review(parser, 0)
+    wait(1m)
+    ann.step_down(parser)
+    expect ann.trade_back(parser) fails e and e.message.starts_with("First log a review")
+    wait(1m)
+    ann.review(parser, 2)
+    ann.review(docs, 0)
+    expect ann.trade_back(parser) fails e and e.message.starts_with("First log a review")
+    ann.review(parser, 0, subject: "Another")
+    expect ann.standing_in(parser) is :may_return
+    ann.trade_back(parser)
+    returned = lead.client.send(Server.roster.one(parser)).maintainers[0]
+    expect returned.name == "Ann" and returned.seat.standing is :active
+    expect "{returned.since}" == "2026-01-25"
+  })
+}
+
+test "a review that was already logged earns no return, even if the clock stood or went back" {
+  play(() => {
+    Project { ann, parser, .. } = project()
+    wait(1h)
+
+    // The second time, that includes the review that earned the first return.
+    for round in 1..=2 {
+      ann.review(parser, 0, subject: "Before {round}")
+      move_clock(each(0s, -10m))
+      ann.step_down(parser)
+      expect ann.standing_in(parser) is :emeritus
+      expect ann.trade_back(parser) fails e and e.message.starts_with("First log a review")
+      ann.review(parser, 0, subject: "After {round}")
+      ann.trade_back(parser)
+    }
+  })
+}
+
+test "maintainers who are idle or going idle step down too" {
+  play(() => {
+    Project { lead, parser, .. } = project()
+    (cy, di) = (contributor("Cy"), contributor("Di"))
+    lead.list_veterans(parser, [cy, di])
+    di.review(parser, 80)
+    expect [cy, di].map(it => it.standing_in(parser)) == [:idle, :fading]
+    for person in [cy, di] { person.step_down(parser) }
+    expect [cy, di].map(it => it.standing_in(parser)) == [:emeritus, :emeritus]
+  })
+}
+
+test "nobody steps down without a place, or twice, or in the archive" {
+  play(() => {
+    Project { lead, ann, parser, docs, .. } = project()
+    expect contributor("Cy").step_down(parser) fails e
+      and e.message == "You have no place in parser."
+    expect ann.step_down("nothing") fails e and e.message == "There's no such module."
+    ann.step_down(parser)
+    expect ann.step_down(parser) fails e and e.message == "You're already emeritus in parser."
+    expect lead.history_of(parser).count(it => it == "Ann stepped down.") == 1
+
+    lead.client.send(Server.modules.set_archived(docs, true))
+    expect ann.step_down(docs) fails e and e.message == "docs has been archived."
+  })
+}
+
+const too_new = "You can't step down in your first week in parser. If the appointment was a mistake, ask a lead to remove you."
+
+test "a place has to be a week old, by its since date" {
+  play(() => {
+    Project { lead, parser, .. } = project()
+    (cy, di) = (contributor("Cy"), contributor("Di"))
+    lead.client.send(Server.places.appoint(parser, cy.id, days_ago(6)))
+    lead.client.send(Server.places.appoint(parser, di.id, days_ago(7)))
+    di.step_down(parser)
+    expect cy.step_down(parser) fails e and e.message == too_new
+    wait(14h + 55m)
+    expect cy.step_down(parser) fails e and e.message == too_new
+    wait(5m)
+    cy.step_down(parser)
+    expect [cy, di].map(it => it.standing_in(parser)) == [:emeritus, :emeritus]
+  })
+}
+
+test "a lead steps down only for themselves, and is still a lead" {
+  play(() => {
+    Project { lead, ann, bo, parser, .. } = project()
+    expect lead.retire(parser, ann) fails e
+      and e.message == "Ann is active in parser, and only an idle maintainer can be retired."
+    lead.list_veterans(parser, [lead])
+    lead.review(parser, 0)
+    lead.step_down(parser)
+    expect [lead, ann, bo].map(it => it.standing_in(parser)) == [:emeritus, :active, :active]
+    expect lead.client.send(Server.roster.one(parser)).may_manage
+  })
+}
+
+test "an appointment that let someone step down is no longer fresh" {
+  play(() => {
+    Project { lead, ann, bo, parser, docs } = project()
+    ann.step_down(parser)
+    expect lead.remove(parser, bo) fails e and e.message.starts_with("That would leave parser")
+    for person in [ann, bo] { lead.remove(docs, person) }
+  })
+}
