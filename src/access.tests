@@ -140,7 +140,7 @@ fn use_each_decision(lead: Actor, user: Actor, module_name: Str) {
   lead.appoint(module_id, lead)
   for age in [0, 100] { user.review(module_id, age) }
   user.trade_back(module_id)
-  user.step_down(module_id)
+  _ = user.step_down(module_id)
   user.review(module_id, 0, subject: "Another")
   user.trade_back(module_id)
   lead.client.send(Server.places.remove(lead.seat_in(module_id)))

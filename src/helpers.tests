@@ -75,7 +75,7 @@ pub fn Actor.enable(self, person: Actor) {
   @client.send(Server.people.set_disabled(person.id, false))
 }
 
-pub fn Actor.step_down(self, module_id: Str) {
+pub fn Actor.step_down(self, module_id: Str) -> Outcome {
   @client.send(Server.stepping_down.step_down(module_id))
 }
 

@@ -66,5 +66,6 @@ fn describe(move: Move, actor: Str, person: Str) -> Text {
     :active_again => "{person} is active again, so their retirement is off."
     :returned => "{person} returned from emeritus status."
     :stepped_down => "{person} stepped down."
+    :step_down_blocked => "{person} asked to step down, and is waiting for a successor."
   }
 }

@@ -26,6 +26,10 @@ fn letter_for(move: Move, module: Str) -> Letter? {
       subject: "Your place in {module} is waiting for a successor",
       text: "You've gone idle in {module}, and will become emeritus once it can spare you. To stay on, log a recent review there.",
     }
+    :step_down_blocked => Letter {
+      subject: "Your place in {module} is waiting for a successor",
+      text: "You've asked to step down from {module}, and will become emeritus once it can spare you.",
+    }
     :retired | :relieved | :stepped_down => Letter {
       subject: "You're now an emeritus maintainer of {module}",
       text: "Thank you for looking after {module}. Log a new review there, and you can have your place back.",
@@ -35,11 +39,12 @@ fn letter_for(move: Move, module: Str) -> Letter? {
 }
 
 // A mail that's held up can arrive after a newer one, so it's only sent while it's still true.
-table is_still_true(move: Move, status: Status) -> Bool {
-  :appointed            | :serving     => true
-  :blocked              | :retiring(_) => true
-  :retired or :relieved or :stepped_down | :emeritus(_) => true
-  _                     | _            => false
+table is_still_true(move: Move, status: Status, has_stepped_down: Bool) -> Bool {
+  :appointed                             | :serving     | _     => true
+  :blocked                               | :retiring(_) | false => true
+  :step_down_blocked                     | :retiring(_) | true  => true
+  :retired or :relieved or :stepped_down | :emeritus(_) | _     => true
+  _                                      | _            | _     => false
 }
 
 pub fn queue(edit tx: Tx, event_id: Str, person_id: Str, move: Move) {
@@ -57,7 +62,7 @@ fn send(mailer: Mailer, site_url: Href, event_id: Str) {
   event = database.state().history.get(event_id) else panic("the history is never rewritten")
   :moved(person_id, move) = event.what else return
   place = database.state().places.get((event.module_id, person_id)) else return
-  if not is_still_true(move, place.status) { return }
+  if not is_still_true(move, place.status, place.step_down is not none) { return }
 
   letter = letter_for(move, database.state().module_name(event.module_id)) else return
   person = database.members().get(person_id) else return

@@ -149,3 +149,26 @@ fn take_step(step: Step, lead: Actor, ann: Actor, module_id: Str) {
     }
   }
 }
+
+test "someone who waits to step down is told so, and not that a review would keep them on"
+    with scenarios {
+  play(() => {
+    (lead, ann) = (the_lead(), contributor("Ann"))
+    parser = lead.add_module("parser")
+    _ = mail_to_ann(() => lead.list_veterans(parser, [ann]))
+
+    notice = mail_to_ann(() => {
+      set_peer("smtp", :down)
+      expect lead.retire(parser, ann) is :blocked
+      wait(5s)
+      expect ann.step_down(parser) is :blocked
+      set_peer("smtp", :ok)
+      wait(20m)
+    })
+
+    expect notice.starts_with("Your place in parser is waiting for a successor\n")
+    expect notice.contains("You've asked to step down from parser")
+    farewell = mail_to_ann(() => lead.appoint(parser, lead))
+    expect farewell.starts_with("You're now an emeritus maintainer of parser\n")
+  })
+}

@@ -48,14 +48,20 @@ export mutation call_off(_lead: Staff, edit db: State, edit tx: Tx, seen: Seen<S
     fail calls.invalid("{name_of(db, person_id)} isn't waiting to retire.")
   }
 
+  if place.step_down is not none {
+    fail calls.invalid("{name_of(db, person_id)} chose to step down, so that can't be called off.")
+  }
+
   db.places.put((module_id, person_id), Place { ..place, status: :serving })
   history.record(edit db, edit tx, module_id, :moved(person_id, :called_off))
 }
 
-// Says whether its reviewer waits to retire from its module, and it's recent enough to keep them
-// on.
+// Says whether its reviewer waits to be retired from its module for being idle, and it's recent
+// enough to keep them on.
 pub fn is_called_off_by(db: State, review: Review, now: Moment) -> Bool {
-  db.places.get((review.module_id, review.reviewer_id))?.status is some(:retiring(_))
+  db.places.get((review.module_id, review.reviewer_id)) is some(place)
+    and place.status is :retiring(_)
+    and place.step_down is none
     and db.modules.get(review.module_id) is some(module)
     and Window(module.settings, now).covers(review.done_on)
 }
@@ -91,8 +97,9 @@ pub fn settle_all(edit db: State, edit tx: Tx) {
   }
 }
 
-// Calls off the waiting retirements of those who are active again, and lets through as many of the
-// rest as the module can spare. Call this after any change that could affect one.
+// Calls off the waiting retirements of those who are active again, unless they stepped down, and
+// lets through as many of the rest as the module can spare. Call this after any change that could
+// affect one.
 pub fn settle(edit db: State, edit tx: Tx, module_id: Str) {
   claim identical(db, State { ..old db, places: db.places, history: db.history })
   claim keeps_history(old db, db)
@@ -142,7 +149,8 @@ fn settle_one(edit db: State, edit tx: Tx, ids: PlaceKey) {
   place = access.place(db, ids.0, ids.1)
   if place.status is not :retiring(_) { return }
 
-  if not activity.is_idle(db.reviews, ids.0, ids.1, place, Window(settings, tx.now)) {
+  if place.step_down is none
+      and not activity.is_idle(db.reviews, ids.0, ids.1, place, Window(settings, tx.now)) {
     db.places.put(ids, Place { ..place, status: :serving })
     history.record(edit db, edit tx, ids.0, :moved(ids.1, :active_again))
   } else if db.can_spare(ids, settings.minimum) {
@@ -166,9 +174,10 @@ spec fn was_settled(before: State, after: State, ids: PlaceKey, now: Moment) -> 
   place = after.places.row(ids) else return false
   is_spared = after.closed_accounts.row(ids.1) is not none
     or after.counted_places(ids.0).size() >= settings.minimum
+  is_idle = activity.has_gone_quiet(before.reviews, ids, was.seated_on, Window(settings, now))
   was.status is :retiring(_)
     and place == Place { ..was, status: place.status }
-    and if activity.has_gone_quiet(before.reviews, ids, was.seated_on, Window(settings, now)) {
+    and if is_idle or was.step_down is not none {
       place.status == :emeritus(now) and is_spared
     } else {
       place.status is :serving

@@ -35,7 +35,9 @@ pub fn needs_no_lead(before: State, after: State, now: Moment) -> Bool {
     (some(old_place), some(place)) = (was, next) else return false
     match old_place.status {
       :serving => place.step_down is not none
-      :retiring(_) => place.status is :emeritus(_) or not is_idle(after, ids, place, now)
+      :retiring(_) => place.status is :emeritus(_)
+        or place.step_down is not none
+        or not is_idle(after, ids, place, now)
       :emeritus(_) => true  // `returns_are_earned` covers this.
     }
   })

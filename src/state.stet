@@ -115,6 +115,7 @@ pub type Move =
   | active_again
   | returned
   | stepped_down
+  | step_down_blocked
 
 pub type Happening =
   | added

@@ -389,3 +389,18 @@ test "a review that was logged before stepping down earns no return, whatever it
       == broken_rule_from(before, "ed", db => db.places.put(("parser", "ed"), returned()))
   }
 }
+
+test "only its holder makes a waiting retirement their own, and nobody calls that off" {
+  waiting = stepped_down(veteran(), :retiring(now - 1h))
+  expect broken_rule("ann", db => db.places.put(("docs", "ann"), waiting)) == ""
+  expect broken_rule("lead", db => db.places.put(("docs", "ann"), waiting)) == choice_rule
+
+  var before = sample_state()
+  before.places.put(("docs", "ann"), waiting)
+  before.reviews.put("ann's", review("ann", "docs", 0))
+  expect choice_rule == broken_rule_from(
+    before,
+    each("ann", "lead"),
+    db => db.places.put(("docs", "ann"), veteran()),
+  )
+}

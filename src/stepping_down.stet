@@ -1,24 +1,32 @@
-// A maintainer retiring themselves from one module, whether or not they're idle.
+// A maintainer retiring themselves from one module, whether or not they're idle. If it can't spare
+// them, this waits as a vacancy like any other retirement, but is never called off.
 import calls
 import time { Date }
 import server/backend { Tx }
 import ./access
 import ./history
-import ./state { Place, PlaceKey, Reviews, State, StepDown }
+import ./retirement { Outcome }
+import ./state { Place, PlaceKey, Reviews, State, Status, StepDown }
 
 // It takes no person, so nobody can ask on another's behalf.
-export mutation step_down(edit db: State, edit tx: Tx, module_id: Text) {
+export mutation step_down(edit db: State, edit tx: Tx, module_id: Text) -> Outcome {
   settings = access.open_module(db, module_id).settings
   ids: PlaceKey = (module_id, tx.user_id)
   place = db.places.get(ids) else fail calls.forbidden("You have no place in {settings.name}.")
   if refusal(place, settings.name, time.date(tx.now)) is some(reason) { fail calls.invalid(reason) }
-  if not db.can_spare(ids, settings.minimum) {
-    fail calls.invalid("{settings.name} can't spare you yet.")
-  }
 
   leaving = Place { ..place, step_down: StepDown { last_review_id: last_logged(db.reviews, ids) } }
-  db.places.put(ids, Place { ..leaving, status: :emeritus(tx.now) })
-  history.record(edit db, edit tx, module_id, :moved(ids.1, :stepped_down))
+  if db.can_spare(ids, settings.minimum) {
+    db.places.put(ids, Place { ..leaving, status: :emeritus(tx.now) })
+    history.record(edit db, edit tx, module_id, :moved(ids.1, :stepped_down))
+    :retired
+  } else {
+    // A retirement that a lead had already begun keeps its turn.
+    status: Status = if place.status is :serving { :retiring(tx.now) } else { place.status }
+    db.places.put(ids, Place { ..leaving, status })
+    history.record(edit db, edit tx, module_id, :moved(ids.1, :step_down_blocked))
+    :blocked
+  }
 }
 
 // Today, and the six days before.
@@ -27,6 +35,10 @@ const days_too_new = 7
 // Returns why its holder may not step down from this place, or none if they may.
 fn refusal(place: Place, module_name: Str, today: Date) -> Text? {
   if place.status is :emeritus(_) { return "You're already emeritus in {module_name}." }
+  if place.step_down is not none {
+    return "You're already waiting to step down from {module_name}."
+  }
+
   if today.day_number() - place.since.day_number() < days_too_new {
     return "You can't step down in your first week in {module_name}. If the appointment was a mistake, ask a lead to remove you."
   }

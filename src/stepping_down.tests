@@ -1,8 +1,11 @@
-import server/scenarios { checkpoint, move_clock, wait }
-import ./helpers { Actor, contributor, days_ago, the_lead }
+import tasks
+import server/scenarios { checkpoint, kill, move_clock, start, wait }
+import ./helpers { Actor, contributor, csv_file, days_ago, the_lead }
 import ./main { play }
 import ./modules
 import ./places
+import ./retirement
+import ./reviews
 import ./roster
 
 with scenarios
@@ -27,7 +30,7 @@ test "an active maintainer steps down from one module, and is mailed once" {
     Project { lead, ann, parser, docs, .. } = project()
     wait(20s)
     (since, docs_history, log) = (checkpoint(), lead.history_of(docs), lead.logged())
-    ann.step_down(parser)
+    expect ann.step_down(parser) is :retired
 
     shown = lead.client.send(Server.roster.one(parser))
     expect shown.emeriti.map(it => (copy it.name, it.retired_on)) == [("Ann", some(days_ago(0)))]
@@ -47,7 +50,7 @@ test "only a review that's logged afterward, for that day and module, earns a re
     Project { lead, ann, parser, docs, .. } = project()
     ann.review(parser, 0)
     wait(1m)
-    ann.step_down(parser)
+    expect ann.step_down(parser) is :retired
     expect ann.trade_back(parser) fails e and e.message.starts_with("First log a review")
     wait(1m)
     ann.review(parser, 2)
@@ -71,7 +74,7 @@ test "a review that was already logged earns no return, even if the clock stood 
     for round in 1..=2 {
       ann.review(parser, 0, subject: "Before {round}")
       move_clock(each(0s, -10m))
-      ann.step_down(parser)
+      expect ann.step_down(parser) is :retired
       expect ann.standing_in(parser) is :emeritus
       expect ann.trade_back(parser) fails e and e.message.starts_with("First log a review")
       ann.review(parser, 0, subject: "After {round}")
@@ -87,7 +90,7 @@ test "maintainers who are idle or going idle step down too" {
     lead.list_veterans(parser, [cy, di])
     di.review(parser, 80)
     expect [cy, di].map(it => it.standing_in(parser)) == [:idle, :fading]
-    for person in [cy, di] { person.step_down(parser) }
+    for person in [cy, di] { expect person.step_down(parser) is :retired }
     expect [cy, di].map(it => it.standing_in(parser)) == [:emeritus, :emeritus]
   })
 }
@@ -98,7 +101,7 @@ test "nobody steps down without a place, or twice, or in the archive" {
     expect contributor("Cy").step_down(parser) fails e
       and e.message == "You have no place in parser."
     expect ann.step_down("nothing") fails e and e.message == "There's no such module."
-    ann.step_down(parser)
+    expect ann.step_down(parser) is :retired
     expect ann.step_down(parser) fails e and e.message == "You're already emeritus in parser."
     expect lead.history_of(parser).count(it => it == "Ann stepped down.") == 1
 
@@ -115,12 +118,12 @@ test "a place has to be a week old, by its since date" {
     (cy, di) = (contributor("Cy"), contributor("Di"))
     lead.client.send(Server.places.appoint(parser, cy.id, days_ago(6)))
     lead.client.send(Server.places.appoint(parser, di.id, days_ago(7)))
-    di.step_down(parser)
+    expect di.step_down(parser) is :retired
     expect cy.step_down(parser) fails e and e.message == too_new
     wait(14h + 55m)
     expect cy.step_down(parser) fails e and e.message == too_new
     wait(5m)
-    cy.step_down(parser)
+    expect cy.step_down(parser) is :retired
     expect [cy, di].map(it => it.standing_in(parser)) == [:emeritus, :emeritus]
   })
 }
@@ -132,7 +135,7 @@ test "a lead steps down only for themselves, and is still a lead" {
       and e.message == "Ann is active in parser, and only an idle maintainer can be retired."
     lead.list_veterans(parser, [lead])
     lead.review(parser, 0)
-    lead.step_down(parser)
+    expect lead.step_down(parser) is :retired
     expect [lead, ann, bo].map(it => it.standing_in(parser)) == [:emeritus, :active, :active]
     expect lead.client.send(Server.roster.one(parser)).may_manage
   })
@@ -141,8 +144,104 @@ test "a lead steps down only for themselves, and is still a lead" {
 test "an appointment that let someone step down is no longer fresh" {
   play(() => {
     Project { lead, ann, bo, parser, docs } = project()
-    ann.step_down(parser)
+    expect ann.step_down(parser) is :retired
     expect lead.remove(parser, bo) fails e and e.message.starts_with("That would leave parser")
     for person in [ann, bo] { lead.remove(docs, person) }
+  })
+}
+
+// Bo has left the parser, so Ann, who is active there, waits to step down from it.
+fn with_ann_waiting() -> Project {
+  made = project()
+  expect made.bo.step_down(made.parser) is :retired
+  expect made.ann.step_down(made.parser) is :blocked
+  made
+}
+
+test "someone who can't be spared waits as a vacancy, and is emeritus once there's a successor" {
+  play(() => {
+    Project { lead, ann, parser, docs, .. } = with_ann_waiting()
+    expect ann.step_down(parser) fails e
+      and e.message == "You're already waiting to step down from parser."
+    kill()
+    start([])
+    expect lead.history_of(parser)[0] == "Ann asked to step down, and is waiting for a successor."
+    expect lead.maintainer_names(parser) == ["Ann"] and lead.vacancies_in(parser) == 1
+    expect ann.standing_in(docs) is :active and lead.vacancies_in(docs) == 0
+
+    ann.review(parser, 0)
+    wait(1m)
+    lead.appoint(parser, lead)
+    expect ann.standing_in(parser) is :emeritus and lead.vacancies_in(parser) == 0
+    ann.review(parser, 0, subject: "Another")
+    ann.trade_back(parser)
+    expect ann.standing_in(parser) is :active
+  })
+}
+
+test "neither a lead, a review, a longer window nor the archive calls off a step-down" {
+  play(() => {
+    Project { lead, ann, parser, .. } = with_ann_waiting()
+    expect lead.client.send(Server.retirement.call_off(ann.seat_in(parser))) fails e
+      and e.message == "Ann chose to step down, so that can't be called off."
+    ann.review(parser, 0)
+    ann.client.send(Server.reviews.delete(ann.newest_review_id()))  // Nothing rests on it.
+    expect lead.import_file(csv_file(["ann@example.com,parser,2027-03-01,Imported,"])).new == 1
+    lead.change_settings(parser, settings => settings.window_days = 365)
+    for is_archived in [true, false] {
+      lead.client.send(Server.modules.set_archived(parser, is_archived))
+    }
+
+    expect ann.standing_in(parser) is :retiring and lead.vacancies_in(parser) == 1
+  })
+}
+
+test "a retirement that's waiting keeps its turn when its maintainer steps down" {
+  play(() => {
+    (lead, ann, bo) = (the_lead(), contributor("Ann"), contributor("Bo"))
+    parser = lead.add_module("parser", minimum: 2)
+    lead.list_veterans(parser, [ann, bo])
+    for person in [ann, bo] {
+      expect lead.retire(parser, person) is :blocked
+      wait(1s)
+    }
+
+    expect ann.step_down(parser) is :blocked
+    ann.review(parser, 0)
+    wait(1s)
+    expect lead.vacancies_in(parser) == 2
+    lead.appoint(parser, lead)
+    expect [ann, bo].map(it => it.standing_in(parser)) == [:emeritus, :retiring]
+  })
+}
+
+test "a closed account doesn't make room for a step-down, and its own goes through" {
+  play(() => {
+    Project { lead, ann, bo, parser, .. } = project()
+    lead.disable(bo)
+    expect ann.step_down(parser) is :blocked
+    if each(true, false) { lead.enable(bo) } else { lead.disable(ann) }
+    expect lead.seat_of(ann.id, parser).value.standing is :emeritus
+  })
+}
+
+test "if the last two leave at once, one of them waits as a vacancy" {
+  play(() => {
+    Project { lead, ann, bo, parser, .. } = project()
+    is_bo_idle = each(true, false)
+    if is_bo_idle {
+      bos = lead.logged().filter(it => it.reviewer == "Bo")
+      for review in bos { lead.client.send(Server.reviews.delete(review.id)) }
+    }
+
+    simulate(only: [], () => {
+      outcomes = tasks.map_index(2, i => {
+        if i == 1 and is_bo_idle { lead.retire(parser, bo) } else { [ann, bo][i].step_down(parser) }
+      })
+
+      expect outcomes.has(:retired) and outcomes.has(:blocked)
+    })
+
+    expect lead.maintainer_names(parser).size == 1 and lead.vacancies_in(parser) == 1
   })
 }
