@@ -127,7 +127,7 @@ aside h2 { display: flex; align-items: center; gap: 0.5rem }
   .weeks { display: none }
   .maintainers .person { flex-basis: 80% }
   .places .person { flex-basis: 100% }
-  .places .list button { order: 1; margin-inline-start: auto }
+  .places .list button, .maintainers li > button { order: 1; margin-inline-start: auto }
   .recent { min-width: 0 }
 }
 

@@ -6,6 +6,7 @@ import ./account { name_of }
 import ./activity { Window }
 import ./returning { new_review_id }
 import ./state { Place, State }
+import ./stepping_down
 
 // Someone who is `fading` is still active, but is in the last quarter of their window.
 pub type Standing = retiring | idle | fading | active | may_return | emeritus
@@ -27,6 +28,8 @@ pub data Holder {
   is_account_closed: Bool,
   since: Date,
   retired_on: Date?,
+  has_stepped_down: Bool,
+  may_step_down: Bool,  // Its holder may, unless the module is archived.
   last_review: Date?,
   recent_reviews: Int,
   days_left: Int,
@@ -76,6 +79,8 @@ pub fn holder(db: State, module_id: Str, person_id: Str, place: Place, window: W
     is_account_closed: db.closed_accounts.has(person_id),
     since: place.since,
     retired_on: if place.status is :emeritus(retired_at) { time.date(retired_at) } else { none },
+    has_stepped_down: place.step_down is not none,
+    may_step_down: stepping_down.refusal(place, "", window.today) is none,
     last_review,
     recent_reviews: reviews.count(review => window.covers(review.done_on)),
     days_left,

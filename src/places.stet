@@ -76,7 +76,9 @@ pub fn is_fresh(db: State, ids: PlaceKey, now: Moment) -> Bool {
   }
 
   events = db.history.all_with_key(it => it.module, ids.0).to_list()
-  last_title = events.find_last_where(((_, event)) => event.what is :moved(_, :retired | :relieved | :stepped_down))
+  last_title = events.find_last_where(
+    ((_, event)) => event.what is :moved(_, :retired | :relieved | :stepped_down)
+  )
   first_later = if last_title is some(position) { position + 1 } else { 0 }
   prove every (id, _) in events[first_later..] { has_no_emeritus_after(db, ids.0, id) }
   events[first_later..].any(

@@ -125,7 +125,8 @@ test "a maintainer can't appoint or remove anyone" with test_tabs {
     (lead, ann, bo) = (the_lead(), contributor("Ann"), contributor("Bo"))
     parser = lead.add_module("parser")
     lead.list_veterans(parser, [ann, bo])
-    expect ann.client.open_tab("/modules/{parser}").count(css(".maintainers button")) == 0
+    expect ann.client.open_tab("/modules/{parser}").texts(css(".maintainers button"))
+      == ["Step down"]
     expect ann.appoint(parser, lead) fails e and e.kind is :forbidden
     expect ann.client.send(Server.places.remove(bo.seat_in(parser))) fails e
       and e.kind is :forbidden

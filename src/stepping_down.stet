@@ -32,8 +32,9 @@ export mutation step_down(edit db: State, edit tx: Tx, module_id: Text) -> Outco
 // Today, and the six days before.
 const days_too_new = 7
 
-// Returns why its holder may not step down from this place, or none if they may.
-fn refusal(place: Place, module_name: Str, today: Date) -> Text? {
+// Returns why its holder may not step down from this place, or none if they may. A screen asks
+// this too, so it offers only what the server would allow.
+pub fn refusal(place: Place, module_name: Str, today: Date) -> Text? {
   if place.status is :emeritus(_) { return "You're already emeritus in {module_name}." }
   if place.step_down is not none {
     return "You're already waiting to step down from {module_name}."

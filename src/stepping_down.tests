@@ -1,5 +1,6 @@
 import tasks
-import server/scenarios { checkpoint, kill, move_clock, start, wait }
+import test_tabs { css }
+import server/scenarios { becomes_true, checkpoint, kill, move_clock, start, wait }
 import ./helpers { Actor, contributor, csv_file, days_ago, the_lead }
 import ./main { play }
 import ./modules
@@ -243,5 +244,92 @@ test "if the last two leave at once, one of them waits as a vacancy" {
     })
 
     expect lead.maintainer_names(parser).size == 1 and lead.vacancies_in(parser) == 1
+  })
+}
+
+test "the button on a module's screen names the module, and asks first" with test_tabs {
+  play(() => {
+    Project { lead, ann, parser, .. } = project()
+    (tab, history) = (ann.client.open_tab("/modules/{parser}"), lead.history_of(parser))
+    expect tab.texts(css(".maintainers button")) == ["Step down"]
+    tab.click("Step down from parser")
+    expect tab.is_visible("Step down from parser?")
+    tab.click("Cancel")
+    expect ann.standing_in(parser) is :active and lead.history_of(parser) == history
+
+    tab.click("Step down from parser")
+    tab.set_network(each(:ok, :lost_reply(1)))
+    tab.click(css(".confirm-buttons .primary"))
+    expect becomes_true(10s, () => tab.is_visible("You're now emeritus in parser."))
+    expect tab.texts(css(".maintainers .name")) == ["Bo"]
+    expect tab.texts(css(".emeriti .name, .emeriti .person small"))
+      == ["Ann", "Served Jan 2026 to Mar 2027"]
+    expect tab.texts(css(".cover, .headcount")) == ["Covered", "1 active · needs 1"]
+    expect tab.texts(css(".history p"))[..2] == ["Ann stepped down.", "Project lead appointed Bo."]
+    expect not tab.is_visible("Step down from parser")
+  })
+}
+
+test "each of your places has the button, until you've stepped down from it" with test_tabs {
+  play(() => {
+    Project { ann, parser, .. } = project()
+    ann.review(parser, 0)
+    wait(1m)
+    tab = ann.client.open_tab("/me")
+    expect tab.texts(css(".places button")) == ["Step down", "Step down"]
+    tab.click("Step down from parser")
+    tab.click(css(".confirm-buttons .primary"))
+    expect tab.texts(css(".places .module-name, .places button, .places .standing"))
+      == ["docs", "Step down", "Active", "parser", "Emeritus"]
+  })
+}
+
+fn has_button(viewer: Actor, path: Str) -> Bool {
+  tab = viewer.client.open_tab(path)
+  is_shown = tab.count(css("button", text: "Step down")) > 0
+  tab.close()
+  is_shown
+}
+
+test "there's no button on another's place, in the first week or in the archive" with test_tabs {
+  play(() => {
+    Project { lead, ann, bo, parser, docs } = project()
+    expect not has_button(lead, "/modules/{parser}")
+    for viewer in [lead, bo] { expect not has_button(viewer, "/people/{ann.id}") }
+    tab = bo.client.open_tab("/modules/{parser}")
+    expect tab.texts(css(".maintainers .name, .maintainers button")) == ["Ann", "Bo", "Step down"]
+    tab.close()
+
+    cy = contributor("Cy")
+    lead.client.send(Server.places.appoint(parser, cy.id, days_ago(6)))
+    expect not has_button(cy, "/modules/{parser}") and not has_button(cy, "/me")
+    wait(24h)
+    expect has_button(cy, "/modules/{parser}") and has_button(cy, "/me")
+
+    for module_id in [parser, docs] {
+      lead.client.send(Server.modules.set_archived(module_id, true))
+    }
+
+    expect not has_button(ann, "/modules/{docs}") and not has_button(ann, "/me")
+  })
+}
+
+test "a step-down that has to wait says so, and offers no way to call it off" with test_tabs {
+  play(() => {
+    Project { lead, ann, bo, parser, .. } = project()
+    tab = ann.client.open_tab("/modules/{parser}")
+    tab.click("Step down from parser")
+    expect bo.step_down(parser) is :retired
+    tab.click(css(".confirm-buttons .primary"))
+    expect tab.is_visible("parser can't spare you yet, so it has a vacancy.")
+    expect tab.texts(css(".cover, .reason, .maintainers .standing, .maintainers button"))
+      == ["1 vacancy", "Ann can't retire without a successor.", "Waiting to retire"]
+    tab.visit("/")
+    expect tab.texts(css(".reminder"))
+      == ["parser: You'll become emeritus once there's a successor."]
+
+    office = lead.client.open_tab("/modules/{parser}")
+    expect office.is_visible("Waiting to retire")
+      and not office.is_visible("Call off Ann's retirement")
   })
 }

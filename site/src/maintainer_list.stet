@@ -10,8 +10,9 @@ import ./activity_parts { ActivityColumns, Service }
 import ./form_parts { Field, FormButtons, FormDialog }
 import ./lead_buttons { CallOffButton, RemoveButton, RetireButton }
 import ./person_link { PersonHeading }
+import ./step_down_button { StepDownButton }
 
-pub view MaintainerList(module: Roster) {
+pub view MaintainerList(module: Roster, user_id: Str) {
   var is_adding = false
 
   <section class="maintainers">
@@ -27,7 +28,7 @@ pub view MaintainerList(module: Roster) {
     if module.maintainers.is_empty() { <p class="empty">"Nobody maintains this module yet."</p> }
     <ul class="list">
       for holder in module.maintainers key holder.seat.person_id {
-        <MaintainerRow holder={holder} module={module}/>
+        <MaintainerRow holder={holder} module={module} is_own={holder.seat.person_id == user_id}/>
       }
     </ul>
   </section>
@@ -36,16 +37,21 @@ pub view MaintainerList(module: Roster) {
   }
 }
 
-view MaintainerRow(holder: Holder, module: Roster) {
+view MaintainerRow(holder: Holder, module: Roster, is_own: Bool) {
   <li tabindex="-1">
     <PersonHeading id={holder.seat.person_id} name={holder.name}>
       <Service holder={holder}/>
     </PersonHeading>
+    if is_own and holder.may_step_down and module.cover is not :archived {
+      <StepDownButton module_id={module.id} module_name={module.settings.name}/>
+    }
     <ActivityColumns holder={holder}/>
     if module.may_manage {
       <div class="buttons">
         if holder.seat.standing is :idle { <RetireButton holder={holder} module={module}/> }
-        if holder.seat.standing is :retiring { <CallOffButton holder={holder}/> }
+        if holder.seat.standing is :retiring and not holder.has_stepped_down {
+          <CallOffButton holder={holder}/>
+        }
         <RemoveButton holder={holder} module={module}/>
       </div>
     }

@@ -30,7 +30,7 @@ view ModuleScreen(id: Text) at "/modules/{id}" in Shell {
     </div>
     <div class="with-aside">
       <div class="stack">
-        <MaintainerList module={@module}/>
+        <MaintainerList module={@module} user_id={@me.id}/>
         if @module.cover is not :archived { <SuccessorList module={@module}/> }
         <LatestReviews scope={:module} id={id}/>
       </div>

@@ -7,6 +7,7 @@ import ./emeritus_list { ReturnOffer }
 import ./latest_reviews { LatestReviews }
 import ./layout { Shell }
 import ./review_form { LogReviewButton }
+import ./step_down_button { StepDownButton }
 
 view OwnScreen() at "/me" in Shell {
   live me = await Server.account.me()
@@ -59,6 +60,9 @@ view PlaceRow(place: HeldPlace, is_own: Bool) {
     </div>
     if is_own and place.holder.retired_on is not none {
       <ReturnOffer holder={place.holder} module_name={place.module}/>
+    }
+    if is_own and place.holder.may_step_down {
+      <StepDownButton module_id={place.holder.seat.module_id} module_name={place.module}/>
     }
     <ActivityColumns holder={place.holder}/>
   </li>

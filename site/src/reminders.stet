@@ -21,6 +21,7 @@ pub view Reminders(rosters: [Roster], user_id: Str) {
 
 fn advice_for(own: Holder) -> Text? {
   match own.seat.standing {
+    :retiring if own.has_stepped_down => "You'll become emeritus once there's a successor."
     :retiring => "You'll be retired once there's a successor. Log a recent review to stay on."
     :idle => "You've gone idle. Log a recent review to keep your place."
     :fading =>
