@@ -20,6 +20,7 @@ type Step =
   | remove
   | retire
   | call_off
+  | step_down
   | review(age: Int)
   | import_reviews(age: Int)
   | undo_import
@@ -34,8 +35,10 @@ data Logged { day: Int, is_new: Bool, batch: Int? }
 
 // One person in one module. Days are counted from the story's first.
 data Record {
+  since: Int = 0,
   seated_on: Int? = none,
   fresh_until: Int? = none,  // The last day on which their appointment can be taken back.
+  is_leaving: Bool = false,  // They've stepped down, and are in the queue.
   retired_on: Int? = none,
   reviews: List<Logged> = [],
 }
@@ -89,27 +92,38 @@ fn Model.allows(self, step: Step, who: Int, today: Int) -> Bool {
     :set_disabled(_) | :set_archived(_) | :import_reviews(_) => true
     :undo_import => @imports > 0
     _ if @is_archived => false
-    :list_veteran | :appoint | :review(_) | :trade_back if @closed.has(who) => false
+    :list_veteran | :appoint | :review(_) | :trade_back | :step_down if @closed.has(who) => false
     :list_veteran | :appoint => person.seated_on is none and person.retired_on is none
     :remove => person.seated_on is not none
       and (@can_lose(who) or (person.fresh_until is some(day) and today <= day))
     :retire => @is_idle(who, today) and not @queue.has(who)
     :trade_back => person.has_new_review()
-    :call_off => @queue.has(who)
+    :call_off => @queue.has(who) and not person.is_leaving
+    :step_down =>
+      person.seated_on is not none and not person.is_leaving and today >= person.since + 7
     :review(_) | :set_minimum(_) | :set_window(_) => true
   }
 }
 
 fn Model.apply(edit self, step: Step, who: Int, today: Int) {
   match step {
-    :list_veteran => @people[who].seated_on = today - 400
+    :list_veteran => @people[who] = Record {
+      since: today - 400,
+      seated_on: today - 400,
+      reviews: @people[who].reviews,
+    }
     :appoint | :trade_back => @people[who] = Record {
+      since: if step is :appoint { today } else { @people[who].since },
       seated_on: today,
       reviews: @people[who].reviews.map(it => Logged { ..it, is_new: false }),
     }
-    :remove => @people[who].seated_on = none
+    :remove => @people[who] = Record { reviews: @people[who].reviews }
     :retire => @queue.push(who)
     :call_off => @queue.retain(other => other != who)
+    :step_down => {
+      @people[who].is_leaving = true
+      if not @queue.has(who) { @queue.push(who) }
+    }
     :set_minimum(minimum) => @minimum = minimum
     :set_window(days) => @window = days
     :set_disabled(true) => _ = @closed.add(who)
@@ -131,10 +145,15 @@ fn Model.apply(edit self, step: Step, who: Int, today: Int) {
   if step is :list_veteran | :appoint { @people[who].fresh_until = today + 6 }
 
   if @is_archived { return }
-  @queue = @queue.filter(other => @is_idle(other, today))
+  @queue = @queue.filter(other => @people[other].is_leaving or @is_idle(other, today))
   while @queue.find_where(other => @can_lose(other)) is some(position) {
     first = @queue.remove(position)
-    @people[first] = Record { retired_on: today, reviews: @people[first].reviews }
+    @people[first] = Record {
+      since: @people[first].since,
+      retired_on: today,
+      reviews: @people[first].reviews,
+    }
+
     for edit person in @people { person.fresh_until = none }
   }
 }
@@ -199,6 +218,7 @@ fn send(step: Step, lead: Actor, actors: [Actor], who: Int, edit target: Target,
     :retire => _ = lead.retire(module_id, person)
     :call_off => lead.client.send(Server.retirement.call_off(lead.seat_of(person.id, module_id)))
     :review(age) => person.review(module_id, age, subject: "#{number}")
+    :step_down => _ = person.step_down(module_id)
     :trade_back => person.trade_back(module_id)
     :set_minimum(minimum) => lead.change_settings(module_id, settings => settings.minimum = minimum)
     :set_window(days) => lead.change_settings(module_id, settings => settings.window_days = days)
@@ -223,7 +243,8 @@ table step_for(roll: Int, amount: Int) -> Step {
   20      | 0 => :set_archived(true)
   20..=22 | _ => :set_archived(false)
   23..=24 | _ => :import_reviews(amount * 4)
-  _       | _ => :undo_import
+  25..=26 | _ => :undo_import
+  _       | _ => :step_down
 }
 
 test "the server agrees with a plain model of the rules" with scenarios {
@@ -244,7 +265,7 @@ test "the server agrees with a plain model of the rules" with scenarios {
       // A day passes every 21 steps. The second between the others orders the waiting retirements.
       today = number / 21
       wait(if number > 0 and number % 21 == 0 { 24h } else { 1s })
-      (step, who, which) = (step_for(dice.below(27), dice.below(3)), dice.below(4), dice.below(2))
+      (step, who, which) = (step_for(dice.below(29), dice.below(3)), dice.below(4), dice.below(2))
 
       is_allowed = models[which].allows(step, who, today)
       expect is_allowed != (send(step, lead, actors, who, edit targets[which], number) fails _)
