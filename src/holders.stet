@@ -55,6 +55,8 @@ pub spec fn Holder.is_true_to(self, db: State, window: Window) -> Bool {
     and @since == place.since
     and @is_account_closed == (db.closed_accounts.row(ids.1) is not none)
     and (@retired_on is none) == (place.status is not :emeritus(_))
+    and @has_stepped_down == (place.step_down is not none)
+    and @may_step_down == stepping_down.may_leave(place, window.today)
 }
 
 pub fn holder(db: State, module_id: Str, person_id: Str, place: Place, window: Window) -> Holder {

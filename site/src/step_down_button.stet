@@ -9,8 +9,7 @@ pub view StepDownButton(module_id: Str, module_name: Str) {
   action step_down() {
     skip if running
 
-    detail =
-      "You become emeritus here, and can return after logging a new review. If the module can't spare you yet, you wait for a successor first, and that can't be called off."
+    detail = "You become emeritus here, and can return after logging a new review. If the module can't spare you yet, you wait for a successor first, and that can't be called off."
     if not await dialog.confirm("{@label}?", detail: detail, accept: "Step down") { return }
     match await Server.stepping_down.step_down(module_id) {
       :retired => toasts.show("You're now emeritus in {module_name}.", kind: :success)
