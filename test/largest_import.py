@@ -1,6 +1,7 @@
 #!/usr/bin/env python3
 # Previews, saves and undoes files of the largest size through the built server, beside 20,000
-# saved reviews. Each call has to take seconds.
+# saved reviews. The lead, who did 15,000 of them in one module, then steps down there and returns.
+# Each call has to take seconds.
 import datetime, json, os, subprocess, tempfile, time, urllib.request, uuid
 
 URL = os.environ["URL"]
@@ -17,7 +18,7 @@ def call(export, **arguments):
     started = time.monotonic()
     reply = browser.open(urllib.request.Request(f"{URL}/_calls/{export}", body, headers), timeout=60)
     text, taken = reply.read(), time.monotonic() - started
-    if export.startswith(("imports/", "roster/")):
+    if export.startswith(("imports/", "roster/", "stepping_down/", "returning/")):
         print(f"{export}: {taken:.2f} s")
         assert taken < SECONDS, f"{export} took {taken:.1f} s"
     return json.loads(text) if text else None
@@ -64,6 +65,19 @@ def wait_until_serving():
     raise SystemExit("the server didn't start")
 
 
+def step_down_and_return():
+    module_id = next(it["id"] for it in call("modules/list") if it["name"] == "m0")
+    for person in call("people/list"):
+        call("places/appoint", module_id=module_id, person_id=person["id"], since=str(days_ago(400)))
+
+    assert call("stepping_down/step_down", module_id=module_id) == "retired"
+    assert call("roster/one", id=module_id)["emeriti"][0]["seat"]["standing"] == "emeritus"
+    today = datetime.datetime.now(datetime.timezone.utc).date()  # Midnight may have passed.
+    call("reviews/log", entry={"module_id": module_id, "subject": "Back", "done_on": str(today)})
+    call("returning/trade_back", module_id=module_id)
+    assert call("roster/one", id=module_id)["emeriti"] == []
+
+
 def play():
     wait_until_serving()
     call("account/sign_in", email="lead@example.com", password="a-password")
@@ -84,6 +98,7 @@ def play():
     call("imports/undo", id=call("imports/list")[1]["id"])
     assert [it["remaining"] for it in call("imports/list")] == [ROWS, 0, ROWS, ROWS, ROWS, ROWS]
     assert call("reviews/list", query={})["total"] == 5 * ROWS
+    step_down_and_return()
 
 
 with tempfile.TemporaryDirectory() as folder:
