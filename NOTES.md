@@ -44,9 +44,9 @@
 - A module is at risk if it has no vacancy, but fewer active maintainers than its minimum.
 - A lead can't bring an emeritus maintainer back.
 - A maintainer steps down with a button on the module's screen or under Your places, whether they're active or idle, and confirms it. It's refused, and there's no button, if they have no place there or are emeritus, if they've already stepped down and are waiting, if the module is archived, or by rule 13.
-- Someone who steps down and can't be spared is shown as "Waiting to retire", and doesn't count as active. If a lead's retirement of them was already waiting, it keeps its turn and becomes their own.
+- Someone who steps down and can't be spared is shown as "Waiting to retire", and doesn't count as active. If a lead's retirement of them was already waiting, it keeps its turn and becomes their own. A lead can still remove them while their appointment is fresh.
 - Blocked retirements are saved, and go through by themselves, oldest first, after an appointment, a return, a lower minimum, an enabled account or a restored module. One that a lead began is called off if a lead says so, or if the maintainer stops being idle. A step-down is never called off.
-- A review is new if it was logged after the retirement, and isn't dated before it. Returning restores the original "since" date, even if successors have filled the module.
+- A review is new if it was logged after the retirement, and isn't dated before it. So one from earlier on the day of a step-down is new if it's only logged or imported afterward, and one that's logged while a step-down waits isn't. Returning restores the original "since" date, even if successors have filled the module.
 - Only a lead can delete a review that earned a return, or that called off a retirement. Deleting it undoes neither. A reviewer can delete any other of their own, even in an archived module, or one that counts again because a longer window called off their retirement. That retirement stays off.
 - People are mailed when they're appointed, when their retirement is blocked, and when they become emeritus, unless their account is closed. A mail that's held up is dropped if it's no longer true.
 - Removing a maintainer is for mistakes, and gives no emeritus title. A lead may remove one whom the module can't spare while their appointment is fresh, and the vacancy then shows.

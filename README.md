@@ -1,6 +1,6 @@
 # Emeritus
 
-A roster for a software library's maintainers. Contributors log the reviews that they do in each module, or a lead imports them from the code host. The app shows who has gone idle where, and ranks possible successors. A lead appoints them, and moves idle maintainers to emeritus status, which they can trade back after a new review. A retirement that would leave a module short waits as a vacancy, and a closed account never hides one. [NOTES.md](NOTES.md) has the rules.
+A roster for a software library's maintainers. Contributors log the reviews that they do in each module, or a lead imports them from the code host. The app shows who has gone idle where, and ranks possible successors. A lead appoints them, and moves idle maintainers to emeritus status, which they can trade back after a new review. A maintainer who is leaving can also step down. Any retirement that would leave a module short waits as a vacancy, and a closed account never hides one. [NOTES.md](NOTES.md) has the rules.
 
 ## Starting it
 It's written in Stet, and needs Node 22.15 or later.
@@ -23,13 +23,14 @@ The preview says what's new, and whose rows would be skipped. Invite those peopl
 
 ## What's proved, and what's only tested
 **Proved for every mutation,** and checked again at each save:
-- Retiring someone whose account is open never leaves a module below its minimum. That counts each of its places that isn't emeritus and whose account isn't marked as closed, even if its holder is idle or hasn't answered an invitation. Saves take effect one at a time, so that covers a retirement that's saved along with another, a removal or a closing.
+- Retiring someone whose account is open, or their stepping down, never leaves a module below its minimum. That counts each of its places that isn't emeritus and whose account isn't marked as closed, even if its holder is idle or hasn't answered an invitation. Saves take effect one at a time, so that covers a retirement that's saved along with another, a removal or a closing.
 - Nor does removing them, unless the history shows that they were appointed there within the last seven days, counting today, and that nobody has become emeritus there since.
-- Only someone who is idle in a module is retired from it, and outside the archive, a retirement waits only while its account is open and the module can't spare anyone.
+- Only someone who is idle in a module, or who steps down from it, is retired from it, and outside the archive, a retirement waits only while its account is open and the module can't spare anyone.
+- Nobody steps down for someone else, or while the place's "since" date is today or one of the six days before. A step-down that's waiting is never called off, though a fresh appointment can still be removed.
 - An emeritus title ends only when its holder takes back their old place, with a review in that module that wasn't logged before they retired, or dated an earlier day.
 - A place keeps its "since" date through a retirement and a return, and a return starts a fresh window.
 - A retirement and a review each have the time that they were saved. A review is never edited, except to mark it as relied on.
-- Only a lead changes a module, appoints or removes a maintainer, starts a retirement, sets someone else's name, or marks an account as closed or open.
+- Only a lead changes a module, appoints or removes a maintainer, starts someone else's retirement, sets someone else's name, or marks an account as closed or open.
 - Nobody takes a name that someone else goes by, other than one from a withdrawn invitation.
 - Nobody logs a review for a day that hasn't come. One in another's name is only ever added by a lead's import, and is saved with that import, which always has the lead who made it. Only a lead deletes another's review, or one that's marked as relied on.
 - Only a lead undoes an import, and it stays undone. That deletes all of its remaining reviews, and no others.
@@ -37,6 +38,8 @@ The preview says what's new, and whose rows would be skipped. Invite those peopl
 
 **Proved for the functions that decide:**
 - A maintainer is idle exactly when the module's window holds neither their start there nor a review of theirs in that very module.
+- Stepping down is refused just when the module is missing or archived, or you have no place there, are emeritus, have already stepped down or are in that first week. Otherwise you're emeritus at once, or else waiting, which happens only if the module can't spare anyone.
+- It changes only your own place and that module's history. No review that's in the log by then earns a return, whatever the clock says.
 - A ranking has each of the module's recent reviewers once, apart from those with a place there or a closed account, and it has nobody else.
 - It counts each recent review in that module once, and no other review. More reviews come first, then the later review, and then the review with the lowest id. So another module's reviews can't even break a tie.
 - An import changes no saved review, and adds none that's the same as a saved one or as another that it adds. Saves take effect one at a time, so that covers two leads who save one file at once. The form refuses a repeat by that same rule, and a row is only called a repeat if it is one.
@@ -44,12 +47,12 @@ The preview says what's new, and whose rows would be skipped. Invite those peopl
 
 **Proved for what's sent to the page:**
 - A module's vacancies are its minimum, less its maintainers whose accounts are open and who aren't waiting to retire. So one with too few open accounts always shows a vacancy, and each waiting retirement is one more. It's marked as vacant just when it has any. An archived module has none, and the overview has every other module.
-- A roster has everyone with a place in that module, and nobody else. A person's page has all their places outside archived modules. Each place has its saved "since" date, says whether its account is closed, and is shown as active, idle, waiting, emeritus or able to return just when it is, by that module's own window.
+- A roster has everyone with a place in that module, and nobody else. A person's page has all their places outside archived modules. Each place has its saved "since" date, says whether its account is closed and whether its holder has stepped down or may, and is shown as active, idle, waiting, emeritus or able to return just when it is, by that module's own window.
 - A roster's successors are that module's ranking, of which the overview gets the first. Any rank on a person's page is their rank there.
 
 **Only tested:**
 - That an allowed change does go through, and saves what was asked for. That includes closing an account that a module needs, and removing a closed account's place or a fresh appointment.
-- The order in which waiting retirements go through, and that a recent review or a longer window calls one off.
+- The order in which waiting retirements go through, and that a recent review or a longer window calls off one that a lead began.
 - Which reviews get marked as relied on, that disabling an account or withdrawing its invitation marks it as closed, and that a review that's logged earlier gets a lower id.
 - Which spellings count as the same name or subject, and that a module's name isn't repeated.
 - How a file is read, which account and module a row finds, which rows are skipped or bad, and that a bad one stops the import. Also that every new row is saved, in the file's order, and the counts in a preview, a report and the list of imports.
@@ -60,13 +63,13 @@ The preview says what's new, and whose rows would be skipped. Invite those peopl
 - The weekly bars, a module's counts of active maintainers and of open accounts, whether it's "at risk" or "covered", the order of lists other than a ranking and that they repeat nothing, and that a person's page misses none of their ranks.
 - Everything that the page draws from what it's sent.
 
-The tests include two people acting at once, stale screens, lost replies, crashes, and random stories that are compared with a plain model. test/largest_import.py runs files of the largest size through the built server, beside 20,000 saved reviews.
+The tests include two people acting at once, stale screens, lost replies, crashes, and random stories that are compared with a plain model. test/largest_import.py runs files of the largest size through the built server, beside 20,000 saved reviews, and then has their busiest reviewer step down and return.
 
 **Where the proofs stop.** They take Stet's store and sign-in on trust, and say nothing of a call that panics. They cover the changes that this release makes, and not rows that another release saved. In particular, that each waiting retirement is a vacancy assumes that none was left waiting that could have gone through. Each start lets any such through, though only a test shows that it does.
 
 ## Where things are
 - src/state.stet has the saved data and lists its rules, and src/rules.stet spells out those about places. src/access.stet says who may do what. No table is private, since none has anything that a contributor mustn't know. An import's file isn't kept.
-- src/activity.stet, ranking.stet, retirement.stet and returning.stet are the heart of it.
+- src/activity.stet, ranking.stet, retirement.stet, stepping_down.stet and returning.stet are the heart of it.
 - src/imports.stet previews, saves and undoes an import. review_file.stet reads its file, judging.stet decides what each row is, and repeats.stet has the rule for when two reviews are the same.
 - site/src/ is the page, with a file for each screen. It uses Stet's look, data tables, dialogs, toasts, menus, tooltips, combobox and code view, and the drop zone and file button from uploads. It leaves the upload queue, since a picked file is sent as text, just like a pasted one. It has no tabs, since a lead needs to see maintainers and successors together. A module's few people are lists and not data tables, since their order is fixed.
 - src/sample.tests builds a lifelike project for scenes and screenshots.
