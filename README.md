@@ -22,50 +22,61 @@ The preview says what's new, and whose rows would be skipped. Invite those peopl
 **A deleted review comes back if it's imported again,** so take a false one out of the export too. Any lead can undo an import from the same screen. A review belongs to the import that added it, so undoing that one deletes it even if a later file had it too. Import the later file again to bring it back.
 
 ## What's proved, and what's only tested
-**Proved for every mutation,** and checked again at each save:
-- Retiring someone whose account is open, or their stepping down, never leaves a module below its minimum. That counts each of its places that isn't emeritus and whose account isn't marked as closed, even if its holder is idle or hasn't answered an invitation. Saves take effect one at a time, so that covers a retirement that's saved along with another, a removal or a closing.
-- Nor does removing them, unless the history shows that they were appointed there within the last seven days, counting today, and that nobody has become emeritus there since.
-- Only someone who is idle in a module, or who steps down from it, is retired from it, and outside the archive, a retirement waits only while its account is open and the module can't spare anyone.
-- Nobody steps down for someone else, or while the place's "since" date is today or one of the six days before. A step-down that's waiting is never called off, though a fresh appointment can still be removed.
-- An emeritus title ends only when its holder takes back their old place, with a review in that module that wasn't logged before they retired, or dated an earlier day.
+Saves take effect one at a time, so these rules also hold when two people save at once. To "retire" includes stepping down.
+
+**Proved for every change,** and checked again at each save:
+- Retiring a maintainer whose account is open never leaves a module below its minimum. Every maintainer with an open account counts toward it, even one who is idle or has never answered their invitation. Closing an account can still leave a module short.
+- Nor does removing one, unless the history shows that they were appointed there today or in the six days before, and that nobody has become emeritus there since.
+- Someone is retired from a module only if they're idle there, or step down.
+- Outside the archive, a retirement waits only while that person's account is open and the module can't spare anyone.
+- Nobody steps down for someone else, or while the place's "since" date is today or one of the six days before. A step-down that's waiting is never called off, though a lead can still remove a fresh appointment, as above.
+- An emeritus title ends only when its holder takes back their old place. That takes a new review in that module: one that was logged since they retired, for that day or a later one.
 - A place keeps its "since" date through a retirement and a return, and a return starts a fresh window.
-- A retirement and a review each have the time that they were saved. A review is never edited, except to mark it as relied on.
+- A retirement and a review each have the time that they were saved. A review is never edited, except to mark that a return or a called-off retirement relied on it.
 - Only a lead changes a module, appoints or removes a maintainer, starts someone else's retirement, sets someone else's name, or marks an account as closed or open.
-- Nobody takes a name that someone else goes by, other than one from a withdrawn invitation.
-- Nobody logs a review for a day that hasn't come. One in another's name is only ever added by a lead's import, and is saved with that import, which always has the lead who made it. Only a lead deletes another's review, or one that's marked as relied on.
+- Nobody takes a name that someone else goes by, other than one from a withdrawn invitation. Two names can still look the same on the page.
+- Nobody logs a review for a day that hasn't come. One in another's name comes only from a lead's import, and is saved with a record of which lead it was.
+- Only a lead deletes another's review, or one that's marked as relied on.
 - Only a lead undoes an import, and it stays undone. That deletes all of its remaining reviews, and no others.
 - The history is never rewritten. An archived module takes no new reviews, and its places stay as they are, though its reviews can still be deleted.
 
 **Proved for the functions that decide:**
-- A maintainer is idle exactly when the module's window holds neither their start there nor a review of theirs in that very module.
-- Stepping down is refused just when the module is missing or archived, or you have no place there, are emeritus, have already stepped down or are in that first week. Otherwise you're emeritus at once, or else waiting, which happens only if the module can't spare anyone.
-- It changes only your own place and that module's history. No review that's in the log by then earns a return, whatever the clock says.
+- A maintainer is idle exactly when the module's window holds none of these: their "since" date, their last return, or a review of theirs in that very module.
+- Stepping down is refused just when the module is missing or archived, or you have no place there, are emeritus, have already stepped down or are in that first week. Otherwise you're emeritus at once, or you wait if the module can't spare anyone.
+- Stepping down changes only your own place and that module's history. No review that's in the log at that moment earns a return, even if the clock is set back.
 - A ranking has each of the module's recent reviewers once, apart from those with a place there or a closed account, and it has nobody else.
-- It counts each recent review in that module once, and no other review. More reviews come first, then the later review, and then the review with the lowest id. So another module's reviews can't even break a tie.
-- An import changes no saved review, and adds none that's the same as a saved one or as another that it adds. Saves take effect one at a time, so that covers two leads who save one file at once. The form refuses a repeat by that same rule, and a row is only called a repeat if it is one.
-- An import that reports no new rows has changed nothing. An undo changes nobody's place, and can't be done twice.
+- A ranking counts each recent review in that module once, and no other review. More reviews come first, then the later review, and then whoever logged one first. So another module's reviews can't even break a tie.
+- An import changes no saved review, and adds none that's the same as a saved one or as another that it adds. One that reports no new rows has changed nothing.
+- The checks for a repeat, in an import and in the form, turn down a review just when it is one.
+- An undo can't be done twice. It neither gives nor takes a place or a title, though losing its reviews can leave someone idle, or unable to return.
 
 **Proved for what's sent to the page:**
-- A module's vacancies are its minimum, less its maintainers whose accounts are open and who aren't waiting to retire. So one with too few open accounts always shows a vacancy, and each waiting retirement is one more. It's marked as vacant just when it has any. An archived module has none, and the overview has every other module.
-- A roster has everyone with a place in that module, and nobody else. A person's page has all their places outside archived modules. Each place has its saved "since" date, says whether its account is closed and whether its holder has stepped down or may, and is shown as active, idle, waiting, emeritus or able to return just when it is, by that module's own window.
+- A module's vacancies are its minimum, less its maintainers whose accounts are open and who aren't waiting to retire. So a module with too few open accounts always shows a vacancy, and each waiting retirement is one more. It's marked as vacant just when it has any. An archived module has none.
+- The overview has every module outside the archive. A roster has everyone with a place in that module, and nobody else. A person's page has all their places outside the archive.
+- Each place is given as active, idle, waiting, emeritus or able to return just when it is, by that module's own window. It has its saved "since" date, and says whether the account is closed, whether its holder has stepped down, and whether they could outside the archive.
 - A roster's successors are that module's ranking, of which the overview gets the first. Any rank on a person's page is their rank there.
 
 **Only tested:**
-- That an allowed change does go through, and saves what was asked for. That includes closing an account that a module needs, and removing a closed account's place or a fresh appointment.
+- That an allowed change other than a step-down does go through, and saves what was asked for. That includes closing an account that a module needs, and removing a closed account's place or a fresh appointment.
 - The order in which waiting retirements go through, and that a recent review or a longer window calls off one that a lead began.
-- Which reviews get marked as relied on, that disabling an account or withdrawing its invitation marks it as closed, and that a review that's logged earlier gets a lower id.
-- Which spellings count as the same name or subject, and that a module's name isn't repeated.
+- Which reviews get marked as relied on, and that disabling an account or withdrawing its invitation marks it as closed.
+- That reviews' ids are in the order of logging. A ranking's last tie-break goes by them.
+- Which spellings count as the same name or subject, that a module's name isn't repeated, and that the form runs its check for a repeat.
 - How a file is read, which account and module a row finds, which rows are skipped or bad, and that a bad one stops the import. Also that every new row is saved, in the file's order, and the counts in a preview, a report and the list of imports.
 - That a listed review names whoever imported it, and that a crash leaves an import or an undo whole or not there at all.
 - What the history says, including that it has every appointment and retirement in order, and the mail.
 - That visitors see nothing, and that only leads see email addresses, preview and list imports, invite people and give roles.
-- The names in a roster or a ranking, a maintainer's last review, count of reviews and days left, and the date shown for a retirement.
+- The names in a roster or a ranking, a maintainer's last review, count of reviews, days left and warning of going idle, and the date shown for a retirement.
 - The weekly bars, a module's counts of active maintainers and of open accounts, whether it's "at risk" or "covered", the order of lists other than a ranking and that they repeat nothing, and that a person's page misses none of their ranks.
-- Everything that the page draws from what it's sent.
+- Everything that the page draws from what it's sent, including its buttons.
 
 The tests include two people acting at once, stale screens, lost replies, crashes, and random stories that are compared with a plain model. test/largest_import.py runs files of the largest size through the built server, beside 20,000 saved reviews, and then has their busiest reviewer step down and return.
 
-**Where the proofs stop.** They take Stet's store and sign-in on trust, and say nothing of a call that panics. They cover the changes that this release makes, and not rows that another release saved. In particular, that each waiting retirement is a vacancy assumes that none was left waiting that could have gone through. Each start lets any such through, though only a test shows that it does.
+**Where the proofs stop:**
+- A "new" review is a new entry in the log, which needn't be new work. One from earlier on the day of a retirement earns a return if it's logged or imported afterward, even if it had been logged before and was deleted.
+- They go by the server's clock. If that's set back, a review that was logged just before a title was given, as while a step-down waited, can count as new.
+- They take Stet's store and sign-in on trust, and say nothing of a call that panics.
+- They cover the changes that this release makes, and not what an earlier one saved. If that left a retirement waiting that could have gone through, the server lets it through when it starts, which is only tested.
 
 ## Where things are
 - src/state.stet has the saved data and lists its rules, and src/rules.stet spells out those about places. src/access.stet says who may do what. No table is private, since none has anything that a contributor mustn't know. An import's file isn't kept.
