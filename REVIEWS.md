@@ -36,3 +36,33 @@ README.md or NOTES.md allows each of these. Each was tried, and could hurt someo
 7. **Should time in the archive count toward going idle?** Ann reviews on the day that parser is archived. A window later it's restored, and she can be retired at once, though she could log nothing meanwhile.
 8. **Should the successors show something that tells two names apart?** `Bo` with a Cyrillic o is accepted beside Bo, and so is `oB` under a right-to-left mark.
 9. **Should there be a limit on one person's reviews?** One account logged 3,000 for one day in two minutes, and ranked first. By then each of its saves took 0.05 s. The page deletes them only one at a time.
+
+## January 8, 2027, a second look, at e49cfaa
+One more small bug. It loses no data, takes no module below its minimum, and mixes up no two modules' reviews. The three above are still open, since the code hasn't changed.
+
+### What was tried
+Only what the review above doesn't mention, on the built server and in Chromium.
+- **Accounts:** joining with an address that's invited or taken, or a name that's taken; inviting someone twice, or once they're disabled; enabling a withdrawn invitation; a link that's used twice, or opened while a lead is signed in; 13 odd addresses, both invited and imported; a lead who is demoted or disabled with Accounts open; and two people taking turns in one browser.
+- **Mail:** a real relay that refuses or defers 16 addresses ahead of a good one, or is down across a restart, and module names in Chinese or with line breaks. The good address got all its mail.
+- **An upgrade:** data that was saved at 607b561, with waiting retirements and a closed account, and a page left open across it. Nothing was lost. Going back to that release is refused, and harms nothing.
+- **The page:** a half-filled review while modules are added or archived, or the server restarts; half a date, and a year of two digits; Back and Forward between modules; deleting the last page's only review; the Maintainers table's search and sorting; three time zones; and long names at four widths.
+- **Picked files:** UTF-16, Latin-1, semicolons, an empty one, one that's mended and picked again, and a double click on Save.
+- **Size:** with 2,000 reviewers and 100,000 recent reviews all in one module, its roster, the overview and Your places each took 3 s on the server, and its screen took 8 s to appear. Eight made-up filters of 1.8 MB were each cut off at 30 s, and didn't hold up anyone else.
+
+### Bug
+1. **A review whose link ends in a space is added again by an import.**
+   - Input: Bo logs "Tidy up" in parser for today, with the link `https://example.com/1` and a space after it, as pasting can leave. A lead imports a file with that same review, whose link also ends in a space.
+   - Right answer: 0 new and 1 repeat. NOTES.md's rule 11 says that an import never adds a review that's already there, and Bo and the file gave the very same text. No way of writing the row can match his review, since spaces around a cell are ignored.
+   - Seen: 1 new and no repeat, with the cell quoted or not. A preview of the row without the space also calls it new. The log has "Tidy up" twice, both leading to the same address, and Bo has "2 recent" among the successors. The form also takes the review a second time, if the space is left off.
+
+Also, only a matter of looks: a long web address in a module's description doesn't wrap on that module's screen, which on a phone then scrolls sideways.
+
+### For the owner to decide
+Nothing in README.md or NOTES.md rules these out. Each was tried, and could hurt someone.
+1. **Should one click on Disable be able to retire someone for good?** Ann is parser's only maintainer, and is waiting to retire. A lead picks Disable on her account by mistake, which asks nothing, and then Enable. She's now emeritus, and got no mail. parser has nobody, and the lead can't appoint her again. The history says that "the module can spare them".
+2. **Should a lead's invitations outlast their account?** A lead invites a second address of their own as a lead, and is then disabled. The link still works. The new account is a lead, and can disable the one who disabled them. Until then it does show under Accounts, as invited.
+3. **Should an appointment still be fresh once a removal has relied on it?** parser needs 1, and Ann is its active veteran, so removing her is refused. A lead appoints Bo, removes Ann, and removes Bo. parser has nobody, and Ann has no title. The vacancy does show.
+4. **Should one review with no link stand for several that have them?** Ann logs "Fix a typo" with no link. The export has three changes of that title that she reviewed that day, each with its own link. All three are left out as repeats, so she's ranked on 1 review and not 3.
+5. **Should Cancel be offered while a save waits?** With the network down, a lead presses "Save the import" and then Cancel, which closes the preview. A notice says only that it's waiting for the server. When the network is back, the import is saved, and calls off a retirement, which undoing it doesn't restart. The form for a review also saves after Cancel.
+6. **Should inviting an address again change who it is, without saying so?** Gil is invited and appointed. A lead invites Hal, and gives Gil's address by mistake. It says "The invitation is on its way.", and Gil's place now reads "Hal". Sending an invited lead a new link also makes them a contributor, unless the role is chosen again.
+7. **Should a withdrawn invitation's reviews stay in the log?** Eve's reviews are imported while she's invited. A lead withdraws the invitation, which asks nothing, invites her again, and loads the file again. The log then lists each review twice, both by "Eve".
