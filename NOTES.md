@@ -1,9 +1,5 @@
 # Notes
 
-## Open questions
-- **What should stepping down do when the module can't spare that maintainer?** The ticket says that they become emeritus as of today, but makes no exception to rules 1 and 2. Those outrank it, so for now they wait like any blocked retirement: the module shows a vacancy, and they become emeritus once it can spare them. It could be refused instead, but then no lead would see that a successor is needed.
-- **May someone take back a step-down that's waiting?** For now nobody can, since the ticket's only way back is from the title, after a new review.
-
 ## Rules that always hold
 ### Who may see and do what
 - A **visitor** sees nothing of the project, and can only join or sign in.
@@ -31,6 +27,8 @@
 13. Nobody steps down for someone else, not even a lead. Nor does anyone while their place's "since" date is today or one of the six days before.
 14. Stepping down from one module changes nothing in any other.
 15. Someone who has stepped down returns only by their own choice, after a new review in that module. None that was already logged counts.
+16. A step-down that its module can't spare waits like any blocked retirement. The module shows a vacancy, and they become emeritus once it can spare them.
+17. Nobody takes back a step-down that's waiting, even if its maintainer carries on reviewing. The next appointment can let it through, even a mistaken one, which is then no longer fresh.
 
 ## Other rules that you'd notice
 - Days are counted in UTC.
@@ -44,16 +42,19 @@
 - A module is at risk if it has no vacancy, but fewer active maintainers than its minimum.
 - A lead can't bring an emeritus maintainer back.
 - A maintainer steps down with a button on the module's screen or under Your places, whether they're active or idle, and confirms it. It's refused, and there's no button, if they have no place there or are emeritus, if they've already stepped down and are waiting, if the module is archived, or by rule 13.
-- Someone who steps down and can't be spared is shown as "Waiting to retire", and doesn't count as active. If a lead's retirement of them was already waiting, it keeps its turn and becomes their own. A lead can still remove them while their appointment is fresh.
-- Blocked retirements are saved, and go through by themselves, oldest first, after an appointment, a return, a lower minimum, an enabled account or a restored module. One that a lead began is called off if a lead says so, or if the maintainer stops being idle. A step-down is never called off.
+- Someone who steps down and can't be spared is shown as "Waiting to retire", and doesn't count as active. If a lead's retirement of them was already waiting, it keeps its turn and becomes their own. A lead can still remove them while their appointment is fresh, and they then get no title.
+- Someone who is appointed by mistake with an old "since" date can step down at once, and nobody can remove that title.
+- Blocked retirements are saved, and go through by themselves, oldest first, after an appointment, a return, a lower minimum, an enabled account or a restored module. One that a lead began is called off if a lead says so, or if the maintainer stops being idle.
 - A review is new if it was logged after the retirement, and isn't dated before it. So one from earlier on the day of a step-down is new if it's only logged or imported afterward, and one that's logged while a step-down waits isn't. Returning restores the original "since" date, even if successors have filled the module.
 - Only a lead can delete a review that earned a return, or that called off a retirement. Deleting it undoes neither. A reviewer can delete any other of their own, even in an archived module, or one that counts again because a longer window called off their retirement. That retirement stays off.
 - People are mailed when they're appointed, when their retirement is blocked, and when they become emeritus, unless their account is closed. A mail that's held up is dropped if it's no longer true.
 - Removing a maintainer is for mistakes, and gives no emeritus title. A lead may remove one whom the module can't spare while their appointment is fresh, and the vacancy then shows.
-- An appointment is fresh if it was saved today or in the six days before, whatever its "since" date, and nobody has become emeritus in that module since it was saved, even by stepping down.
-- The same person can't log the same review twice in one module for one day. Two that both have links are the same exactly when the links are the same text. If either has no link, their subjects decide. Reviews that are already saved stay.
+- An appointment is fresh if it was saved today or in the six days before, whatever its "since" date, and nobody has become emeritus in that module since it was saved, even by stepping down. A removal doesn't end that, so a lead can appoint someone, remove a veteran and then remove the newcomer, which leaves a vacancy and gives no title.
+- The same person can't log the same review twice in one module for one day. Two that both have links are the same exactly when the links are the same text. If either has no link, their subjects decide, so one with no link keeps out all of that day's others with its subject. Reviews that are already saved stay.
 - Nobody confirms a review. The log goes by trust, and a lead deletes false entries one at a time, or undoes a whole import. Anyone can join and log any number, and thousands for one day from one account slow everyone's saves while they come in.
-- An account is closed if it's disabled, or its invitation is withdrawn. Its owner is neither ranked nor appointed. Any place of theirs stays listed and marked, and goes idle in the usual way, but doesn't count toward the minimum, or as active in any count or filter, until the account is enabled. An unanswered invitation does count.
+- An account is closed if it's disabled, or its invitation is withdrawn. Its owner is neither ranked nor appointed. Any place of theirs stays listed and marked, and goes idle in the usual way, but doesn't count toward the minimum, or as active in any count or filter, until the account is enabled.
+- An unanswered invitation does count toward the minimum, even once its link has expired, and the roster doesn't mark it. So the last maintainer who can sign in may retire on the strength of one.
+- Inviting an address again, before it has accepted, gives that account the name and the role in the form, with no warning. It keeps its places. So an invited lead who is sent a new link becomes a contributor, unless "Lead" is chosen again.
 - A closed account's badge says "Account closed" in place of "Active", "Idle in…" or "Can return". It still says "Idle" or "Emeritus". The Maintainers table's filter counts any closed account's title as "Emeritus".
 - Closing an account is never refused for leaving a module short. The vacancy shows at once, and the account's own waiting retirements go through. Any that an earlier release left waiting go through when the server starts.
 - Outside the archive, a closed account's place can always be removed, and its retirement is never blocked, though it has to be idle. Its emeritus title can't be removed, because of rule 5.
@@ -62,13 +63,14 @@
 - Names that only look alike aren't refused, so one can be imitated with another alphabet's letters, or backward under a right-to-left mark. "Add a maintainer" shows email addresses, but the list of successors doesn't.
 - An archived module keeps its record, but has no vacancies, and takes no reviews or roster changes until it's restored. Its waiting retirements are looked at again then, even those of closed accounts.
 - Time in the archive counts toward going idle, so after a long spell all of a restored module's maintainers are idle.
+- Cancel closes a form or an import's preview, but doesn't stop a save that's already waiting for the network.
 
 ### Importing reviews
 - A file is UTF-8 CSV of up to 5,000 rows and 1,000,000 bytes. Its header names `reviewer`, `module`, `day`, `subject` and optionally `link`, in any order and case. Other columns, spaces around a cell and blank lines are ignored.
 - A row of only commas and spaces is a blank line. A file is refused as not CSV if a row has more or fewer cells than the header, or a quote is out of place. It's also refused if it names one of the five columns twice.
 - A time counts only for its day in UTC. It may be in ISO 8601, or end as in `09:00:00 +0100` or `09:00:00 UTC`. One with no zone is unreadable.
 - The rows are judged in order. One is skipped if its reviewer is unknown or closed, or else its module is unknown or archived. Otherwise it's bad if its day is unreadable or hasn't come, or the form would refuse its subject or link. Otherwise it's a repeat if it's the same as a saved review or an earlier new row. The rest are new.
-- A withdrawn invitation's address is unknown. Inviting it again makes a new account, for which the same rows are new.
+- A withdrawn invitation's address is unknown. Inviting it again makes a new account, for which the same rows are new. The old account's reviews stay, so the log then lists both.
 - A preview counts the spellings of one address or module together, and lists those with as many rows in the file's order. A bad row's line is the one that it starts on, counting the header and blank lines.
 - A preview saves nothing. Saving judges the rows afresh. One bad row stops it, and with no new row it records nothing.
 - An imported review is its reviewer's like any other, logged when it's imported, in the file's order. Each module's history gets one line for the import. Of the rows that could call off a retirement, the first one does, so only that one needs a lead to delete it.

@@ -78,6 +78,9 @@ The tests include two people acting at once, stale screens, lost replies, crashe
 - They take Stet's store and sign-in on trust, and say nothing of a call that panics.
 - They cover the changes that this release makes, and not what an earlier one saved. If that left a retirement waiting that could have gone through, the server lets it through when it starts, which is only tested.
 
+## Other limits
+- A very large module is slow. With 2,000 reviewers and 100,000 recent reviews in one, its roster, the overview and Your places each took 3 s on the server, and its screen took 8 s to appear.
+
 ## Where things are
 - src/state.stet has the saved data and lists its rules, and src/rules.stet spells out those about places. src/access.stet says who may do what. No table is private, since none has anything that a contributor mustn't know. An import's file isn't kept.
 - src/activity.stet, ranking.stet, retirement.stet, stepping_down.stet and returning.stet are the heart of it.
