@@ -2,17 +2,19 @@
 import calls { Edit, Seen }
 import time { Date }
 import extra/data_table { Query }
-import server/scenarios { TestClient, anonymous }
-import ./account { joined, signed_in }
+import server/scenarios { Checkpoint, TestClient, anonymous, wait }
+import ./account { joined, mailed_code, signed_in }
 import ./history
 import ./holders { Seat, Standing }
 import ./imports { Counts, PastImport, Preview }
 import ./modules
 import ./people { invited }
 import ./places
+import ./reset
 import ./retirement { Outcome }
 import ./returning
 import ./reviews { ListedReview, NewReview }
+import ./roles { Role }
 import ./roster
 import ./state { Link, ModuleName, Settings, Subject }
 import ./stepping_down
@@ -28,10 +30,27 @@ pub fn second_lead() -> Actor { actor(invited("deputy", :lead).0) }
 pub fn contributor(name: Str) -> Actor { actor(joined(name)) }
 
 // Someone who hasn't answered their invitation, and so isn't signed in.
-pub fn Actor.invite(self, name: Str) -> Actor {
-  @client.send(Server.people.invite(name, "{name.lower_ascii()}@example.com", :contributor))
+pub fn Actor.invite(self, name: Str, role: Role = :contributor) -> Actor {
+  @client.send(Server.people.invite(name, "{name.lower_ascii()}@example.com", role))
   found = @client.send(Server.people.list()).first_where(it => it.name == name)
   Actor { client: anonymous(), id: (found else panic("not listed")).id }
+}
+
+// Follows the newest link that they've been mailed since then, and signs in.
+pub fn accept(name: Str, since: Checkpoint) -> Actor {
+  wait(20s)
+  anonymous().send(Server.reset.set_password(mailed_code(name, since), "a-password"))
+  actor(signed_in(name))
+}
+
+pub fn Actor.set_role(self, person: Actor, role: Role) {
+  @client.send(Server.people.set_role(person.id, role))
+}
+
+// Such as "Eve: invited lead", in order of name.
+pub fn Actor.accounts(self) -> List<Text> {
+  everyone = @client.send(Server.people.list())
+  everyone.map(it => "{it.name}: {if it.is_invited { "invited " } else { "" }}{it.role.name}").sorted()
 }
 
 pub fn days_ago(count: Int) -> Date { time.date(Clock.now() - 24h * count) }
