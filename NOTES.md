@@ -30,6 +30,9 @@
 16. A step-down that its module can't spare waits like any blocked retirement. The module shows a vacancy, and they become emeritus once it can spare them.
 17. Nobody takes back a step-down that's waiting, even if its maintainer carries on reviewing. The next appointment can let it through, even a mistaken one, which is then no longer fresh.
 
+### Invitations
+18. Disabling or demoting a lead leaves no unanswered invitation with a lead's role that came from them, even one that's sent at the same time. The role came from whoever last invited that person as a lead, or made them one.
+
 ## Other rules that you'd notice
 - Days are counted in UTC.
 - Each module has one review window, which decides both who is idle and which reviews are recent. It's 90 days unless a lead changes it.
@@ -54,6 +57,8 @@
 - Nobody confirms a review. The log goes by trust, and a lead deletes false entries one at a time, or undoes a whole import. Anyone can join and log any number, and thousands for one day from one account slow everyone's saves while they come in.
 - An account is closed if it's disabled, or its invitation is withdrawn. Its owner is neither ranked nor appointed. Any place of theirs stays listed and marked, and goes idle in the usual way, but doesn't count toward the minimum, or as active in any count or filter, until the account is enabled.
 - An unanswered invitation does count toward the minimum, even once its link has expired, and the roster doesn't mark it. So the last maintainer who can sign in may retire on the strength of one.
+- An invitation that loses its role by rule 18 becomes a contributor's. Its link still works, and its places still count. Restoring the former lead doesn't restore the role, but any lead may give it again.
+- An invitation whose role was given before the app saved who gave it loses that role when any lead is next disabled or demoted, even a lead who is only invited.
 - Inviting an address again, before it has accepted, gives that account the name and the role in the form, with no warning. It keeps its places. So an invited lead who is sent a new link becomes a contributor, unless "Lead" is chosen again.
 - A closed account's badge says "Account closed" in place of "Active", "Idle in…" or "Can return". It still says "Idle" or "Emeritus". The Maintainers table's filter counts any closed account's title as "Emeritus".
 - Closing an account is never refused for leaving a module short. The vacancy shows at once, and the account's own waiting retirements go through. Any that an earlier release left waiting go through when the server starts.

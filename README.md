@@ -21,6 +21,9 @@ The preview says what's new, and whose rows would be skipped. Invite those peopl
 
 **A deleted review comes back if it's imported again,** so take a false one out of the export too. Any lead can undo an import from the same screen. A review belongs to the import that added it, so undoing that one deletes it even if a later file had it too. Import the later file again to bring it back.
 
+## When a lead leaves
+Disable them under Accounts, or make them a contributor. Each unanswered invitation whose lead's role came from them becomes a contributor's at once. **Someone who has already accepted keeps their role,** so look through the remaining leads too.
+
 ## What's proved, and what's only tested
 Saves take effect one at a time, so these rules also hold when two people save at once. To "retire" includes stepping down.
 
@@ -56,7 +59,11 @@ Saves take effect one at a time, so these rules also hold when two people save a
 - Each place is given as active, idle, waiting, emeritus or able to return just when it is, by that module's own window. It has its saved "since" date, and says whether the account is closed, whether its holder has stepped down, and whether they could outside the archive.
 - A roster's successors are that module's ranking, of which the overview gets the first. Any rank on a person's page is their rank there.
 
+**Checked at each save, but not proved:**
+- Whoever gives an invitation a lead's role is recorded, and it keeps that role only while they're a lead whose account is open.
+
 **Only tested:**
+- That disabling or demoting a lead leaves other leads' invitations alone, and takes the role from those that an earlier release saved.
 - That an allowed change other than a step-down does go through, and saves what was asked for. That includes closing an account that a module needs, and removing a closed account's place or a fresh appointment.
 - The order in which waiting retirements go through, and that a recent review or a longer window calls off one that a lead began.
 - Which reviews get marked as relied on, and that disabling an account or withdrawing its invitation marks it as closed.
@@ -82,7 +89,7 @@ The tests include two people acting at once, stale screens, lost replies, crashe
 - A very large module is slow. With 2,000 reviewers and 100,000 recent reviews in one, its roster, the overview and Your places each took 3 s on the server, and its screen took 8 s to appear.
 
 ## Where things are
-- src/state.stet has the saved data and lists its rules, and src/rules.stet spells out those about places. src/access.stet says who may do what. No table is private, since none has anything that a contributor mustn't know. An import's file isn't kept.
+- src/state.stet has the saved data and lists its rules, and src/rules.stet spells out those about places and invitations. src/access.stet says who may do what. No table is private, since none has anything that a contributor mustn't know. An import's file isn't kept.
 - src/activity.stet, ranking.stet, retirement.stet, stepping_down.stet and returning.stet are the heart of it.
 - src/imports.stet previews, saves and undoes an import. review_file.stet reads its file, judging.stet decides what each row is, and repeats.stet has the rule for when two reviews are the same.
 - site/src/ is the page, with a file for each screen. It uses Stet's look, data tables, dialogs, toasts, menus, tooltips, combobox and code view, and the drop zone and file button from uploads. It leaves the upload queue, since a picked file is sent as text, just like a pasted one. It has no tabs, since a lead needs to see maintainers and successors together. A module's few people are lists and not data tables, since their order is fixed.

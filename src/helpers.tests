@@ -2,8 +2,8 @@
 import calls { Edit, Seen }
 import time { Date }
 import extra/data_table { Query }
-import server/scenarios { Checkpoint, TestClient, anonymous, wait }
-import ./account { joined, mailed_code, signed_in }
+import server/scenarios { Checkpoint, TestClient, anonymous, last_as_reply, wait }
+import ./account { joined, signed_in }
 import ./history
 import ./holders { Seat, Standing }
 import ./imports { Counts, PastImport, Preview }
@@ -36,10 +36,12 @@ pub fn Actor.invite(self, name: Str, role: Role = :contributor) -> Actor {
   Actor { client: anonymous(), id: (found else panic("not listed")).id }
 }
 
-// Follows the newest link that they've been mailed since then, and signs in.
+// Follows the newest invitation that they've been mailed since then, and signs in.
 pub fn accept(name: Str, since: Checkpoint) -> Actor {
   wait(20s)
-  anonymous().send(Server.reset.set_password(mailed_code(name, since), "a-password"))
+  mails = since.outgoing_calls("MAIL {name.lower_ascii()}@example.com")
+  link = copy last_as_reply(mails.filter(it => it.header("subject") == "You're invited")).body.lines()[0]
+  anonymous().send(Server.reset.set_password(link.cut('#').1 else panic("no code"), "a-password"))
   actor(signed_in(name))
 }
 

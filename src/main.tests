@@ -6,15 +6,17 @@ import ./sample { sample_project }
 
 // Starts the server and runs a scene.
 pub fn play(scene: fn()) {
-  settings: [Str] = [
+  scenarios.run(main, settings: scene_settings().map(it => it[..]), scene)
+}
+
+pub fn scene_settings() -> List<Text> {
+  [
     "ADMIN_EMAIL=lead@example.com",
     "ADMIN_PASSWORD=a-password",
     "SMTP={scenarios.mail_relay_address("smtp")}",
     "MAIL_FROM=app@example.com",
     "SITE_URL=https://app.example",
   ]
-
-  scenarios.run(main, settings: settings, scene)
 }
 
 test "the overview adds up the project, and puts the neediest module first"

@@ -75,7 +75,7 @@ data Invitation { name: UserName, email: Text, role: Role }
 Invitation is backend.Change {
   fn save(self, lead: Staff, edit db: State, edit tx: Tx) {
     member = password_reset.invite(edit tx, @email, members.as_staff(lead), database)
-    members.set_role(edit tx, member.id, @role.rank(), members.as_staff(lead), database)
+    give_role(lead, edit db, edit tx, member.id, @role)
     account.set_name(edit db, member.id, @name)
   }
 }
@@ -88,8 +88,28 @@ export mutation withdraw(lead: Staff, edit db: State, edit tx: Tx, id: Text) {
   retirement.settle_all(edit db, edit tx)
 }
 
-export mutation set_role(lead: Staff, edit _db: State, edit tx: Tx, id: Text, role: Role) {
+export mutation set_role(lead: Staff, edit db: State, edit tx: Tx, id: Text, role: Role) {
+  give_role(lead, edit db, edit tx, id, role)
+}
+
+fn give_role(lead: Staff, edit db: State, edit tx: Tx, id: Str, role: Role) {
+  was_lead = roles.is_lead(tx.members.get(id))
   members.set_role(edit tx, id, role.rank(), members.as_staff(lead), database)
+  if role is :lead {
+    db.made_lead_by.put(id, tx.user_id)
+  } else if was_lead {
+    demote_invitations(lead, db, edit tx, id)
+  }
+}
+
+// Otherwise a former lead could come back by inviting another address of their own. An earlier
+// release didn't save who gave a role, so any invitation of that age may be theirs.
+fn demote_invitations(lead: Staff, db: State, edit tx: Tx, former_id: Str) {
+  invitations = tx.members.list().items.filter(member => roles.is_invited_lead(member))
+  for member in invitations {
+    if db.made_lead_by.get(member.id) is some(giver_id) and giver_id != former_id { continue }
+    members.set_role(edit tx, member.id, Role.contributor.rank(), members.as_staff(lead), database)
+  }
 }
 
 // For someone who has left. They're signed out and can't sign in, and their rows stay.
@@ -103,6 +123,7 @@ export mutation set_disabled(
   if is_disabled {
     members.disable(edit tx, id, members.as_staff(lead), database)
     db.closed_accounts.put(id, :disabled)
+    if roles.is_lead(tx.members.get(id)) { demote_invitations(lead, db, edit tx, id) }
   } else {
     members.enable(edit tx, id, members.as_staff(lead), database)
     db.closed_accounts.remove(id)

@@ -1,9 +1,11 @@
-// The rules about places, which `State.rules` holds every change to. Each compares the saved data
-// before a change with what it would be afterward.
+// The rules about places and invitations, which `State.rules` holds every change to. Each is given
+// the saved data as it would be after the change, and most compare that with what it was before.
 import time
+import server/members { Members }
 import ./activity { Window }
 import ./places
 import ./returning
+import ./roles
 import ./state { Place, PlaceKey, State }
 
 // Only open accounts count, so losing a closed account's place costs a module nobody. A fresh
@@ -107,6 +109,13 @@ pub fn waits_only_if_blocked(before: State, after: State) -> Bool {
 pub fn spares_the_archived(before: State, after: State) -> Bool {
   after.places.all_changes(before.places, (ids, _, _) => is_open(after, ids.0))
     and after.reviews.all_new_values(before.reviews, it => it.module_id, id => is_open(after, id))
+}
+
+pub fn invited_leads_are_backed(after: State, accounts: Members) -> Bool {
+  after.made_lead_by.all().to_list().all(((id, giver_id)) => {
+    not roles.is_invited_lead(accounts.get(id))
+      or (roles.is_lead(accounts.get(giver_id)) and not after.closed_accounts.has(giver_id))
+  })
 }
 
 fn is_open(db: State, module_id: Str) -> Bool { db.modules.get(module_id)?.is_archived == false }

@@ -148,6 +148,9 @@ pub type State {
   pub reviews: Reviews = store.Table(),                                                 // by id
   pub history: store.Table<Text, Event, store.InMemory, EventIndexes> = store.Table(),  // by id
   pub imports: store.Table<Text, Import> = store.Table(),                               // by id
+
+  // By person id, the id of whoever last invited them as a lead, or made them one.
+  pub made_lead_by: store.Table<Text, Text> = store.Table(),
 }
 
 pub State is store.Tables
@@ -276,7 +279,8 @@ pub State is saved_state.Stored {
   // This runs after every change, and if a rule is broken, nothing is saved. A rule that has a
   // `proved require` is also proved for every mutation.
   fn rules(before: State, after: State, edit tx: saved_state.Tx) {
-    State { names, closed_accounts, modules, places: _, reviews, history, imports } = after
+    State { names, closed_accounts, modules, places: _, reviews, history, imports, made_lead_by } =
+      after
     is_lead = tx.role >= Role.lead.rank()
 
     only_own_name = names.all_changes(before.names, (person_id, _, _) => person_id == tx.user_id)
@@ -295,6 +299,15 @@ pub State is saved_state.Stored {
     kept_accounts =
       tx.keeps_rule("only a lead closes or reopens an account", is_lead or same_accounts)
     proved require kept_accounts
+
+    new_roles = tx.members.new_roles()
+    are_credited = new_roles.all(
+      it => not roles.is_invited_lead(tx.members.get(it.id))
+        or made_lead_by.get(it.id) == tx.user_id
+    )
+    are_backed =
+      (new_roles.is_empty() and same_accounts) or rules.invited_leads_are_backed(after, tx.members)
+    tx.guard_rule("an invited lead's role comes from a current lead", are_credited and are_backed)
 
     same_modules = modules.all_changes(before.modules, (_, _, _) => false)
     kept_modules = tx.keeps_rule("only a lead changes a module", is_lead or same_modules)

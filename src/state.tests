@@ -51,6 +51,10 @@ fn broken_rule_from(before: State, user_id: Str, make_edit: fn(edit State)) -> T
   var after = copy before, tx = saved_state.fake_tx(user_id, now, role.rank())
   make_edit(edit after)
   saved_state.run_rules(before, after, edit tx)
+  broken_rule_of(tx)
+}
+
+fn broken_rule_of(tx: saved_state.Tx) -> Text {
   if tx.broken_rule is some(rule) { "{rule.text()}" } else { "" }
 }
 
@@ -78,6 +82,39 @@ test "only a lead closes or reopens an account" {
   expect broken_rule("lead", db => db.closed_accounts.put("bo", :disabled)) == ""
   expect broken_rule("ann", db => db.closed_accounts.put("bo", :disabled))
     == "only a lead closes or reopens an account"
+}
+
+fn set_role(edit tx: saved_state.Tx, id: Str, role: Role) {
+  members.set_role(edit tx, id, role.rank(), members.allowed_by_app(), database)
+}
+
+type Slip = nothing | no_giver | other_giver | giver_demoted | giver_disabled
+
+// A fake change can't set a password, so Max, who gives all three roles, counts as invited too.
+test "an invited lead's role comes from a current lead" {
+  slip = each(Slip.all)
+  var setup = saved_state.fake_tx("lead", now, Role.lead.rank()), db = sample_state()
+  [max, mo, sam] = ["max", "mo", "sam"].map(
+    name => members.add_account(edit setup, name, members.no_password(), database).id
+  ) else panic("there are three")
+  var tx = saved_state.fake_tx(max, now, Role.lead.rank())
+  tx.members = setup.members
+  for id in [max, mo, sam] {
+    set_role(edit tx, id, :lead)
+    db.made_lead_by.put(id, max)
+  }
+
+  match slip {
+    :nothing => {}
+    :no_giver => db.made_lead_by.remove(sam)
+    :other_giver => db.made_lead_by.put(sam, mo)
+    :giver_demoted => set_role(edit tx, max, :contributor)
+    :giver_disabled => db.closed_accounts.put(max, :disabled)
+  }
+
+  saved_state.run_rules(sample_state(), db, edit tx)
+  expect broken_rule_of(tx)
+    == if slip is :nothing { "" } else { "an invited lead's role comes from a current lead" }
 }
 
 test "only a lead changes a module" {

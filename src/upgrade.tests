@@ -1,10 +1,14 @@
 // Starting on rows that an earlier release saved, and that today's rules would refuse.
+import server/members
+import server/password_reset
 import server/rules
 import server/saved_state
 import server/scenarios { start }
 import server/store
-import ./helpers { days_ago, the_lead }
+import ./account { signed_in }
+import ./helpers { actor, days_ago, the_lead }
 import ./main
+import ./roles { Role }
 import ./state { Closure, Module, Place, PlaceKey, Settings, UserName }
 
 // The saved tables that these tests fill, with no rules.
@@ -18,6 +22,9 @@ type EarlierState {
 EarlierState is store.Tables
 
 EarlierState is saved_state.Stored {
+  keeps_members = true
+  keeps_jobs = true
+
   fn rules(_before: EarlierState, _after: EarlierState, edit _tx: saved_state.Tx) {}
 }
 
@@ -25,7 +32,7 @@ EarlierState is saved_state.Stored {
 fn save_earlier_rows() {
   database = saved_state.Database<EarlierState>.new()
   waiting = Place { since: days_ago(400), seated_on: days_ago(400), status: :retiring(Clock.now()) }
-  with saved_state.Store = database.open() {
+  with saved_state.Store = database.open(state.store_options) {
     database.change(rules.no_caller(), (db, _) => {
       db.names.put("ann", "Ann")
       db.closed_accounts.put("ann", :disabled)
@@ -52,5 +59,50 @@ test "a start lets through a closed account's waiting retirement, outside the ar
     expect lead.seat_of("ann", "parser").value.standing is :emeritus
     expect lead.vacancies_in("parser") == 2
     expect lead.seat_of("ann", "lexer").value.standing is :retiring
+  })
+}
+
+// Max is a lead, and Bo is a contributor. Hal is invited as a lead, and nothing says by whom.
+fn save_earlier_accounts() {
+  database = saved_state.Database<EarlierState>.new()
+  with saved_state.Store = database.open(state.store_options) {
+    (password, anyone) = (members.hash_password("a-password", database), members.allowed_by_app())
+    database.change(rules.no_caller(), (db, tx) => {
+      for (name, role) in [("Max", Role.lead), ("Bo", Role.contributor)] {
+        email: Text = "{name.lower_ascii()}@example.com"
+        id = members.add_account(edit tx, email, password, database).id
+        members.confirm_address(edit tx, id, email, anyone, database)
+        members.set_role(edit tx, id, role.rank(), anyone, database)
+        db.names.put(id, name)
+      }
+
+      hal_id = password_reset.invite(edit tx, "hal@example.com", anyone, database).id
+      members.set_role(edit tx, hal_id, Role.lead.rank(), anyone, database)
+      db.names.put(hal_id, "Hal")
+    })
+
+    database.close()
+  }
+}
+
+fn accounts_then_current() -> u8 {
+  save_earlier_accounts() catch e { panic("{e}") }
+  main.main()
+}
+
+test "an earlier release's invitation loses its role when any lead is next put out" with scenarios {
+  (is_demoted, is_given_again) = (each(false, true), each(false, true))
+  scenarios.run(accounts_then_current, settings: main.scene_settings().map(it => it[..]), () => {
+    (lead, max, bo) = (the_lead(), actor(signed_in("Max")), actor(signed_in("Bo")))
+    lead.set_role(bo, :contributor)
+    lead.disable(bo)
+    lead.enable(max)
+    _ = lead.invite("Di")
+    expect lead.accounts().has("Hal: invited lead")
+
+    if is_given_again { _ = lead.invite("Hal", role: :lead) }
+    if is_demoted { lead.set_role(max, :contributor) } else { lead.disable(max) }
+    expect lead.accounts()
+      .has(if is_given_again { "Hal: invited lead" } else { "Hal: invited contributor" })
   })
 }
