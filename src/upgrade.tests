@@ -58,6 +58,7 @@ test "a start lets through a closed account's waiting retirement, outside the ar
     lead = the_lead()
     expect lead.seat_of("ann", "parser").value.standing is :emeritus
     expect lead.vacancies_in("parser") == 2
+    expect lead.history_of("parser") == ["Ann became emeritus, since their account is closed."]
     expect lead.seat_of("ann", "lexer").value.standing is :retiring
   })
 }

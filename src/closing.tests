@@ -1,0 +1,101 @@
+// What a lead is asked before they close an account, and what the history then says.
+import test_tabs { BrowserTab, css }
+import server/scenarios { checkpoint, wait }
+import ./helpers { contributor, the_lead }
+import ./main { play }
+import ./modules
+
+with scenarios
+
+const question = "dialog[open] :is(h2, p)"
+const confirm = ".confirm-buttons button:last-child"
+
+fn pick(tab: BrowserTab, mailbox: Str, item: Str) {
+  tab.click("Manage {mailbox}@example.com")
+  tab.click(item)
+}
+
+test "Disable asks first, and names just the modules where they'd become emeritus at once"
+    with test_tabs {
+  play(() => {
+    (lead, ann, bo) = (the_lead(), contributor("Ann"), contributor("Bo"))
+    (parser, docs, archived) =
+      (lead.add_module("parser", minimum: 2), lead.add_module("docs"), lead.add_module("old"))
+    for id in [parser, docs, archived] { lead.list_veterans(id, [ann]) }
+    lead.appoint(parser, bo)
+    expect [parser, archived].map(id => lead.retire(id, ann)) == [:blocked, :blocked]
+    lead.client.send(Server.modules.set_archived(archived, true))
+    wait(20s)
+
+    (tab, since) = (lead.client.open_tab("/accounts"), checkpoint())
+    pick(tab, "ann", "Disable")
+    expect tab.texts(css(question)) == [
+      "Disable Ann's account?",
+      "They can't sign in until it's enabled. Ann becomes emeritus at once in parser. A lead can't reverse that.",
+    ]
+    tab.click("Cancel")
+    expect not tab.is_visible("Disabled") and ann.standing_in(parser) is :retiring
+
+    pick(tab, "ann", "Disable")
+    tab.click(css(confirm))
+    line = "Ann became emeritus, since their account is closed."
+    expect tab.is_visible("Disabled")
+    expect [parser, docs, archived].map(id => lead.seat_of(ann.id, id).value.standing)
+      == [:emeritus, :idle, :retiring]
+    expect lead.vacancies_in(parser) == 1 and lead.history_of(parser)[0] == line
+    expect lead.remove(parser, bo) fails e and e.message.contains("below its minimum of 2")
+
+    lead.client.send(Server.modules.set_archived(archived, false))
+    expect lead.seat_of(ann.id, archived).value.standing is :emeritus
+    expect lead.history_of(archived)[0] == line
+    wait(20s)
+    expect since.outgoing_calls("MAIL").is_empty()
+  })
+}
+
+test "withdrawing an invitation asks first, and the history says why its retirement went through"
+    with test_tabs {
+  is_confirmed = each(true, false)
+  play(() => {
+    lead = the_lead()
+    (di, parser) = (lead.invite("Di"), lead.add_module("parser"))
+    lead.list_veterans(parser, [di])
+    expect lead.retire(parser, di) is :blocked
+    tab = lead.client.open_tab("/accounts")
+    pick(tab, "di", "Withdraw the invitation")
+    expect tab.texts(css(question)) == [
+      "Withdraw Di's invitation?",
+      "Their link stops working. Di becomes emeritus at once in parser. A lead can't reverse that.",
+    ]
+
+    if is_confirmed {
+      tab.click(css(confirm))
+    } else {
+      tab.click("Cancel")
+      lead.appoint(parser, contributor("Cy"))
+    }
+
+    reason = if is_confirmed {
+      "since their account is closed"
+    } else {
+      "now that the module can spare them"
+    }
+
+    expect lead.seat_of(di.id, parser).value.standing is :emeritus
+    expect lead.history_of(parser)[0] == "Di became emeritus, {reason}."
+    expect tab.is_visible("Manage di@example.com") != is_confirmed
+  })
+}
+
+test "Disable asks about someone who has no place, and Enable asks nothing" with test_tabs {
+  play(() => {
+    (_, tab) = (contributor("Bo"), the_lead().client.open_tab("/accounts"))
+    pick(tab, "bo", "Disable")
+    expect tab.texts(css(question))
+      == ["Disable Bo's account?", "They can't sign in until it's enabled."]
+    tab.click(css(confirm))
+    expect tab.is_visible("Disabled")
+    pick(tab, "bo", "Enable")
+    expect tab.count(css(question)) == 0 and not tab.is_visible("Disabled")
+  })
+}
