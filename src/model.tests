@@ -63,7 +63,8 @@ data Model {
   queue: List<Int> = [],
   closed: Set<Int> = Set(),
   is_archived: Bool = false,
-  imports: Int = 0,  // How many haven't been undone. An undo takes the newest.
+  imports: Int = 0,          // How many haven't been undone. An undo takes the newest.
+  reliefs: List<Text> = [],  // The history's lines for the waits that a step ended, newest first.
 }
 
 fn Model.recent(self, who: Int, today: Int) -> Int {
@@ -106,6 +107,7 @@ fn Model.allows(self, step: Step, who: Int, today: Int) -> Bool {
 }
 
 fn Model.apply(edit self, step: Step, who: Int, today: Int) {
+  had_waited = copy @queue
   match step {
     :list_veteran => @people[who] = Record {
       since: today - 400,
@@ -155,6 +157,15 @@ fn Model.apply(edit self, step: Step, who: Int, today: Int) {
     }
 
     for edit person in @people { person.fresh_until = none }
+    if had_waited.has(first) {
+      reason = if @closed.has(first) {
+        "since their account is closed"
+      } else {
+        "now that the module can spare them"
+      }
+
+      @reliefs.insert(0, "{names[first]} became emeritus, {reason}.")
+    }
   }
 }
 
@@ -276,8 +287,13 @@ test "the server agrees with a plain model of the rules" with scenarios {
       }
 
       for i, edit model in models {
+        model.reliefs.clear()
         if is_allowed and (i == which or step is :set_disabled(_)) { model.apply(step, who, today) }
         expect facts_in(lead.client.send(Server.roster.one(targets[i].id))) == model.facts(today)
+        if not model.reliefs.is_empty() {
+          told = lead.history_of(targets[i].id).filter(line => line.contains("became emeritus"))
+          expect told[..model.reliefs.size] == model.reliefs
+        }
       }
     }
   })
