@@ -62,6 +62,7 @@
 - Inviting an address again, before it has accepted, gives that account the name and the role in the form, with no warning. It keeps its places. So an invited lead who is sent a new link becomes a contributor, unless "Lead" is chosen again.
 - A closed account's badge says "Account closed" in place of "Active", "Idle in…" or "Can return". It still says "Idle" or "Emeritus". The Maintainers table's filter counts any closed account's title as "Emeritus".
 - Closing an account is never refused for leaving a module short. The vacancy shows at once, and the account's own waiting retirements go through. Any that an earlier release left waiting go through when the server starts.
+- Whenever a closed account's waiting retirement goes through, the history says "Ann became emeritus, since their account is closed." Lines from an earlier release may say that the module could spare them.
 - Outside the archive, a closed account's place can always be removed, and its retirement is never blocked, though it has to be idle. Its emeritus title can't be removed, because of rule 5.
 - Two modules can't share a name.
 - Case, extra spaces and invisible characters don't make a name or a review's subject different. A name has to show something.

@@ -62,6 +62,7 @@ fn describe(move: Move, actor: Str, person: Str) -> Text {
     :retired => "{actor} moved {person} to emeritus status."
     :blocked => "{actor} asked to retire {person}, which opened a vacancy."
     :relieved => "{person} became emeritus, now that the module can spare them."
+    :closed_out => "{person} became emeritus, since their account is closed."
     :called_off => "{actor} called off {person}'s retirement."
     :active_again => "{person} is active again, so their retirement is off."
     :returned => "{person} returned from emeritus status."

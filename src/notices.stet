@@ -34,7 +34,7 @@ fn letter_for(move: Move, module: Str) -> Letter? {
       subject: "You're now an emeritus maintainer of {module}",
       text: "Thank you for looking after {module}. Log a new review there, and you can have your place back.",
     }
-    :removed | :called_off | :active_again | :returned => none
+    :removed | :called_off | :active_again | :returned | :closed_out => none
   }
 }
 

@@ -7,7 +7,7 @@ import ./account { name_of }
 import ./activity { Window }
 import ./history
 import ./holders { Seat }
-import ./state { Minimum, Place, PlaceKey, Review, State }
+import ./state { Minimum, Move, Place, PlaceKey, Review, State }
 
 pub type Outcome = retired | blocked
 
@@ -156,7 +156,8 @@ fn settle_one(edit db: State, edit tx: Tx, ids: PlaceKey) {
   } else if db.can_spare(ids, settings.minimum) {
     spec start = db
     db.places.put(ids, Place { ..place, status: :emeritus(tx.now) })
-    history.record(edit db, edit tx, ids.0, :moved(ids.1, :relieved))
+    move: Move = if db.closed_accounts.has(ids.1) { :closed_out } else { :relieved }
+    history.record(edit db, edit tx, ids.0, :moved(ids.1, move))
     proof state.one_leaver_costs_one(start, db, ids)
   }
 }

@@ -104,7 +104,8 @@ pub ReviewIndexes is store.Indexes<Text, Review> {
 
 pub type Reviews = store.Table<Text, Review, store.InMemory, ReviewIndexes>
 
-// What happened to someone's place. They're `relieved` when a blocked retirement goes through.
+// What happened to someone's place. They're `relieved` when a blocked retirement goes through
+// because the module can spare them, and `closed_out` when it does because their account is closed.
 pub type Move =
   | appointed
   | removed
@@ -116,6 +117,7 @@ pub type Move =
   | returned
   | stepped_down
   | step_down_blocked
+  | closed_out
 
 pub type Happening =
   | added

@@ -151,7 +151,8 @@ test "only a fresh appointment may leave its module short, and only by a removal
     if is_removed { db.places.remove(("lexer", "di")) } else { retire(edit db, "lexer", "di") }
   })
 
-  is_allowed = is_removed and age == 6 and later_move is not :retired | :relieved | :stepped_down
+  is_allowed =
+    is_removed and age == 6 and later_move is not :retired | :relieved | :closed_out | :stepped_down
   expect broken == if is_allowed { "" } else { "nobody leaves a module below its minimum" }
 }
 
