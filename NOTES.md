@@ -61,6 +61,7 @@
 - An invitation whose role was given before the app saved who gave it loses that role when any lead is next disabled or demoted, even a lead who is only invited.
 - Inviting an address again, before it has accepted, gives that account the name and the role in the form, with no warning. It keeps its places. So an invited lead who is sent a new link becomes a contributor, unless "Lead" is chosen again.
 - A closed account's badge says "Account closed" in place of "Active", "Idle in…" or "Can return". It still says "Idle" or "Emeritus". The Maintainers table's filter counts any closed account's title as "Emeritus".
+- "Disable" and "Withdraw the invitation" ask the lead to confirm, and "Enable" doesn't. The question names the person, and each module where they'd become emeritus at once, and then says that a lead can't reverse that. It's asked again if there's another such module by the time it's answered, though not for one that's added while the save itself is on its way.
 - Closing an account is never refused for leaving a module short. The vacancy shows at once, and the account's own waiting retirements go through. Any that an earlier release left waiting go through when the server starts.
 - Whenever a closed account's waiting retirement goes through, the history says "Ann became emeritus, since their account is closed." Lines from an earlier release may say that the module could spare them.
 - Outside the archive, a closed account's place can always be removed, and its retirement is never blocked, though it has to be idle. Its emeritus title can't be removed, because of rule 5.

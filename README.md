@@ -51,6 +51,7 @@ Saves take effect one at a time, so these rules also hold when two people save a
 - A ranking counts each recent review in that module once, and no other review. More reviews come first, then the later review, and then whoever logged one first. So another module's reviews can't even break a tie.
 - An import changes no saved review, and adds none that's the same as a saved one or as another that it adds. One that reports no new rows has changed nothing.
 - The checks for a repeat, in an import and in the form, turn down a review just when it is one.
+- The modules that a lead is to be warned of, before closing an account, are just those where closing it at that moment makes its owner emeritus. That the page asks, and names them, is only tested.
 - An undo can't be done twice. It neither gives nor takes a place or a title, though losing its reviews can leave someone idle, or unable to return.
 
 **Proved for what's sent to the page:**

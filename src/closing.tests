@@ -99,3 +99,22 @@ test "Disable asks about someone who has no place, and Enable asks nothing" with
     expect tab.count(css(question)) == 0 and not tab.is_visible("Disabled")
   })
 }
+
+test "the question is asked again if a retirement was saved while it was open" with test_tabs {
+  play(() => {
+    (lead, ann) = (the_lead(), contributor("Ann"))
+    (parser, lexer) = (lead.add_module("parser"), lead.add_module("lexer"))
+    for id in [parser, lexer] { lead.list_veterans(id, [ann]) }
+    expect lead.retire(parser, ann) is :blocked
+    tab = lead.client.open_tab("/accounts")
+    pick(tab, "ann", "Disable")
+    ann.review(lexer, 0)
+    expect ann.step_down(lexer) is :blocked
+
+    tab.click(css(confirm))
+    expect tab.has_text(css(question), "Ann becomes emeritus at once in lexer, parser. A lead")
+    expect ann.standing_in(parser) is :retiring
+    tab.click(css(confirm))
+    for id in [parser, lexer] { expect lead.seat_of(ann.id, id).value.standing is :emeritus }
+  })
+}

@@ -83,6 +83,8 @@ Invitation is backend.Change {
 // Removes someone who hasn't accepted, which ends their link and frees their address. Their name
 // stays, since the history may mention them.
 export mutation withdraw(lead: Staff, edit db: State, edit tx: Tx, id: Text) {
+  claim if succeeds { retires_as_foretold(old db, db, id, tx.now) }
+
   members.withdraw_invitation(edit tx, id, members.as_staff(lead), database)
   db.closed_accounts.put(id, :withdrawn)
   retirement.settle_all(edit db, edit tx)
@@ -120,6 +122,8 @@ export mutation set_disabled(
   id: Text,
   is_disabled: Bool,
 ) {
+  claim if succeeds and is_disabled { retires_as_foretold(old db, db, id, tx.now) }
+
   if is_disabled {
     members.disable(edit tx, id, members.as_staff(lead), database)
     db.closed_accounts.put(id, :disabled)
@@ -130,4 +134,14 @@ export mutation set_disabled(
   }
 
   retirement.settle_all(edit db, edit tx)
+}
+
+// Closing an account makes its owner emeritus in just the modules that a lead is warned of.
+spec fn retires_as_foretold(before: State, after: State, person_id: Text, now: Moment) -> Bool {
+  every module_id: Text {
+    ids = (module_id, person_id)
+    is_retired = before.places.row(ids)?.status is not some(:emeritus(_))
+      and after.places.row(ids)?.status is some(:emeritus(_))
+    is_retired == retirement.ends_on_closing(before, ids, now)
+  }
 }

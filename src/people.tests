@@ -43,6 +43,7 @@ test "a lead invites another, demotes them, and disables them" with scenarios, t
     expect ann.send(Server.people.list()) fails e and e.kind is :forbidden
     office.click("Manage ann@example.com")
     office.click("Disable")
+    office.click(css("dialog button", text: "Disable"))
     expect office.texts(anns_row) == ["ann", "Disabled", "ann@example.com", "Contributor"]
     expect ann.send(Server.people.list()) fails e and e.kind is :signed_out
   })

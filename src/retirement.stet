@@ -1,7 +1,7 @@
 // Moving idle maintainers to emeritus status. A retirement that would leave its module short is
 // saved as waiting, and shows as a vacancy until `settle` can let it through.
 import calls { Seen }
-import server/backend { Staff, Tx }
+import server/backend { Now, Staff, Tx }
 import ./access
 import ./account { name_of }
 import ./activity { Window }
@@ -64,6 +64,47 @@ pub fn is_called_off_by(db: State, review: Review, now: Moment) -> Bool {
     and place.step_down is none
     and db.modules.get(review.module_id) is some(module)
     and Window(module.settings, now).covers(review.done_on)
+}
+
+// Says whether closing its holder's account would make this place emeritus at once.
+pub spec fn ends_on_closing(db: State, ids: PlaceKey, now: Moment) -> Bool {
+  module = db.modules.row(ids.0) else return false
+  place = db.places.row(ids) else return false
+  not module.is_archived
+    and place.status is :retiring(_)
+    and (place.step_down is not none
+      or activity.has_gone_quiet(db.reviews, ids, place.seated_on, Window(module.settings, now)))
+}
+
+// Names the modules where that's so, for the question that a lead is asked first.
+export query on_closing(_lead: Staff, now: Now, db: State, person_id: Text) -> List<Text> {
+  claim succeeds and every id: Text {
+    if ends_on_closing(db, (id, person_id), now) and db.modules.row(id) is some(module) {
+      result.has(module.settings.name)
+    }
+  }
+
+  claim succeeds and every name in result {
+    any id: Text {
+      ends_on_closing(db, (id, person_id), now) and db.modules.row(id)?.settings.name == name
+    }
+  }
+
+  var names = List<Text>()
+  for (id, module) in db.modules.all_by(it => it.name).to_list() {
+    place = db.places.get((id, person_id)) else continue
+    if module.is_archived or place.status is not :retiring(_) { continue }
+    if still_stands(db, (id, person_id), place, Window(module.settings, now)) {
+      names.push(module.settings.name)
+    }
+  }
+
+  names
+}
+
+// A waiting retirement stands until its maintainer is active again, unless they stepped down.
+fn still_stands(db: State, ids: PlaceKey, place: Place, window: Window) -> Bool {
+  place.step_down is not none or activity.is_idle(db.reviews, ids.0, ids.1, place, window)
 }
 
 // Settles each module outside the archive. Closing or reopening an account can affect any of them.
@@ -149,8 +190,7 @@ fn settle_one(edit db: State, edit tx: Tx, ids: PlaceKey) {
   place = access.place(db, ids.0, ids.1)
   if place.status is not :retiring(_) { return }
 
-  if place.step_down is none
-      and not activity.is_idle(db.reviews, ids.0, ids.1, place, Window(settings, tx.now)) {
+  if not still_stands(db, ids, place, Window(settings, tx.now)) {
     db.places.put(ids, Place { ..place, status: :serving })
     history.record(edit db, edit tx, ids.0, :moved(ids.1, :active_again))
   } else if db.can_spare(ids, settings.minimum) {

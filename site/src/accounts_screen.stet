@@ -2,9 +2,11 @@
 import avatar { Avatar }
 import icons { Icon }
 import extra/data_table { DataTable, column }
+import widgets/dialog
 import widgets/menus { Menu, MenuItem }
 import widgets/toasts
 import ../../src/people { Person }
+import ../../src/retirement
 import ../../src/roles { Role }
 import ./form_parts { Field, FormButtons, FormDialog }
 import ./layout { Shell }
@@ -56,20 +58,57 @@ view AccountCell(person: Person, field: Str) {
 view AccountMenu(person: Person) {
   live other_role = if person.role is :lead { Role.contributor } else { Role.lead }
 
+  action disable() {
+    skip if running
+
+    (title, effect) = ("Disable {person.name}'s account?", "They can't sign in until it's enabled.")
+    if await confirm_closing(person, title, effect, "Disable") {
+      await Server.people.set_disabled(person.id, true)
+    }
+  }
+
+  action withdraw() {
+    skip if running
+
+    (title, effect) = ("Withdraw {person.name}'s invitation?", "Their link stops working.")
+    if await confirm_closing(person, title, effect, "Withdraw") {
+      await Server.people.withdraw(person.id)
+    }
+  }
+
   <Menu class="ghost icon small" aria-label="Manage {person.email}">
     view label() { <Icon name={icons.ellipsis}/> }
     <MenuItem on.click={await Server.people.set_role(person.id, @other_role)}>
       "Make a {@other_role.name}"
     </MenuItem>
-    <MenuItem on.click={await Server.people.set_disabled(person.id, not person.is_disabled)}>
-      if person.is_disabled { "Enable" } else { "Disable" }
-    </MenuItem>
+    if person.is_disabled {
+      <MenuItem on.click={await Server.people.set_disabled(person.id, false)}>"Enable"</MenuItem>
+    } else {
+      <MenuItem on.click={disable()}>"Disable"</MenuItem>
+    }
     if person.is_invited {
-      <MenuItem on.click={await Server.people.withdraw(person.id)}>
-        "Withdraw the invitation"
-      </MenuItem>
+      <MenuItem on.click={withdraw()}>"Withdraw the invitation"</MenuItem>
     }
   </Menu>
+}
+
+// A retirement may be saved while the question is open, so this asks again if it left one out.
+fn confirm_closing(person: Person, title: Str, effect: Str, accept: Str) -> Bool {
+  var modules = await Server.retirement.on_closing(person.id)
+  loop {
+    var detail: Text = effect
+    if not modules.is_empty() {
+      detail += " {person.name} becomes emeritus at once in {modules.join(", ")}. A lead can't reverse that."
+    }
+
+    if not await dialog.confirm(title, detail: detail, accept: accept, is_destructive: true) {
+      return false
+    }
+
+    latest = await Server.retirement.on_closing(person.id)
+    if latest.all(name => modules.has(name)) { return true }
+    modules = latest
+  }
 }
 
 view InviteDialog(on.close) {
