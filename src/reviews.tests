@@ -1,6 +1,7 @@
-import test_tabs { css }
+import test_tabs { BrowserTab, css }
 import server/scenarios { wait }
-import ./helpers { contributor, days_ago, the_lead }
+import ./helpers { contributor, csv_file, days_ago, the_lead }
+import ./imports { Counts }
 import ./main { play }
 import ./roster
 
@@ -115,4 +116,33 @@ test "only its reviewer or a lead can delete a review" with test_tabs {
     expect ann.client.send(deleting) fails e
       and e.message == "That review has already been deleted."
   })
+}
+
+test "spaces around a link are ignored, in the form as in a file" with test_tabs {
+  play(() => {
+    (lead, bo) = (the_lead(), contributor("Bo"))
+    parser = lead.add_module("parser")
+    tab = bo.client.open_tab("/modules/{parser}")
+    log_by_form(tab, "Tidy up", "https://example.com/1 ")
+    for space in ["", " "] {
+      file = csv_file(["bo@example.com,parser,2027-03-01,PR 1,https://example.com/1{space}"])
+      expect lead.import_file(file) == Counts { new: 0, repeats: 1, skipped: 0, bad: 0 }
+      log_by_form(tab, "PR 1", "{space}https://example.com/1")
+      expect tab.is_visible("You've already logged that review for that day.")
+      tab.click("Cancel")
+    }
+
+    log_by_form(tab, "Other", " https://example.com/2")
+    log_by_form(tab, "Third", "  ")
+    expect bo.logged().map(it => "{it.subject}: {it.link else "no link"}")
+      == ["Third: no link", "Other: https://example.com/2", "Tidy up: https://example.com/1"]
+    expect bo.client.send(Server.roster.one(parser)).successors.map(it => it.recent_reviews) == [3]
+  })
+}
+
+fn log_by_form(tab: BrowserTab, subject: Str, link: Str) {
+  tab.click("Log a review")
+  tab.type("What you reviewed", subject)
+  tab.type("Link (optional)", link)
+  tab.click("Log review")
 }

@@ -6,10 +6,11 @@ import server/saved_state
 import server/scenarios { start }
 import server/store
 import ./account { signed_in }
-import ./helpers { actor, days_ago, the_lead }
+import ./helpers { actor, csv_file, days_ago, the_lead }
+import ./imports { Counts }
 import ./main
 import ./roles { Role }
-import ./state { Closure, Module, Place, PlaceKey, Settings, UserName }
+import ./state { Closure, Module, Place, PlaceKey, Review, Settings, UserName }
 
 // The saved tables that these tests fill, with no rules.
 type EarlierState {
@@ -17,6 +18,7 @@ type EarlierState {
   closed_accounts: store.Table<Text, Closure> = store.Table(),
   modules: store.Table<Text, Module> = store.Table(),
   places: store.Table<PlaceKey, Place> = store.Table(),
+  reviews: store.Table<Text, Review> = store.Table(),
 }
 
 EarlierState is store.Tables
@@ -64,6 +66,7 @@ test "a start lets through a closed account's waiting retirement, outside the ar
 }
 
 // Max is a lead, and Bo is a contributor. Hal is invited as a lead, and nothing says by whom.
+// Bo has a review in parser whose link ends in a space.
 fn save_earlier_accounts() {
   database = saved_state.Database<EarlierState>.new()
   with saved_state.Store = database.open(state.store_options) {
@@ -80,6 +83,16 @@ fn save_earlier_accounts() {
       hal_id = password_reset.invite(edit tx, "hal@example.com", anyone, database).id
       members.set_role(edit tx, hal_id, Role.lead.rank(), anyone, database)
       db.names.put(hal_id, "Hal")
+
+      db.modules.put("parser", Module { settings: Settings { name: "parser" } })
+      db.reviews.put(tx.new_id(), Review {
+        module_id: "parser",
+        reviewer_id: tx.members.by_name("bo@example.com")?.id else panic("he was just added"),
+        subject: "Tidy up",
+        link: "https://example.com/1 ",
+        done_on: days_ago(0),
+        logged_at: tx.now,
+      })
     })
 
     database.close()
@@ -91,9 +104,13 @@ fn accounts_then_current() -> u8 {
   main.main()
 }
 
+fn play_on_earlier_accounts(scene: fn()) {
+  scenarios.run(accounts_then_current, settings: main.scene_settings().map(it => it[..]), scene)
+}
+
 test "an earlier release's invitation loses its role when any lead is next put out" with scenarios {
   (is_demoted, is_given_again) = (each(false, true), each(false, true))
-  scenarios.run(accounts_then_current, settings: main.scene_settings().map(it => it[..]), () => {
+  play_on_earlier_accounts(() => {
     (lead, max, bo) = (the_lead(), actor(signed_in("Max")), actor(signed_in("Bo")))
     lead.set_role(bo, :contributor)
     lead.disable(bo)
@@ -105,5 +122,15 @@ test "an earlier release's invitation loses its role when any lead is next put o
     if is_demoted { lead.set_role(max, :contributor) } else { lead.disable(max) }
     expect lead.accounts()
       .has(if is_given_again { "Hal: invited lead" } else { "Hal: invited contributor" })
+  })
+}
+
+test "a saved link that ends in a space stays as it is, and isn't added again" with scenarios {
+  play_on_earlier_accounts(() => {
+    (lead, bo) = (the_lead(), actor(signed_in("Bo")))
+    file = csv_file(["bo@example.com,parser,2027-03-01,PR 1,https://example.com/1"])
+    expect lead.import_file(file) == Counts { new: 0, repeats: 1, skipped: 0, bad: 0 }
+    expect bo.review("parser", 0, link: "https://example.com/1") fails e and e.field == "link"
+    expect lead.logged().map(it => it.link else "") == ["https://example.com/1 "]
   })
 }
