@@ -40,7 +40,8 @@ pub fn Actor.invite(self, name: Str, role: Role = :contributor) -> Actor {
 pub fn accept(name: Str, since: Checkpoint) -> Actor {
   wait(20s)
   mails = since.outgoing_calls("MAIL {name.lower_ascii()}@example.com")
-  link = copy last_as_reply(mails.filter(it => it.header("subject") == "You're invited")).body.lines()[0]
+  link =
+    copy last_as_reply(mails.filter(it => it.header("subject") == "You're invited")).body.lines()[0]
   anonymous().send(Server.reset.set_password(link.cut('#').1 else panic("no code"), "a-password"))
   actor(signed_in(name))
 }
@@ -52,7 +53,9 @@ pub fn Actor.set_role(self, person: Actor, role: Role) {
 // Such as "Eve: invited lead", in order of name.
 pub fn Actor.accounts(self) -> List<Text> {
   everyone = @client.send(Server.people.list())
-  everyone.map(it => "{it.name}: {if it.is_invited { "invited " } else { "" }}{it.role.name}").sorted()
+  everyone
+    .map(it => "{it.name}: {if it.is_invited { "invited " } else { "" }}{it.role.name}")
+    .sorted()
 }
 
 pub fn days_ago(count: Int) -> Date { time.date(Clock.now() - 24h * count) }

@@ -54,7 +54,7 @@ fn preview_of(db: State, judgment: Judgment) -> Preview {
 
 // Judges the rows afresh, since much may have changed after the preview.
 export mutation save(_lead: Staff, edit db: State, edit tx: Tx, file: Text) -> Counts {
-  claim if succeeds { only_adds_new(old db.reviews, db.reviews) }
+  claim if succeeds { repeats.only_adds_new(old db.reviews, db.reviews) }
   claim if succeeds and result.new == 0 { identical(db, old db) }
   claim if succeeds { result.bad == 0 }
 
@@ -76,21 +76,6 @@ export mutation save(_lead: Staff, edit db: State, edit tx: Tx, file: Text) -> C
   counts_of(judgment)
 }
 
-// No saved review is touched, and none that's added is the same as any other.
-spec fn only_adds_new(before: Reviews, after: Reviews) -> Bool {
-  every id: Text {
-    if before.row(id) is not none {
-      after.row(id) == before.row(id)
-    } else if after.row(id) is some(added) {
-      every other_id: Text {
-        if other_id != id and after.row(other_id) is some(other) {
-          not repeats.are_same(other, added)
-        }
-      }
-    }
-  }
-}
-
 spec fn is_copy(added: Review, review: Review, import_id: Text) -> Bool {
   added == Review { ..review, is_relied_on: added.is_relied_on, import_id }
 }
@@ -98,7 +83,7 @@ spec fn is_copy(added: Review, review: Review, import_id: Text) -> Bool {
 fn add_reviews(edit db: State, edit tx: Tx, import_id: Text, reviews: [Review]) {
   proved require repeats.are_new(reviews, db.reviews)
   claim identical(db, State { ..old db, reviews: db.reviews })
-  claim only_adds_new(old db.reviews, db.reviews)
+  claim repeats.only_adds_new(old db.reviews, db.reviews)
   claim every id: Text {
     if old db.reviews.row(id) is none and db.reviews.row(id) is some(added) {
       any review in reviews { is_copy(added, review, import_id) }
@@ -111,7 +96,7 @@ fn add_reviews(edit db: State, edit tx: Tx, import_id: Text, reviews: [Review]) 
   var called_off = Set<PlaceKey>()
   for done, review in reviews {
     invariant identical(db, State { ..start, reviews: db.reviews })
-    invariant only_adds_new(start.reviews, db.reviews)
+    invariant repeats.only_adds_new(start.reviews, db.reviews)
     invariant every id: Text {
       if start.reviews.row(id) is none and db.reviews.row(id) is some(added) {
         any it in reviews[..done] { is_copy(added, it, import_id) }

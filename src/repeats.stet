@@ -1,15 +1,17 @@
 // Telling whether a review is already there, without comparing it with each of the others.
 import time { Date }
+import unicode
 import ./spelling
 import ./state { Review, Reviews }
 
-// Two changes can share a title, so links tell reviews apart wherever both have one.
+// Two changes can share a title, so links tell reviews apart wherever both have one. Spaces
+// around a link don't count, and an earlier release saved some with them.
 pub spec fn are_same(a: Review, b: Review) -> Bool {
   a.module_id == b.module_id
     and a.reviewer_id == b.reviewer_id
     and a.done_on == b.done_on
-    and if a.link is not none and b.link is not none {
-      a.link == b.link
+    and if a.link is some(a_link) and b.link is some(b_link) {
+      unicode.trim(a_link) == unicode.trim(b_link)
     } else {
       spelling.key(a.subject) == spelling.key(b.subject)
     }
@@ -23,6 +25,19 @@ pub spec fn is_saved(saved: Reviews, review: Review) -> Bool {
 pub spec fn are_new(reviews: [Review], saved: Reviews) -> Bool {
   every i, review in reviews {
     not is_saved(saved, review) and every j in 0..i { not are_same(reviews[j], review) }
+  }
+}
+
+// No saved review is touched, and none that's added is the same as any other.
+pub spec fn only_adds_new(before: Reviews, after: Reviews) -> Bool {
+  every id: Text {
+    if before.row(id) is not none {
+      after.row(id) == before.row(id)
+    } else if after.row(id) is some(added) {
+      every other_id: Text {
+        if other_id != id and after.row(other_id) is some(other) { not are_same(other, added) }
+      }
+    }
   }
 }
 

@@ -31,6 +31,8 @@ pub data ListedReview {
 pub ListedReview is fields.Fields
 
 export mutation log(edit db: State, edit tx: Tx, entry: NewReview) {
+  claim if succeeds { repeats.only_adds_new(old db.reviews, db.reviews) }
+
   NewReview { module_id, subject, link, done_on } = entry
   _ = access.open_module(db, module_id)
   if done_on > time.date(tx.now) {
