@@ -20,7 +20,7 @@
 10. Nobody takes a name that someone else goes by. Withdrawing an invitation frees its name.
 
 ### Imports
-11. An import never adds a review that's already there, even when two leads save the same file at once.
+11. Neither an import nor the form adds a review that's already there, whatever spaces surround either link, even when two leads save the same file at once.
 12. An import or an undo is saved whole or not at all, and an undo deletes only that import's reviews.
 
 ### Stepping down
@@ -54,6 +54,7 @@
 - Removing a maintainer is for mistakes, and gives no emeritus title. A lead may remove one whom the module can't spare while their appointment is fresh, and the vacancy then shows.
 - An appointment is fresh if it was saved today or in the six days before, whatever its "since" date, and nobody has become emeritus in that module since it was saved, even by stepping down. A removal doesn't end that, so a lead can appoint someone, remove a veteran and then remove the newcomer, which leaves a vacancy and gives no title.
 - The same person can't log the same review twice in one module for one day. Two that both have links are the same exactly when the links are the same text. If either has no link, their subjects decide, so one with no link keeps out all of that day's others with its subject. Reviews that are already saved stay.
+- Spaces, tabs and line breaks around a link are ignored, in the form as in a file, and a link of only those is no link. One that an earlier release saved with them is compared without them, and isn't edited.
 - Nobody confirms a review. The log goes by trust, and a lead deletes false entries one at a time, or undoes a whole import. Anyone can join and log any number, and thousands for one day from one account slow everyone's saves while they come in.
 - An account is closed if it's disabled, or its invitation is withdrawn. Its owner is neither ranked nor appointed. Any place of theirs stays listed and marked, and goes idle in the usual way, but doesn't count toward the minimum, or as active in any count or filter, until the account is enabled.
 - An unanswered invitation does count toward the minimum, even once its link has expired, and the roster doesn't mark it. So the last maintainer who can sign in may retire on the strength of one.

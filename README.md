@@ -49,7 +49,7 @@ Saves take effect one at a time, so these rules also hold when two people save a
 - Stepping down changes only your own place and that module's history. No review that's in the log at that moment earns a return, even if the clock is set back.
 - A ranking has each of the module's recent reviewers once, apart from those with a place there or a closed account, and it has nobody else.
 - A ranking counts each recent review in that module once, and no other review. More reviews come first, then the later review, and then whoever logged one first. So another module's reviews can't even break a tie.
-- An import changes no saved review, and adds none that's the same as a saved one or as another that it adds. One that reports no new rows has changed nothing.
+- Neither an import nor the form changes a saved review, or adds one that's the same as a saved one or as another that it adds, whatever spaces surround either link. An import that reports no new rows has changed nothing.
 - The checks for a repeat, in an import and in the form, turn down a review just when it is one.
 - The modules that a lead is to be warned of, before closing an account, are just those where closing it at that moment makes its owner emeritus. That the page asks, and names them, is only tested.
 - An undo can't be done twice. It neither gives nor takes a place or a title, though losing its reviews can leave someone idle, or unable to return.
@@ -69,7 +69,7 @@ Saves take effect one at a time, so these rules also hold when two people save a
 - The order in which waiting retirements go through, and that a recent review or a longer window calls off one that a lead began.
 - Which reviews get marked as relied on, and that disabling an account or withdrawing its invitation marks it as closed.
 - That reviews' ids are in the order of logging. A ranking's last tie-break goes by them.
-- Which spellings count as the same name or subject, that a module's name isn't repeated, and that the form runs its check for a repeat.
+- Which spellings count as the same name or subject, that a module's name isn't repeated, and that a new link is saved without its spaces.
 - How a file is read, which account and module a row finds, which rows are skipped or bad, and that a bad one stops the import. Also that every new row is saved, in the file's order, and the counts in a preview, a report and the list of imports.
 - That a listed review names whoever imported it, and that a crash leaves an import or an undo whole or not there at all.
 - What the history says, including that it has every appointment and retirement in order, and the mail.

@@ -16,7 +16,7 @@ import ./returning
 import ./reviews { ListedReview, NewReview }
 import ./roles { Role }
 import ./roster
-import ./state { Link, ModuleName, Settings, Subject }
+import ./state { ModuleName, Settings, Subject }
 import ./stepping_down
 
 pub data Actor { client: TestClient, id: Text }
@@ -113,7 +113,7 @@ pub fn Actor.review(
   module_id: Str,
   age: Int,
   subject: Subject = "A change",
-  link: Link? = none,
+  link: Text? = none,
 ) {
   @client.send(Server.reviews.log(NewReview { module_id, subject, link, done_on: days_ago(age) }))
 }

@@ -127,6 +127,7 @@ test "a file adds just the reviews that the form would take, one by one" {
   var dice = random.new(each(1, 2, 3))
   subjects: [Str] = ["Fix typo", "FIX  typo", "Tidy", "https://example.com/1"]
   links: [Str] = ["", "https://example.com/1", "https://example.com/2", "https://example.com/3"]
+  spaces: [Str] = ["", " ", "\t\r\n", "\u{a0}"]
   play(() => {
     (lead, names) = (the_lead(), ["ann", "bo"])
     people = names.map(name => contributor(name))
@@ -135,12 +136,13 @@ test "a file adds just the reviews that the form would take, one by one" {
       var rows = List<Text>(), taken = 0
       for _ in 0..8 {
         (who, age) = (dice.below(2), dice.below(3))
-        (subject, link) = (subjects[dice.below(4)], links[dice.below(4)])
-        if not (people[who].review(by_form, age, subject: subject, link: Link.of(link)) fails _) {
+        subject = subjects[dice.below(4)]
+        link: Text = "{spaces[dice.below(4)]}{links[dice.below(4)]}{spaces[dice.below(4)]}"
+        if not (people[who].review(by_form, age, subject: subject, link: link) fails _) {
           taken += 1
         }
 
-        rows.push("{names[who]}@example.com,by file,{days_ago(age)},{subject},{link}")
+        rows.push("{names[who]}@example.com,by file,{days_ago(age)},{subject},\"{link}\"")
       }
 
       counts = lead.import_file(csv_file(rows))

@@ -87,7 +87,7 @@ type KnownReviews {
 spec fn KnownReviews.covers(self, review: Review) -> Bool {
   subject = (review.module_id, review.reviewer_id, review.done_on, spelling.key(review.subject))
   link = review.link else return @subjects.has(subject)
-  @links.has((subject.0, subject.1, subject.2, link)) or @unlinked_subjects.has(subject)
+  @links.has((subject.0, subject.1, subject.2, unicode.trim(link))) or @unlinked_subjects.has(subject)
 }
 
 // Starts with the saved reviews of just these days, so that the rest of the log costs nothing.
@@ -147,7 +147,7 @@ fn KnownReviews.add(edit self, review: Review) {
   subject = mark(review, spelling.key(review.subject))
   _ = @subjects.add(subject)
   if review.link is some(link) {
-    _ = @links.add(mark(review, link))
+    _ = @links.add(mark(review, unicode.trim(link)))
   } else {
     _ = @unlinked_subjects.add(subject)
   }
@@ -158,5 +158,5 @@ fn KnownReviews.has(self, review: Review) -> Bool {
 
   subject = mark(review, spelling.key(review.subject))
   link = review.link else return @subjects.has(subject)
-  @links.has(mark(review, link)) or @unlinked_subjects.has(subject)
+  @links.has(mark(review, unicode.trim(link))) or @unlinked_subjects.has(subject)
 }

@@ -3,6 +3,7 @@ import calls
 import fields
 import text_search
 import time { Date }
+import unicode
 import extra/data_table { Query, ServerPage }
 import server/backend { Tx, User }
 import ./access
@@ -13,7 +14,8 @@ import ./retirement
 import ./spelling
 import ./state { Link, Review, State, Subject }
 
-pub data NewReview { module_id: Text, subject: Subject, link: Link? = none, done_on: Date }
+// `link` is as it was typed or pasted, with any spaces around it.
+pub data NewReview { module_id: Text, subject: Subject, link: Text? = none, done_on: Date }
 
 pub data ListedReview {
   id: Text,
@@ -33,7 +35,8 @@ pub ListedReview is fields.Fields
 export mutation log(edit db: State, edit tx: Tx, entry: NewReview) {
   claim if succeeds { repeats.only_adds_new(old db.reviews, db.reviews) }
 
-  NewReview { module_id, subject, link, done_on } = entry
+  NewReview { module_id, subject, done_on, .. } = entry
+  link = link_in(entry.link else "")
   _ = access.open_module(db, module_id)
   if done_on > time.date(tx.now) {
     fail calls.invalid("That day hasn't come yet, in UTC.", field: "done_on")
@@ -55,6 +58,13 @@ export mutation log(edit db: State, edit tx: Tx, entry: NewReview) {
   retirement.settle(edit db, edit tx, module_id)
 }
 
+fn link_in(typed: Str) -> Link? {
+  address = unicode.trim(typed)
+  if address.is_empty() { return none }
+  Link.of(address)
+    else fail calls.invalid("Enter a web address that starts with https://.", field: "link")
+}
+
 fn check_not_logged(db: State, review: Review) {
   claim fails == repeats.is_saved(db.reviews, review)
 
@@ -62,8 +72,10 @@ fn check_not_logged(db: State, review: Review) {
   subject = spelling.key(review.subject)
   for other in activity.reviews_by(db.reviews, review.module_id, review.reviewer_id) {
     if other.done_on != review.done_on { continue }
-    if other.link is not none and review.link is not none {
-      if other.link == review.link { fail calls.invalid(refusal, field: "link") }
+    if other.link is some(saved_link) and review.link is some(link) {
+      if unicode.trim(saved_link) == unicode.trim(link) {
+        fail calls.invalid(refusal, field: "link")
+      }
     } else if spelling.key(other.subject) == subject {
       fail calls.invalid(refusal, field: "subject")
     }

@@ -146,3 +146,16 @@ fn log_by_form(tab: BrowserTab, subject: Str, link: Str) {
   tab.type("Link (optional)", link)
   tab.click("Log review")
 }
+
+test "a link is judged without the spaces around it" {
+  play(() => {
+    (parser, ann) = (the_lead().add_module("parser"), contributor("Ann"))
+    longest: Text = "https://{"a".repeat(1_992)}"
+    for link in [" {longest}a", " javascript:alert(1)", "see https://example.com/1"] {
+      expect ann.review(parser, 0, link: link) fails e and e.field == "link"
+    }
+
+    ann.review(parser, 0, link: "\t{longest}\r\n")
+    expect ann.logged().map(it => it.link else "") == [longest]
+  })
+}
