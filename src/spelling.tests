@@ -3,7 +3,7 @@ import calls { Edit }
 import unicode
 import server/scenarios
 import ./account
-import ./helpers { contributor, the_lead }
+import ./helpers { contributor, csv_file, the_lead }
 import ./main { play }
 import ./people
 
@@ -72,4 +72,35 @@ fn enter(entrance: Entrance, text: Str, lead: helpers.Actor, bo: helpers.Actor, 
     :module_settings => lead.change_settings(module_id, settings => settings.name = text)
     :review => bo.review(module_id, 0, subject: text)
   }
+}
+
+test "a blank Braille pattern or notehead doesn't make a name or a subject different" {
+  play(() => {
+    (lead, ann, _) = (the_lead(), contributor("Ann"), contributor("Bo"))
+    lead.client.send(Server.people.invite("Bo Li", "li@example.com", :contributor))
+    parser = lead.add_module("parser")
+    for name in ["Bo\u{2800}", "Bo\u{1d159}", "Bo\u{2800}Li", "\u{2800}"] {
+      expect enter(:rename, name, lead, ann, parser) fails e and e.kind is :invalid
+    }
+
+    enter(:rename, "⠃⠕", lead, ann, parser)
+    for name in ["\u{2800}", "parser\u{2800}"] {
+      expect lead.add_module(name) fails e and e.field == "name"
+    }
+
+    ann.review(parser, 0, subject: "Tidy")
+    for subject in ["Tidy\u{2800}", "\u{2800}"] {
+      expect ann.review(parser, 0, subject: subject) fails e and e.field == "subject"
+    }
+  })
+}
+
+test "an imported subject that shows nothing is no subject" {
+  play(() => {
+    lead = the_lead()
+    _ = lead.add_module("parser")
+    file = csv_file(["\u{200b}", "\u{2800}"].map(it => "lead@example.com,parser,2027-03-01,{it},"))
+    expect lead.preview(file).first_bad.map(it => "{it.line}: {it.reason}")
+      == ["2: It has no subject.", "3: It has no subject."]
+  })
 }
