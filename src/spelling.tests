@@ -19,9 +19,12 @@ fn invisibles() -> List<Char> {
   samples_of("Default_Ignorable_Code_Point") + ['\u{1}', '\u{7f}']
 }
 
+// Unicode calls the last two symbols, but each is drawn as a gap.
+fn spaces() -> List<Char> { samples_of("White_Space") + ['\u{2800}', '\u{1d159}'] }
+
 // Other ways to type "Zoë Lee" that the page draws the same, apart from case.
 fn disguises() -> List<Text> {
-  spaced = samples_of("White_Space").flat_map(c => ["Zoë{c}{c}Lee", "{c}ZOË {c}lee{c}"])
+  spaced = spaces().flat_map(c => ["Zoë{c}{c}Lee", "{c}ZOË {c}lee{c}"])
   hidden = invisibles().flat_map(c => ["Zoe{c}\u{308} Lee", "{c} Zoë {c} Lee {c}"])
   spaced + hidden
 }
@@ -46,17 +49,16 @@ test "text that reads like what's taken is refused, and text that reads differen
   })
 }
 
-test "a name that shows nothing is refused" {
-  entrance =
-    each(Entrance.rename, Entrance.invitation, Entrance.new_module, Entrance.module_settings)
+test "a name or a subject that shows nothing is refused" {
+  entrance = each(Entrance.all)
+  refusal = if entrance is :review { "Say what you reviewed." } else { "Enter a name." }
   play(() => {
     (lead, bo) = (the_lead(), contributor("Bo"))
     parser = lead.add_module("parser")
 
-    // Without the soft hyphen, a few of these would be blank, which a name's type can't hold.
-    for c in invisibles() {
-      expect enter(entrance, "\u{ad} {c}", lead, bo, parser) fails e
-        and e.message == "Enter a name."
+    // Without the soft hyphen, a few of these would be blank, which their types can't hold.
+    for c in invisibles() + spaces() {
+      expect enter(entrance, "\u{ad} {c}", lead, bo, parser) fails e and e.message == refusal
     }
   })
 }
@@ -102,5 +104,14 @@ test "an imported subject that shows nothing is no subject" {
     file = csv_file(["\u{200b}", "\u{2800}"].map(it => "lead@example.com,parser,2027-03-01,{it},"))
     expect lead.preview(file).first_bad.map(it => "{it.line}: {it.reason}")
       == ["2: It has no subject.", "3: It has no subject."]
+
+    for c in invisibles() + spaces() {
+      subjects: [Text] = ["{c}", "{c}".repeat(201), "{c}x"]
+      preview =
+        lead.preview(csv_file(subjects.map(it => "lead@example.com,parser,2027-03-01,\"{it}\",")))
+      expect preview.counts.new == 1
+      expect preview.first_bad.map(it => copy it.reason)
+        == ["It has no subject.", "It has no subject."]
+    }
   })
 }
