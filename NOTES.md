@@ -67,7 +67,7 @@
 - Whenever a closed account's waiting retirement goes through, the history says "Ann became emeritus, since their account is closed." Lines from an earlier release may say that the module could spare them.
 - Outside the archive, a closed account's place can always be removed, and its retirement is never blocked, though it has to be idle. Its emeritus title can't be removed, because of rule 5.
 - Two modules can't share a name.
-- Case, extra spaces and invisible characters don't make a name or a review's subject different. A name has to show something.
+- Case, extra spaces and invisible characters don't make a person's name, a module's name or a review's subject different, and each has to show something. U+2800 and U+1D159 count as spaces. An imported subject that shows nothing is bad, with the reason "It has no subject."
 - Names that only look alike aren't refused, so one can be imitated with another alphabet's letters, or backward under a right-to-left mark. "Add a maintainer" shows email addresses, but the list of successors doesn't.
 - An archived module keeps its record, but has no vacancies, and takes no reviews or roster changes until it's restored. Its waiting retirements are looked at again then, even those of closed accounts.
 - Time in the archive counts toward going idle, so after a long spell all of a restored module's maintainers are idle.

@@ -87,6 +87,7 @@ The tests include two people acting at once, stale screens, lost replies, crashe
 - They cover the changes that this release makes, and not what an earlier one saved. If that left a retirement waiting that could have gone through, the server lets it through when it starts, which is only tested.
 
 ## Other limits
+- Names and subjects are compared without Unicode's ignorable and control characters, and with the blank symbols U+2800 and U+1D159 as spaces. No list of such characters is complete. Another that a font draws blank, or a letter that looks like another, can still make two names look the same, or make one look empty.
 - A very large module is slow. With 2,000 reviewers and 100,000 recent reviews in one, its roster, the overview and Your places each took 3 s on the server, and its screen took 8 s to appear.
 
 ## Where things are

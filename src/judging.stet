@@ -66,7 +66,7 @@ fn reading_of(
     else return :bad("The day isn't a date such as 2027-02-21, or a time with its zone.")
   if done_on > time.date(now) { return :bad("That day hasn't come yet, in UTC.") }
 
-  if row.subject.is_empty() { return :bad("It has no subject.") }
+  if spelling.shows_nothing(row.subject) { return :bad("It has no subject.") }
   subject = Subject.of(row.subject) else return :bad("The subject is over 200 characters.")
   link = Link.of(row.link)
   if link is none and not row.link.is_empty() {
