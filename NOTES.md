@@ -68,6 +68,7 @@
 - Outside the archive, a closed account's place can always be removed, and its retirement is never blocked, though it has to be idle. Its emeritus title can't be removed, because of rule 5.
 - Two modules can't share a name.
 - Case, extra spaces and invisible characters don't make a person's name, a module's name or a review's subject different, and each has to show something. U+2800 and U+1D159 count as spaces. An imported subject that shows nothing is bad, with the reason "It has no subject."
+- A saved name or subject stays, even if it now reads as another or as nothing, and such a module's other settings can still be changed. If two modules' names read the same, an import's row goes to the one that it spells exactly, apart from case, or else to the older.
 - Names that only look alike aren't refused, so one can be imitated with another alphabet's letters, or backward under a right-to-left mark. "Add a maintainer" shows email addresses, but the list of successors doesn't.
 - An archived module keeps its record, but has no vacancies, and takes no reviews or roster changes until it's restored. Its waiting retirements are looked at again then, even those of closed accounts.
 - Time in the archive counts toward going idle, so after a long spell all of a restored module's maintainers are idle.

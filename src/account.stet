@@ -15,6 +15,7 @@ pub fn name_of(db: State, user_id: Str) -> Text { db.names.get(user_id) else "" 
 
 // Leads appoint people by name, so nobody may take one that's someone else's.
 pub fn set_name(edit db: State, user_id: Str, name: UserName) {
+  if db.names.get(user_id) == name { return }  // It may be from before today's rules.
   if spelling.shows_nothing(name) { fail error.bad_request("Enter a name.") }
   if db.is_anothers_name(user_id, name) {
     fail error.bad_request("Someone here already goes by that name. Add an initial or a handle.")

@@ -28,10 +28,7 @@ pub fn judge(db: State, accounts: Members, rows: [Row], now: Moment) -> Judgment
   claim repeats.are_new(result.new, db.reviews)
   claim every review in result.new { may_be_logged(db, review, now) }
 
-  module_ids = Map.of(
-    db.modules.all().to_list(),
-    ((id, module)) => (spelling.key(module.settings.name), copy id),
-  )
+  module_ids = ids_by_spelling(db)
   var reviews = List<Review>(), bad = List<BadRow>(), skips = Map<(SkipReason, Text), Skip>()
   for row in rows {
     match reading_of(db, accounts, module_ids, row, now) {
@@ -43,6 +40,23 @@ pub fn judge(db: State, accounts: Members, rows: [Row], now: Moment) -> Judgment
 
   new = repeats.new_among(reviews, db.reviews)
   Judgment { new, repeats: reviews.size - new.size, skips: skips.values(), bad }
+}
+
+// An earlier release may have saved a name that now reads as blank, or as an older module's.
+fn ids_by_spelling(db: State) -> Map<Text, Text> {
+  var ids = Map<Text, Text>()
+  for (id, module) in db.modules.all().to_list() {
+    key = spelling.key(module.settings.name)
+    if not key.is_empty() and not ids.has(key) { ids[key] = id }
+  }
+
+  ids
+}
+
+// Each module is found by its very own name, even one that `ids_by_spelling` leaves out.
+fn module_named(db: State, module_ids: Map<Text, Text>, name: Str) -> Text? {
+  if db.modules.find(it => it.name, unicode.name_key(name)) is some((id, _)) { return id }
+  module_ids.get(spelling.key(name))
 }
 
 // What a row is by itself, before it's compared with other reviews.
@@ -59,7 +73,7 @@ fn reading_of(
 
   reviewer_id = accounts.by_name(row.reviewer)?.id else return :skipped(:unknown_reviewer)
   if db.closed_accounts.has(reviewer_id) { return :skipped(:closed_reviewer) }
-  module_id = module_ids.get(spelling.key(row.module)) else return :skipped(:unknown_module)
+  module_id = module_named(db, module_ids, row.module) else return :skipped(:unknown_module)
   if db.modules.get(module_id)?.is_archived != false { return :skipped(:archived_module) }
 
   done_on = review_file.day_of(row.day)

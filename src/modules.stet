@@ -64,8 +64,10 @@ export mutation set_archived(
 }
 
 // Trims the name, and refuses it if another module's reads the same. The index of names can't tell,
-// since it only ignores case.
+// since it only ignores case. A saved name may stay, even if it's from before today's rules.
 fn with_free_name(db: State, id: Str, settings: Settings) -> Settings {
+  if db.modules.get(id)?.settings.name == settings.name { return settings }
+
   wanted = spelling.key(settings.name)
   if wanted.is_empty() { fail calls.invalid("Enter a name.", field: "name") }
 

@@ -1,4 +1,5 @@
 // Starting on rows that an earlier release saved, and that today's rules would refuse.
+import calls { Edit }
 import server/members
 import server/password_reset
 import server/rules
@@ -65,18 +66,22 @@ test "a start lets through a closed account's waiting retirement, outside the ar
   })
 }
 
-// Max is a lead, and Bo is a contributor. Hal is invited as a lead, and nothing says by whom.
-// Bo has a review in parser whose link ends in a space.
+// Max is a lead, and Hal is invited as one, though nothing says by whom. Bo has a review in parser
+// whose link ends in a space. Blank characters give Bo and parser a twin each, and a third module a
+// name that shows nothing.
 fn save_earlier_accounts() {
   database = saved_state.Database<EarlierState>.new()
   with saved_state.Store = database.open(state.store_options) {
     (password, anyone) = (members.hash_password("a-password", database), members.allowed_by_app())
     database.change(rules.no_caller(), (db, tx) => {
-      for (name, role) in [("Max", Role.lead), ("Bo", Role.contributor)] {
-        email: Text = "{name.lower_ascii()}@example.com"
+      for (mailbox, name) in [("max", "Max"), ("bo", "Bo"), ("twin", "Bo\u{2800}")] {
+        email: Text = "{mailbox}@example.com"
         id = members.add_account(edit tx, email, password, database).id
         members.confirm_address(edit tx, id, email, anyone, database)
-        members.set_role(edit tx, id, role.rank(), anyone, database)
+        if name == "Max" {
+          members.set_role(edit tx, id, Role.lead.rank(), anyone, database)
+        }
+
         db.names.put(id, name)
       }
 
@@ -84,7 +89,10 @@ fn save_earlier_accounts() {
       members.set_role(edit tx, hal_id, Role.lead.rank(), anyone, database)
       db.names.put(hal_id, "Hal")
 
-      db.modules.put("parser", Module { settings: Settings { name: "parser" } })
+      for (id, name) in [("parser", "parser"), ("twin", "parser\u{2800}"), ("blank", "\u{2800}")] {
+        db.modules.put(id, Module { settings: Settings { name } })
+      }
+
       db.reviews.put(tx.new_id(), Review {
         module_id: "parser",
         reviewer_id: tx.members.by_name("bo@example.com")?.id else panic("he was just added"),
@@ -132,5 +140,44 @@ test "a saved link that ends in a space stays as it is, and isn't added again" w
     expect lead.import_file(file) == Counts { new: 0, repeats: 1, skipped: 0, bad: 0 }
     expect bo.review("parser", 0, link: "https://example.com/1") fails e and e.field == "link"
     expect lead.logged().map(it => it.link else "") == ["https://example.com/1 "]
+  })
+}
+
+test "saved names that now read the same stay, and their people and modules carry on"
+    with scenarios {
+  play_on_earlier_accounts(() => {
+    lead = the_lead()
+    expect lead.accounts() == [
+      "Bo: contributor",
+      "Bo\u{2800}: contributor",
+      "Hal: invited lead",
+      "Max: lead",
+      "Project lead: lead",
+    ]
+    for (mailbox, name) in [("bo", "Bo"), ("twin", "Bo\u{2800}")] {
+      person = actor(signed_in(mailbox))
+      person.review("parser", 0)
+      _ = person.client.send(Server.account.rename(Edit.of(name, name)))
+      expect person.client.send(Server.account.rename(Edit.of(name, "BO"))) fails e
+        and e.kind is :invalid
+    }
+
+    for id in ["parser", "twin", "blank"] {
+      lead.change_settings(id, settings => settings.minimum = 5)
+      expect lead.vacancies_in(id) == 5
+      expect lead.change_settings(id, settings => settings.name = "PARSER") fails e
+        and e.field == "name"
+    }
+  })
+}
+
+test "an import tells apart saved modules whose names now read the same" with scenarios {
+  play_on_earlier_accounts(() => {
+    names: [Str] = ["parser", "PARSER", "par\u{200b}ser", "parser\u{2800}", ""]
+    rows = List.filled_by(names.size, i => "max@example.com,{names[i]},2027-03-01,Change {i},")
+    preview = the_lead().preview(csv_file(rows))
+    expect preview.new_by_module.map(it => "{it.module} {it.rows}")
+      == ["parser 3", "parser\u{2800} 1"]
+    expect preview.counts.skipped == 1
   })
 }
