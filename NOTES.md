@@ -72,6 +72,7 @@
 - Names that only look alike aren't refused, so one can be imitated with another alphabet's letters, or backward under a right-to-left mark. "Add a maintainer" shows email addresses, but the list of successors doesn't.
 - An archived module keeps its record, but has no vacancies, and takes no reviews or roster changes until it's restored. Its waiting retirements are looked at again then, even those of closed accounts.
 - Time in the archive counts toward going idle, so after a long spell all of a restored module's maintainers are idle.
+- From 360 pixels up, "Sign out" stays in view, and only a table or the example file scrolls sideways, within its own box. The bar on top shortens a long name, and a narrow window shows only its initials.
 - Cancel closes a form or an import's preview, but doesn't stop a save that's already waiting for the network.
 
 ### Importing reviews

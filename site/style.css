@@ -7,7 +7,9 @@
   --font-code: ui-monospace, "SF Mono", Menlo, Consolas, monospace;
 }
 
-/* Text */
+/* Text. A name or a web address may have no spaces, so any word may break. A table scrolls instead. */
+body { overflow-wrap: anywhere }
+table { overflow-wrap: normal }
 h1, h2, .brand { font-family: var(--font-serif) }
 h1 { font-size: 2rem }
 h2, .brand { font-size: 1.25rem }
@@ -16,6 +18,17 @@ h2, .brand { font-size: 1.25rem }
 .name { color: inherit; font-weight: 550 }
 .imported-by { display: block; font-weight: normal }
 .hint { display: block; margin-top: 0.25rem; color: var(--muted-foreground) }
+
+/* The bar on top. The user's name and the links' icons give way, so that Sign out stays in view. */
+.own-name { max-width: 10rem; overflow: hidden; text-overflow: ellipsis }
+
+@media (max-width: 58rem) {
+  .own-name { display: none }
+}
+
+@media (48rem < width <= 68rem) {
+  .shell > header nav svg { display: none }
+}
 
 /* A screen's frame */
 .with-aside {
@@ -45,7 +58,7 @@ aside h2 { display: flex; align-items: center; gap: 0.5rem }
   grid-template-columns: repeat(auto-fill, minmax(min(19rem, 100%), 1fr));
   gap: 1rem;
 }
-.module-card { display: flex; flex-direction: column; gap: 0.875rem; overflow-wrap: anywhere }
+.module-card { display: flex; flex-direction: column; gap: 0.875rem }
 .module-card .row { justify-content: space-between }
 .module-card h3 { font-size: 1.05rem }
 .card.module-card > .suggestion {
@@ -87,7 +100,7 @@ aside h2 { display: flex; align-items: center; gap: 0.5rem }
 
 /* Rows about people */
 .with-avatar { display: inline-flex; align-items: center; gap: 0.625rem }
-.person { flex: 1 1 8rem; min-width: 0; overflow-wrap: anywhere }
+.person { flex: 1 1 8rem; min-width: 0 }
 .person small { display: block; white-space: normal; color: var(--muted-foreground) }
 .maintainers > header { display: flex; align-items: center; justify-content: space-between }
 .list > li { flex-wrap: wrap; align-items: center; gap: 0.5rem 0.75rem }
@@ -138,7 +151,6 @@ aside h2 { display: flex; align-items: center; gap: 0.5rem }
   margin: 0;
   padding-block: 0 0.875rem;
   padding-inline-start: 1.25rem;
-  overflow-wrap: anywhere;
 }
 .history li::before, .history li:not(:last-child)::after { content: ""; position: absolute }
 .history li::before {
@@ -161,7 +173,7 @@ aside h2 { display: flex; align-items: center; gap: 0.5rem }
 .import-source { --column-width: 22rem; align-items: start }
 .import-source > form { max-width: none }
 .import-source textarea { min-height: 7rem; max-height: 16rem; font-family: var(--font-code) }
-.import-preview { overflow-wrap: anywhere }
+.import-preview table { overflow-wrap: anywhere }
 .import-preview .columns { --gap: 2rem; align-items: start }
 .import-preview > footer { justify-content: end }
 #import-step { outline: none; scroll-margin-top: 5rem }

@@ -10,7 +10,7 @@ import ./state { Settings }
 
 with scenarios, test_tabs
 
-const widths = [360, 390, 768, 769, 820, 1024, 1280]
+const widths = [360, 390, 768, 769, 820, 929, 1024, 1089, 1280]
 
 // The page, and the parts of it that could scroll by themselves or hide what sticks out.
 const boxes: [Str] = ["html", "nav", ".card", "dialog[open]", ":popover-open", "textarea"]

@@ -52,7 +52,7 @@ pub view Shell(children: view()) in Layout {
       <div class="row">
         <a class="button ghost" href="/account" aria-label="Your account">
           <Avatar name={@me.name}/>
-          <span class="wide-only">{@me.name}</span>
+          <span class="own-name">{@me.name}</span>
         </a>
         <button
           class="ghost icon"
