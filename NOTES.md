@@ -20,7 +20,7 @@
 10. Nobody takes a name that someone else goes by. Withdrawing an invitation frees its name.
 
 ### Imports
-11. Neither an import nor the form adds a review that's already there, whatever spaces surround either link, even when two leads save the same file at once.
+11. Neither an import nor the form adds a review that's already there, whatever spaces surround either link. That holds even when two leads save the same file at once.
 12. An import or an undo is saved whole or not at all, and an undo deletes only that import's reviews.
 
 ### Stepping down
@@ -28,7 +28,7 @@
 14. Stepping down from one module changes nothing in any other.
 15. Someone who has stepped down returns only by their own choice, after a new review in that module. None that was already logged counts.
 16. A step-down that its module can't spare waits like any blocked retirement. The module shows a vacancy, and they become emeritus once it can spare them.
-17. Nobody takes back a step-down that's waiting, even if its maintainer carries on reviewing. The next appointment can let it through, even a mistaken one, which is then no longer fresh.
+17. Nobody takes back a step-down that's waiting, even if its maintainer carries on reviewing.
 
 ### Invitations
 18. Disabling or demoting a lead leaves no unanswered invitation with a lead's role that came from them, even one that's sent at the same time. The role came from whoever last invited that person as a lead, or made them one.
@@ -46,6 +46,7 @@
 - A lead can't bring an emeritus maintainer back.
 - A maintainer steps down with a button on the module's screen or under Your places, whether they're active or idle, and confirms it. It's refused, and there's no button, if they have no place there or are emeritus, if they've already stepped down and are waiting, if the module is archived, or by rule 13.
 - Someone who steps down and can't be spared is shown as "Waiting to retire", and doesn't count as active. If a lead's retirement of them was already waiting, it keeps its turn and becomes their own. A lead can still remove them while their appointment is fresh, and they then get no title.
+- Even a mistaken appointment lets a waiting step-down through, and it's then no longer fresh.
 - Someone who is appointed by mistake with an old "since" date can step down at once, and nobody can remove that title.
 - Blocked retirements are saved, and go through by themselves, oldest first, after an appointment, a return, a lower minimum, an enabled account or a restored module. One that a lead began is called off if a lead says so, or if the maintainer stops being idle.
 - A review is new if it was logged after the retirement, and isn't dated before it. So one from earlier on the day of a step-down is new if it's only logged or imported afterward, and one that's logged while a step-down waits isn't. Returning restores the original "since" date, even if successors have filled the module.

@@ -7,7 +7,7 @@
   --font-code: ui-monospace, "SF Mono", Menlo, Consolas, monospace;
 }
 
-/* Text. A name or a web address may have no spaces, so any word may break. A table scrolls instead. */
+/* Text. A name or a web address may have no spaces, so any word may break outside a table. */
 body { overflow-wrap: anywhere }
 table { overflow-wrap: normal }
 h1, h2, .brand { font-family: var(--font-serif) }

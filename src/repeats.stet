@@ -87,7 +87,8 @@ type KnownReviews {
 spec fn KnownReviews.covers(self, review: Review) -> Bool {
   subject = (review.module_id, review.reviewer_id, review.done_on, spelling.key(review.subject))
   link = review.link else return @subjects.has(subject)
-  @links.has((subject.0, subject.1, subject.2, unicode.trim(link))) or @unlinked_subjects.has(subject)
+  @links.has((subject.0, subject.1, subject.2, unicode.trim(link)))
+    or @unlinked_subjects.has(subject)
 }
 
 // Starts with the saved reviews of just these days, so that the rest of the log costs nothing.

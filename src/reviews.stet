@@ -36,7 +36,10 @@ export mutation log(edit db: State, edit tx: Tx, entry: NewReview) {
   claim if succeeds { repeats.only_adds_new(old db.reviews, db.reviews) }
 
   NewReview { module_id, subject, done_on, .. } = entry
-  if spelling.shows_nothing(subject) { fail calls.invalid("Say what you reviewed.", field: "subject") }
+  if spelling.shows_nothing(subject) {
+    fail calls.invalid("Say what you reviewed.", field: "subject")
+  }
+
   link = link_in(entry.link else "")
   _ = access.open_module(db, module_id)
   if done_on > time.date(tx.now) {
