@@ -19,7 +19,7 @@ On the Reviews screen, a lead presses "Import reviews", and picks or pastes a CS
 
 The preview says what's new, and whose rows would be skipped. Invite those people, and load the file again. Files may overlap, since a review that's already there isn't added twice.
 
-**A deleted review comes back if it's imported again,** so take a false one out of the export too. Any lead can undo an import from the same screen. A review belongs to the import that added it, so undoing that one deletes it even if a later file had it too. Import the later file again to bring it back.
+**A deleted review comes back if it's imported again,** so take a false one out of the export too. Any lead can undo an import from the same screen. A review belongs to the import that added it, so undoing that one deletes it even if a later file had it too, and the confirmation doesn't say so. Import the later file again to bring it back.
 
 ## When a lead leaves
 Disable them under Accounts, or make them a contributor. Each unanswered invitation whose lead's role came from them becomes a contributor's at once. **Someone who has already accepted keeps their role,** so look through the remaining leads too.
@@ -81,13 +81,13 @@ Saves take effect one at a time, so these rules also hold when two people save a
 The tests include two people acting at once, stale screens, lost replies, crashes, and random stories that are compared with a plain model. test/largest_import.py runs files of the largest size through the built server, beside 20,000 saved reviews, and then has their busiest reviewer step down and return.
 
 **Where the proofs stop:**
-- A "new" review is a new entry in the log, which needn't be new work. One from earlier on the day of a retirement earns a return if it's logged or imported afterward, even if it had been logged before and was deleted.
+- A "new" review is a new entry in the log, which needn't be new work.
 - They go by the server's clock. If that's set back, a review that was logged just before a title was given, as while a step-down waited, can count as new.
 - They take Stet's store and sign-in on trust, and say nothing of a call that panics.
 - They cover the changes that this release makes, and not what an earlier one saved. If that left a retirement waiting that could have gone through, the server lets it through when it starts, which is only tested.
 
 ## Other limits
-- Names and subjects are compared without Unicode's ignorable and control characters, and with the blank symbols U+2800 and U+1D159 as spaces. No list of such characters is complete. Another that a font draws blank, or a letter that looks like another, can still make two names look the same, or make one look empty.
+- Thousands of reviews for one day, from one account, slow everyone's saves while they come in.
 - A very large module is slow. With 2,000 reviewers and 100,000 recent reviews in one, its roster, the overview and Your places each took 3 s on the server, and its screen took 8 s to appear.
 
 ## Where things are
