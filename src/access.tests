@@ -2,11 +2,13 @@ import extra/data_table { Query }
 import server/access_test { Customer }
 import server/scenarios { Reply, TestClient, anonymous, checkpoint }
 import server/two_worlds
-import ./account { joined, mailed_code, signed_in }
-import ./helpers { Actor, actor, contributor, csv_file, days_ago, the_lead }
+import ./account
+import ./helpers {
+  Actor, accept, by_invitation, contributor, csv_file, days_ago, second_lead, the_lead,
+}
 import ./imports
 import ./main { play }
-import ./people { invited }
+import ./people
 import ./places
 import ./retirement
 import ./reviews
@@ -14,7 +16,6 @@ import ./history
 import ./modules
 import ./profiles
 import ./roster
-import ./reset
 
 // This finds each export by itself, and fails if a contributor can change what's another's, or use
 // what's only for leads.
@@ -38,7 +39,7 @@ test "each route keeps users apart" with scenarios {
 test "only a lead can tell what someone's email address is" with scenarios {
   set_time_limit(5m)
   two_worlds.run(play, worlds => {
-    (lead, (bo, _)) = (signed_in("lead"), invited("bo"))
+    (lead, bo) = (the_lead().client, by_invitation("bo", :contributor).client)
     _ = worlds.secretly_either(
       owner: lead,
       outsiders: [bo, anonymous()],
@@ -55,7 +56,7 @@ test "an email address stays hidden once its owner has places, ranks and reviews
   two_worlds.run(
     play,
     worlds => {
-      (lead, (bo, _)) = (the_lead(), invited("bo"))
+      (lead, bo) = (the_lead(), by_invitation("bo", :contributor).client)
       _ = worlds.secretly_either(
         owner: lead.client,
         outsiders: [bo, anonymous()],
@@ -72,8 +73,7 @@ test "an email address stays hidden once its owner has places, ranks and reviews
 fn take_part_as_ann(lead: Actor, mailbox: Str) -> Reply {
   since = checkpoint()
   reply = lead.client.post_call(Server.people.invite("Ann", "{mailbox}@example.com", :contributor))
-  anonymous().send(Server.reset.set_password(mailed_code(mailbox, since), "a-password"))
-  ann = actor(signed_in(mailbox))
+  ann = accept(mailbox, since)
   lead.appoint(lead.add_module("parser"), ann)
   ann.review(lead.add_module("lexer"), 0)
   _ = lead.import_file(csv_file(["{mailbox}@example.com,lexer,2027-02-20,Imported,"]))
@@ -111,9 +111,9 @@ test "a visitor can't read any of the roster, or add to it" with scenarios {
 
 // This is called for each of two users, on one server.
 fn set_up_users(name: Str) -> Customer {
-  (user, signed_out, lead) = (contributor(name), joined("old-{name}"), the_lead())
+  (user, signed_out, lead) = (contributor(name), contributor("old-{name}").client, the_lead())
   expect signed_out.post("/_calls/sign_out", "").status() == 204
-  (leaver, leaver_id) = invited("left-{name}", :lead)
+  leaver = second_lead("left-{name}")
   use_each_decision(lead, user, "module {name.size}")
   Customer {
     people: [user.client],
@@ -126,7 +126,7 @@ fn set_up_users(name: Str) -> Customer {
       "/_calls/modules/* except /_calls/modules/list",
     ],
     refused: [(signed_out, "/_calls/account/me")],
-    leavers: [(leaver, lead.client.new_call(Server.people.set_disabled(leaver_id, true)))],
+    leavers: [(leaver.client, lead.client.new_call(Server.people.set_disabled(leaver.id, true)))],
   }
 }
 

@@ -1,44 +1,12 @@
-// Scenes get their users from `joined`, `signed_in` and `join_by_form`, and from people.tests.
+// Joining, signing in and changing a name. Scenes get their people from helpers.tests.
 import test_tabs { BrowserTab, css, open_tab }
-import server/scenarios {
-  Checkpoint, Reply, TestClient, anonymous, as_user, becomes_true, checkpoint, last_as_reply,
-}
+import server/scenarios { anonymous, checkpoint }
+import ./helpers { contributor, email_of, mailed_code, post_join, the_lead }
 import ./main { play }
-import ./people { invited }
 
-// `Server.FILE.NAME(…)` makes the call that the page would. A client's `send` sends it and returns
-// the result, or fails as it would on the page. `post_call` returns the whole reply.
-pub fn joined(name: Str) -> TestClient {
-  if not anyone_may_join { return invited(name).0 }
-  since = checkpoint()
-  _ = post_join(name, none)
-  as_user(name).with_login(post_join(name, mailed_code(name, since)))
-}
-
-fn email_of(name: Str) -> Text { "{name.cut(' ').0.lower_ascii()}@example.com" }
-
-fn post_join(name: Str, code: Text?) -> Reply {
-  anonymous().post_call(Server.account.join(name, email_of(name), "a-password", code))
-}
-
-// Returns the code in the newest mail to them, which starts with that or with a link that ends in
-// it.
-pub fn mailed_code(name: Str, since: Checkpoint) -> Text {
-  to_them: Text = "MAIL {email_of(name)}"
-  expect becomes_true(20s, () => not since.outgoing_calls(to_them).is_empty())
-  line = copy last_as_reply(since.outgoing_calls(to_them)).body.lines()[0]
-  Text(line.cut('#').1 else line)
-}
-
-// The settings in `play` add a lead, who is `signed_in("lead")`.
-pub fn signed_in(name: Str) -> TestClient {
-  signing_in = Server.account.sign_in(email_of(name), "a-password")
-  as_user(name).with_login(anonymous().post_call(signing_in))
-}
-
-pub fn join_by_form(tab: BrowserTab, name: Str) {
+fn join_by_form(tab: BrowserTab, name: Str) {
   if not anyone_may_join {
-    _ = invited(name)
+    _ = contributor(name)
     return sign_in_by_form(tab, name, "a-password")
   }
 
@@ -60,7 +28,7 @@ pub fn sign_in_by_form(tab: BrowserTab, name: Str, password: Str) {
 
 test "signing in takes the right password, which its owner can change" with scenarios, test_tabs {
   play(() => {
-    (_, tab) = (joined("ann"), open_tab("/"))
+    (_, tab) = (contributor("ann"), open_tab("/"))
     sign_in_by_form(tab, "ann", "a-wrong-one")
     expect tab.is_visible("Those details don't match an account.")
     sign_in_by_form(tab, "ann", "a-password")
@@ -86,7 +54,7 @@ test "nobody joins without the code that was mailed to their address" with scena
 test "a person changes their name, but nobody takes another's" with scenarios, test_tabs {
   play(() => {
     refusal = "Someone here already goes by that name. Add an initial or a handle."
-    (_, tab) = (joined("Ann"), signed_in("lead").open_tab("/account"))
+    (_, tab) = (contributor("Ann"), the_lead().client.open_tab("/account"))
     tab.type("Name", "ann ")
     tab.click("Save name")
     expect tab.is_visible(refusal)
@@ -105,8 +73,8 @@ test "a person changes their name, but nobody takes another's" with scenarios, t
 
 test "a second space doesn't make someone else's name free" with scenarios {
   play(() => {
-    (_, bo) = (joined("Ann Lee"), joined("Bo"))
-    expect bo.send(Server.account.rename(Edit.of("Bo", "Ann  Lee"))) fails e
+    (_, bo) = (contributor("Ann Lee"), contributor("Bo"))
+    expect bo.client.send(Server.account.rename(Edit.of("Bo", "Ann  Lee"))) fails e
       and e.message.starts_with("Someone here already goes by that name.")
   })
 }

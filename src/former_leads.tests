@@ -4,8 +4,8 @@ import random
 import tasks
 import test_tabs { css }
 import server/scenarios { Checkpoint, checkpoint }
-import ./account { signed_in }
-import ./helpers { Actor, accept, the_lead }
+import ./account
+import ./helpers { Actor, accept, second_lead, signed_in, the_lead }
 import ./main { play }
 import ./people
 import ./roles { Role }
@@ -13,16 +13,10 @@ import ./roster
 
 with scenarios
 
-fn max_the_lead() -> Actor {
-  since = checkpoint()
-  _ = the_lead().invite("Max", role: :lead)
-  accept("Max", since)
-}
-
 test "a disabled lead's invitations become contributors', and keep their links and places"
     with test_tabs {
   play(() => {
-    (lead, max, since) = (the_lead(), max_the_lead(), checkpoint())
+    (lead, max, since) = (the_lead(), second_lead("Max"), checkpoint())
     (sam, parser) = (max.invite("Sam", role: :lead), lead.add_module("parser"))
     max.set_role(max.invite("Eve"), :lead)
     _ = lead.invite("Hal", role: :lead)
@@ -51,7 +45,7 @@ test "a disabled lead's invitations become contributors', and keep their links a
 
 test "a demoted lead takes only the roles that they gave last, and any lead may give one again" {
   play(() => {
-    (lead, max, since) = (the_lead(), max_the_lead(), checkpoint())
+    (lead, max, since) = (the_lead(), second_lead("Max"), checkpoint())
     sam = max.invite("Sam", role: :lead)
     for name in ["Eve", "Gil"] { _ = max.invite(name, role: :lead) }
     _ = accept("Gil", since)
@@ -74,7 +68,7 @@ test "a demoted lead takes only the roles that they gave last, and any lead may 
 test "a lead's invitation that's sent just as they're put out is refused, or is a contributor's" {
   is_demoted = each(false, true)
   play(() => {
-    (lead, max) = (the_lead(), max_the_lead())
+    (lead, max) = (the_lead(), second_lead("Max"))
     inviting = Server.people.invite("Sam", "sam@example.com", :lead)
     simulate(only: [], () => {
       (reply, _) = tasks.all(
@@ -127,7 +121,7 @@ fn Account.undergo(edit self, step: Step, lead: Account, role: Role, since: Chec
     }
     :enable => {
       lead.actor.enable(@actor)
-      if @is_disabled and not @is_invited { @actor.client = signed_in(@name) }
+      if @is_disabled and not @is_invited { @actor = signed_in(@name) }
       @is_disabled = false
     }
     :accept if @is_invited and @has_link => (@actor, @is_invited) = (accept(@name, since), false)

@@ -1,14 +1,18 @@
-// What the scenes share, for setting up a project. A scene starts on March 1, 2027.
+// What the scenes share, for getting their people and setting up a project. A scene starts on
+// March 1, 2027.
 import calls { Edit, Seen }
 import time { Date }
 import extra/data_table { Query }
-import server/scenarios { Checkpoint, TestClient, anonymous, last_as_reply, wait }
-import ./account { joined, signed_in }
+import server/scenarios {
+  Checkpoint, Reply, TestClient, anonymous, as_user, becomes_true, checkpoint, last_as_reply, wait,
+}
+import ../share/joining { anyone_may_join }
+import ./account
 import ./history
 import ./holders { Seat, Standing }
 import ./imports { Counts, PastImport, Preview }
 import ./modules
-import ./people { invited }
+import ./people
 import ./places
 import ./reset
 import ./retirement { Outcome }
@@ -19,31 +23,71 @@ import ./roster
 import ./state { ModuleName, Settings, Subject }
 import ./stepping_down
 
+// `Server.FILE.NAME(…)` makes the call that the page would. A client's `send` sends it and returns
+// the result, or fails as it would on the page. `post_call` returns the whole reply.
 pub data Actor { client: TestClient, id: Text }
 
-pub fn actor(client: TestClient) -> Actor {
+// The settings in `play` add this one, whose name is "Project lead".
+pub fn the_lead() -> Actor { signed_in("lead") }
+
+pub fn second_lead(name: Str = "deputy") -> Actor { by_invitation(name, :lead) }
+
+// Someone who has joined by themselves, if the app lets them.
+pub fn contributor(name: Str) -> Actor {
+  if not anyone_may_join { return by_invitation(name, :contributor) }
+  since = checkpoint()
+  _ = post_join(name, none)
+  actor_from(name, post_join(name, mailed_code(name, since)))
+}
+
+// Someone who has accepted the lead's invitation.
+pub fn by_invitation(name: Str, role: Role) -> Actor {
+  since = checkpoint()
+  the_lead().client.send(Server.people.invite(name, email_of(name), role))
+  accept(name, since)
+}
+
+// Signs in afresh, as someone who already has an account.
+pub fn signed_in(name: Str) -> Actor {
+  actor_from(name, anonymous().post_call(Server.account.sign_in(email_of(name), "a-password")))
+}
+
+fn actor_from(name: Str, login: Reply) -> Actor {
+  client = as_user(name).with_login(login)
   Actor { client, id: client.send(Server.account.me()).id }
 }
 
-pub fn the_lead() -> Actor { actor(signed_in("lead")) }
-pub fn second_lead() -> Actor { actor(invited("deputy", :lead).0) }
-pub fn contributor(name: Str) -> Actor { actor(joined(name)) }
+pub fn email_of(name: Str) -> Text { "{name.cut(' ').0.lower_ascii()}@example.com" }
+
+pub fn post_join(name: Str, code: Text?) -> Reply {
+  anonymous().post_call(Server.account.join(name, email_of(name), "a-password", code))
+}
+
+// Returns the code in the newest mail to them, which starts with that or with a link that ends in
+// it.
+pub fn mailed_code(name: Str, since: Checkpoint, subject: Str? = none) -> Text {
+  to_them: Text = "MAIL {email_of(name)}"
+  expect becomes_true(20s, () => not since.outgoing_calls(to_them).is_empty())
+  mails =
+    since.outgoing_calls(to_them).filter(it => subject is none or it.header("subject") == subject)
+  line = copy last_as_reply(mails).body.lines()[0]
+  Text(line.cut('#').1 else line)
+}
 
 // Someone who hasn't answered their invitation, and so isn't signed in.
-pub fn Actor.invite(self, name: Str, role: Role = :contributor) -> Actor {
-  @client.send(Server.people.invite(name, "{name.lower_ascii()}@example.com", role))
-  found = @client.send(Server.people.list()).first_where(it => it.name == name)
+pub fn Actor.invite(self, name: Str, role: Role = :contributor, email: Str? = none) -> Actor {
+  address = Text(email else email_of(name))
+  @client.send(Server.people.invite(name, address, role))
+  found = @client.send(Server.people.list()).first_where(it => it.email == address)
   Actor { client: anonymous(), id: (found else panic("not listed")).id }
 }
 
 // Follows the newest invitation that they've been mailed since then, and signs in.
 pub fn accept(name: Str, since: Checkpoint) -> Actor {
   wait(20s)
-  mails = since.outgoing_calls("MAIL {name.lower_ascii()}@example.com")
-  link =
-    copy last_as_reply(mails.filter(it => it.header("subject") == "You're invited")).body.lines()[0]
-  anonymous().send(Server.reset.set_password(link.cut('#').1 else panic("no code"), "a-password"))
-  actor(signed_in(name))
+  code = mailed_code(name, since, subject: "You're invited")
+  anonymous().send(Server.reset.set_password(code, "a-password"))
+  signed_in(name)
 }
 
 pub fn Actor.set_role(self, person: Actor, role: Role) {

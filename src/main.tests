@@ -1,7 +1,7 @@
 // Scenes run the real main on a simulated network, disk and clock.
 import test_tabs { css }
 import server/scenarios
-import ./account { joined, signed_in }
+import ./helpers { contributor, signed_in }
 import ./sample { sample_project }
 
 // Starts the server and runs a scene.
@@ -43,7 +43,7 @@ test "the overview adds up the project, and puts the neediest module first"
 
 test "the overview offers a contributor none of a lead's buttons" with scenarios, test_tabs {
   play(() => {
-    expect joined("ann").open_tab("/").is_visible("No modules yet")
+    expect contributor("ann").client.open_tab("/").is_visible("No modules yet")
     tab = sample_project().priya.client.open_tab("/")
     expect tab.texts(css("main button")) == ["Log a review", "Older"]
   })
@@ -58,7 +58,7 @@ test "the overview reminds a person of their own places, and nobody else's"
       "docs: Your new review has earned your place back, whenever you want it.",
       "parser: You'll be retired once there's a successor. Log a recent review to stay on.",
     ]
-    expect signed_in("kofi").open_tab("/").texts(css(".reminder"))
+    expect signed_in("kofi").client.open_tab("/").texts(css(".reminder"))
       == ["net/http: You'll go idle in 9 days, unless you log a review."]
   })
 }

@@ -2,8 +2,7 @@
 // no code with it. After each step, both modules have to look the same in the two.
 import random
 import server/scenarios { wait }
-import ./account { signed_in }
-import ./helpers { Actor, contributor, csv_file, days_ago, the_lead }
+import ./helpers { Actor, contributor, csv_file, days_ago, signed_in, the_lead }
 import ./imports
 import ./main { play }
 import ./modules
@@ -283,7 +282,7 @@ test "the server agrees with a plain model of the rules" with scenarios {
 
       // Disabling an account signs it out.
       if step is :set_disabled(false) and models[which].closed.has(who) {
-        actors[who].client = signed_in(names[who])
+        actors[who] = signed_in(names[who])
       }
 
       for i, edit model in models {

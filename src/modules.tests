@@ -1,18 +1,16 @@
 import test_tabs { css }
 import server/scenarios
-import ./account { joined, signed_in }
-import ./helpers { contributor, the_lead }
+import ./helpers { contributor, second_lead, the_lead }
 import ./main { play }
-import ./people { invited }
 import ./roster
 
 with scenarios
 
 test "a lead adds a module, and is told about each mistake" with test_tabs {
   play(() => {
-    lead = signed_in("lead")
-    _ = lead.send(Server.modules.add(Settings { name: "parser" }))
-    tab = lead.open_tab("/")
+    lead = the_lead()
+    _ = lead.add_module("parser", minimum: 2)
+    tab = lead.client.open_tab("/")
     tab.click("Add a module")
     tab.type("Name", " Parser ")
     tab.type("Minimum maintainers", "0")
@@ -30,9 +28,9 @@ test "a lead adds a module, and is told about each mistake" with test_tabs {
 
 test "a contributor isn't offered a new module, and is refused one" with test_tabs {
   play(() => {
-    ann = joined("ann")
-    expect not ann.open_tab("/").is_visible("Add a module")
-    expect ann.send(Server.modules.add(Settings { name: "parser" })) fails e
+    ann = contributor("ann")
+    expect not ann.client.open_tab("/").is_visible("Add a module")
+    expect ann.add_module("parser") fails e
       and e.kind is :forbidden
       and e.message == "You don't have permission to do that."
   })
@@ -40,9 +38,9 @@ test "a contributor isn't offered a new module, and is refused one" with test_ta
 
 test "one lead's settings don't overwrite another's" with test_tabs {
   play(() => {
-    (lead, (ann, _)) = (signed_in("lead"), invited("ann", :lead))
-    id = lead.send(Server.modules.add(Settings { name: "parser" }))
-    (first, second) = (lead.open_tab("/modules/{id}"), ann.open_tab("/modules/{id}"))
+    (lead, ann) = (the_lead(), second_lead("ann"))
+    id = lead.add_module("parser", minimum: 2)
+    (first, second) = (lead.client.open_tab("/modules/{id}"), ann.client.open_tab("/modules/{id}"))
     first.click("Settings")
     second.click("Settings")
     first.type("Minimum maintainers", "3")
@@ -50,13 +48,15 @@ test "one lead's settings don't overwrite another's" with test_tabs {
     first.click("Save")
     second.click("Save")
     expect second.has_text(css("dialog"), "while you were editing")
-    expect lead.send(Server.roster.one(id)).settings.minimum == 3
+    expect lead.client.send(Server.roster.one(id)).settings.minimum == 3
   })
 }
 
 test "a link to a module that doesn't exist says so" with test_tabs {
   play(() => {
-    expect joined("ann").open_tab("/modules/nothing").is_visible("There's no such module.")
+    expect contributor("ann").client
+      .open_tab("/modules/nothing")
+      .is_visible("There's no such module.")
   })
 }
 

@@ -4,7 +4,6 @@ import time
 import server/scenarios { wait }
 import ./helpers { contributor, days_ago, the_lead }
 import ./main { play }
-import ./people
 import ./roster
 
 with scenarios
@@ -12,7 +11,7 @@ with scenarios
 test "a lead lists maintainers, including one who hasn't accepted their invitation" with test_tabs {
   play(() => {
     (lead, _) = (the_lead(), contributor("Ann"))
-    lead.client.send(Server.people.invite("Bo", "bo@example.com", :contributor))
+    _ = lead.invite("Bo")
     tab = lead.client.open_tab("/modules/{lead.add_module("parser")}")
     expect tab.is_visible("Nobody maintains this module yet.")
     tab.click("Add a maintainer")

@@ -5,7 +5,6 @@ import server/scenarios
 import ./account
 import ./helpers { contributor, csv_file, the_lead }
 import ./main { play }
-import ./people
 
 with scenarios
 
@@ -35,7 +34,7 @@ test "text that reads like what's taken is refused, and text that reads differen
   entrance = each(Entrance.all)
   play(() => {
     (lead, bo) = (the_lead(), contributor("Bo"))
-    lead.client.send(Server.people.invite("Zoë Lee", "zoe@example.com", :contributor))
+    _ = lead.invite("Zoë Lee", email: "zoe@example.com")
     (_, parser) = (lead.add_module("Zoë Lee"), lead.add_module("parser"))
     bo.review(parser, 0, subject: "Zoë Lee")
 
@@ -69,7 +68,7 @@ fn enter(entrance: Entrance, text: Str, lead: helpers.Actor, bo: helpers.Actor, 
       saved = bo.client.send(Server.account.me()).name
       _ = bo.client.send(Server.account.rename(Edit.of(saved, text)))
     }
-    :invitation => lead.client.send(Server.people.invite(text, "cy@example.com", :contributor))
+    :invitation => _ = lead.invite(text, email: "cy@example.com")
     :new_module => _ = lead.add_module(text)
     :module_settings => lead.change_settings(module_id, settings => settings.name = text)
     :review => bo.review(module_id, 0, subject: text)
@@ -79,7 +78,7 @@ fn enter(entrance: Entrance, text: Str, lead: helpers.Actor, bo: helpers.Actor, 
 test "a blank Braille pattern or notehead doesn't make a name or a subject different" {
   play(() => {
     (lead, ann, _) = (the_lead(), contributor("Ann"), contributor("Bo"))
-    lead.client.send(Server.people.invite("Bo Li", "li@example.com", :contributor))
+    _ = lead.invite("Bo Li", email: "li@example.com")
     parser = lead.add_module("parser")
     for name in ["Bo\u{2800}", "Bo\u{1d159}", "Bo\u{2800}Li", "\u{2800}"] {
       expect enter(:rename, name, lead, ann, parser) fails e and e.kind is :invalid

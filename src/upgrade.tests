@@ -6,8 +6,8 @@ import server/rules
 import server/saved_state
 import server/scenarios { start }
 import server/store
-import ./account { signed_in }
-import ./helpers { actor, csv_file, days_ago, the_lead }
+import ./account
+import ./helpers { csv_file, days_ago, signed_in, the_lead }
 import ./imports { Counts }
 import ./main
 import ./roles { Role }
@@ -119,7 +119,7 @@ fn play_on_earlier_accounts(scene: fn()) {
 test "an earlier release's invitation loses its role when any lead is next put out" with scenarios {
   (is_demoted, is_given_again) = (each(false, true), each(false, true))
   play_on_earlier_accounts(() => {
-    (lead, max, bo) = (the_lead(), actor(signed_in("Max")), actor(signed_in("Bo")))
+    (lead, max, bo) = (the_lead(), signed_in("Max"), signed_in("Bo"))
     lead.set_role(bo, :contributor)
     lead.disable(bo)
     lead.enable(max)
@@ -135,7 +135,7 @@ test "an earlier release's invitation loses its role when any lead is next put o
 
 test "a saved link that ends in a space stays as it is, and isn't added again" with scenarios {
   play_on_earlier_accounts(() => {
-    (lead, bo) = (the_lead(), actor(signed_in("Bo")))
+    (lead, bo) = (the_lead(), signed_in("Bo"))
     file = csv_file(["bo@example.com,parser,2027-03-01,PR 1,https://example.com/1"])
     expect lead.import_file(file) == Counts { new: 0, repeats: 1, skipped: 0, bad: 0 }
     expect bo.review("parser", 0, link: "https://example.com/1") fails e and e.field == "link"
@@ -155,7 +155,7 @@ test "saved names that now read the same stay, and their people and modules carr
       "Project lead: lead",
     ]
     for (mailbox, name) in [("bo", "Bo"), ("twin", "Bo\u{2800}")] {
-      person = actor(signed_in(mailbox))
+      person = signed_in(mailbox)
       person.review("parser", 0)
       _ = person.client.send(Server.account.rename(Edit.of(name, name)))
       expect person.client.send(Server.account.rename(Edit.of(name, "BO"))) fails e
