@@ -9,8 +9,6 @@ import ./helpers {
 import ./imports
 import ./main { play }
 import ./people
-import ./places
-import ./retirement
 import ./reviews
 import ./history
 import ./modules
@@ -135,7 +133,7 @@ fn use_each_decision(lead: Actor, user: Actor, module_name: Str) {
   module_id = lead.add_module(module_name)
   lead.list_veterans(module_id, [user])
   _ = lead.retire(module_id, user)
-  lead.client.send(Server.retirement.call_off(user.seat_in(module_id)))
+  lead.call_off(module_id, user)
   _ = lead.retire(module_id, user)
   lead.appoint(module_id, lead)
   for age in [0, 100] { user.review(module_id, age) }
@@ -143,7 +141,7 @@ fn use_each_decision(lead: Actor, user: Actor, module_name: Str) {
   _ = user.step_down(module_id)
   user.review(module_id, 0, subject: "Another")
   user.trade_back(module_id)
-  lead.client.send(Server.places.remove(lead.seat_in(module_id)))
+  lead.remove(module_id, lead)
   _ = lead.import_file(csv_file(["lead@example.com,{module_name},2027-02-20,Imported,"]))
   lead.undo(lead.past_imports()[0])
   _ = lead.import_file(csv_file(["lead@example.com,{module_name},2027-02-20,Imported,"]))

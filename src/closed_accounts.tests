@@ -3,8 +3,6 @@ import test_tabs { css }
 import server/scenarios { checkpoint, wait }
 import ./helpers { Actor, contributor, days_ago, the_lead }
 import ./main { play }
-import ./modules
-import ./people
 import ./places
 import ./roster
 
@@ -46,14 +44,14 @@ test "an archived module's waiting retirements are looked at when it's restored,
     lead.appoint(parser, bo)
     lead.disable(bo)
     expect lead.retire(parser, ann) is :blocked
-    lead.client.send(Server.modules.set_archived(parser, true))
+    lead.archive(parser)
 
     is_bo_back = each(true, false)
     if is_bo_back { lead.enable(bo) } else { lead.disable(ann) }
     expect lead.seat_of(ann.id, parser).value.standing is :retiring
     expect lead.remove(parser, bo) fails e and e.message == "parser has been archived."
 
-    lead.client.send(Server.modules.set_archived(parser, false))
+    lead.restore(parser)
     expect lead.seat_of(ann.id, parser).value.standing is :emeritus
     expect summary(lead, parser)
       == if is_bo_back { "covered, 1 active, 0 to fill" } else { "vacant, 0 active, 1 to fill" }
@@ -68,7 +66,7 @@ test "an invitation counts until it's withdrawn, and its place can then be remov
     for person in [ann, di] { lead.appoint(parser, person) }
     expect summary(lead, parser) == "covered, 2 active, 0 to fill"
 
-    lead.client.send(Server.people.withdraw(di.id))
+    lead.withdraw(di)
     expect lead.enable(di) fails e and e.kind is :not_found
     expect summary(lead, parser) == "vacant, 1 active, 1 to fill"
     listed = lead.client.send(Server.roster.one(parser)).maintainers
@@ -94,7 +92,7 @@ test "closing an account lets its waiting retirement through, with no mail, and 
     wait(20s)
 
     since = checkpoint()
-    if is_invited { lead.client.send(Server.people.withdraw(ann.id)) } else { lead.disable(ann) }
+    if is_invited { lead.withdraw(ann) } else { lead.disable(ann) }
     wait(20s)
     expect since.outgoing_calls("MAIL").is_empty()
     expect lead.seat_of(ann.id, parser).value.standing is :emeritus

@@ -3,7 +3,6 @@ import test_tabs { BrowserTab, css }
 import server/scenarios { checkpoint, wait }
 import ./helpers { contributor, the_lead }
 import ./main { play }
-import ./modules
 
 with scenarios
 
@@ -24,7 +23,7 @@ test "Disable asks first, and names just the modules where they'd become emeritu
     for id in [parser, docs, archived] { lead.list_veterans(id, [ann]) }
     lead.appoint(parser, bo)
     expect [parser, archived].map(id => lead.retire(id, ann)) == [:blocked, :blocked]
-    lead.client.send(Server.modules.set_archived(archived, true))
+    lead.archive(archived)
     wait(20s)
 
     (tab, since) = (lead.client.open_tab("/accounts"), checkpoint())
@@ -45,7 +44,7 @@ test "Disable asks first, and names just the modules where they'd become emeritu
     expect lead.vacancies_in(parser) == 1 and lead.history_of(parser)[0] == line
     expect lead.remove(parser, bo) fails e and e.message.contains("below its minimum of 2")
 
-    lead.client.send(Server.modules.set_archived(archived, false))
+    lead.restore(archived)
     expect lead.seat_of(ann.id, archived).value.standing is :emeritus
     expect lead.history_of(archived)[0] == line
     wait(20s)

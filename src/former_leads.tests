@@ -23,7 +23,7 @@ test "a disabled lead's invitations become contributors', and keep their links a
     lead.appoint(parser, sam)
 
     for is_disabled in [true, false] {
-      lead.client.send(Server.people.set_disabled(max.id, is_disabled))
+      if is_disabled { lead.disable(max) } else { lead.enable(max) }
       expect lead.accounts() == [
         "Eve: invited contributor",
         "Hal: invited lead",

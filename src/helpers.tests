@@ -116,6 +116,14 @@ pub fn Actor.change_settings(self, module_id: Str, change: fn(edit Settings)) {
   _ = @client.send(Server.modules.update(module_id, Edit.of(saved, changed)))
 }
 
+pub fn Actor.archive(self, module_id: Str) {
+  @client.send(Server.modules.set_archived(module_id, true))
+}
+
+pub fn Actor.restore(self, module_id: Str) {
+  @client.send(Server.modules.set_archived(module_id, false))
+}
+
 // Lists people as having been maintainers for 400 days.
 pub fn Actor.list_veterans(self, module_id: Str, veterans: [Actor]) {
   for veteran in veterans {
@@ -131,6 +139,10 @@ pub fn Actor.retire(self, module_id: Str, person: Actor) -> Outcome {
   @client.send(Server.retirement.retire(@seat_of(person.id, module_id)))
 }
 
+pub fn Actor.call_off(self, module_id: Str, person: Actor) {
+  @client.send(Server.retirement.call_off(@seat_of(person.id, module_id)))
+}
+
 pub fn Actor.remove(self, module_id: Str, person: Actor) {
   @client.send(Server.places.remove(@seat_of(person.id, module_id)))
 }
@@ -142,6 +154,8 @@ pub fn Actor.disable(self, person: Actor) {
 pub fn Actor.enable(self, person: Actor) {
   @client.send(Server.people.set_disabled(person.id, false))
 }
+
+pub fn Actor.withdraw(self, invited: Actor) { @client.send(Server.people.withdraw(invited.id)) }
 
 pub fn Actor.step_down(self, module_id: Str) -> Outcome {
   @client.send(Server.stepping_down.step_down(module_id))

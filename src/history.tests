@@ -2,9 +2,6 @@ import test_tabs { css }
 import server/scenarios { wait }
 import ./helpers { contributor, the_lead }
 import ./main { play }
-import ./places
-import ./retirement
-import ./modules
 
 test "a module's history tells its own story, newest first" with scenarios, test_tabs {
   play(() => {
@@ -17,12 +14,12 @@ test "a module's history tells its own story, newest first" with scenarios, test
     lead.change_settings(parser, settings => settings.minimum = 1)
     lead.change_settings(parser, settings => settings.window_days = 10)
     _ = lead.retire(parser, bo)
-    lead.client.send(Server.retirement.call_off(bo.seat_in(parser)))
+    lead.call_off(parser, bo)
     ann.review(parser, 0)
     ann.trade_back(parser)
     _ = lead.retire(parser, bo)
     lead.appoint(parser, lead)
-    lead.client.send(Server.places.remove(ann.seat_in(parser)))
+    lead.remove(parser, ann)
 
     tab = bo.client.open_tab("/modules/{parser}")
     expect tab.texts(css(".history p")) == [
@@ -54,7 +51,7 @@ test "an event has the time of its change, and archiving twice is one event" wit
     lead = the_lead()
     parser = lead.add_module("parser")
     wait(3h)
-    for _ in 0..2 { lead.client.send(Server.modules.set_archived(parser, true)) }
+    for _ in 0..2 { lead.archive(parser) }
     wait(1h + 1m)
 
     entries = lead.client.send(Server.history.page(parser, "")).entries

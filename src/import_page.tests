@@ -4,7 +4,6 @@ import server/scenarios { wait }
 import ./helpers { contributor, csv_file, second_lead }
 import ./imports { first_day, first_export }
 import ./main { play }
-import ./modules
 import ./reviews
 
 with scenarios, test_tabs
@@ -57,7 +56,7 @@ test "the preview says whom to invite, and the report has the real counts" {
     (project, bo) = (first_day(), contributor("Bo"))
     (lead, old_module) = (project.lead, project.lead.add_module("old"))
     lead.disable(bo)
-    lead.client.send(Server.modules.set_archived(old_module, true))
+    lead.archive(old_module)
     rows: [Str] = [
       "bo@example.com,parser", "dependabot[bot],parser", "dependabot[bot],wasm",
       "cy@example.com,wasm", "cy@example.com,old", ",parser", "cy@example.com,parser",
@@ -74,7 +73,7 @@ test "the preview says whom to invite, and the report has the real counts" {
       "(blank) | No account has this address | 1",
     ]
 
-    lead.client.send(Server.modules.set_archived(project.docs, true))
+    lead.archive(project.docs)
     tab.click("Save the import")
     expect tab.is_visible("Imported 1 new review, and left out 0 repeats and 7 skipped rows.")
   })

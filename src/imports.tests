@@ -4,7 +4,6 @@ import extra/data_table { Query }
 import server/scenarios { anonymous }
 import ./helpers { Actor, contributor, csv_file, second_lead, the_lead }
 import ./main { play }
-import ./modules
 import ./reviews
 import ./roster
 
@@ -155,10 +154,10 @@ test "imported reviews earn a return, call off a retirement, and an undo restart
     expect lead.client.send(Server.roster.one(parser)).cover is :at_risk
     expect lead.undo(c) fails e and e.message == "That import has already been undone."
 
-    lead.client.send(Server.modules.set_archived(parser, true))
+    lead.archive(parser)
     lead.undo(b)
     expect lead.history_of(parser)[0] == "Project lead undid an import, which deleted 1 review."
-    lead.client.send(Server.modules.set_archived(parser, false))
+    lead.restore(parser)
     expect ann.standing_in(parser) is :emeritus
     expect lead.logged().map(it => "{it.reviewer} {it.subject}") == ["Ann A"]
     expect lead.import_file(file_c) == counts(new: 1)
@@ -208,7 +207,7 @@ test "saving goes by what's true then, and not at the preview" {
   play(() => {
     Project { lead, docs, .. } = first_day()
     expect lead.preview(first_export).counts == counts(new: 4)
-    lead.client.send(Server.modules.set_archived(docs, true))
+    lead.archive(docs)
     expect lead.import_file(first_export) == counts(new: 3, skipped: 1)
   })
 }

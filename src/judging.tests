@@ -5,8 +5,6 @@ import server/scenarios
 import ./helpers { contributor, csv_file, days_ago, the_lead }
 import ./imports { Counts }
 import ./main { play }
-import ./modules
-import ./people
 import ./reviews
 
 with scenarios
@@ -40,7 +38,7 @@ test "a row is skipped for its reviewer, or else its module, before it can be ba
     (lead, bo, _) = (the_lead(), contributor("Bo"), contributor("Cy"))
     (_, old_module) = (lead.add_module("parser"), lead.add_module("old"))
     lead.disable(bo)
-    lead.client.send(Server.modules.set_archived(old_module, true))
+    lead.archive(old_module)
     file = """
       reviewer,module,day,subject
       dependabot[bot],parser,2027-02-20,
@@ -64,7 +62,7 @@ test "any spelling finds an account or a module, and counts toward the same skip
   play(() => {
     lead = the_lead()
     (_, _, ed) = (lead.add_module("Net  HTTP"), lead.invite("Di"), lead.invite("Ed"))
-    lead.client.send(Server.people.withdraw(ed.id))
+    lead.withdraw(ed)
     preview = lead.preview(
       csv_file(
         [

@@ -5,9 +5,6 @@ import server/scenarios { wait }
 import ./helpers { Actor, contributor, csv_file, days_ago, signed_in, the_lead }
 import ./imports
 import ./main { play }
-import ./modules
-import ./people
-import ./retirement
 import ./roster { Roster }
 
 const first_window = 7
@@ -226,16 +223,16 @@ fn send(step: Step, lead: Actor, actors: [Actor], who: Int, edit target: Target,
     :appoint => lead.appoint(module_id, person)
     :remove => lead.remove(module_id, person)
     :retire => _ = lead.retire(module_id, person)
-    :call_off => lead.client.send(Server.retirement.call_off(lead.seat_of(person.id, module_id)))
+    :call_off => lead.call_off(module_id, person)
     :review(age) => person.review(module_id, age, subject: "#{number}")
     :step_down => _ = person.step_down(module_id)
     :trade_back => person.trade_back(module_id)
     :set_minimum(minimum) => lead.change_settings(module_id, settings => settings.minimum = minimum)
     :set_window(days) => lead.change_settings(module_id, settings => settings.window_days = days)
-    :set_disabled(is_disabled) =>
-      lead.client.send(Server.people.set_disabled(person.id, is_disabled))
-    :set_archived(is_archived) =>
-      lead.client.send(Server.modules.set_archived(module_id, is_archived))
+    :set_disabled(true) => lead.disable(person)
+    :set_disabled(false) => lead.enable(person)
+    :set_archived(true) => lead.archive(module_id)
+    :set_archived(false) => lead.restore(module_id)
   }
 }
 

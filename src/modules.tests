@@ -78,8 +78,7 @@ test "an archived module has no vacancies and takes no changes, until it's resto
     expect lead.retire(parser, ann) fails e and e.message == refusal
     expect lead.change_settings(parser, settings => settings.minimum = 1) fails e
       and e.message == refusal
-    expect ann.client.send(Server.modules.set_archived(parser, false)) fails e
-      and e.kind is :forbidden
+    expect ann.restore(parser) fails e and e.kind is :forbidden
 
     own_page = ann.client.open_tab("/me")
     expect own_page.is_visible("No place in any module yet.")

@@ -2,8 +2,6 @@ import server/scenarios { Checkpoint, checkpoint, last_as_reply, set_peer, wait 
 import ./helpers { Actor, contributor, the_lead }
 import ./main { play }
 import ./retirement
-import ./places
-import ./people
 import ./roster
 
 // Returns the subject and the text of the one mail that Ann gets after `act`.
@@ -56,10 +54,10 @@ test "a called-off retirement, a return and a removal send no mail" with scenari
     wait(20s)
 
     since = checkpoint()
-    lead.client.send(Server.retirement.call_off(bo.seat_in(parser)))
+    lead.call_off(parser, bo)
     for person in [ann, cy] { person.review(parser, 0) }
     ann.trade_back(parser)
-    lead.client.send(Server.places.remove(bo.seat_in(parser)))
+    lead.remove(parser, bo)
     wait(20s)
     expect since.outgoing_calls("MAIL").is_empty()
   })
@@ -71,7 +69,7 @@ test "someone whose account is disabled isn't mailed about their retirement" wit
     parser = lead.add_module("parser")
     lead.list_veterans(parser, [ann, bo, lead])
     seats = [bo.seat_in(parser), ann.seat_in(parser)]
-    lead.client.send(Server.people.set_disabled(bo.id, true))
+    lead.disable(bo)
     wait(20s)
 
     since = checkpoint()
@@ -140,9 +138,9 @@ fn take_step(step: Step, lead: Actor, ann: Actor, module_id: Str) {
   match step {
     :list => lead.list_veterans(module_id, [ann])
     :retire => _ = lead.retire(module_id, ann)
-    :call_off => lead.client.send(Server.retirement.call_off(ann.seat_in(module_id)))
+    :call_off => lead.call_off(module_id, ann)
     :add_successor => lead.appoint(module_id, lead)
-    :remove => lead.client.send(Server.places.remove(ann.seat_in(module_id)))
+    :remove => lead.remove(module_id, ann)
     :come_back => {
       ann.review(module_id, 0)
       ann.trade_back(module_id)

@@ -61,7 +61,7 @@ test "withdrawing a mistyped invitation marks its place, and frees its name"
     lead = the_lead()
     (mistyped, parser) = (lead.invite("Ann", email: "nan@example.com"), lead.add_module("parser"))
     lead.appoint(parser, mistyped)
-    lead.client.send(Server.people.withdraw(mistyped.id))
+    lead.withdraw(mistyped)
     expect lead.appoint(lead.add_module("lexer"), mistyped) fails e
       and e.message == "Ann's account is closed."
     _ = lead.invite("Ann")

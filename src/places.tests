@@ -127,8 +127,7 @@ test "a maintainer can't appoint or remove anyone" with test_tabs {
     expect ann.client.open_tab("/modules/{parser}").texts(css(".maintainers button"))
       == ["Step down"]
     expect ann.appoint(parser, lead) fails e and e.kind is :forbidden
-    expect ann.client.send(Server.places.remove(bo.seat_in(parser))) fails e
-      and e.kind is :forbidden
+    expect ann.remove(parser, bo) fails e and e.kind is :forbidden
     expect ann.maintainer_names(parser) == ["Ann", "Bo"]
   })
 }

@@ -30,10 +30,8 @@ test "only a lead retires someone, and only once, and only if they're idle" {
     expect lead.retire(parser, ann) is :blocked
     expect lead.retire(parser, ann) fails e
       and e.message == "Ann's retirement has already been saved."
-    expect ann.client.send(Server.retirement.call_off(ann.seat_in(parser))) fails e
-      and e.kind is :forbidden
-    expect lead.client.send(Server.retirement.call_off(bo.seat_in(parser))) fails e
-      and e.message == "Bo isn't waiting to retire."
+    expect ann.call_off(parser, ann) fails e and e.kind is :forbidden
+    expect lead.call_off(parser, bo) fails e and e.message == "Bo isn't waiting to retire."
   })
 }
 
@@ -123,8 +121,7 @@ test "a decision from a screen that's out of date is refused" {
       and e.message == "Nothing was saved, since Ann is now active in parser."
     expect lead.client.send(Server.places.remove(idle_bo)) fails e
       and e.message == "Nothing was saved, since Bo is now emeritus in parser."
-    expect lead.client.send(Server.places.remove(bo.seat_in(parser))) fails e
-      and e.message == "An emeritus title can't be taken away."
+    expect lead.remove(parser, bo) fails e and e.message == "An emeritus title can't be taken away."
   })
 }
 

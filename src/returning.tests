@@ -4,7 +4,6 @@ import ./helpers { Actor, contributor, days_ago, the_lead }
 import ./main { play }
 import ./reviews
 import ./roster
-import ./modules
 
 with scenarios
 
@@ -102,7 +101,7 @@ test "a return is offered on its holder's page too, but not while the module is 
     ann.review(parser, 0)
     tab = ann.client.open_tab("/people/{ann.id}")
     expect tab.is_visible("Return to parser")
-    lead.client.send(Server.modules.set_archived(parser, true))
+    lead.archive(parser)
     tab.visit("/modules/{parser}")
     expect tab.is_visible("Can return") and not tab.is_visible("Return to parser")
   })

@@ -3,9 +3,7 @@ import test_tabs { css }
 import server/scenarios { becomes_true, checkpoint, kill, move_clock, start, wait }
 import ./helpers { Actor, contributor, csv_file, days_ago, the_lead }
 import ./main { play }
-import ./modules
 import ./places
-import ./retirement
 import ./reviews
 import ./roster
 
@@ -106,7 +104,7 @@ test "nobody steps down without a place, or twice, or in the archive" {
     expect ann.step_down(parser) fails e and e.message == "You're already emeritus in parser."
     expect lead.history_of(parser).count(it => it == "Ann stepped down.") == 1
 
-    lead.client.send(Server.modules.set_archived(docs, true))
+    lead.archive(docs)
     expect ann.step_down(docs) fails e and e.message == "docs has been archived."
   })
 }
@@ -183,16 +181,14 @@ test "someone who can't be spared waits as a vacancy, and is emeritus once there
 test "neither a lead, a review, a longer window nor the archive calls off a step-down" {
   play(() => {
     Project { lead, ann, parser, .. } = with_ann_waiting()
-    expect lead.client.send(Server.retirement.call_off(ann.seat_in(parser))) fails e
+    expect lead.call_off(parser, ann) fails e
       and e.message == "Ann chose to step down, so that can't be called off."
     ann.review(parser, 0)
     ann.client.send(Server.reviews.delete(ann.newest_review_id()))  // Nothing rests on it.
     expect lead.import_file(csv_file(["ann@example.com,parser,2027-03-01,Imported,"])).new == 1
     lead.change_settings(parser, settings => settings.window_days = 365)
-    for is_archived in [true, false] {
-      lead.client.send(Server.modules.set_archived(parser, is_archived))
-    }
-
+    lead.archive(parser)
+    lead.restore(parser)
     expect ann.standing_in(parser) is :retiring and lead.vacancies_in(parser) == 1
   })
 }
@@ -306,9 +302,7 @@ test "there's no button on another's place, in the first week or in the archive"
     wait(24h)
     expect has_button(cy, "/modules/{parser}") and has_button(cy, "/me")
 
-    for module_id in [parser, docs] {
-      lead.client.send(Server.modules.set_archived(module_id, true))
-    }
+    for module_id in [parser, docs] { lead.archive(module_id) }
 
     expect not has_button(ann, "/modules/{docs}") and not has_button(ann, "/me")
   })

@@ -68,7 +68,7 @@ fn crowded_project(lead: Actor) -> Text {
   lead.change_settings(id, settings => settings.minimum = 20)
   expect lead.step_down(id) is :blocked
   _ = lead.import_file(csv_file(["lead@example.com,{"M".repeat(60)},2027-03-01,Imported,"]))
-  lead.client.send(Server.modules.set_archived(lead.add_module("A".repeat(60)), true))
+  lead.archive(lead.add_module("A".repeat(60)))
   id
 }
 
