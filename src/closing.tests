@@ -1,13 +1,12 @@
 // What a lead is asked before they close an account, and what the history then says.
 import test_tabs { BrowserTab, css }
 import server/scenarios { checkpoint, wait }
-import ./helpers { contributor, the_lead }
+import ./helpers { contributor, the_lead, yes_button }
 import ./main { play }
 
 with scenarios
 
 const question = "dialog[open] :is(h2, p)"
-const confirm = ".confirm-buttons button:last-child"
 
 fn pick(tab: BrowserTab, mailbox: Str, item: Str) {
   tab.click("Manage {mailbox}@example.com")
@@ -36,7 +35,7 @@ test "Disable asks first, and names just the modules where they'd become emeritu
     expect not tab.is_visible("Disabled") and ann.standing_in(parser) is :retiring
 
     pick(tab, "ann", "Disable")
-    tab.click(css(confirm))
+    tab.click(yes_button("Disable", is_destructive: true))
     line = "Ann became emeritus, since their account is closed."
     expect tab.is_visible("Disabled")
     expect [parser, docs, archived].map(id => lead.seat_of(ann.id, id).value.standing)
@@ -68,7 +67,7 @@ test "withdrawing an invitation asks first, and the history says why its retirem
     ]
 
     if is_confirmed {
-      tab.click(css(confirm))
+      tab.click(yes_button("Withdraw", is_destructive: true))
     } else {
       tab.click("Cancel")
       lead.appoint(parser, contributor("Cy"))
@@ -92,7 +91,7 @@ test "Disable asks about someone who has no place, and Enable asks nothing" with
     pick(tab, "bo", "Disable")
     expect tab.texts(css(question))
       == ["Disable Bo's account?", "They can't sign in until it's enabled."]
-    tab.click(css(confirm))
+    tab.click(yes_button("Disable", is_destructive: true))
     expect tab.is_visible("Disabled")
     pick(tab, "bo", "Enable")
     expect tab.count(css(question)) == 0 and not tab.is_visible("Disabled")
@@ -110,10 +109,10 @@ test "the question is asked again if a retirement was saved while it was open" w
     ann.review(lexer, 0)
     expect ann.step_down(lexer) is :blocked
 
-    tab.click(css(confirm))
+    tab.click(yes_button("Disable", is_destructive: true))
     expect tab.has_text(css(question), "Ann becomes emeritus at once in lexer, parser. A lead")
     expect ann.standing_in(parser) is :retiring
-    tab.click(css(confirm))
+    tab.click(yes_button("Disable", is_destructive: true))
     for id in [parser, lexer] { expect lead.seat_of(ann.id, id).value.standing is :emeritus }
   })
 }

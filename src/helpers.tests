@@ -1,6 +1,7 @@
 // What the scenes share, for getting their people and setting up a project. A scene starts on
 // March 1, 2027.
 import calls { Edit, Seen }
+import test_tabs { css }
 import time { Date }
 import extra/data_table { Query }
 import server/scenarios {
@@ -100,6 +101,11 @@ pub fn Actor.accounts(self) -> List<Text> {
   everyone
     .map(it => "{it.name}: {if it.is_invited { "invited " } else { "" }}{it.role.name}")
     .sorted()
+}
+
+// The button that says yes to the question that's open.
+pub fn yes_button(label: Str, is_destructive: Bool = false) -> Text {
+  css(".confirm-buttons .{if is_destructive { "danger" } else { "primary" }}", text: label)
 }
 
 pub fn days_ago(count: Int) -> Date { time.date(Clock.now() - 24h * count) }

@@ -1,7 +1,7 @@
 // Importing reviews as a lead does it, on the page.
 import test_tabs { BrowserTab, css }
 import server/scenarios { wait }
-import ./helpers { contributor, csv_file, second_lead }
+import ./helpers { contributor, csv_file, second_lead, yes_button }
 import ./imports { first_day, first_export }
 import ./main { play }
 import ./reviews
@@ -146,7 +146,8 @@ test "past imports are listed newest first, and one is undone after confirming" 
     expect tab.texts(cells)
       == [later, "deputy", "1 of 1", "Undo", earlier, "Project lead", "3 of 4", "Undo"]
 
-    for (answer, left) in [("Cancel", 4), ("Undo the import", 1)] {
+    undo = yes_button("Undo the import", is_destructive: true)
+    for (answer, left) in [(Text("Cancel"), 4), (undo, 1)] {
       tab.click(css(".past-imports tr:last-child td button"))
       expect tab.has_text(css("dialog"), "This deletes its 3 remaining reviews.")
       tab.click(answer)

@@ -1,7 +1,7 @@
 // Scenes run the real main on a simulated network, disk and clock.
 import test_tabs { css }
 import server/scenarios
-import ./helpers { contributor, signed_in }
+import ./helpers { contributor, signed_in, yes_button }
 import ./sample { sample_project }
 
 // Starts the server and runs a scene.
@@ -32,11 +32,10 @@ test "the overview adds up the project, and puts the neediest module first"
       == ["Mei Lin", "crypto", "Sara Haddad", "net/http"]
     expect tab.texts(css(".history .module-name"))[..2] == ["wasm", "docs"]
 
-    for button in ["Appoint Tomas Berg to net/http", "Retire Sara Haddad from net/http"] {
-      tab.click(button)
-      tab.click(css(".confirm-buttons .primary"))
-    }
-
+    tab.click("Appoint Tomas Berg to net/http")
+    tab.click(yes_button("Appoint"))
+    tab.click("Retire Sara Haddad from net/http")
+    tab.click(yes_button("Retire"))
     expect tab.texts(css(".stats dd")) == ["3", "0", "6 of 8", "3"]
   })
 }

@@ -1,6 +1,6 @@
 import test_tabs { css }
 import server/scenarios
-import ./helpers { contributor, second_lead, the_lead }
+import ./helpers { contributor, second_lead, the_lead, yes_button }
 import ./main { play }
 import ./roster
 
@@ -68,7 +68,7 @@ test "an archived module has no vacancies and takes no changes, until it's resto
     lead.list_veterans(parser, [ann])
     tab = lead.client.open_tab("/modules/{parser}")
     tab.click("Archive")
-    tab.click("Archive it")
+    tab.click(yes_button("Archive it"))
     expect tab.texts(css("main button")) == ["Restore"] and tab.count(css(".seat-vacant")) == 0
 
     refusal = "parser has been archived."

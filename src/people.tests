@@ -1,6 +1,6 @@
 import test_tabs { css, open_tab }
 import server/scenarios { checkpoint, start }
-import ./helpers { accept, contributor, second_lead, the_lead }
+import ./helpers { accept, contributor, second_lead, the_lead, yes_button }
 import ./main { play }
 import ./roster
 
@@ -24,7 +24,7 @@ test "a lead invites another, demotes them, and disables them" with scenarios, t
     expect ann.accounts() fails e and e.kind is :forbidden
     office.click("Manage ann@example.com")
     office.click("Disable")
-    office.click(css("dialog button", text: "Disable"))
+    office.click(yes_button("Disable", is_destructive: true))
     expect office.texts(anns_row) == ["ann", "Disabled", "ann@example.com", "Contributor"]
     expect ann.accounts() fails e and e.kind is :signed_out
   })

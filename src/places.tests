@@ -2,7 +2,7 @@
 import test_tabs { css }
 import time
 import server/scenarios { wait }
-import ./helpers { contributor, days_ago, the_lead }
+import ./helpers { contributor, days_ago, the_lead, yes_button }
 import ./main { play }
 import ./roster
 
@@ -55,7 +55,7 @@ test "a week-old appointment is removed, but not below the minimum" with test_ta
     tab = lead.client.open_tab("/modules/{parser}")
     for name in ["Ann", "Bo"] {
       tab.click("Remove {name} from parser")
-      tab.click("Remove")
+      tab.click(yes_button("Remove", is_destructive: true))
     }
 
     expect tab.is_visible(

@@ -1,6 +1,6 @@
 import test_tabs { css }
 import server/scenarios { wait }
-import ./helpers { contributor, the_lead }
+import ./helpers { contributor, the_lead, yes_button }
 import ./main { play }
 import ./roster
 
@@ -46,7 +46,7 @@ test "a lead appoints a successor from the ranking" with test_tabs {
     lead.review(parser, 30)
     tab = lead.client.open_tab("/modules/{parser}")
     tab.click("Appoint Ann to parser")
-    tab.click(css("dialog button", text: "Appoint"))
+    tab.click(yes_button("Appoint"))
     expect tab.texts(css(".maintainers .name")) == ["Ann"] and ann.standing_in(parser) is :active
     expect tab.is_visible("Ranked by their reviews in this module in the last 30 days.")
     expect tab.is_visible("No successor is ranked yet.")

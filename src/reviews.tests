@@ -1,6 +1,6 @@
 import test_tabs { BrowserTab, css }
 import server/scenarios { wait }
-import ./helpers { contributor, csv_file, days_ago, the_lead }
+import ./helpers { contributor, csv_file, days_ago, the_lead, yes_button }
 import ./imports { Counts }
 import ./main { play }
 import ./roster
@@ -111,7 +111,7 @@ test "only its reviewer or a lead can delete a review" with test_tabs {
 
     tab = (if each(true, false) { ann } else { lead }).client.open_tab("/reviews")
     tab.click("Delete floats")
-    tab.click("Delete")
+    tab.click(yes_button("Delete", is_destructive: true))
     expect tab.is_visible("Nobody has logged a review yet.")
     expect ann.client.send(deleting) fails e
       and e.message == "That review has already been deleted."

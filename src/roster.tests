@@ -1,15 +1,15 @@
 // What the screens show as maintainers come and go.
 import test_tabs { BrowserTab, css, role }
 import server/scenarios { becomes_true }
-import ./helpers { contributor, second_lead, the_lead }
+import ./helpers { contributor, second_lead, the_lead, yes_button }
 import ./main { play }
 import ./sample { sample_project }
 
 with scenarios
 
-fn confirm(tab: BrowserTab, button: Str) {
-  tab.click(button)
-  tab.click(css(".confirm-buttons .primary"))
+fn retire_from_parser(tab: BrowserTab, name: Str) {
+  tab.click("Retire {name} from parser")
+  tab.click(yes_button("Retire"))
 }
 
 fn banner(tab: BrowserTab) -> List<Text> { tab.texts(css(".cover, .headcount, .reason")) }
@@ -25,7 +25,7 @@ test "a blocked retirement shows as a vacancy until a successor is appointed" wi
     expect banner(tab) == ["At risk", "1 active · needs 2", "With Ann idle, too few are active."]
     expect not tab.is_visible("Retire Project lead from parser")
 
-    confirm(tab, "Retire Ann from parser")
+    retire_from_parser(tab, "Ann")
     expect banner(tab)
       == ["1 vacancy", "1 active · needs 2", "Ann can't retire without a successor."]
     expect tab.is_visible(role(:img, "Ann: Waiting to retire"))
@@ -33,7 +33,7 @@ test "a blocked retirement shows as a vacancy until a successor is appointed" wi
 
     tab.click("Appoint Bo to parser")
     expect tab.has_text(css("dialog"), "A waiting retirement goes through")
-    tab.click(css(".confirm-buttons .primary"))
+    tab.click(yes_button("Appoint"))
     expect banner(tab) == ["Covered", "2 active · needs 2", "It has enough active maintainers."]
     expect tab.texts(css(".maintainers .name")) == ["Project lead", "Bo"]
     expect tab.texts(css(".emeriti .name, .emeriti small"))
@@ -49,7 +49,7 @@ test "a module that's already short counts both kinds of vacancy, until a lead c
     parser = lead.add_module("parser", minimum: 3)
     lead.list_veterans(parser, [ann])
     tab = lead.client.open_tab("/modules/{parser}")
-    confirm(tab, "Retire Ann from parser")
+    retire_from_parser(tab, "Ann")
     shortfall = "It's 2 maintainers short of its minimum."
     expect banner(tab)
       == ["3 vacancies", "0 active · needs 3", "{shortfall} Ann can't retire without a successor."]
@@ -66,8 +66,8 @@ test "of two leads who each retire someone, the slower is told that it's a vacan
     (fast, slow) =
       (lead.client.open_tab("/modules/{parser}"), deputy.client.open_tab("/modules/{parser}"))
     slow.set_network(:late_request(2s))
-    confirm(slow, "Retire Bo from parser")
-    confirm(fast, "Retire Ann from parser")
+    retire_from_parser(slow, "Bo")
+    retire_from_parser(fast, "Ann")
     expect fast.is_visible("Ann is now emeritus in parser.")
     expect becomes_true(
       10s,

@@ -1,7 +1,7 @@
 import tasks
 import test_tabs { css }
 import server/scenarios { becomes_true, checkpoint, kill, move_clock, start, wait }
-import ./helpers { Actor, contributor, csv_file, days_ago, the_lead }
+import ./helpers { Actor, contributor, csv_file, days_ago, the_lead, yes_button }
 import ./main { play }
 import ./places
 import ./reviews
@@ -255,7 +255,7 @@ test "the button on a module's screen names the module, and asks first" with tes
 
     tab.click("Step down from parser")
     tab.set_network(each(:ok, :lost_reply(1)))
-    tab.click(css(".confirm-buttons .primary"))
+    tab.click(yes_button("Step down"))
     expect becomes_true(10s, () => tab.is_visible("You're now emeritus in parser."))
     expect tab.texts(css(".maintainers .name")) == ["Bo"]
     expect tab.texts(css(".emeriti .name, .emeriti .person small"))
@@ -274,7 +274,7 @@ test "each of your places has the button, until you've stepped down from it" wit
     tab = ann.client.open_tab("/me")
     expect tab.texts(css(".places button")) == ["Step down", "Step down"]
     tab.click("Step down from parser")
-    tab.click(css(".confirm-buttons .primary"))
+    tab.click(yes_button("Step down"))
     expect tab.texts(css(".places .module-name, .places button, .places .standing"))
       == ["docs", "Step down", "Active", "parser", "Emeritus"]
   })
@@ -314,7 +314,7 @@ test "a step-down that has to wait says so, and offers no way to call it off" wi
     tab = ann.client.open_tab("/modules/{parser}")
     tab.click("Step down from parser")
     expect bo.step_down(parser) is :retired
-    tab.click(css(".confirm-buttons .primary"))
+    tab.click(yes_button("Step down"))
     expect tab.is_visible("parser can't spare you yet, so it has a vacancy.")
     expect tab.texts(css(".cover, .reason, .maintainers .standing, .maintainers button"))
       == ["1 vacancy", "Ann can't retire without a successor.", "Waiting to retire"]

@@ -3,7 +3,7 @@ import calls { Edit }
 import test_tabs { BrowserTab, css }
 import server/scenarios
 import ./account
-import ./helpers { Actor, contributor, csv_file, the_lead }
+import ./helpers { Actor, contributor, csv_file, the_lead, yes_button }
 import ./main { play }
 import ./modules
 import ./state { Settings }
@@ -87,7 +87,7 @@ test "only a table or the example file scrolls sideways, on any screen or in any
       (module, ["Log a review"]),
       (module, ["Add a maintainer", "Person"]),
       (module, ["Retire {bo} from {"M".repeat(60)}"]),
-      (module, ["Retire {bo} from {"M".repeat(60)}", css("dialog .primary")]),
+      (module, ["Retire {bo} from {"M".repeat(60)}", yes_button("Retire")]),
       ("/maintainers", ["Filter by Module"]),
       ("/reviews?filter=module:{id},reviewer:{lead.id}", []),
       ("/reviews", ["Filter by Reviewer"]),
