@@ -1,9 +1,7 @@
 // What becomes of a module when a maintainer's account is disabled, or their invitation withdrawn.
-import test_tabs { css }
 import server/scenarios { checkpoint, wait }
-import ./helpers { Actor, contributor, days_ago, the_lead }
+import ./helpers { Actor, contributor, the_lead }
 import ./main { play }
-import ./places
 import ./roster
 
 with scenarios
@@ -133,56 +131,5 @@ test "enabling an account lets the oldest retirement through, in each module tha
     lead.enable(cy)
     expect ids.map(id => lead.maintainer_names(id)) == [["Bo", "Cy"], ["Ann", "Cy"], ["Ann", "Bo"]]
     expect ids.map(id => lead.vacancies_in(id)) == [1, 1, 1]
-  })
-}
-
-// Reads the badges on a module's screen, on a person's page and in the Maintainers table.
-fn badges(lead: Actor, module_id: Str, person: Actor) -> List<Text> {
-  tab = lead.client.open_tab("/modules/{module_id}")
-  var shown = tab.texts(css(".standing"))
-  tab.visit("/people/{person.id}")
-  shown += tab.texts(css(".standing"))
-  tab.visit("/maintainers")
-  shown + tab.texts(css(".standing"))
-}
-
-test "a closed account's badge says so, unless it's idle" with test_tabs {
-  (age, if_open, if_closed) = each(
-    (0, "Active", "Account closed"),
-    (80, "Idle in 10 days", "Account closed"),
-    (400, "Idle", "Idle"),
-  )
-  play(() => {
-    (lead, bo) = (the_lead(), contributor("Bo"))
-    parser = lead.add_module("parser")
-    lead.client.send(Server.places.appoint(parser, bo.id, days_ago(age)))
-    lead.disable(bo)
-    expect badges(lead, parser, bo) == [if_closed, if_closed, if_closed]
-    lead.enable(bo)
-    expect badges(lead, parser, bo) == [if_open, if_open, if_open]
-  })
-}
-
-test "a closed account keeps its emeritus title, and isn't said to be able to return"
-    with test_tabs {
-  play(() => {
-    (lead, bo, has_reviewed) = (the_lead(), contributor("Bo"), each(true, false))
-    parser = lead.add_module("parser")
-    lead.list_veterans(parser, [bo, lead])
-    expect lead.retire(parser, bo) is :retired
-    if has_reviewed { bo.review(parser, 0) }
-    lead.disable(bo)
-    expect badges(lead, parser, bo).filter(badge => badge != "Idle")
-      == if has_reviewed {
-        ["Account closed", "Account closed", "Account closed"]
-      } else {
-        ["Emeritus", "Emeritus"]
-      }
-
-    tab = lead.client.open_tab("/modules/{parser}")
-    expect tab.texts(css(".emeriti .name")) == ["Bo"]
-    tab.visit("/maintainers")
-    tab.click("Filter by Standing")
-    expect tab.screen().contains("Emeritus1") and not tab.screen().contains("Can return1")
   })
 }

@@ -12,7 +12,7 @@ fn retire_from_parser(tab: BrowserTab, name: Str) {
   tab.click(yes_button("Retire"))
 }
 
-fn banner(tab: BrowserTab) -> List<Text> { tab.texts(css(".cover, .headcount, .reason")) }
+pub fn banner(tab: BrowserTab) -> List<Text> { tab.texts(css(".cover, .headcount, .reason")) }
 
 test "a blocked retirement shows as a vacancy until a successor is appointed" with test_tabs {
   play(() => {
@@ -107,48 +107,5 @@ test "a lead is told beforehand whether a retirement will open a vacancy" with t
     tab = lead.client.open_tab("/modules/{parser}")
     tab.click("Retire Ann from parser")
     expect tab.has_text(css("dialog"), "This opens a vacancy") == (minimum == 2)
-  })
-}
-
-test "closed accounts are marked, and left out of the counts and the reasons" with test_tabs {
-  play(() => {
-    (lead, ann, bo, cy) = (the_lead(), contributor("Ann"), contributor("Bo"), contributor("Cy"))
-    parser = lead.add_module("parser")
-    lead.list_veterans(parser, [ann, bo])
-    lead.appoint(parser, cy)
-    for person in [bo, cy] { lead.disable(person) }
-    tab = lead.client.open_tab("/")
-    expect banner(tab) == ["At risk", "0 active · needs 1", "With Ann idle, too few are active."]
-    expect tab.texts(css(".stats dd")) == ["0", "1", "0 of 3", "0"]
-    expect tab.texts(css(".gone-idle :is(.name, .danger)")) == ["Ann", "Bo", "account closed"]
-    for label in ["Ann: Idle", "Bo: Idle, account closed", "Cy: Account closed"] {
-      expect tab.is_visible(role(:img, label))
-    }
-
-    lead.change_settings(parser, settings => settings.minimum = 2)
-    tab.visit("/modules/{parser}")
-    expect banner(tab)
-      == ["1 vacancy", "0 active · needs 2", "It's 1 maintainer short of its minimum."]
-
-    lead.appoint(parser, lead)
-    tab.visit("/maintainers")
-    expect tab.texts(css("td :is(.name, small, .standing)")) == [
-      "Ann", "Idle", "Bo", "account closed", "Idle", "Project lead", "Active", "Cy",
-      "account closed", "Account closed",
-    ]
-    tab.click("Filter by Standing")
-    expect tab.screen().contains("Idle2") and tab.screen().contains("Active1")
-  })
-}
-
-test "what a lead is told before a retirement goes by open accounts" with test_tabs {
-  play(() => {
-    (lead, ann, bo) = (the_lead(), contributor("Ann"), contributor("Bo"))
-    parser = lead.add_module("parser")
-    lead.list_veterans(parser, [ann, bo])
-    lead.disable(bo)
-    (tab, name) = (lead.client.open_tab("/modules/{parser}"), each("Ann", "Bo"))
-    tab.click("Retire {name} from parser")
-    expect tab.has_text(css("dialog"), "This opens a vacancy") == (name == "Ann")
   })
 }

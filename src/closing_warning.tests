@@ -1,4 +1,4 @@
-// What a lead is asked before they close an account, and what the history then says.
+// The warning that a lead gets before closing an account, and that it comes true.
 import test_tabs { BrowserTab, css }
 import server/scenarios { checkpoint, wait }
 import ./helpers { contributor, the_lead, yes_button }
