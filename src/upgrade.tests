@@ -4,14 +4,16 @@ import server/members
 import server/password_reset
 import server/rules
 import server/saved_state
-import server/scenarios { start }
+import server/scenarios
 import server/store
 import ./account
 import ./helpers { csv_file, days_ago, signed_in, the_lead }
 import ./imports { Counts }
-import ./main
+import ./main { scene_settings }
 import ./roles { Role }
 import ./state { Closure, Module, Place, PlaceKey, Review, Settings, UserName }
+
+with scenarios
 
 // The saved tables that these tests fill, with no rules.
 type EarlierState {
@@ -31,33 +33,49 @@ EarlierState is saved_state.Stored {
   fn rules(_before: EarlierState, _after: EarlierState, edit _tx: saved_state.Tx) {}
 }
 
-// Ann's account is closed, and she waits to retire from two modules, one of which is archived.
-fn save_earlier_rows() {
-  database = saved_state.Database<EarlierState>.new()
-  waiting = Place { since: days_ago(400), seated_on: days_ago(400), status: :retiring(Clock.now()) }
+const database = saved_state.Database<EarlierState>.new()
+
+type EarlierRows = waiting_retirements | accounts_and_twins
+
+// Saves these rows as an earlier release would have, and then runs a scene on today's server.
+fn play_on(rows: EarlierRows, settings: [Text], scene: fn()) {
+  scenarios.run(
+    () => {
+      save_earlier(rows) catch e { panic("{e}") }
+      main.main()
+    },
+    settings: settings.map(it => it[..]),
+    scene,
+  )
+}
+
+fn save_earlier(rows: EarlierRows) {
   with saved_state.Store = database.open(state.store_options) {
-    database.change(rules.no_caller(), (db, _) => {
-      db.names.put("ann", "Ann")
-      db.closed_accounts.put("ann", :disabled)
-      for name in ["parser", "lexer"] {
-        db.modules.put(name, Module { settings: Settings { name }, is_archived: name == "lexer" })
-        db.places.put((name, "ann"), waiting)
-      }
-    })
+    match rows {
+      :waiting_retirements => save_waiting_retirements()
+      :accounts_and_twins => save_accounts_and_twins()
+    }
 
     database.close()
   }
 }
 
-fn earlier_then_current() -> u8 {
-  save_earlier_rows() catch e { panic("{e}") }
-  main.main()
+// Ann's account is closed, and she waits to retire from two modules, one of which is archived.
+fn save_waiting_retirements() {
+  waiting = Place { since: days_ago(400), seated_on: days_ago(400), status: :retiring(Clock.now()) }
+  database.change(rules.no_caller(), (db, _) => {
+    db.names.put("ann", "Ann")
+    db.closed_accounts.put("ann", :disabled)
+    for name in ["parser", "lexer"] {
+      db.modules.put(name, Module { settings: Settings { name }, is_archived: name == "lexer" })
+      db.places.put((name, "ann"), waiting)
+    }
+  })
 }
 
-test "a start lets through a closed account's waiting retirement, outside the archive"
-    with scenarios {
-  settings: [Str] = ["ADMIN_EMAIL=lead@example.com", "ADMIN_PASSWORD=a-password"]
-  scenarios.run(earlier_then_current, settings: settings, () => {
+test "a start lets through a closed account's waiting retirement, outside the archive" {
+  without_mail: List<Text> = ["ADMIN_EMAIL=lead@example.com", "ADMIN_PASSWORD=a-password"]
+  play_on(:waiting_retirements, without_mail, () => {
     lead = the_lead()
     expect lead.seat_of("ann", "parser").value.standing is :emeritus
     expect lead.vacancies_in("parser") == 2
@@ -69,56 +87,42 @@ test "a start lets through a closed account's waiting retirement, outside the ar
 // Max is a lead, and Hal is invited as one, though nothing says by whom. Bo has a review in parser
 // whose link ends in a space. Blank characters give Bo and parser a twin each, and a third module a
 // name that shows nothing.
-fn save_earlier_accounts() {
-  database = saved_state.Database<EarlierState>.new()
-  with saved_state.Store = database.open(state.store_options) {
-    (password, anyone) = (members.hash_password("a-password", database), members.allowed_by_app())
-    database.change(rules.no_caller(), (db, tx) => {
-      for (mailbox, name) in [("max", "Max"), ("bo", "Bo"), ("twin", "Bo\u{2800}")] {
-        email: Text = "{mailbox}@example.com"
-        id = members.add_account(edit tx, email, password, database).id
-        members.confirm_address(edit tx, id, email, anyone, database)
-        if name == "Max" {
-          members.set_role(edit tx, id, Role.lead.rank(), anyone, database)
-        }
-
-        db.names.put(id, name)
+fn save_accounts_and_twins() {
+  (password, anyone) = (members.hash_password("a-password", database), members.allowed_by_app())
+  database.change(rules.no_caller(), (db, tx) => {
+    for (mailbox, name) in [("max", "Max"), ("bo", "Bo"), ("twin", "Bo\u{2800}")] {
+      email: Text = "{mailbox}@example.com"
+      id = members.add_account(edit tx, email, password, database).id
+      members.confirm_address(edit tx, id, email, anyone, database)
+      if name == "Max" {
+        members.set_role(edit tx, id, Role.lead.rank(), anyone, database)
       }
 
-      hal_id = password_reset.invite(edit tx, "hal@example.com", anyone, database).id
-      members.set_role(edit tx, hal_id, Role.lead.rank(), anyone, database)
-      db.names.put(hal_id, "Hal")
+      db.names.put(id, name)
+    }
 
-      for (id, name) in [("parser", "parser"), ("twin", "parser\u{2800}"), ("blank", "\u{2800}")] {
-        db.modules.put(id, Module { settings: Settings { name } })
-      }
+    hal_id = password_reset.invite(edit tx, "hal@example.com", anyone, database).id
+    members.set_role(edit tx, hal_id, Role.lead.rank(), anyone, database)
+    db.names.put(hal_id, "Hal")
 
-      db.reviews.put(tx.new_id(), Review {
-        module_id: "parser",
-        reviewer_id: tx.members.by_name("bo@example.com")?.id else panic("he was just added"),
-        subject: "Tidy up",
-        link: "https://example.com/1 ",
-        done_on: days_ago(0),
-        logged_at: tx.now,
-      })
+    for (id, name) in [("parser", "parser"), ("twin", "parser\u{2800}"), ("blank", "\u{2800}")] {
+      db.modules.put(id, Module { settings: Settings { name } })
+    }
+
+    db.reviews.put(tx.new_id(), Review {
+      module_id: "parser",
+      reviewer_id: tx.members.by_name("bo@example.com")?.id else panic("he was just added"),
+      subject: "Tidy up",
+      link: "https://example.com/1 ",
+      done_on: days_ago(0),
+      logged_at: tx.now,
     })
-
-    database.close()
-  }
+  })
 }
 
-fn accounts_then_current() -> u8 {
-  save_earlier_accounts() catch e { panic("{e}") }
-  main.main()
-}
-
-fn play_on_earlier_accounts(scene: fn()) {
-  scenarios.run(accounts_then_current, settings: main.scene_settings().map(it => it[..]), scene)
-}
-
-test "an earlier release's invitation loses its role when any lead is next put out" with scenarios {
+test "an earlier release's invitation loses its role when any lead is next put out" {
   (is_demoted, is_given_again) = (each(false, true), each(false, true))
-  play_on_earlier_accounts(() => {
+  play_on(:accounts_and_twins, scene_settings(), () => {
     (lead, max, bo) = (the_lead(), signed_in("Max"), signed_in("Bo"))
     lead.set_role(bo, :contributor)
     lead.disable(bo)
@@ -133,8 +137,8 @@ test "an earlier release's invitation loses its role when any lead is next put o
   })
 }
 
-test "a saved link that ends in a space stays as it is, and isn't added again" with scenarios {
-  play_on_earlier_accounts(() => {
+test "a saved link that ends in a space stays as it is, and isn't added again" {
+  play_on(:accounts_and_twins, scene_settings(), () => {
     (lead, bo) = (the_lead(), signed_in("Bo"))
     file = csv_file(["bo@example.com,parser,2027-03-01,PR 1,https://example.com/1"])
     expect lead.import_file(file) == Counts { new: 0, repeats: 1, skipped: 0, bad: 0 }
@@ -143,9 +147,8 @@ test "a saved link that ends in a space stays as it is, and isn't added again" w
   })
 }
 
-test "saved names that now read the same stay, and their people and modules carry on"
-    with scenarios {
-  play_on_earlier_accounts(() => {
+test "saved names that now read the same stay, and their people and modules carry on" {
+  play_on(:accounts_and_twins, scene_settings(), () => {
     lead = the_lead()
     expect lead.accounts() == [
       "Bo: contributor",
@@ -171,8 +174,8 @@ test "saved names that now read the same stay, and their people and modules carr
   })
 }
 
-test "an import tells apart saved modules whose names now read the same" with scenarios {
-  play_on_earlier_accounts(() => {
+test "an import tells apart saved modules whose names now read the same" {
+  play_on(:accounts_and_twins, scene_settings(), () => {
     names: [Str] = ["parser", "PARSER", "par\u{200b}ser", "parser\u{2800}", ""]
     rows = List.filled_by(names.size, i => "max@example.com,{names[i]},2027-03-01,Change {i},")
     preview = the_lead().preview(csv_file(rows))
