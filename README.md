@@ -78,7 +78,7 @@ Saves take effect one at a time, so these rules also hold when two people save a
 - The weekly bars, a module's counts of active maintainers and of open accounts, whether it's "at risk" or "covered", the order of lists other than a ranking and that they repeat nothing, and that a person's page misses none of their ranks.
 - Everything that the page draws from what it's sent, including its buttons, and that it fits its window, which is measured in Chromium at nine widths from 360 to 1,280 pixels.
 
-The tests include two people acting at once, stale screens, lost replies, crashes, and random stories that are compared with a plain model. test/largest_import.py runs files of the largest size through the built server, beside 20,000 saved reviews, and then has their busiest reviewer step down and return.
+The tests include two people acting at once, stale screens, lost replies, crashes, and random stories that are compared with a plain model. The scripts in test/ run files of the largest size through the built server, beside 20,000 saved reviews, and have their busiest reviewer step down and return.
 
 **Where the proofs stop:**
 - A "new" review is a new entry in the log, which needn't be new work.
