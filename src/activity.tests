@@ -50,6 +50,25 @@ test "a new maintainer has a whole window before they're idle" {
   })
 }
 
+test "time in the archive counts toward going idle" with test_tabs {
+  play(() => {
+    (lead, ann) = (the_lead(), contributor("Ann"))
+    docs = lead.add_module("docs", window_days: 7)
+    lead.list_veterans(docs, [ann, contributor("Bo")])
+    ann.review(docs, 0)
+    for (days, badge) in [(6, "Idle in 1 day"), (1, "Idle")] {
+      lead.archive(docs)
+      wait(24h * days)
+      lead.restore(docs)
+      tab = lead.client.open_tab("/people/{ann.id}")
+      expect tab.texts(css(".standing")) == [badge]
+      tab.close()
+    }
+
+    expect lead.retire(docs, ann) is :retired
+  })
+}
+
 test "the bars show each week's reviews, with this week last" with test_tabs {
   play(() => {
     lead = the_lead()

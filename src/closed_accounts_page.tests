@@ -100,3 +100,35 @@ test "what a lead is told before a retirement goes by open accounts" {
     expect tab.has_text(css("dialog"), "This opens a vacancy") == (name == "Ann")
   })
 }
+
+test "the table sorts and filters a closed account by what it counts as, and not by its badge" {
+  play(() => {
+    lead = the_lead()
+    [ann, bo, cy, di, ed] =
+      ["Ann", "Bo", "Cy", "Di", "Ed"].map(name => contributor(name)) else panic("there are five")
+    parser = lead.add_module("parser")
+    lead.list_veterans(parser, [ann, bo, ed])
+    lead.client.send(Server.places.appoint(parser, cy.id, days_ago(80)))
+    lead.appoint(parser, di)
+    for person in [ann, bo] { expect lead.retire(parser, person) is :retired }
+    ann.review(parser, 0)
+    for person in [ann, bo, cy, ed] { lead.disable(person) }
+
+    (tab, cells) = (lead.client.open_tab("/maintainers"), css("td :is(.name, .standing)"))
+    expect tab.texts(cells).chunks(2).map(row => row.join(": "))
+      == ["Ed: Idle", "Di: Active", "Ann: Account closed", "Bo: Emeritus", "Cy: Account closed"]
+    tab.click("Filter by Standing")
+    counts: [Str] = [
+      "Waiting to retire0", "Idle1", "Going idle0", "Active1", "Can return0", "Emeritus2",
+    ]
+    for count in counts { expect tab.screen().contains(count) }
+    tab.click(role(:checkbox, "Emeritus"))
+    expect tab.texts(cells) == ["Ann", "Account closed", "Bo", "Emeritus"]
+
+    tab.visit("/modules/{parser}")
+    expect banner(tab)[..2] == ["Covered", "1 active · needs 1"]
+    for label in ["Cy: Account closed", "Di: Active", "Ed: Idle, account closed"] {
+      expect tab.is_visible(role(:img, label))
+    }
+  })
+}

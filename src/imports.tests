@@ -98,6 +98,24 @@ test "saving leaves out the repeats and the skipped rows" {
   })
 }
 
+test "a withdrawn invitation's rows are skipped, and are new again for a second invitation" {
+  play(() => {
+    lead = the_lead()
+    (parser, eve) = (lead.add_module("parser"), lead.invite("Eve"))
+    file = csv_file(["eve@example.com,parser,2027-03-01,Tidy,"])
+    expect lead.import_file(file) == counts(new: 1)
+    lead.withdraw(eve)
+    preview = lead.preview(file)
+    expect preview.counts == counts(skipped: 1) and preview.skips[0].reason is :unknown_reviewer
+
+    _ = lead.invite("Eve")
+    expect lead.import_file(file) == counts(new: 1)
+    expect lead.logged().map(it => "{it.subject} by {it.reviewer}")
+      == ["Tidy by Eve", "Tidy by Eve"]
+    expect ranking(lead, parser) == ["Eve 1 2027-03-01"]
+  })
+}
+
 test "one bad row or one row too many stops the whole import" {
   play(() => {
     lead = first_day().lead

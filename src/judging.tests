@@ -111,6 +111,16 @@ test "a bad row has its line and its reason" {
   })
 }
 
+test "a row with several mistakes is bad for its day, or else for its subject" {
+  play(() => {
+    (lead, _) = (the_lead(), contributor("Ann"))
+    _ = lead.add_module("parser")
+    rows = ["2027-03-02", "2027-03-01"].map(day => "ann@example.com,parser,{day},\u{2800},ftp://x")
+    expect lead.preview(csv_file(rows)).first_bad.map(it => copy it.reason)
+      == ["That day hasn't come yet, in UTC.", "It has no subject."]
+  })
+}
+
 test "a file of the largest size gets through, however much of it has to be escaped" {
   play(() => {
     (lead, start) = (the_lead(), "reviewer,module,day,subject\nbot,,,")

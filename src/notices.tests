@@ -1,5 +1,5 @@
 import server/scenarios { Checkpoint, checkpoint, last_as_reply, set_peer, wait }
-import ./helpers { Actor, contributor, the_lead }
+import ./helpers { Actor, contributor, signed_in, the_lead }
 import ./main { play }
 import ./retirement
 import ./roster
@@ -78,6 +78,37 @@ test "someone whose account is disabled isn't mailed about their retirement" wit
     })
 
     expect since.outgoing_calls("MAIL").size == 1
+  })
+}
+
+test "a title that came of a closed account isn't mailed, even once the account is open again"
+    with scenarios {
+  is_held_up = each(false, true)
+  play(() => {
+    (lead, ann) = (the_lead(), contributor("Ann"))
+    parser = lead.add_module("parser")
+    _ = mail_to_ann(() => lead.list_veterans(parser, [ann]))
+    warning = mail_to_ann(() => { expect lead.retire(parser, ann) is :blocked })
+    expect warning.starts_with("Your place in parser is waiting for a successor\n")
+
+    // The relay should get no call, but this would keep a wrong one until the account is open.
+    since = checkpoint()
+    if is_held_up { set_peer("smtp", :down, optional: true) }
+    lead.disable(ann)
+    lead.enable(ann)
+    set_peer("smtp", :ok, optional: true)
+    wait(20m)
+    expect subjects_to_ann(since).is_empty()
+
+    back = signed_in("Ann")
+    expect back.standing_in(parser) is :emeritus
+    back.review(parser, 0)
+    back.trade_back(parser)
+    expect back.standing_in(parser) is :active and lead.vacancies_in(parser) == 0
+    expect lead.history_of(parser)[..2] == [
+      "Ann returned from emeritus status.",
+      "Ann became emeritus, since their account is closed.",
+    ]
   })
 }
 

@@ -1,6 +1,7 @@
 import test_tabs { css, open_tab }
 import server/scenarios { checkpoint, start }
 import ./helpers { accept, contributor, second_lead, the_lead, yes_button }
+import ./history
 import ./main { play }
 import ./roster
 
@@ -67,6 +68,21 @@ test "withdrawing a mistyped invitation marks its place, and frees its name"
     _ = lead.invite("Ann")
     tab = lead.client.open_tab("/modules/{parser}")
     expect tab.is_visible("account closed") and tab.is_visible("Project lead appointed Ann.")
+  })
+}
+
+test "inviting an address again gives its one account the new name and role" with scenarios {
+  play(() => {
+    lead = the_lead()
+    parser = lead.add_module("parser")
+    lead.appoint(parser, lead.invite("Gil", role: :lead))
+    _ = lead.invite("Hal", email: "gil@example.com")
+    lead.change_settings(parser, settings => settings.name = "syntax")
+    expect lead.accounts() == ["Hal: invited contributor", "Project lead: lead"]
+    expect lead.maintainer_names(parser) == ["Hal"]
+    entries = lead.client.send(Server.history.page(none, "")).entries
+    expect entries.map(it => "{it.module}: {it.sentence}")
+      == ["syntax: Project lead appointed Hal.", "syntax: Project lead added the module."]
   })
 }
 

@@ -119,6 +119,29 @@ test "only someone's own appointment, and later titles in that module, decide if
   })
 }
 
+test "an appointment stays fresh through whatever makes nobody emeritus" {
+  play(() => {
+    (lead, ann, bo, cy) = (the_lead(), contributor("Ann"), contributor("Bo"), contributor("Cy"))
+    parser = lead.add_module("parser", minimum: 3)
+    lead.list_veterans(parser, [ann, bo])
+    lead.appoint(parser, cy)
+    expect lead.retire(parser, ann) is :blocked
+    lead.call_off(parser, ann)
+    expect lead.retire(parser, ann) is :blocked
+    ann.review(parser, 0)
+    expect bo.step_down(parser) is :blocked
+    lead.archive(parser)
+    lead.restore(parser)
+    expect lead.vacancies_in(parser) == 1
+
+    lead.remove(parser, cy)
+    expect lead.vacancies_in(parser) == 2
+    lead.remove(parser, bo)
+    expect lead.maintainer_names(parser) == ["Ann"] and lead.vacancies_in(parser) == 2
+    expect lead.client.send(Server.roster.one(parser)).emeriti.is_empty()
+  })
+}
+
 test "a maintainer can't appoint or remove anyone" with test_tabs {
   play(() => {
     (lead, ann, bo) = (the_lead(), contributor("Ann"), contributor("Bo"))

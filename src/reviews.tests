@@ -159,3 +159,35 @@ test "a link is judged without the spaces around it" {
     expect ann.logged().map(it => it.link else "") == [longest]
   })
 }
+
+test "a review with several mistakes is told of one" {
+  play(() => {
+    (lead, ann) = (the_lead(), contributor("Ann"))
+    parser = lead.add_module("parser")
+    lead.archive(parser)
+    expect ann.review(parser, -1, subject: "\u{2800}", link: "ftp://x") fails e
+      and e.message == "Say what you reviewed."
+    expect ann.review(parser, -1, subject: "Tidy", link: "ftp://x") fails e
+      and e.message == "Enter a web address that starts with https://."
+    expect ann.review(parser, -1, subject: "Tidy") fails e
+      and e.message == "parser has been archived."
+    lead.restore(parser)
+    expect ann.review(parser, -1, subject: "Tidy") fails e
+      and e.message == "That day hasn't come yet, in UTC."
+  })
+}
+
+test "a review that repeats two is refused for what it shares with the one that was logged first" {
+  play(() => {
+    (parser, ann, bo) = (the_lead().add_module("parser"), contributor("Ann"), contributor("Bo"))
+    link = "https://example.com/1"
+    ann.review(parser, 0, subject: "Tidy")
+    for person in [ann, bo] { person.review(parser, 0, subject: "Other", link: link) }
+    bo.review(parser, 0, subject: "Tidy")
+    for (person, field) in [(ann, "subject"), (bo, "link")] {
+      expect person.review(parser, 0, subject: "Tidy", link: link) fails e
+        and e.message == "You've already logged that review for that day."
+        and e.field == field
+    }
+  })
+}
