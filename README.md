@@ -91,7 +91,7 @@ The tests include two people acting at once, stale screens, lost replies, crashe
 - A very large module is slow. With 2,000 reviewers and 100,000 recent reviews in one, its roster, the overview and Your places each took 3 s on the server, and its screen took 8 s to appear.
 
 ## Where things are
-- src/state.stet has the saved data and lists its rules, and src/rules.stet spells out those about places and invitations. src/access.stet says who may do what. No table is private, since none has anything that a contributor mustn't know. An import's file isn't kept.
+- src/state.stet has the saved data and lists its rules, and src/rules.stet has a function for each. src/access.stet says who may do what. No table is private, since none has anything that a contributor mustn't know. An import's file isn't kept.
 - src/activity.stet, ranking.stet, retirement.stet, stepping_down.stet and returning.stet are the heart of it.
 - src/imports.stet previews, saves and undoes an import. review_file.stet reads its file, judging.stet decides what each row is, and repeats.stet has the rule for when two reviews are the same.
 - site/src/ is the page, with a file for each screen. It uses Stet's look, data tables, dialogs, toasts, menus, tooltips, combobox and code view, and the drop zone and file button from uploads. It leaves the upload queue, since a picked file is sent as text, just like a pasted one. It has no tabs, since a lead needs to see maintainers and successors together. A module's few people are lists and not data tables, since their order is fixed.

@@ -278,145 +278,57 @@ pub State is saved_state.Stored {
   keeps_jobs = true
   staff_role = Role.lead.rank()
 
-  // This runs after every change, and if a rule is broken, nothing is saved. A rule that has a
-  // `proved require` is also proved for every mutation.
+  // This runs after every change, and if a rule is broken, nothing is saved.
   fn rules(before: State, after: State, edit tx: saved_state.Tx) {
-    State { names, closed_accounts, modules, places: _, reviews, history, imports, made_lead_by } =
-      after
-    is_lead = tx.role >= Role.lead.rank()
+    // A new table won't compile until it's listed here, so that it isn't left without rules.
+    State {
+      names: _,
+      closed_accounts: _,
+      modules: _,
+      places: _,
+      reviews: _,
+      history: _,
+      imports: _,
+      made_lead_by: _,
+    } = after
 
-    only_own_name = names.all_changes(before.names, (person_id, _, _) => person_id == tx.user_id)
-    kept_names = tx.keeps_rule("only a lead sets someone else's name", is_lead or only_own_name)
-    proved require kept_names
+    // Accounts
+    rules.only_a_lead_names_others(before, after, edit tx)
+    rules.nobody_takes_anothers_name(before, after, edit tx)
+    rules.only_a_lead_closes_accounts(before, after, edit tx)
+    rules.invited_leads_are_backed(before, after, edit tx)
 
-    are_distinct = names.all_changes(before.names, (person_id, _, next) => {
-      name = next else return true
-      not after.is_anothers_name(person_id, name)
-    })
+    // Places
+    rules.nobody_leaves_a_module_short(before, after, edit tx)
+    rules.only_the_idle_are_retired(before, after, edit tx)
+    rules.only_a_lead_decides_places(before, after, edit tx)
+    rules.step_downs_are_chosen(before, after, edit tx)
+    rules.returns_are_earned(before, after, edit tx)
+    rules.places_keep_their_dates(before, after, edit tx)
+    rules.retirements_are_dated(before, after, edit tx)
+    rules.retirements_wait_only_if_blocked(before, after, edit tx)
 
-    kept_apart = tx.keeps_rule("nobody takes a name that someone else goes by", are_distinct)
-    proved require kept_apart
+    // Modules
+    rules.only_a_lead_changes_modules(before, after, edit tx)
+    rules.archived_rosters_stay(before, after, edit tx)
+    rules.history_is_never_rewritten(before, after, edit tx)
 
-    same_accounts = closed_accounts.all_changes(before.closed_accounts, (_, _, _) => false)
-    kept_accounts =
-      tx.keeps_rule("only a lead closes or reopens an account", is_lead or same_accounts)
-    proved require kept_accounts
+    // Reviews
+    rules.reviews_are_honest(before, after, edit tx)
+    rules.reviews_stay_as_logged(before, after, edit tx)
+    rules.only_a_lead_deletes_evidence(before, after, edit tx)
 
-    new_roles = tx.members.new_roles()
-    are_credited = new_roles.all(
-      it => not roles.is_invited_lead(tx.members.get(it.id))
-        or made_lead_by.get(it.id) == tx.user_id
-    )
-    are_backed =
-      (new_roles.is_empty() and same_accounts) or rules.invited_leads_are_backed(after, tx.members)
-    tx.guard_rule("an invited lead's role comes from a current lead", are_credited and are_backed)
+    // Imports
+    rules.imports_are_signed(before, after, edit tx)
+    rules.undos_are_exact(before, after, edit tx)
 
-    same_modules = modules.all_changes(before.modules, (_, _, _) => false)
-    kept_modules = tx.keeps_rule("only a lead changes a module", is_lead or same_modules)
-    proved require kept_modules
-
-    kept_minimum = tx.keeps_rule(
-      "nobody leaves a module below its minimum",
-      rules.keeps_minimums(before, after, tx.now),
-    )
-    proved require kept_minimum
-
-    are_idle = rules.retires_only_the_idle(before, after, tx.now)
-    kept_active = tx.keeps_rule("only an idle maintainer is retired", are_idle)
-    proved require kept_active
-
-    may_decide = is_lead or rules.needs_no_lead(before, after, tx.now)
-    kept_people = tx.keeps_rule("only a lead appoints, removes or retires", may_decide)
-    proved require kept_people
-
-    are_chosen = rules.step_downs_are_chosen(before, after, tx.user_id, tx.now)
-    kept_choice = tx.keeps_rule("only its holder steps down from a place, after a week", are_chosen)
-    proved require kept_choice
-
-    are_earned = rules.returns_are_earned(before, after, tx.user_id)
-    kept_titles = tx.keeps_rule("only its holder trades a title back, for a new review", are_earned)
-    proved require kept_titles
-
-    has_same_dates = rules.keeps_dates(before, after, tx.now)
-    kept_dates =
-      tx.keeps_rule("a place keeps its dates, until a return renews its window", has_same_dates)
-    proved require kept_dates
-
-    are_dated = rules.dates_retirements(before, after, tx.now)
-    kept_times = tx.keeps_rule("a retirement has the time that it's saved", are_dated)
-    proved require kept_times
-
-    is_settled = rules.waits_only_if_blocked(before, after)
-    tx.guard_rule("a retirement waits only while it's blocked", is_settled)
+    // state.tests breaks rules on purpose, and so skips their proofs. `keeps_rule` allows for that
+    // by itself, but this needs the `if`. package.stet forbids the program to skip one.
+    //
+    // It can't move to rules.stet, since the rules' proofs only reach each mutation through a
+    // function that has a `proved require` of its own.
     if not tx.skips_proof {
       proved require if before.is_valid() { after.is_valid() }
     }
-
-    kept_archive = tx.keeps_rule(
-      "an archived module's roster stays as it is",
-      rules.spares_the_archived(before, after),
-    )
-    proved require kept_archive
-
-    is_intact = history.all_old_rows(before.history, _ => false)
-    kept_history = tx.keeps_rule("the history is never rewritten", is_intact)
-    proved require kept_history
-
-    are_honest = reviews.all_new_values(
-      before.reviews,
-      review => (review.reviewer_id, review.done_on, review.import_id),
-      ((reviewer_id, done_on, import_id)) => done_on <= time.date(tx.now) and match import_id {
-        some(id) => imports.has(id) and not before.imports.has(id)
-        none => reviewer_id == tx.user_id
-      },
-    )
-    kept_reviews = tx.keeps_rule(
-      "nobody logs a review ahead of time, or for someone else but by an import",
-      are_honest,
-    )
-    proved require kept_reviews
-
-    are_signed = imports.all_changes(
-      before.imports,
-      (_, was, next) => is_lead and match (was, next) {
-        (none, some(record)) => record.lead_id == tx.user_id and record.at == tx.now
-        (some(old_record), some(record)) => record == Import { ..old_record, is_undone: true }
-        (_, none) => false
-      },
-    )
-
-    kept_imports =
-      tx.keeps_rule("only a lead imports, and an import always says who and when", are_signed)
-    proved require kept_imports
-
-    is_undo_exact = imports.all_changes(before.imports, (id, _, next) => {
-      if next?.is_undone != true { return true }
-      reviews.all_with_key(it => it.import_id, id).keys().is_empty()
-        and reviews.all_old_rows(before.reviews, review => review.import_id == id)
-    })
-
-    kept_others =
-      tx.keeps_rule("an undo deletes all of its import's reviews, and no others", is_undo_exact)
-    proved require kept_others
-
-    are_as_logged = reviews.all_changes(before.reviews, (_, was, next) => match (was, next) {
-      (none, some(review)) => review.logged_at == tx.now
-      (some(old_review), some(review)) => review == Review { ..old_review, is_relied_on: true }
-      (_, none) => true
-    })
-
-    kept_log =
-      tx.keeps_rule("a review stays as it was logged, and says when that was", are_as_logged)
-    proved require kept_log
-
-    only_own_reviews = reviews.all_old_rows(
-      before.reviews,
-      review => review.reviewer_id == tx.user_id and not review.is_relied_on,
-    )
-    kept_evidence = tx.keeps_rule(
-      "only a lead deletes another's review, or one that's relied on",
-      is_lead or only_own_reviews,
-    )
-    proved require kept_evidence
   }
 }
