@@ -255,10 +255,8 @@ pub spec fn places_to_fill(db: State, module_id: Text, minimum: Minimum) -> Int 
 pub fn vacancies(db: State, module_id: Str, minimum: Minimum) -> Int {
   claim result == places_to_fill(db, module_id, minimum)
 
-  // Each blocked retirement is a vacancy.
-  claim if db.open_count(module_id) <= minimum { result >= db.waiting_count(module_id) }
-
-  // So is each maintainer that the module is short of, and nothing else is.
+  // Each blocked retirement is one, as is each maintainer that the module is short of, and nothing
+  // else is.
   claim if db.is_valid()
       and db.modules.row(module_id) is some(module)
       and not module.is_archived

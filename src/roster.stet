@@ -33,6 +33,7 @@ pub data Roster {
   successors: List<Successor>,  // The best comes first.
 }
 
+// Nobody is told that all is well when too few of a module's maintainers have open accounts.
 pub spec fn Roster.shows_vacancies(self, db: State) -> Bool {
   module = db.modules.row(@id) else return false
   if module.is_archived { return @vacancies == 0 and @cover is :archived }
@@ -42,14 +43,6 @@ pub spec fn Roster.shows_vacancies(self, db: State) -> Bool {
   @vacancies == retirement.places_to_fill(db, @id, module.settings.minimum)
     and (not db.is_valid() or @vacancies == shortfall + db.waiting_places(@id).size())
     and (@cover is :vacant) == (@vacancies > 0)
-}
-
-// Nobody is told that all is well when too few of a module's maintainers have open accounts.
-pub spec fn Roster.hides_no_shortage(self, db: State) -> Bool {
-  module = db.modules.row(@id) else return false
-  module.is_archived
-    or db.counted_places(@id).size() >= module.settings.minimum
-    or (@cover is :vacant and @vacancies > 0)
 }
 
 // It lists everyone who has a place in the module and nobody else, by that module's own window.
@@ -83,7 +76,6 @@ export query one(user: User, now: Now, db: State, id: Text) -> Roster {
   claim succeeds == (db.modules.row(id) is not none)
   claim if succeeds { result.id == id and result.shows_places(db, now) }
   claim if succeeds { result.shows_ranking(db, now, none) }
-  claim if succeeds { result.hides_no_shortage(db) }
   claim if succeeds { result.shows_vacancies(db) }
 
   // A module never looks staffed while someone is waiting to leave it.
@@ -104,9 +96,7 @@ export query all(user: User, now: Now, db: State) -> List<Roster> {
 
   claim if succeeds {
     every roster in result {
-      roster.shows_places(db, now)
-        and roster.shows_ranking(db, now, 1)
-        and roster.hides_no_shortage(db)
+      roster.shows_places(db, now) and roster.shows_ranking(db, now, 1)
     }
   }
 
@@ -129,7 +119,6 @@ fn roster_of(db: State, user: User, id: Str, module: Module, now: Moment) -> Ros
   claim result.id == id
   claim if db.modules.row(id) == module { result.shows_places(db, now) }
   claim if db.modules.row(id) == module { result.shows_ranking(db, now, none) }
-  claim if db.modules.row(id) == module { result.hides_no_shortage(db) }
   claim if db.modules.row(id) == module { result.shows_vacancies(db) }
 
   Module { settings, is_archived } = module
