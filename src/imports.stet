@@ -7,8 +7,8 @@ import ./account { name_of }
 import ./history
 import ./judging { BadRow, Judgment, Skip }
 import ./repeats
-import ./retirement
 import ./review_file
+import ./settling
 import ./state { database, Import, PlaceKey, Review, Reviews, State }
 
 // How many of a file's rows are of each kind.
@@ -72,7 +72,7 @@ export mutation save(_lead: Staff, edit db: State, edit tx: Tx, file: Text) -> C
     history.record(edit db, edit tx, module_id, :imported(count))
   }
 
-  retirement.settle_all(edit db, edit tx)
+  settling.settle_all(edit db, edit tx)
   counts_of(judgment)
 }
 
@@ -103,7 +103,7 @@ fn add_reviews(edit db: State, edit tx: Tx, import_id: Text, reviews: [Review]) 
       }
     }
 
-    is_relied_on = retirement.is_called_off_by(db, review, tx.now)
+    is_relied_on = settling.is_called_off_by(db, review, tx.now)
       and called_off.add((review.module_id, review.reviewer_id))
     db.reviews.insert(tx.new_id(), Review { ..review, is_relied_on, import_id })
   }

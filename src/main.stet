@@ -13,8 +13,8 @@ import server/http
 import server/rules
 import server/saved_state
 import ./people
-import ./retirement
 import ./routes
+import ./settling
 import ./state { database }
 
 fn main() {
@@ -29,7 +29,7 @@ fn main() {
     people.add_first_lead()
 
     // An earlier release may have left a closed account's retirement waiting.
-    database.change(rules.no_caller(), (db, tx) => retirement.settle_all(edit db, edit tx))
+    database.change(rules.no_caller(), (db, tx) => settling.settle_all(edit db, edit tx))
 
     // Up to four cores serve requests. They share what's provided above, and each has its own
     // copy of anything that's created inside this call (stet doc SERVICE.cores).

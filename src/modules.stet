@@ -4,7 +4,7 @@ import unicode
 import server/backend { Staff, Tx, User }
 import ./access
 import ./history
-import ./retirement
+import ./settling
 import ./spelling
 import ./state { Module, Settings, State }
 
@@ -45,7 +45,7 @@ export mutation update(
     history.record(edit db, edit tx, id, :window_set(settings.window_days))
   }
 
-  retirement.settle(edit db, edit tx, id)
+  settling.settle(edit db, edit tx, id)
   settings
 }
 
@@ -60,7 +60,7 @@ export mutation set_archived(
   if module.is_archived == is_archived { return }
   db.modules.put(id, Module { ..module, is_archived })
   history.record(edit db, edit tx, id, if is_archived { :archived } else { :restored })
-  if not is_archived { retirement.settle(edit db, edit tx, id) }
+  if not is_archived { settling.settle(edit db, edit tx, id) }
 }
 
 // Trims the name, and refuses it if another module's reads the same. The index of names can't tell,

@@ -10,9 +10,10 @@ import server/password_reset
 import ./account
 import ./account { UserName }
 import ./account_mail
-import ./retirement
+import ./closing_warning
 import ./roles
 import ./roles { Role }
+import ./settling
 import ./state { database, State }
 
 // If the role went to whoever joined first, a stranger could take over a new server. If no lead
@@ -83,11 +84,11 @@ Invitation is backend.Change {
 // Removes someone who hasn't accepted, which ends their link and frees their address. Their name
 // stays, since the history may mention them.
 export mutation withdraw(lead: Staff, edit db: State, edit tx: Tx, id: Text) {
-  claim if succeeds { retires_as_foretold(old db, db, id, tx.now) }
+  claim if succeeds { closing_warning.retires_as_foretold(old db, db, id, tx.now) }
 
   members.withdraw_invitation(edit tx, id, members.as_staff(lead), database)
   db.closed_accounts.put(id, :withdrawn)
-  retirement.settle_all(edit db, edit tx)
+  settling.settle_all(edit db, edit tx)
 }
 
 export mutation set_role(lead: Staff, edit db: State, edit tx: Tx, id: Text, role: Role) {
@@ -122,7 +123,7 @@ export mutation set_disabled(
   id: Text,
   is_disabled: Bool,
 ) {
-  claim if succeeds and is_disabled { retires_as_foretold(old db, db, id, tx.now) }
+  claim if succeeds and is_disabled { closing_warning.retires_as_foretold(old db, db, id, tx.now) }
 
   if is_disabled {
     members.disable(edit tx, id, members.as_staff(lead), database)
@@ -133,15 +134,5 @@ export mutation set_disabled(
     db.closed_accounts.remove(id)
   }
 
-  retirement.settle_all(edit db, edit tx)
-}
-
-// Closing an account makes its owner emeritus in just the modules that a lead is warned of.
-spec fn retires_as_foretold(before: State, after: State, person_id: Text, now: Moment) -> Bool {
-  every module_id: Text {
-    ids = (module_id, person_id)
-    is_retired = before.places.row(ids)?.status is not some(:emeritus(_))
-      and after.places.row(ids)?.status is some(:emeritus(_))
-    is_retired == retirement.ends_on_closing(before, ids, now)
-  }
+  settling.settle_all(edit db, edit tx)
 }

@@ -7,7 +7,7 @@ import ./account { name_of }
 import ./activity { Window }
 import ./history
 import ./holders { Seat }
-import ./retirement
+import ./settling
 import ./state { Place, PlaceKey, State }
 
 // `since` is for someone who was already a maintainer before they were listed here.
@@ -38,7 +38,7 @@ export mutation appoint(
 
   db.places.insert((module_id, person_id), Place { since: first_day, seated_on: first_day })
   history.record(edit db, edit tx, module_id, :moved(person_id, :appointed))
-  retirement.settle(edit db, edit tx, module_id)
+  settling.settle(edit db, edit tx, module_id)
 }
 
 // Takes back an appointment that was a mistake. Only a fresh one may leave a vacancy.

@@ -4,7 +4,7 @@ import time
 import server/backend { Tx }
 import ./access
 import ./history
-import ./retirement
+import ./settling
 import ./state { Place, PlaceKey, Review, Reviews, State }
 
 export mutation trade_back(edit db: State, edit tx: Tx, module_id: Text) {
@@ -19,7 +19,7 @@ export mutation trade_back(edit db: State, edit tx: Tx, module_id: Text) {
   db.reviews.put(review_id, Review { ..review, is_relied_on: true })
   db.places.put(ids, Place { since: place.since, seated_on: time.date(tx.now), step_down: none })
   history.record(edit db, edit tx, module_id, :moved(ids.1, :returned))
-  retirement.settle(edit db, edit tx, module_id)
+  settling.settle(edit db, edit tx, module_id)
 }
 
 pub spec fn earns_return(reviews: Reviews, id: Text, ids: PlaceKey, place: Place) -> Bool {

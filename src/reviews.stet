@@ -10,7 +10,7 @@ import ./access
 import ./account { name_of }
 import ./activity
 import ./repeats
-import ./retirement
+import ./settling
 import ./spelling
 import ./state { Link, Review, State, Subject }
 
@@ -57,9 +57,9 @@ export mutation log(edit db: State, edit tx: Tx, entry: NewReview) {
 
   check_not_logged(db, review)
 
-  review.is_relied_on = retirement.is_called_off_by(db, review, tx.now)
+  review.is_relied_on = settling.is_called_off_by(db, review, tx.now)
   db.reviews.insert(tx.new_id(), review)
-  retirement.settle(edit db, edit tx, module_id)
+  settling.settle(edit db, edit tx, module_id)
 }
 
 fn link_in(typed: Str) -> Link? {

@@ -6,8 +6,7 @@ import ./account { name_of }
 import ./activity { Window }
 import ./holders { Holder, holder }
 import ./ranking
-import ./retirement
-import ./state { Module, Settings, State }
+import ./state { Minimum, Module, Settings, State }
 
 pub data Successor {
   key person_id: Text,
@@ -40,7 +39,7 @@ pub spec fn Roster.shows_vacancies(self, db: State) -> Bool {
 
   // So each waiting retirement is one vacancy, and so is each maintainer that it's short of.
   shortfall = max(0, module.settings.minimum - db.counted_places(@id).size())
-  @vacancies == retirement.places_to_fill(db, @id, module.settings.minimum)
+  @vacancies == places_to_fill(db, @id, module.settings.minimum)
     and (not db.is_valid() or @vacancies == shortfall + db.waiting_places(@id).size())
     and (@cover is :vacant) == (@vacancies > 0)
 }
@@ -124,7 +123,7 @@ fn roster_of(db: State, user: User, id: Str, module: Module, now: Moment) -> Ros
   Module { settings, is_archived } = module
   window = Window(settings, now)
   everyone = holders_in(db, id, window)
-  vacancies = if is_archived { 0 } else { retirement.vacancies(db, id, settings.minimum) }
+  vacancies = if is_archived { 0 } else { vacancies_in(db, id, settings.minimum) }
   active_count =
     everyone.count(it => not it.is_account_closed and it.seat.standing is :active | :fading)
 
@@ -168,4 +167,30 @@ fn successors_in(db: State, module_id: Str, window: Window) -> List<Successor> {
       window,
     ),
   })
+}
+
+// Its minimum, less the maintainers who count and aren't waiting to retire.
+spec fn places_to_fill(db: State, module_id: Text, minimum: Minimum) -> Int {
+  max(0, minimum - (db.counted_places(module_id).size() - db.waiting_places(module_id).size()))
+}
+
+// Returns how many appointments a module needs, to have its minimum once those who wait have gone.
+fn vacancies_in(db: State, module_id: Str, minimum: Minimum) -> Int {
+  claim result == places_to_fill(db, module_id, minimum)
+
+  // Each blocked retirement is one, as is each maintainer that the module is short of, and nothing
+  // else is.
+  claim if db.is_valid()
+      and db.modules.row(module_id) is some(module)
+      and not module.is_archived
+      and module.settings.minimum == minimum {
+    result
+      == max(0, minimum - db.counted_places(module_id).size()) + db.waiting_places(module_id).size()
+  }
+
+  spec (waiting, counted) = (db.waiting_places(module_id), db.counted_places(module_id))
+  proof pigeonhole(waiting.keys(), ids => ids, counted.keys())
+
+  staying = db.open_count(module_id) - db.waiting_count(module_id)
+  max(0, minimum - staying)
 }
