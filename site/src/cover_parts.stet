@@ -4,7 +4,7 @@ import icons { Icon }
 import locale
 import ../../src/holders { Holder, Standing }
 import ../../src/roster { Roster }
-import ./activity_parts { label_of, shows_as_closed }
+import ./standings
 
 pub view CoverBadge(module: Roster) {
   match module.cover {
@@ -21,12 +21,7 @@ pub view CoverBadge(module: Roster) {
 pub view Seats(module: Roster) {
   <div class="seats">
     for holder in module.maintainers key holder.seat.person_id {
-      mark = if holder.is_account_closed { ", account closed" } else { "" }
-      label = if shows_as_closed(holder.seat.standing, holder.is_account_closed) {
-        "{holder.name}: Account closed"
-      } else {
-        "{holder.name}: {label_of(holder.seat.standing)}{mark}"
-      }
+      label = "{holder.name}: {standings.describe(holder)}"
       <span
         class="seat seat-{holder.seat.standing.name}"
         class.seat-closed={holder.is_account_closed}

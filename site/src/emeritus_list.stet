@@ -5,8 +5,9 @@ import ../../src/account { Me }
 import ../../src/holders { Holder }
 import ../../src/returning
 import ../../src/roster { Roster }
-import ./activity_parts { Service, StandingBadge }
+import ./activity_parts { Service }
 import ./person_link { PersonHeading }
+import ./standings { StandingBadge }
 
 pub view EmeritusList(module: Roster, me: Me) {
   <section class="emeriti card">
@@ -21,7 +22,7 @@ pub view EmeritusList(module: Roster, me: Me) {
           if holder.seat.person_id == me.id and module.cover is not :archived {
             <ReturnOffer holder={holder} module_name={module.settings.name}/>
           } else if holder.seat.standing is :may_return {
-            <StandingBadge standing={:may_return} is_account_closed={holder.is_account_closed}/>
+            <StandingBadge holder={holder}/>
           }
         </li>
       }

@@ -3,7 +3,7 @@ import icons { Icon }
 import ../../src/account
 import ../../src/modules
 import ../../src/roster { Roster }
-import ./activity_parts { ClosedMark, LastReview }
+import ./activity_parts { LastReview }
 import ./history_list { HistoryList }
 import ./layout { Shell }
 import ./lead_buttons { RetireButton }
@@ -12,6 +12,7 @@ import ./module_forms { NewModuleDialog }
 import ./person_link { PersonHeading }
 import ./reminders { Reminders }
 import ./review_form { LogReviewButton }
+import ./standings { ClosedMark }
 
 view OverviewScreen() at "/" in Shell {
   live me = await Server.account.me()
