@@ -1,6 +1,7 @@
-// Telling whether a review is already there, without comparing it with each of the others.
+// Telling whether a review is already there, for the form and for an import.
 import time { Date }
 import unicode
+import ./activity
 import ./spelling
 import ./state { Review, Reviews }
 
@@ -41,6 +42,37 @@ pub spec fn only_adds_new(before: Reviews, after: Reviews) -> Bool {
   }
 }
 
+type Kind = linked | unlinked
+
+fn kind_of(review: Review) -> Kind {
+  if review.link is none { :unlinked } else { :linked }
+}
+
+// What a review is compared by.
+pub type Likeness = link(Text) | subject(Text)
+
+// Two reviews by one person, in one module and on one day, are the same just when each has the same
+// likeness against the other's kind. The form and an import both go by this, and `are_same` is kept
+// apart to check it.
+fn likeness(review: Review, against: Kind) -> Likeness {
+  if against is :linked and review.link is some(link) { return :link(unicode.trim(link)) }
+  :subject(spelling.key(review.subject))
+}
+
+// Returns what a review shares with the first saved one that it repeats, or none if it's new.
+pub fn repeated_part(saved: Reviews, review: Review) -> Likeness? {
+  claim (result is not none) == is_saved(saved, review)
+
+  (against_linked, against_unlinked) = (likeness(review, :linked), likeness(review, :unlinked))
+  for other in activity.reviews_by(saved, review.module_id, review.reviewer_id) {
+    if other.done_on != review.done_on { continue }
+    own = if kind_of(other) is :linked { against_linked } else { against_unlinked }
+    if own == likeness(other, kind_of(review)) { return own }
+  }
+
+  none
+}
+
 // Leaves out each review that's the same as a saved one, or as an earlier one that was kept.
 pub fn new_among(reviews: [Review], saved: Reviews) -> List<Review> {
   claim are_new(result, saved)
@@ -69,26 +101,24 @@ pub fn new_among(reviews: [Review], saved: Reviews) -> List<Review> {
   kept
 }
 
-// A review's module, reviewer and day, and then its link or its subject's key.
-type Mark = (Text, Text, Date, Text)
+// A review's module, reviewer and day, and then its likeness.
+type Mark = (Text, Text, Date, Likeness)
 
-fn mark(review: Review, text: Str) -> Mark {
-  (review.module_id, review.reviewer_id, review.done_on, text)
+fn mark(review: Review, against: Kind) -> Mark {
+  (review.module_id, review.reviewer_id, review.done_on, likeness(review, against))
 }
 
-// The reviews that another could repeat.
-type KnownReviews {
-  links: Set<Mark> = Set(),
-  subjects: Set<Mark> = Set(),
-  unlinked_subjects: Set<Mark> = Set(),
-}
+// The marks of the reviews that another could repeat, by their kind. With these, a file's rows
+// needn't be compared with each review in turn.
+type KnownReviews { linked: Set<Mark> = Set(), unlinked: Set<Mark> = Set() }
 
 // What `has` answers. A proof can use this without knowing that a call returns.
 spec fn KnownReviews.covers(self, review: Review) -> Bool {
-  subject = (review.module_id, review.reviewer_id, review.done_on, spelling.key(review.subject))
-  link = review.link else return @subjects.has(subject)
-  @links.has((subject.0, subject.1, subject.2, unicode.trim(link)))
-    or @unlinked_subjects.has(subject)
+  by_subject: Mark =
+    (review.module_id, review.reviewer_id, review.done_on, :subject(spelling.key(review.subject)))
+  link = review.link else return @linked.has(by_subject) or @unlinked.has(by_subject)
+  @linked.has((by_subject.0, by_subject.1, by_subject.2, :link(unicode.trim(link))))
+    or @unlinked.has(by_subject)
 }
 
 // Starts with the saved reviews of just these days, so that the rest of the log costs nothing.
@@ -145,19 +175,14 @@ fn KnownReviews.add(edit self, review: Review) {
     @covers(other) == ((old self).covers(other) or are_same(review, other))
   }
 
-  subject = mark(review, spelling.key(review.subject))
-  _ = @subjects.add(subject)
-  if review.link is some(link) {
-    _ = @links.add(mark(review, unicode.trim(link)))
-  } else {
-    _ = @unlinked_subjects.add(subject)
+  match kind_of(review) {
+    :linked => for against in Kind.all { _ = @linked.add(mark(review, against)) }
+    :unlinked => _ = @unlinked.add(mark(review, :unlinked))  // Its mark is the same against either.
   }
 }
 
 fn KnownReviews.has(self, review: Review) -> Bool {
   claim result == @covers(review)
 
-  subject = mark(review, spelling.key(review.subject))
-  link = review.link else return @subjects.has(subject)
-  @links.has(mark(review, unicode.trim(link))) or @unlinked_subjects.has(subject)
+  @linked.has(mark(review, :linked)) or @unlinked.has(mark(review, :unlinked))
 }

@@ -8,7 +8,6 @@ import extra/data_table { Query, ServerPage }
 import server/backend { Tx, User }
 import ./access
 import ./account { name_of }
-import ./activity
 import ./repeats
 import ./settling
 import ./spelling
@@ -72,18 +71,9 @@ fn link_in(typed: Str) -> Link? {
 fn check_not_logged(db: State, review: Review) {
   claim fails == repeats.is_saved(db.reviews, review)
 
-  refusal = "You've already logged that review for that day."
-  subject = spelling.key(review.subject)
-  for other in activity.reviews_by(db.reviews, review.module_id, review.reviewer_id) {
-    if other.done_on != review.done_on { continue }
-    if other.link is some(saved_link) and review.link is some(link) {
-      if unicode.trim(saved_link) == unicode.trim(link) {
-        fail calls.invalid(refusal, field: "link")
-      }
-    } else if spelling.key(other.subject) == subject {
-      fail calls.invalid(refusal, field: "subject")
-    }
-  }
+  part = repeats.repeated_part(db.reviews, review) else return
+  field = if part is :link(_) { "link" } else { "subject" }
+  fail calls.invalid("You've already logged that review for that day.", field: field)
 }
 
 // A review is never edited, so its id is enough to say what the person saw.
