@@ -28,10 +28,10 @@ pub fn judge(db: State, accounts: Members, rows: [Row], now: Moment) -> Judgment
   claim repeats.are_new(result.new, db.reviews)
   claim every review in result.new { may_be_logged(db, review, now) }
 
-  module_ids = ids_by_spelling(db)
+  modules = ModuleFinder(db)
   var reviews = List<Review>(), bad = List<BadRow>(), skips = Map<(SkipReason, Text), Skip>()
   for row in rows {
-    match reading_of(db, accounts, module_ids, row, now) {
+    match reading_of(db, accounts, modules, row, now) {
       :skipped(reason) => count_skip(edit skips, row, reason)
       :bad(reason) => bad.push(BadRow { line: row.line, reason })
       :review(review) => reviews.push(review)
@@ -42,21 +42,27 @@ pub fn judge(db: State, accounts: Members, rows: [Row], now: Moment) -> Judgment
   Judgment { new, repeats: reviews.size - new.size, skips: skips.values(), bad }
 }
 
-// An earlier release may have saved a name that now reads as blank, or as an older module's.
-fn ids_by_spelling(db: State) -> Map<Text, Text> {
-  var ids = Map<Text, Text>()
+// Finds the module that a row names: the one that it spells exactly, apart from case, or else the
+// oldest whose name reads the same. Those only differ where an earlier release saved a name that
+// now reads as another's, or as nothing.
+type ModuleFinder { ids_by_name: Map<Text, Text> = Map(), ids_by_spelling: Map<Text, Text> = Map() }
+
+fn ModuleFinder.new(db: State) -> ModuleFinder {
+  var finder = ModuleFinder {}
   for (id, module) in db.modules.all().to_list() {
+    finder.ids_by_name[unicode.name_key(module.settings.name)] = id
     key = spelling.key(module.settings.name)
-    if not key.is_empty() and not ids.has(key) { ids[key] = id }
+    if not key.is_empty() and not finder.ids_by_spelling.has(key) {
+      finder.ids_by_spelling[key] = id
+    }
   }
 
-  ids
+  finder
 }
 
-// Each module is found by its very own name, even one that `ids_by_spelling` leaves out.
-fn module_named(db: State, module_ids: Map<Text, Text>, name: Str) -> Text? {
-  if db.modules.find(it => it.name, unicode.name_key(name)) is some((id, _)) { return id }
-  module_ids.get(spelling.key(name))
+fn ModuleFinder.id_of(self, name: Str) -> Text? {
+  if @ids_by_name.get(unicode.name_key(name)) is some(id) { return id }
+  @ids_by_spelling.get(spelling.key(name))
 }
 
 // What a row is by itself, before it's compared with other reviews.
@@ -65,7 +71,7 @@ type Reading = skipped(SkipReason) | bad(Text) | review(Review)
 fn reading_of(
   db: State,
   accounts: Members,
-  module_ids: Map<Text, Text>,
+  modules: ModuleFinder,
   row: Row,
   now: Moment,
 ) -> Reading {
@@ -73,7 +79,7 @@ fn reading_of(
 
   reviewer_id = accounts.by_name(row.reviewer)?.id else return :skipped(:unknown_reviewer)
   if db.closed_accounts.has(reviewer_id) { return :skipped(:closed_reviewer) }
-  module_id = module_named(db, module_ids, row.module) else return :skipped(:unknown_module)
+  module_id = modules.id_of(row.module) else return :skipped(:unknown_module)
   if db.modules.get(module_id)?.is_archived != false { return :skipped(:archived_module) }
 
   done_on = review_file.day_of(row.day)
