@@ -82,7 +82,7 @@ pub fn holder(db: State, module_id: Str, person_id: Str, place: Place, window: W
     since: place.since,
     retired_on: if place.status is :emeritus(retired_at) { time.date(retired_at) } else { none },
     has_stepped_down: place.step_down is not none,
-    may_step_down: stepping_down.refusal(place, "", window.today) is none,
+    may_step_down: stepping_down.is_allowed(place, window.today),
     last_review,
     recent_reviews: reviews.count(review => window.covers(review.done_on)),
     days_left,

@@ -49,7 +49,9 @@ export mutation step_down(edit db: State, edit tx: Tx, module_id: Text) -> Outco
   settings = access.open_module(db, module_id).settings
   ids: PlaceKey = (module_id, tx.user_id)
   place = db.places.get(ids) else fail calls.forbidden("You have no place in {settings.name}.")
-  if refusal(place, settings.name, time.date(tx.now)) is some(reason) { fail calls.invalid(reason) }
+  if obstacle_to(place, time.date(tx.now)) is some(obstacle) {
+    fail calls.invalid(explain(obstacle, settings.name))
+  }
 
   leaving = Place { ..place, step_down: StepDown { last_review_id: last_logged(db.reviews, ids) } }
   if db.can_spare(ids, settings.minimum) {
@@ -76,19 +78,25 @@ pub spec fn may_leave(place: Place, today: Date) -> Bool {
 // Today, and the six days before.
 const days_too_new = 7
 
-// Returns why its holder may not step down from this place, or none if they may. A screen asks
-// this too, so it offers only what the server would allow.
-pub fn refusal(place: Place, module_name: Str, today: Date) -> Text? {
-  if place.status is :emeritus(_) { return "You're already emeritus in {module_name}." }
-  if place.step_down is not none {
-    return "You're already waiting to step down from {module_name}."
-  }
+// A screen asks this, so it offers only what the server would allow.
+pub fn is_allowed(place: Place, today: Date) -> Bool { obstacle_to(place, today) is none }
 
-  if today.day_number() - place.since.day_number() < days_too_new {
-    return "You can't step down in your first week in {module_name}. If the appointment was a mistake, ask a lead to remove you."
-  }
+type Obstacle = already_emeritus | already_waiting | first_week
 
+// Returns why its holder may not step down from this place, or none if they may.
+fn obstacle_to(place: Place, today: Date) -> Obstacle? {
+  if place.status is :emeritus(_) { return :already_emeritus }
+  if place.step_down is not none { return :already_waiting }
+  if today.day_number() - place.since.day_number() < days_too_new { return :first_week }
   none
+}
+
+fn explain(obstacle: Obstacle, module: Str) -> Text {
+  match obstacle {
+    :already_emeritus => "You're already emeritus in {module}."
+    :already_waiting => "You're already waiting to step down from {module}."
+    :first_week => "You can't step down in your first week in {module}. If the appointment was a mistake, ask a lead to remove you."
+  }
 }
 
 fn last_logged(reviews: Reviews, ids: PlaceKey) -> Text? {
