@@ -13,42 +13,54 @@ data Notices {}
 
 Notices is jobs.Queue { name = "notices" }
 
-data Letter { subject: Text, text: Text }
+type Notice = welcome | retirement_waits | step_down_waits | farewell
 
 // Returns none for a move that needs no mail.
-fn letter_for(move: Move, module: Str) -> Letter? {
+fn notice_for(move: Move) -> Notice? {
   match move {
-    :appointed => Letter {
+    :appointed => :welcome
+    :blocked => :retirement_waits
+    :step_down_blocked => :step_down_waits
+    // A closed account isn't mailed. `send` can't be left to tell, since it may be open by then.
+    :closed_out => none
+    else => if move.makes_emeritus() { :farewell } else { none }
+  }
+}
+
+data Letter { subject: Text, text: Text }
+
+fn letter_for(notice: Notice, module: Str) -> Letter {
+  match notice {
+    :welcome => Letter {
       subject: "You're listed as a maintainer of {module}",
       text: "Log the reviews that you do in {module}, and you'll stay active there.",
     }
-    :blocked => Letter {
+    :retirement_waits => Letter {
       subject: "Your place in {module} is waiting for a successor",
       text: "You've gone idle in {module}, and will become emeritus once it can spare you. To stay on, log a recent review there.",
     }
-    :step_down_blocked => Letter {
+    :step_down_waits => Letter {
       subject: "Your place in {module} is waiting for a successor",
       text: "You've asked to step down from {module}, and will become emeritus once it can spare you.",
     }
-    :retired | :relieved | :stepped_down => Letter {
+    :farewell => Letter {
       subject: "You're now an emeritus maintainer of {module}",
       text: "Thank you for looking after {module}. Log a new review there, and you can have your place back.",
     }
-    :removed | :called_off | :active_again | :returned | :closed_out => none
   }
 }
 
 // A mail that's held up can arrive after a newer one, so it's only sent while it's still true.
-table is_still_true(move: Move, status: Status, has_stepped_down: Bool) -> Bool {
-  :appointed                             | :serving     | _     => true
-  :blocked                               | :retiring(_) | false => true
-  :step_down_blocked                     | :retiring(_) | true  => true
-  :retired or :relieved or :stepped_down | :emeritus(_) | _     => true
-  _                                      | _            | _     => false
+table is_still_true(notice: Notice, status: Status, has_stepped_down: Bool) -> Bool {
+  :welcome          | :serving     | _     => true
+  :retirement_waits | :retiring(_) | false => true
+  :step_down_waits  | :retiring(_) | true  => true
+  :farewell         | :emeritus(_) | _     => true
+  _                 | _            | _     => false
 }
 
 pub fn queue(edit tx: Tx, event_id: Str, person_id: Str, move: Move) {
-  if letter_for(move, "") is not none { Notices {}.add(edit tx, person_id, event_id) }
+  if notice_for(move) is not none { Notices {}.add(edit tx, person_id, event_id) }
 }
 
 // Sends the notices until the server stops. account_mail logs what's wrong with the settings.
@@ -61,10 +73,11 @@ pub fn send_all() {
 fn send(mailer: Mailer, site_url: Href, event_id: Str) {
   event = database.state().history.get(event_id) else panic("the history is never rewritten")
   :moved(person_id, move) = event.what else return
+  notice = notice_for(move) else return
   place = database.state().places.get((event.module_id, person_id)) else return
-  if not is_still_true(move, place.status, place.step_down is not none) { return }
+  if not is_still_true(notice, place.status, place.step_down is not none) { return }
 
-  letter = letter_for(move, database.state().module_name(event.module_id)) else return
+  letter = letter_for(notice, database.state().module_name(event.module_id))
   person = database.members().get(person_id) else return
   if person.disabled { return }
 

@@ -76,9 +76,8 @@ pub fn is_fresh(db: State, ids: PlaceKey, now: Moment) -> Bool {
   }
 
   events = db.history.all_with_key(it => it.module, ids.0).to_list()
-  last_title = events.find_last_where(
-    ((_, event)) => event.what is :moved(_, :retired | :relieved | :closed_out | :stepped_down)
-  )
+  last_title =
+    events.find_last_where(((_, event)) => event.what is :moved(_, move) and move.makes_emeritus())
   first_later = if last_title is some(position) { position + 1 } else { 0 }
   prove every (id, _) in events[first_later..] { has_no_emeritus_after(db, ids.0, id) }
   events[first_later..].any(
@@ -87,7 +86,8 @@ pub fn is_fresh(db: State, ids: PlaceKey, now: Moment) -> Bool {
   )
 }
 
-// Ids sort in the order of saving, even within one change.
+// Ids sort in the order of saving, even within one change. This has its own list of moves, so that
+// it checks `makes_emeritus`.
 spec fn has_no_emeritus_after(db: State, module_id: Text, event_id: Text) -> Bool {
   every id: Text {
     if id > event_id and db.history.row(id) is some(event) and event.module_id == module_id {

@@ -119,6 +119,12 @@ pub type Move =
   | step_down_blocked
   | closed_out
 
+pub table Move.makes_emeritus(self) -> Bool {
+  :retired or :relieved or :stepped_down or :closed_out          => true
+  :appointed or :removed or :returned                            => false
+  :blocked or :step_down_blocked or :called_off or :active_again => false
+}
+
 pub type Happening =
   | added
   | archived
