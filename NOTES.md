@@ -16,7 +16,7 @@ To "retire" includes stepping down. An account is **closed** if it's disabled, o
 8. A lead retires only an idle maintainer, and only from the module where they're idle.
 9. Nobody steps down for someone else, or while their place's "since" date is today or one of the six days before. Nobody takes back a step-down that's waiting, even if its maintainer carries on reviewing.
 10. Reviews in one module never keep someone active in another, or improve their ranking there. Stepping down from one changes nothing in any other.
-11. An emeritus title ends in just one way: its holder chooses to trade it for their old place, after logging a new review in that module. No review that was already logged counts.
+11. An emeritus title ends in just one way: its holder chooses to trade it for their old place, after logging a new review in that module. If they stepped down, none that was already logged by then counts.
 
 ### The record
 12. Nobody logs a review for a day that hasn't come. A review in someone else's name comes only from a lead's import, and always says whose.

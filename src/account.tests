@@ -4,7 +4,7 @@ import server/scenarios { anonymous, checkpoint }
 import ./helpers { contributor, email_of, mailed_code, post_join, the_lead }
 import ./main { play }
 
-fn join_by_form(tab: BrowserTab, name: Str) {
+pub fn join_by_form(tab: BrowserTab, name: Str) {
   if not anyone_may_join {
     _ = contributor(name)
     return sign_in_by_form(tab, name, "a-password")
